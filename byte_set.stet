@@ -1,0 +1,115 @@
+// Counts the distinct bytes that some writes to one disk have touched.
+
+pub type Offset = Int where it >= 0
+
+// The bytes from `start` up to, but not including, `end`.
+pub data Extent { start: Offset, end: Offset } where start < end
+
+// Merging fewer extents than this would cost more time than their memory is worth.
+const min_merge_size = 1024
+
+// New extents are only appended, and are merged whenever the list has doubled. So an addition takes
+// constant time on average, and memory follows the distinct extents and not the writes.
+pub type ByteSet { extents: List<Extent> = [], merge_size: Int = min_merge_size }
+
+pub fn ByteSet.new() -> ByteSet {
+  claim every byte: Int { not result.has(byte) }
+
+  ByteSet {}
+}
+
+pub spec fn ByteSet.has(self, byte: Int) -> Bool { covers(@extents, byte) }
+
+// The number of bytes in the set, found by asking about every possible offset in turn.
+pub spec fn ByteSet.distinct(self) -> Int { covered_below(@extents, Int.max_value()) }
+
+pub fn ByteSet.add(edit self, extent: Extent) {
+  claim every byte: Int {
+    @has(byte) == ((old self).has(byte) or extent.start <= byte < extent.end)
+  }
+
+  @extents.push(extent)
+  if @extents.size >= @merge_size { @merge() }
+}
+
+pub fn ByteSet.count(edit self) -> Int {
+  claim result == @distinct()
+  claim every byte: Int { @has(byte) == (old self).has(byte) }
+
+  @merge()
+  proof lengths_add_up(@extents, Int.max_value())
+  @extents.sum(extent => extent.end - extent.start)
+}
+
+fn ByteSet.merge(edit self) {
+  claim are_apart(@extents)
+  claim every byte: Int { @has(byte) == (old self).has(byte) }
+
+  @extents.sort_by_int(extent => extent.start)
+  @extents = joined(@extents)
+  @merge_size = max(2 * @extents.size, min_merge_size)
+}
+
+// Joins the extents that overlap or touch.
+fn joined(extents: [Extent]) -> List<Extent> {
+  proved require extents.sorted((a, b) => a.start < b.start)
+  claim are_apart(result)
+  claim every byte: Int { covers(result, byte) == covers(extents, byte) }
+
+  var apart = List<Extent>()
+  for at, extent in extents {
+    invariant are_apart(apart)
+    invariant if apart.last() is some(last) { at > 0 and last.start <= extents[at - 1].start }
+    invariant every byte: Int { covers(apart, byte) == covers(extents[..at], byte) }
+
+    if apart.last() is some(last) and extent.start <= last.end {
+      apart[apart.size - 1] = Extent { start: last.start, end: max(last.end, extent.end) }
+    } else {
+      apart.push(extent)
+    }
+  }
+
+  apart
+}
+
+spec fn covers(extents: [Extent], byte: Int) -> Bool {
+  any extent in extents { extent.start <= byte < extent.end }
+}
+
+spec fn covered_below(extents: [Extent], limit: Int) -> Int {
+  decreases limit
+
+  if limit <= 0 {
+    0
+  } else {
+    covered_below(extents, limit - 1) + Int(covers(extents, limit - 1))
+  }
+}
+
+spec fn are_apart(extents: [Extent]) -> Bool {
+  every i in 0..extents.size {
+    every j in 0..i { extents[j].end < extents[i].start }
+  }
+}
+
+proof fn lengths_add_up(extents: [Extent], limit: Int) {
+  require are_apart(extents), every extent in extents { extent.end <= limit }
+  claim covered_below(extents, limit) == extents.sum(extent => extent.end - extent.start)
+
+  if extents.last() is some(last) {
+    rest = extents[..extents.size - 1]
+    lengths_add_up(rest, limit)
+    last_is_counted(extents, limit)
+  }
+}
+
+proof fn last_is_counted(extents: [Extent], limit: Int) {
+  require are_apart(extents), extents.size > 0
+  decreases limit
+
+  spec last = extents[extents.size - 1]
+  claim covered_below(extents, limit)
+    == covered_below(extents[..extents.size - 1], limit) + max(min(limit, last.end) - last.start, 0)
+
+  if limit > 0 { last_is_counted(extents, limit - 1) }
+}
