@@ -29,25 +29,27 @@ pub fn ByteSet.add(edit self, extent: Extent) {
   }
 
   @extents.push(extent)
-  if @extents.size >= @merge_size { @merge() }
+  if @extents.size >= @merge_size {
+    @extents = merged(replace(edit @extents, []))
+    @merge_size = max(2 * @extents.size, min_merge_size)
+  }
 }
 
-pub fn ByteSet.count(edit self) -> Int {
+pub fn ByteSet.count(self) -> Int {
   claim result == @distinct()
-  claim every byte: Int { @has(byte) == (old self).has(byte) }
 
-  @merge()
-  proof lengths_add_up(@extents, Int.max_value())
-  @extents.sum(extent => extent.end - extent.start)
+  apart = merged(@extents)
+  proof same_bytes_same_count(apart, @extents, Int.max_value())
+  proof lengths_add_up(apart, Int.max_value())
+  apart.sum(extent => extent.end - extent.start)
 }
 
-fn ByteSet.merge(edit self) {
-  claim are_apart(@extents)
-  claim every byte: Int { @has(byte) == (old self).has(byte) }
+fn merged(take extents: List<Extent>) -> List<Extent> {
+  claim are_apart(result)
+  claim every byte: Int { covers(result, byte) == covers(old extents, byte) }
 
-  @extents.sort_by_int(extent => extent.start)
-  @extents = joined(@extents)
-  @merge_size = max(2 * @extents.size, min_merge_size)
+  extents.sort_by_int(extent => extent.start)
+  joined(extents)
 }
 
 // Joins the extents that overlap or touch.
@@ -90,6 +92,14 @@ spec fn are_apart(extents: [Extent]) -> Bool {
   every i in 0..extents.size {
     every j in 0..i { extents[j].end < extents[i].start }
   }
+}
+
+proof fn same_bytes_same_count(a: [Extent], b: [Extent], limit: Int) {
+  require every byte in 0..limit { covers(a, byte) == covers(b, byte) }
+  decreases limit
+  claim covered_below(a, limit) == covered_below(b, limit)
+
+  if limit > 0 { same_bytes_same_count(a, b, limit - 1) }
 }
 
 proof fn lengths_add_up(extents: [Extent], limit: Int) {

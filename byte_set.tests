@@ -1,11 +1,6 @@
-fn set_of(ranges: [(Int, Int)]) -> ByteSet {
+fn count_of(ranges: [(Int, Int)]) -> Int {
   var set = ByteSet.new()
   for (start, end) in ranges { set.add(Extent { start, end }) }
-  set
-}
-
-fn count_of(ranges: [(Int, Int)]) -> Int {
-  var set = set_of(ranges)
   set.count()
 }
 

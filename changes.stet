@@ -1,0 +1,47 @@
+// Collects the writes of one copying interval, on all the disks.
+
+import ./byte_set { ByteSet, Extent }
+import ./units { ByteCount, Time }
+
+// What one interval gives a link to send. It can't be sent before `cut`, when the interval ends.
+pub data Batch { first_write: Time, last_write: Time, cut: Int, bytes: ByteCount }
+
+pub type Changes {
+  pub readonly first_write: Time,
+  pub readonly cut: Int,
+  last_write: Time,
+  disks: Map<Int, ByteSet>,
+}
+
+pub fn Changes.new(first_write: Time, cut: Int) -> Changes {
+  claim result.first_write == first_write and result.cut == cut
+  claim every disk: Int, byte: Int { not result.has(disk, byte) }
+
+  Changes { first_write, cut, last_write: first_write, disks: Map() }
+}
+
+pub spec fn Changes.has(self, disk: Int, byte: Int) -> Bool {
+  @disks.get(disk) is some(set) and set.has(byte)
+}
+
+pub fn Changes.add(edit self, time: Time, disk: Int, extent: Extent) {
+  // A write marks its own bytes on its own disk, and no others.
+  claim every other: Int, byte: Int {
+    @has(other, byte)
+      == ((old self).has(other, byte) or (other == disk and extent.start <= byte < extent.end))
+  }
+
+  @last_write = time
+  @disks.get_or_insert(disk, ByteSet.new()).add(extent)
+}
+
+// Returns the batch for the writes so far. More can still be added afterward.
+pub fn Changes.batch(self) -> Batch {
+  // Each marked byte counts once.
+  claim result.bytes == @disks.values().sum(set => set.distinct())
+  claim result.first_write == @first_write and result.cut == @cut
+
+  var bytes = 0
+  for _, set in @disks { bytes += set.count() }
+  Batch { first_write: @first_write, last_write: @last_write, cut: @cut, bytes }
+}

@@ -1,0 +1,20 @@
+// Times are plain counts of microseconds. A Moment from C would be tested by a panic, where a
+// number that's out of range can be refused with a reason.
+
+pub const second = 1_000_000
+pub const hour = 3600 * second
+pub const day = 24 * hour
+
+// The start of the year 10000.
+pub const max_time = 2_932_897 * day
+
+// Microseconds since 1970 began in UTC.
+pub type Time = Int where 0 <= it < max_time
+
+// The length of a copying interval, in microseconds.
+pub type Interval = Int where 1 <= it <= max_time
+
+// Bits per second.
+pub type Speed = Int where it >= 1
+
+pub type ByteCount = Int where it >= 0
