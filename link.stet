@@ -1,0 +1,78 @@
+// One candidate link. It sends whole batches in order at a steady speed, each once its interval has
+// ended.
+
+import ./changes { Batch }
+import ./queue { Queue }
+import ./units { ByteCount, Speed, second }
+
+// How a link did over one period, which is usually a day.
+pub data LinkReport {
+  bits_per_second: Int,
+  carried_bytes: Int,  // Unsent when the period began.
+  sent_bytes: Int,
+  unsent_bytes: Int,  // This includes the changes of an interval that's still open.
+  worst: Peak,
+}
+
+// The greatest age of a write that the remote copy lacked, and when it first got that old. Both are
+// 0 if the copy lacked nothing.
+pub data Peak { lag: Int = 0, at: Int = 0 }
+
+pub type Link {
+  pub readonly speed: Speed,
+  pub readonly next: Size = 0,  // The first batch that hasn't wholly arrived.
+  free_at: Int = 0,             // When the batch before that one arrived.
+  delivered: ByteCount = 0,     // The bytes in the batches that have arrived.
+
+  // These are as of the last report.
+  sent: ByteCount = 0,
+  unsent: ByteCount = 0,
+}
+
+// Sending a byte takes this many microseconds at one bit per second.
+const byte_time = 8 * second
+
+pub fn Link.new(speed: Speed) -> Link { Link { speed } }
+
+// Runs the link from its last report to `until`.
+pub fn Link.run(edit self, queue: Queue, until: Int) -> LinkReport {
+  var worst = Peak {}, partly_sent = 0
+  while @next < queue.end() {
+    batch = queue.batch(@next)
+    start = max(@free_at, batch.cut)
+    arrival = start + send_time(batch.bytes, @speed)
+    at = Int(min(arrival, i128(until)))
+    if at - batch.first_write > worst.lag { worst = Peak { lag: at - batch.first_write, at } }
+
+    // The batches behind this one have younger writes, so they can't be the worst yet.
+    if arrival > until {
+      if start < until { partly_sent = Int(capacity(until - start, @speed)) }
+      break
+    }
+
+    @next += 1
+    @free_at = at
+    @delivered += batch.bytes
+  }
+
+  sent = @delivered + partly_sent
+  report = LinkReport {
+    bits_per_second: @speed,
+    carried_bytes: @unsent,
+    sent_bytes: sent - @sent,
+    unsent_bytes: queue.total_bytes - sent,
+    worst,
+  }
+
+  @sent = sent
+  @unsent = report.unsent_bytes
+  report
+}
+
+// The microseconds that it takes to send some bytes, rounded up.
+fn send_time(bytes: ByteCount, speed: Speed) -> i128 {
+  (i128(bytes) * byte_time + speed - 1) / speed
+}
+
+// The whole bytes that can be sent in some microseconds.
+fn capacity(time: Int, speed: Speed) -> i128 { i128(time) * speed / byte_time }

@@ -1,0 +1,36 @@
+// The batches of one candidate interval, numbered from 0. All of its links read the same queue,
+// each from its own position.
+
+import ./changes { Batch }
+import ./units { ByteCount }
+
+pub type Queue {
+  kept: List<Batch> = [],
+  dropped: Size = 0,
+  pub readonly total_bytes: ByteCount = 0,  // This includes the batches that were dropped.
+}
+
+pub fn Queue.new() -> Queue { Queue {} }
+
+// The number that the next batch will get.
+pub fn Queue.end(self) -> Int { @dropped + @kept.size }
+
+pub fn Queue.batch(self, number: Int) -> Batch { @kept[number - @dropped] }
+
+// Adds a batch. A report counts an interval that's still open as far as it has got, so this
+// replaces an earlier version of the same batch.
+pub fn Queue.put(edit self, batch: Batch) {
+  if @kept.last() is some(last) and last.cut == batch.cut {
+    @total_bytes -= last.bytes
+    _ = @kept.pop()
+  }
+
+  @total_bytes += batch.bytes
+  @kept.push(batch)
+}
+
+// Frees the batches that every link has delivered.
+pub fn Queue.drop_before(edit self, number: Int) {
+  @kept.remove_range(0, number - @dropped)
+  @dropped = number
+}
