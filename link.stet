@@ -1,9 +1,10 @@
 // One candidate link. It sends whole batches in order at a steady speed, each once its interval has
 // ended.
 
+import ./bursts { Burst, Pileup }
 import ./changes { Batch }
 import ./queue { Queue }
-import ./units { ByteCount, Speed, second }
+import ./units { ByteCount, Interval, Speed, second }
 
 // How a link did over one period, which is usually a day.
 pub data LinkReport {
@@ -14,15 +15,16 @@ pub data LinkReport {
   worst: Peak,
 }
 
-// The greatest age of a write that the remote copy lacked, and when it first got that old. Both are
-// 0 if the copy lacked nothing.
-pub data Peak { lag: Int = 0, at: Int = 0 }
+// The greatest age of a write that the remote copy lacked, when it first got that old, and the
+// bursts responsible. If the copy lacked nothing, the times are 0 and there are no bursts.
+pub data Peak { lag: Int = 0, at: Int = 0, bursts: List<Burst> = [] }
 
 pub type Link {
   pub readonly speed: Speed,
   pub readonly next: Size = 0,  // The first batch that hasn't wholly arrived.
   free_at: Int = 0,             // When the batch before that one arrived.
   delivered: ByteCount = 0,     // The bytes in the batches that have arrived.
+  pileup: Pileup,               // This too covers only the batches that have arrived.
 
   // These are as of the last report.
   sent: ByteCount = 0,
@@ -32,7 +34,9 @@ pub type Link {
 // Sending a byte takes this many microseconds at one bit per second.
 const byte_time = 8 * second
 
-pub fn Link.new(speed: Speed) -> Link { Link { speed } }
+pub fn Link.new(speed: Speed, interval: Interval, max_bursts: Size) -> Link {
+  Link { speed, pileup: Pileup.new(interval, capacity(interval, speed), max_bursts) }
+}
 
 // Runs the link from its last report to `until`.
 pub fn Link.run(edit self, queue: Queue, until: Int) -> LinkReport {
@@ -42,7 +46,11 @@ pub fn Link.run(edit self, queue: Queue, until: Int) -> LinkReport {
     start = max(@free_at, batch.cut)
     arrival = start + send_time(batch.bytes, @speed)
     at = Int(min(arrival, i128(until)))
-    if at - batch.first_write > worst.lag { worst = Peak { lag: at - batch.first_write, at } }
+    lag = at - batch.first_write
+    has_waited = start > batch.cut
+    if lag > worst.lag {
+      worst = Peak { lag, at, bursts: @pileup.largest_with(batch, has_waited) }
+    }
 
     // The batches behind this one have younger writes, so they can't be the worst yet.
     if arrival > until {
@@ -53,6 +61,7 @@ pub fn Link.run(edit self, queue: Queue, until: Int) -> LinkReport {
     @next += 1
     @free_at = at
     @delivered += batch.bytes
+    @pileup.add(batch, has_waited)
   }
 
   sent = @delivered + partly_sent
