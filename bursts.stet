@@ -16,13 +16,13 @@ pub data Burst {
 pub type Pileup {
   interval: Interval,
   capacity: i128,  // The bytes that the link can send in one interval.
-  max_bursts: Size,
+  max_bursts: Int,
   earlier: List<Burst> = [],  // Only the largest are kept, largest first.
   latest: Burst? = none,      // This one may still grow.
   latest_cut: Int = 0,
 }
 
-pub fn Pileup.new(interval: Interval, capacity: i128, max_bursts: Size) -> Pileup {
+pub fn Pileup.new(interval: Interval, capacity: i128, max_bursts: Int) -> Pileup {
   Pileup { interval, capacity, max_bursts }
 }
 
@@ -67,6 +67,6 @@ fn Pileup.largest(self) -> List<Burst> {
     bursts.insert(bursts.count(burst => burst.excess_bytes >= latest.excess_bytes), latest)
   }
 
-  bursts.truncate(@max_bursts)
+  if bursts.size > @max_bursts { _ = bursts.pop() }
   bursts
 }

@@ -34,7 +34,7 @@ pub type Link {
 // Sending a byte takes this many microseconds at one bit per second.
 const byte_time = 8 * second
 
-pub fn Link.new(speed: Speed, interval: Interval, max_bursts: Size) -> Link {
+pub fn Link.new(speed: Speed, interval: Interval, max_bursts: Int) -> Link {
   Link { speed, pileup: Pileup.new(interval, capacity(interval, speed), max_bursts) }
 }
 

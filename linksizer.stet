@@ -1,1 +1,122 @@
 // Shows how far behind a remote copy of some disks would fall, at several link speeds.
+//
+// A time is a count of microseconds since 1970 in UTC, and a length of time is in microseconds too.
+
+import ./byte_set { Extent }
+import ./config { BadConfig, Config }
+import ./schedule { Comparison, Schedule }
+import ./units { ByteCount, Interval, Speed, Time, day }
+
+// `disk` is any number that the agent chooses. `offset` and `length` are in bytes.
+pub data Write { time: Int, disk: Int, offset: Int, length: Int }
+
+// The report for one day, with a comparison for each interval, in the order of the config.
+pub data Day {
+  start: Int,
+  end: Int,
+  written_bytes: Int,  // Every write counts in full here.
+  comparisons: List<Comparison>,
+}
+
+pub type Reason = bad_time | out_of_order | gap_too_long | bad_range | too_many_bytes
+
+// `index` is the position of the first write that's at fault.
+pub data Refusal { index: Int, reason: Reason }
+
+pub type Sizer {
+  schedules: List<Schedule>,
+  max_gap: Int,
+  now: Time,  // The latest time that the agent has given.
+  day_start: Int,
+  midnight: Int,  // When the current day will end.
+  written_today: ByteCount = 0,
+
+  // Every other count of bytes is at most this one, so none can overflow if it doesn't.
+  written_ever: ByteCount = 0,
+}
+
+export fn Sizer.new(config: Config) -> Sizer fails BadConfig {
+  config.check()
+  origin = config.first_midnight()
+  speeds = config.bits_per_second.map(speed => Speed(speed))
+  Sizer {
+    schedules: config.intervals.map(
+      n => Schedule.new(Interval(n), origin, speeds, config.max_bursts)
+    ),
+    max_gap: config.max_gap,
+    now: config.start,
+    day_start: config.start,
+    midnight: origin + day,
+  }
+}
+
+// Takes writes in order of time, and returns the days that ended at or before the last of them. If
+// one is refused, none are taken.
+export fn Sizer.push(edit self, writes: [Write]) -> List<Day> fails Refusal {
+  claim if fails { identical(self, old self) }
+
+  @check(writes)
+  var days = List<Day>()
+  for write in writes {
+    @move_to(write.time, edit days)
+    if write.length > 0 { @record(write) }
+  }
+
+  days
+}
+
+// Says that every write before `time` has been pushed, and returns the days that ended by then. A
+// day is then reported on time even if the disks are quiet.
+export fn Sizer.advance(edit self, time: Int) -> List<Day> fails Reason {
+  claim if fails { identical(self, old self) }
+
+  if time_fault(time, @now, @max_gap) is some(reason) { fail reason }
+  var days = List<Day>()
+  @move_to(time, edit days)
+  days
+}
+
+fn Sizer.check(self, writes: [Write]) fails Refusal {
+  var previous = Int(@now), written = Int(@written_ever)
+  for index, write in writes {
+    if time_fault(write.time, previous, @max_gap) is some(reason) { fail Refusal { index, reason } }
+    if not write.has_valid_range() { fail Refusal { index, reason: :bad_range } }
+    written = written.checked_add(write.length) else fail Refusal { index, reason: :too_many_bytes }
+    previous = write.time
+  }
+}
+
+fn time_fault(time: Int, previous: Int, max_gap: Int) -> Reason? {
+  if Time.of(time) is none { return :bad_time }
+  if time < previous { return :out_of_order }
+  if time - previous > max_gap { :gap_too_long } else { none }
+}
+
+fn Write.has_valid_range(self) -> Bool {
+  @offset >= 0 and 0 <= @length <= Int.max_value() - @offset
+}
+
+fn Sizer.record(edit self, write: Write) {
+  extent = Extent { start: write.offset, end: write.offset + write.length }
+  for edit schedule in @schedules { schedule.add(@now, write.disk, extent) }
+  @written_today += write.length
+  @written_ever += write.length
+}
+
+fn Sizer.move_to(edit self, time: Time, edit days: List<Day>) {
+  while @midnight <= time {
+    days.push(@end_day(@midnight))
+    @midnight += day
+  }
+
+  @now = time
+}
+
+fn Sizer.end_day(edit self, end: Int) -> Day {
+  var comparisons = List<Comparison>()
+  for edit schedule in @schedules { comparisons.push(schedule.report(end)) }
+  report = Day { start: @day_start, end, written_bytes: @written_today, comparisons }
+  @day_start = end
+  @written_today = 0
+  report
+}

@@ -22,12 +22,7 @@ pub type Schedule {
   links: List<Link>,
 }
 
-pub fn Schedule.new(
-  interval: Interval,
-  origin: Int,
-  speeds: [Speed],
-  max_bursts: Size,
-) -> Schedule {
+pub fn Schedule.new(interval: Interval, origin: Int, speeds: [Speed], max_bursts: Int) -> Schedule {
   links = speeds.map(speed => Link.new(speed, interval, max_bursts))
   Schedule { interval, origin, queue: Queue.new(), links }
 }

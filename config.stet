@@ -1,0 +1,33 @@
+// What a study compares. Times and lengths of time are in microseconds.
+
+import ./units { Interval, Speed, Time, day }
+
+pub data Config {
+  start: Int,           // When the agent began to watch, counted from 1970 in UTC.
+  utc_offset: Int = 0,  // How far local time is ahead of UTC. It decides when midnight is.
+  intervals: List<Int>,
+  bits_per_second: List<Int>,
+  max_bursts: Int = default_max_bursts,  // The most bursts to name for one lag.
+
+  // The furthest that time may jump in one step. Without this, one wild timestamp would produce
+  // centuries of reports, and every true write after it would be refused as out of order.
+  max_gap: Int = default_max_gap,
+}
+
+export const default_max_bursts = 3
+export const default_max_gap = 366 * day
+
+// The setting that's out of range.
+pub type BadConfig = start | utc_offset | intervals | speeds | max_bursts | max_gap
+
+pub fn Config.check(self) fails BadConfig {
+  if Time.of(@start) is none { fail :start }
+  if not -day < @utc_offset < day { fail :utc_offset }
+  if @intervals.is_empty() or @intervals.any(n => Interval.of(n) is none) { fail :intervals }
+  if @bits_per_second.is_empty() or @bits_per_second.any(n => Speed.of(n) is none) { fail :speeds }
+  if @max_bursts < 1 { fail :max_bursts }
+  if @max_gap < 1 { fail :max_gap }
+}
+
+// The local midnight that begins the first day.
+pub fn Config.first_midnight(self) -> Int { @start - (@start + @utc_offset).floor_mod(day) }

@@ -1,0 +1,81 @@
+import ./units { hour, max_time, second }
+
+const minute = 60 * second
+
+// It copies every hour, over links that send 1 and 1,000 bytes a second.
+fn hourly() -> Config {
+  Config { start: 0, intervals: [hour], bits_per_second: [8, 8000] }
+}
+
+fn write_at(time: Int, length: Int = 1000, offset: Int = 0) -> Write {
+  Write { time, disk: 0, offset, length }
+}
+
+test "a byte that's overwritten many times in an interval is sent once" {
+  var sizer = Sizer.new(Config { ..hourly(), intervals: [minute, hour] })
+  expect sizer.push(List.filled_by(3600, n => write_at(n * second))).is_empty()
+  [today] = sizer.advance(day) else panic("one day has ended")
+  expect today.written_bytes == 3_600_000
+  expect today.comparisons.map(it => it.changed_bytes) == [60_000, 1000]
+  expect today.comparisons.map(it => it.links[1].sent_bytes) == [60_000, 1000]
+  expect today.comparisons.map(it => it.links[1].worst.lag) == [minute + second, hour + second]
+}
+
+test "unsent work carries across midnight, through a day with no writes" {
+  var sizer = Sizer.new(hourly())
+  _ = sizer.push([write_at(22 * hour, 100_000)])
+  slow = sizer.advance(4 * day).map(it => it.comparisons[0].links[0])
+  expect slow.map(it => it.carried_bytes) == [0, 96_400, 10_000, 0]
+  expect slow.map(it => it.sent_bytes) == [3600, 86_400, 10_000, 0]
+  expect slow.map(it => it.unsent_bytes) == [96_400, 10_000, 0, 0]
+  expect slow.map(it => it.worst.lag) == [2 * hour, 26 * hour, hour + 100_000 * second, 0]
+  expect slow.map(it => it.worst.bursts.sum(burst => burst.bytes)) == [100_000, 100_000, 100_000, 0]
+}
+
+test "a day ends at local midnight, and a write at midnight is in the next" {
+  var sizer = Sizer.new(Config { ..hourly(), start: 10 * hour, utc_offset: 2 * hour })
+  expect sizer.push([write_at(22 * hour - 1, 5)]).is_empty()
+  days = sizer.push([write_at(22 * hour, 7), write_at(46 * hour, 9)])
+  expect days.map(it => (it.start / hour, it.end / hour, it.written_bytes))
+    == [(10, 22, 5), (22, 46, 7)]
+}
+
+test "an empty write moves time on, and starts no lag" {
+  var sizer = Sizer.new(hourly())
+  [today] = sizer.push([write_at(0, 0), write_at(day, 0)]) else panic("one day has ended")
+  expect today.comparisons[0].links[0].worst.lag == 0
+}
+
+test "one bad write refuses the whole push" {
+  max = Int.max_value()
+  (bad, reason) = each(
+    (write_at(-1), Reason.bad_time),
+    (write_at(max_time), Reason.bad_time),
+    (write_at(day - 1), Reason.out_of_order),
+    (write_at(367 * day + 1), Reason.gap_too_long),
+    (write_at(day, -1), Reason.bad_range),
+    (write_at(day, 1, -1), Reason.bad_range),
+    (write_at(day, 1, max), Reason.bad_range),
+    (write_at(day, max - 1999), Reason.too_many_bytes),
+  )
+
+  var sizer = Sizer.new(hourly())
+  _ = sizer.push([write_at(0)])
+  _ = sizer.push([write_at(day), bad]) catch refusal {
+    expect refusal == Refusal { index: 1, reason }
+    expect sizer.advance(2 * day).map(it => it.written_bytes) == [1000, 0]
+    return
+  }
+
+  panic("the push was accepted")
+}
+
+test "time can't go back, or jump further than the longest gap" {
+  var sizer = Sizer.new(Config { ..hourly(), start: hour, max_gap: day })
+  expect sizer.push([write_at(hour - 1)]) fails Refusal { index: 0, reason: :out_of_order }
+  expect sizer.advance(25 * hour + 1) fails :gap_too_long
+  expect sizer.advance(25 * hour).size == 1
+  expect sizer.advance(25 * hour - 1) fails :out_of_order
+}
+
+expect Sizer.new(Config { ..hourly(), intervals: [0] }) fails :intervals
