@@ -19,6 +19,18 @@ pub data LinkReport {
 // bursts responsible. If the copy lacked nothing, the times are 0 and there are no bursts.
 pub data Peak { lag: Int = 0, at: Int = 0, bursts: List<Burst> = [] }
 
+// What a link still had to do at the final flush, and how that would go if nothing more were
+// written.
+pub data Leftover {
+  bits_per_second: Int,
+  unsent_bytes: Int,
+
+  // This is none if the work would outlast the largest time, in some 290,000 years. The worst lag
+  // is then only as of that time.
+  drain_time: Int?,
+  worst: Peak,
+}
+
 pub type Link {
   pub readonly speed: Speed,
   pub readonly next: Size = 0,  // The first batch that hasn't wholly arrived.
@@ -76,6 +88,17 @@ pub fn Link.run(edit self, queue: Queue, until: Int) -> LinkReport {
   @sent = sent
   @unsent = report.unsent_bytes
   report
+}
+
+// Runs the link until it has sent everything. Its last report must have been at `now`.
+pub fn Link.drain(edit self, queue: Queue, now: Int) -> Leftover {
+  report = @run(queue, Int.max_value())
+  Leftover {
+    bits_per_second: @speed,
+    unsent_bytes: report.carried_bytes,
+    drain_time: if report.unsent_bytes == 0 { max(@free_at - now, 0) } else { none },
+    worst: report.worst,
+  }
 }
 
 // The microseconds that it takes to send some bytes, rounded up.

@@ -4,7 +4,7 @@
 
 import ./byte_set { Extent }
 import ./config { BadConfig, Config }
-import ./schedule { Comparison, Schedule }
+import ./schedule { Backlog, Comparison, Schedule }
 import ./units { ByteCount, Interval, Speed, Time, day }
 
 // `disk` is any number that the agent chooses. `offset` and `length` are in bytes.
@@ -18,12 +18,18 @@ pub data Day {
   comparisons: List<Comparison>,
 }
 
+pub data Final {
+  end: Int,
+  last_day: Day?,  // The unfinished day. It's none if it has had neither time nor writes.
+  backlogs: List<Backlog>,
+}
+
 pub type Reason = bad_time | out_of_order | gap_too_long | bad_range | too_many_bytes
 
 // `index` is the position of the first write that's at fault.
 pub data Refusal { index: Int, reason: Reason }
 
-pub type Sizer {
+pub unique type Sizer {
   schedules: List<Schedule>,
   max_gap: Int,
   now: Time,  // The latest time that the agent has given.
@@ -74,6 +80,17 @@ export fn Sizer.advance(edit self, time: Int) -> List<Day> fails Reason {
   var days = List<Day>()
   @move_to(time, edit days)
   days
+}
+
+// Ends the study at the latest time that was pushed or advanced to, and reports what's still
+// unsent.
+export fn Sizer.flush(take self) -> Final {
+  end = @now
+  last_day = @end_day(end)
+  is_empty = last_day.start == end and last_day.written_bytes == 0
+  var backlogs = List<Backlog>()
+  for edit schedule in @schedules { backlogs.push(schedule.drain(end)) }
+  Final { end, last_day: if is_empty { none } else { last_day }, backlogs }
 }
 
 fn Sizer.check(self, writes: [Write]) fails Refusal {

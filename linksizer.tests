@@ -78,4 +78,50 @@ test "time can't go back, or jump further than the longest gap" {
   expect sizer.advance(25 * hour - 1) fails :out_of_order
 }
 
+test "the final flush reports the unfinished day, and what's unsent" {
+  var sizer = Sizer.new(hourly())
+  _ = sizer.push([write_at(22 * hour, 100_000), write_at(25 * hour + minute, 2000)])
+  final = sizer.flush()
+  today = final.last_day else panic("the day has begun")
+  expect (today.start, today.end, final.end) == (day, 25 * hour + minute, 25 * hour + minute)
+  expect today.comparisons[0].links.map(it => it.unsent_bytes) == [94_740, 2000]
+  links = final.backlogs[0].links
+  expect links.map(it => it.unsent_bytes) == [94_740, 2000]
+  expect links[0].drain_time == 94_740 * second and links[1].drain_time == 59 * minute + 2 * second
+  expect links.map(it => it.worst.lag) == [hour + 100_000 * second, 59 * minute + 2 * second]
+}
+
+test "a flush at midnight has no last day, unless something was written then" {
+  length = each(0, 1)
+  var sizer = Sizer.new(hourly())
+  _ = sizer.push([write_at(day - 1), write_at(day, length)])
+  final = sizer.flush()
+  expect (final.last_day is none) == (length == 0)
+  expect final.backlogs[0].links.map(it => it.unsent_bytes) == [1000 + length, 1000 + length]
+}
+
+test "a study with no writes leaves nothing" {
+  links = Sizer.new(hourly()).flush().backlogs[0].links
+  expect links.size == 2
+  expect links.all(it => it.unsent_bytes == 0 and it.drain_time == 0 and it.worst.lag == 0)
+}
+
+test "the most extreme study is reported, with no drain time for a link that would never finish" {
+  max = Int.max_value()
+  var sizer = Sizer.new(Config {
+    start: max_time - 2 * day,
+    utc_offset: each(1 - day, day - 1),
+    intervals: [each(1, max_time)],
+    bits_per_second: [1, max],
+    max_bursts: max,
+    max_gap: max,
+  })
+
+  _ = sizer.push([write_at(max_time - 1, max)])
+  links = sizer.flush().backlogs[0].links
+  expect links.map(it => it.unsent_bytes) == [max, max]
+  expect links.map(it => it.drain_time is none) == [true, false]
+  expect links[0].worst.at == max
+}
+
 expect Sizer.new(Config { ..hourly(), intervals: [0] }) fails :intervals

@@ -2,7 +2,7 @@
 
 import ./byte_set { Extent }
 import ./changes { Changes }
-import ./link { Link, LinkReport }
+import ./link { Leftover, Link, LinkReport }
 import ./queue { Queue }
 import ./units { Interval, Speed, Time }
 
@@ -12,6 +12,9 @@ pub data Comparison {
   changed_bytes: Int,  // What's left to send of the period's writes, once overwrites are merged.
   links: List<LinkReport>,
 }
+
+// What each link still had to do at the final flush, for one interval.
+pub data Backlog { interval: Int, links: List<Leftover> }
 
 pub type Schedule {
   interval: Interval,
@@ -60,4 +63,12 @@ pub fn Schedule.report(edit self, until: Int) -> Comparison {
   changed_bytes = @queue.total_bytes - @reported_bytes
   @reported_bytes = @queue.total_bytes
   Comparison { interval: @interval, changed_bytes, links }
+}
+
+// Ends the study, whose last report must have been at `now`. An open interval still runs to its
+// usual end, since cutting it short would make its lag look better than it would be.
+pub fn Schedule.drain(edit self, now: Int) -> Backlog {
+  var links = List<Leftover>()
+  for edit link in @links { links.push(link.drain(@queue, now)) }
+  Backlog { interval: @interval, links }
 }
