@@ -1,0 +1,3 @@
+module linksizer
+
+go 1.24

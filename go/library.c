@@ -1,0 +1,2 @@
+#include "lib/linksizer_rt.c"
+#include "lib/linksizer_try.c"

@@ -1,0 +1,136 @@
+package linksizer
+
+// #include "lib/linksizer.h"
+import "C"
+
+import (
+	"math"
+	"time"
+	"unsafe"
+)
+
+// Forever stands for a lag or a drain time that's too long for a time.Duration, about 292 years.
+const Forever = time.Duration(math.MaxInt64)
+
+// A Day runs from midnight to midnight, except that the first and last may be shorter.
+type Day struct {
+	Start, End   time.Time
+	WrittenBytes int64        // Every write counts in full here.
+	Comparisons  []Comparison // One for each of Config.Intervals, in order.
+}
+
+// A Comparison shows how each link did in one day, with one copying interval.
+type Comparison struct {
+	Interval     time.Duration
+	ChangedBytes int64  // What's left of WrittenBytes once overwrites are merged.
+	Links        []Link // One for each of Config.BitsPerSecond, in order.
+}
+
+// A Link is one speed's day. CarriedBytes + ChangedBytes is always SentBytes + UnsentBytes.
+type Link struct {
+	BitsPerSecond int64
+	CarriedBytes  int64 // Unsent when the day began.
+	SentBytes     int64
+	UnsentBytes   int64 // This includes the changes of an interval that's still open.
+	Worst         Peak
+}
+
+// A Peak is the greatest age of a write that the remote copy lacked. It's zero if there was none.
+type Peak struct {
+	Lag    time.Duration
+	At     time.Time
+	Bursts []Burst // The bursts responsible, with the most excess first.
+}
+
+// A Burst is a run of adjacent intervals that each changed more than the link can send in one
+// interval. Where the link kept up, it's just the interval that was being copied, with no excess.
+type Burst struct {
+	FirstWrite, LastWrite time.Time
+	Bytes                 int64
+	ExcessBytes           int64 // What the link couldn't send at the pace that it was written.
+}
+
+// Final is the report of the final flush.
+type Final struct {
+	End      time.Time
+	LastDay  *Day      // The unfinished day, or nil if it has had neither time nor writes.
+	Backlogs []Backlog // One for each of Config.Intervals, in order.
+}
+
+// A Backlog is what each link still had to do at the end, with one copying interval.
+type Backlog struct {
+	Interval time.Duration
+	Links    []Leftover // One for each of Config.BitsPerSecond, in order.
+}
+
+// A Leftover is one link's unsent work, and how sending it would go if nothing more were written.
+type Leftover struct {
+	BitsPerSecond int64
+	UnsentBytes   int64
+	DrainTime     time.Duration
+	Worst         Peak
+}
+
+// A zone converts the library's reports, giving their times in the study's own offset from UTC.
+type zone struct{ location *time.Location }
+
+func (z zone) day(d C.linksizer_Day) Day {
+	return Day{z.time(d.start), z.time(d.end), int64(d.written_bytes), convert(d.comparisons.data, d.comparisons.size, z.comparison)}
+}
+
+func (z zone) comparison(c C.linksizer_Comparison) Comparison {
+	return Comparison{duration(c.interval), int64(c.changed_bytes), convert(c.links.data, c.links.size, z.link)}
+}
+
+func (z zone) link(l C.linksizer_LinkReport) Link {
+	return Link{int64(l.bits_per_second), int64(l.carried_bytes), int64(l.sent_bytes), int64(l.unsent_bytes), z.peak(l.worst)}
+}
+
+func (z zone) peak(p C.linksizer_Peak) Peak {
+	if p.lag == 0 {
+		return Peak{}
+	}
+	return Peak{duration(p.lag), z.time(p.at), convert(p.bursts.data, p.bursts.size, z.burst)}
+}
+
+func (z zone) burst(b C.linksizer_Burst) Burst {
+	return Burst{z.time(b.first_write), z.time(b.last_write), int64(b.bytes), int64(b.excess_bytes)}
+}
+
+func (z zone) final(f C.linksizer_Final) Final {
+	final := Final{End: z.time(f.end), Backlogs: convert(f.backlogs.data, f.backlogs.size, z.backlog)}
+	if f.last_day.is_some {
+		day := z.day(f.last_day.value)
+		final.LastDay = &day
+	}
+	return final
+}
+
+func (z zone) backlog(b C.linksizer_Backlog) Backlog {
+	return Backlog{duration(b.interval), convert(b.links.data, b.links.size, z.leftover)}
+}
+
+func (z zone) leftover(l C.linksizer_Leftover) Leftover {
+	drainTime := Forever
+	if l.drain_time.is_some {
+		drainTime = duration(l.drain_time.value)
+	}
+	return Leftover{int64(l.bits_per_second), int64(l.unsent_bytes), drainTime, z.peak(l.worst)}
+}
+
+func (z zone) time(micros C.int64_t) time.Time { return time.UnixMicro(int64(micros)).In(z.location) }
+
+func duration(micros C.int64_t) time.Duration {
+	if int64(micros) > Forever.Microseconds() {
+		return Forever
+	}
+	return time.Duration(micros) * time.Microsecond
+}
+
+func convert[From, To any](data *From, size C.size_t, f func(From) To) []To {
+	var items []To
+	for _, item := range unsafe.Slice(data, size) {
+		items = append(items, f(item))
+	}
+	return items
+}
