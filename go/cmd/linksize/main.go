@@ -1,0 +1,142 @@
+// Linksize reads a trace of disk writes from standard input, and compares links for each day.
+//
+// Each line is "time,disk,offset,length", with the time in RFC 3339. The study starts at the first
+// write, and that time's offset from UTC decides when midnight is.
+package main
+
+import (
+	"bufio"
+	"encoding/csv"
+	"errors"
+	"flag"
+	"fmt"
+	"io"
+	"math/big"
+	"os"
+	"strconv"
+	"strings"
+	"time"
+
+	"linksizer"
+)
+
+func main() { os.Exit(run(os.Args[1:], os.Stdin, os.Stdout, os.Stderr)) }
+
+func run(args []string, in io.Reader, out, errOut io.Writer) int {
+	var config linksizer.Config
+	flags := flag.NewFlagSet("linksize", flag.ContinueOnError)
+	flags.SetOutput(errOut)
+	intervals := flags.String("intervals", "5m,1h", "the copying intervals to compare")
+	speeds := flags.String("mbps", "10,100,1000", "the link speeds to compare, in megabits per second")
+	flags.IntVar(&config.MaxBursts, "bursts", 0, "the most bursts to name for one lag (default 3)")
+	flags.DurationVar(&config.MaxGap, "max-gap", 0, "the MaxGap between two writes (default 366 days)")
+	if flags.Parse(args) != nil {
+		return 2
+	}
+
+	var intervalsErr, speedsErr, argsErr error
+	config.Intervals, intervalsErr = parseList(*intervals, time.ParseDuration)
+	config.BitsPerSecond, speedsErr = parseList(*speeds, parseMegabits)
+	if flags.NArg() > 0 {
+		argsErr = errors.New("the trace is read from standard input, as in: linksize < trace.csv")
+	}
+	if err := errors.Join(intervalsErr, speedsErr, argsErr); err != nil {
+		fmt.Fprintln(errOut, "linksize:", err)
+		return 2
+	}
+
+	if err := study(config, in, bufio.NewWriter(out)); err != nil {
+		fmt.Fprintln(errOut, "linksize:", err)
+		if errors.Is(err, linksizer.ErrConfig) {
+			return 2
+		}
+		return 1
+	}
+	return 0
+}
+
+func study(config linksizer.Config, in io.Reader, out *bufio.Writer) error {
+	trace := csv.NewReader(in)
+	trace.FieldsPerRecord, trace.Comment, trace.ReuseRecord = 4, '#', true
+	write, err := readWrite(trace)
+	if err == io.EOF {
+		return errors.New("the trace has no writes")
+	} else if err != nil {
+		return err
+	}
+
+	config.Start = write.Time
+	sizer, err := linksizer.New(config)
+	if err != nil {
+		return err
+	}
+	defer sizer.Close()
+
+	report := printer{out, map[candidate]linksizer.Peak{}}
+	for ; err != io.EOF; write, err = readWrite(trace) {
+		if err != nil {
+			return err
+		}
+		days, err := sizer.Push(write)
+		if refused := (*linksizer.WriteError)(nil); errors.As(err, &refused) {
+			return onLine(trace, refused.Err)
+		} else if err != nil {
+			return err
+		}
+		for _, day := range days {
+			report.day(day)
+		}
+		if err := out.Flush(); err != nil {
+			return err
+		}
+	}
+
+	final, err := sizer.Flush()
+	if err != nil {
+		return err
+	}
+	report.final(final)
+	return out.Flush()
+}
+
+func readWrite(trace *csv.Reader) (write linksizer.Write, err error) {
+	fields, err := trace.Read()
+	if err != nil {
+		return write, err
+	}
+	if write.Time, err = time.Parse(time.RFC3339, fields[0]); err != nil {
+		return write, onLine(trace, err)
+	}
+	for i, number := range []*int64{&write.Disk, &write.Offset, &write.Length} {
+		if *number, err = strconv.ParseInt(fields[i+1], 10, 64); err != nil {
+			return write, onLine(trace, fmt.Errorf("%q isn't a whole number that fits in 64 bits", fields[i+1]))
+		}
+	}
+	return write, nil
+}
+
+func onLine(trace *csv.Reader, err error) error {
+	line, _ := trace.FieldPos(0)
+	return fmt.Errorf("line %d: %w", line, err)
+}
+
+func parseList[T any](text string, parse func(string) (T, error)) ([]T, error) {
+	var items []T
+	for _, word := range strings.Split(text, ",") {
+		item, err := parse(word)
+		if err != nil {
+			return nil, err
+		}
+		items = append(items, item)
+	}
+	return items, nil
+}
+
+// parseMegabits returns bits, exactly.
+func parseMegabits(text string) (int64, error) {
+	bits, ok := new(big.Rat).SetString(text + "e6")
+	if !ok || !bits.IsInt() || !bits.Num().IsInt64() {
+		return 0, fmt.Errorf("%q isn't a speed in megabits per second", text)
+	}
+	return bits.Num().Int64(), nil
+}

@@ -1,0 +1,51 @@
+package main
+
+import (
+	"os"
+	"strings"
+	"testing"
+)
+
+func TestTheSampleTrace(t *testing.T) {
+	trace, err := os.Open("testdata/trace.csv")
+	if err != nil {
+		t.Fatal(err)
+	}
+	defer trace.Close()
+	want, err := os.ReadFile("testdata/report.txt")
+	if err != nil {
+		t.Fatal(err)
+	}
+
+	var out strings.Builder
+	if code := run([]string{"-mbps", "50,1000"}, trace, &out, &out); code != 0 || out.String() != string(want) {
+		t.Errorf("exit %d, with:\n%s", code, &out)
+	}
+}
+
+func TestMistakesAreExplained(t *testing.T) {
+	const good = "2027-01-04T09:00:00Z,1,0,10\n"
+	for _, c := range []struct {
+		args, trace string
+		code        int
+		message     string
+	}{
+		{"", "", 1, "the trace has no writes"},
+		{"", good + "2027-01-04T08:00:00Z,1,0,10\n", 1, "line 2: the time is before"},
+		{"", good + "# a comment\n2027-01-04T09:00:00Z,1,0,ten\n", 1, `line 3: "ten" isn't a whole number`},
+		{"", good + "noon,1,0,10\n", 1, "line 2: parsing time"},
+		{"", good + "2027-01-04T09:00:00Z,1,0\n", 1, "line 2: wrong number of fields"},
+		{"-max-gap 1h", good + "2027-01-04T11:00:00Z,1,0,10\n", 1, "line 2: the time jumps"},
+		{"-mbps fast", good, 2, `"fast" isn't a speed`},
+		{"-mbps 0.0000001", good, 2, "isn't a speed"},
+		{"-mbps 0", good, 2, "BitsPerSecond"},
+		{"-intervals 5", good, 2, "missing unit"},
+		{"trace.csv", good, 2, "standard input"},
+	} {
+		var out, errOut strings.Builder
+		code := run(strings.Fields(c.args), strings.NewReader(c.trace), &out, &errOut)
+		if code != c.code || out.Len() > 0 || !strings.Contains(errOut.String(), c.message) {
+			t.Errorf("%+v: exit %d, with %q and %q", c, code, &out, &errOut)
+		}
+	}
+}
