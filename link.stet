@@ -3,6 +3,10 @@
 
 import ./bursts { Burst, Pileup }
 import ./changes { Batch }
+import ./lag {
+  are_in_order, arrival_of, later_batches_are_no_worse, no_lag_after_arrival, time_to_send,
+  worst_lag,
+}
 import ./queue { Queue }
 import ./units { ByteCount, Interval, Speed, second }
 
@@ -38,9 +42,10 @@ pub type Link {
   delivered: ByteCount = 0,     // The bytes in the batches that have arrived.
   pileup: Pileup,               // This too covers only the batches that have arrived.
 
-  // These are as of the last report.
-  sent: ByteCount = 0,
-  unsent: ByteCount = 0,
+  // The time of the last report, and the totals then.
+  pub readonly now: Int = 0,
+  pub readonly sent: ByteCount = 0,
+  pub readonly unsent: ByteCount = 0,
 }
 
 // Sending a byte takes this many microseconds at one bit per second.
@@ -50,10 +55,30 @@ pub fn Link.new(speed: Speed, interval: Interval, max_bursts: Int) -> Link {
   Link { speed, pileup: Pileup.new(interval, capacity(interval, speed), max_bursts) }
 }
 
+// The link has delivered just those of the batches that arrive by its last report.
+pub spec fn Link.follows(self, batches: [Batch]) -> Bool {
+  @next <= batches.size
+    and @free_at == arrival_of(batches[..@next], @speed)
+    and @free_at <= @now
+    and (@next == batches.size or arrival_of(batches[..@next + 1], @speed) > @now)
+}
+
 // Runs the link from its last report to `until`.
 pub fn Link.run(edit self, queue: Queue, until: Int) -> LinkReport {
+  require until >= @now
+  proved require @follows(queue.history), are_in_order(queue.history)
+  claim result.worst.lag == worst_lag(queue.history, @speed, old @now, until)
+  claim @follows(queue.history) and @now == until
+  claim result.bits_per_second == @speed and @speed == old @speed
+
   var worst = Peak {}, partly_sent = 0
+  proof no_lag_after_arrival(queue.history[..@next], @speed, @now, until)
   while @next < queue.end() {
+    invariant @next <= queue.history.size and @now == old @now and @speed == old @speed
+    invariant @free_at == arrival_of(queue.history[..@next], @speed) and @free_at <= until
+    invariant @next == queue.history.size or arrival_of(queue.history[..@next + 1], @speed) > @now
+    invariant worst.lag == worst_lag(queue.history[..@next], @speed, @now, until)
+
     batch = queue.batch(@next)
     start = max(@free_at, batch.cut)
     arrival = start + send_time(batch.bytes, @speed)
@@ -66,6 +91,7 @@ pub fn Link.run(edit self, queue: Queue, until: Int) -> LinkReport {
 
     // The batches behind this one have younger writes, so they can't be the worst yet.
     if arrival > until {
+      proof later_batches_are_no_worse(queue.history, @next, @speed, @now, until)
       if start < until { partly_sent = Int(capacity(until - start, @speed)) }
       break
     }
@@ -85,24 +111,32 @@ pub fn Link.run(edit self, queue: Queue, until: Int) -> LinkReport {
     worst,
   }
 
+  @now = until
   @sent = sent
   @unsent = report.unsent_bytes
   report
 }
 
-// Runs the link until it has sent everything. Its last report must have been at `now`.
-pub fn Link.drain(edit self, queue: Queue, now: Int) -> Leftover {
-  report = @run(queue, Int.max_value())
+// Returns what's unsent at the last report, and how sending it would go.
+pub fn Link.drain(self, queue: Queue) -> Leftover {
+  proved require @follows(queue.history), are_in_order(queue.history)
+  claim result.worst.lag == worst_lag(queue.history, @speed, @now, Int.max_value())
+  claim result.bits_per_second == @speed
+
+  var link = copy self
+  report = link.run(queue, Int.max_value())
   Leftover {
     bits_per_second: @speed,
-    unsent_bytes: report.carried_bytes,
-    drain_time: if report.unsent_bytes == 0 { max(@free_at - now, 0) } else { none },
+    unsent_bytes: @unsent,
+    drain_time: if report.unsent_bytes == 0 { max(link.free_at - @now, 0) } else { none },
     worst: report.worst,
   }
 }
 
 // The microseconds that it takes to send some bytes, rounded up.
 fn send_time(bytes: ByteCount, speed: Speed) -> i128 {
+  claim result == time_to_send(bytes, speed)
+
   (i128(bytes) * byte_time + speed - 1) / speed
 }
 

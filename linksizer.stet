@@ -24,6 +24,11 @@ pub data Final {
   backlogs: List<Backlog>,
 }
 
+// Within each of the day's comparisons, a faster link shows no worse a lag.
+spec fn Day.faster_is_no_worse(self) -> Bool {
+  every comparison in @comparisons { comparison.faster_is_no_worse() }
+}
+
 pub type Reason = bad_time | out_of_order | gap_too_long | bad_range | too_many_bytes
 
 // `index` is the position of the first write that's at fault.
@@ -59,6 +64,10 @@ export fn Sizer.new(config: Config) -> Sizer fails BadConfig {
 // Takes writes in order of time, and returns the days that ended at or before the last of them. If
 // one is refused, none are taken.
 export fn Sizer.push(edit self, writes: [Write]) -> List<Day> fails Refusal {
+  claim if succeeds {
+    every report in result { report.faster_is_no_worse() }
+  }
+
   claim if fails { identical(self, old self) }
 
   @check(writes)
@@ -74,6 +83,10 @@ export fn Sizer.push(edit self, writes: [Write]) -> List<Day> fails Refusal {
 // Says that every write before `time` has been pushed, and returns the days that ended by then. A
 // day is then reported on time even if the disks are quiet.
 export fn Sizer.advance(edit self, time: Int) -> List<Day> fails Reason {
+  claim if succeeds {
+    every report in result { report.faster_is_no_worse() }
+  }
+
   claim if fails { identical(self, old self) }
 
   if time_fault(time, @now, @max_gap) is some(reason) { fail reason }
@@ -85,11 +98,13 @@ export fn Sizer.advance(edit self, time: Int) -> List<Day> fails Reason {
 // Ends the study at the latest time that was pushed or advanced to, and reports what's still
 // unsent.
 export fn Sizer.flush(take self) -> Final {
+  claim if result.last_day is some(report) { report.faster_is_no_worse() }
+  claim every backlog in result.backlogs { backlog.faster_is_no_worse() }
+
   end = @now
   last_day = @end_day(end)
   is_empty = last_day.start == end and last_day.written_bytes == 0
-  var backlogs = List<Backlog>()
-  for edit schedule in @schedules { backlogs.push(schedule.drain(end)) }
+  backlogs = @schedules.map(schedule => schedule.drain())
   Final { end, last_day: if is_empty { none } else { last_day }, backlogs }
 }
 
@@ -130,6 +145,8 @@ fn Sizer.move_to(edit self, time: Time, edit days: List<Day>) {
 }
 
 fn Sizer.end_day(edit self, end: Int) -> Day {
+  claim result.faster_is_no_worse()
+
   var comparisons = List<Comparison>()
   for edit schedule in @schedules { comparisons.push(schedule.report(end)) }
   report = Day { start: @day_start, end, written_bytes: @written_today, comparisons }

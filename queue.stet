@@ -8,7 +8,10 @@ pub type Queue {
   kept: List<Batch> = [],
   dropped: Size = 0,
   pub readonly total_bytes: ByteCount = 0,  // This includes the batches that were dropped.
+  pub readonly history: ProofOnly<List<Batch>> = proof_only([]),  // So does this.
 }
+  claim @dropped <= @history.size and @kept == @history[@dropped..]
+  claim @total_bytes == @history.sum(batch => batch.bytes)
 
 pub fn Queue.new() -> Queue { Queue {} }
 
@@ -23,10 +26,12 @@ pub fn Queue.put(edit self, batch: Batch) {
   if @kept.last() is some(last) and last.cut == batch.cut {
     @total_bytes -= last.bytes
     _ = @kept.pop()
+    @history = proof_only(@history[..@history.size - 1])
   }
 
   @total_bytes += batch.bytes
   @kept.push(batch)
+  @history = proof_only(@history + [batch])
 }
 
 // Frees the batches that every link has delivered.

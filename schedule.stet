@@ -2,6 +2,7 @@
 
 import ./byte_set { Extent }
 import ./changes { Changes }
+import ./lag { are_in_order, worst_lag }
 import ./link { Leftover, Link, LinkReport }
 import ./queue { Queue }
 import ./units { Interval, Speed, Time }
@@ -16,14 +17,39 @@ pub data Comparison {
 // What each link still had to do at the final flush, for one interval.
 pub data Backlog { interval: Int, links: List<Leftover> }
 
+pub spec fn Comparison.faster_is_no_worse(self) -> Bool {
+  every a in @links {
+    every b in @links {
+      if a.bits_per_second >= b.bits_per_second { a.worst.lag <= b.worst.lag }
+    }
+  }
+}
+
+pub spec fn Backlog.faster_is_no_worse(self) -> Bool {
+  every a in @links {
+    every b in @links {
+      if a.bits_per_second >= b.bits_per_second { a.worst.lag <= b.worst.lag }
+    }
+  }
+}
+
 pub type Schedule {
   interval: Interval,
   origin: Int,  // Each interval begins a whole number of intervals after this.
   open: Changes? = none,
   queue: Queue,
-  reported_bytes: Int = 0,  // The queue's total at the last report.
+  reported_at: Int = 0,
+  reported_bytes: Int = 0,  // The queue's total at that time.
   links: List<Link>,
 }
+  claim every link in @links { link.now == @reported_at and link.follows(@queue.history) }
+  claim are_in_order(@queue.history)
+  claim match @open {
+    some(changes) => @reported_at < changes.cut
+      and changes.first_write < changes.cut
+      and every batch in @queue.history { batch.first_write <= changes.first_write }
+    none => every batch in @queue.history { batch.first_write <= @reported_at }
+  }
 
 pub fn Schedule.new(interval: Interval, origin: Int, speeds: [Speed], max_bursts: Int) -> Schedule {
   links = speeds.map(speed => Link.new(speed, interval, max_bursts))
@@ -32,6 +58,8 @@ pub fn Schedule.new(interval: Interval, origin: Int, speeds: [Speed], max_bursts
 
 // Adds a write, which can't be earlier than the last write or report.
 pub fn Schedule.add(edit self, time: Time, disk: Int, extent: Extent) {
+  require time >= @reported_at
+
   if edit @open is some(changes) {
     if time < changes.cut {
       changes.add(time, disk, extent)
@@ -48,27 +76,38 @@ pub fn Schedule.add(edit self, time: Time, disk: Int, extent: Extent) {
 
 // Reports on the time from the last report to `until`, which can't be earlier than the last write.
 pub fn Schedule.report(edit self, until: Int) -> Comparison {
+  require until >= @reported_at
+  claim result.faster_is_no_worse()
+
   if @open is some(changes) {
     @queue.put(changes.batch())
     if changes.cut <= until { @open = none }
   }
 
   var links = List<LinkReport>(), needed = @queue.end()
-  for edit link in @links {
+  for at, edit link in @links {
+    invariant links.size == at
+    invariant every report in links {
+      report.bits_per_second >= 1
+        and report.worst.lag
+          == worst_lag(@queue.history, report.bits_per_second, @reported_at, until)
+    }
+
     links.push(link.run(@queue, until))
     needed = min(needed, link.next)
   }
 
   @queue.drop_before(needed)
   changed_bytes = @queue.total_bytes - @reported_bytes
+  @reported_at = until
   @reported_bytes = @queue.total_bytes
   Comparison { interval: @interval, changed_bytes, links }
 }
 
-// Ends the study, whose last report must have been at `now`. An open interval still runs to its
-// usual end, since cutting it short would make its lag look better than it would be.
-pub fn Schedule.drain(edit self, now: Int) -> Backlog {
-  var links = List<Leftover>()
-  for edit link in @links { links.push(link.drain(@queue, now)) }
-  Backlog { interval: @interval, links }
+// Returns what's unsent at the last report. An open interval still runs to its usual end, since
+// cutting it short would make its lag look better than it would be.
+pub fn Schedule.drain(self) -> Backlog {
+  claim result.faster_is_no_worse()
+
+  Backlog { interval: @interval, links: @links.map(link => link.drain(@queue)) }
 }

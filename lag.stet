@@ -1,0 +1,66 @@
+// What lag means, in terms of every batch since the study began, and what follows from that. None
+// of this runs.
+
+import ./changes { Batch }
+
+// When the last of the batches has wholly arrived. Each is sent once it's cut and the link is free.
+pub spec fn arrival_of(batches: [Batch], speed: Int) -> Int {
+  last = batches.last() else return 0
+  max(arrival_of(batches[..batches.size - 1], speed), last.cut) + time_to_send(last.bytes, speed)
+}
+
+pub spec fn time_to_send(bytes: Int, speed: Int) -> Int {
+  claim result >= 0
+
+  if bytes <= 0 or speed <= 0 { 0 } else { (8_000_000 * bytes + speed - 1) / speed }
+}
+
+// The greatest age that a write reaches between two times, while its batch hasn't arrived.
+pub spec fn worst_lag(batches: [Batch], speed: Int, from: Int, until: Int) -> Int {
+  claim result >= 0
+
+  last = batches.last() else return 0
+  arrival = arrival_of(batches, speed)
+  lag = if arrival > from { min(arrival, until) - last.first_write } else { 0 }
+  max(worst_lag(batches[..batches.size - 1], speed, from, until), lag)
+}
+
+pub spec fn are_in_order(batches: [Batch]) -> Bool {
+  batches.sorted((a, b) => a.first_write < b.first_write)
+}
+
+pub proof fn no_lag_after_arrival(batches: [Batch], speed: Int, from: Int, until: Int) {
+  require arrival_of(batches, speed) <= from
+  claim worst_lag(batches, speed, from, until) == 0
+}
+
+pub proof fn later_batches_are_no_worse(
+  batches: [Batch],
+  at: Int,
+  speed: Int,
+  from: Int,
+  until: Int,
+) {
+  require are_in_order(batches), 0 <= at < batches.size
+  require from <= until < arrival_of(batches[..at + 1], speed)
+  claim worst_lag(batches, speed, from, until) == worst_lag(batches[..at + 1], speed, from, until)
+  claim worst_lag(batches, speed, from, until) >= until - batches[at].first_write
+
+  if at + 1 < batches.size {
+    later_batches_are_no_worse(batches[..batches.size - 1], at, speed, from, until)
+  }
+}
+
+pub proof fn faster_is_no_worse(batches: [Batch], fast: Int, slow: Int, from: Int, until: Int) {
+  about worst_lag(batches, fast, from, until), worst_lag(batches, slow, from, until)
+
+  require fast >= slow >= 1
+
+  claim arrival_of(batches, fast) <= arrival_of(batches, slow)
+  claim worst_lag(batches, fast, from, until) <= worst_lag(batches, slow, from, until)
+
+  if batches.last() is some(last) {
+    prove time_to_send(last.bytes, fast) <= time_to_send(last.bytes, slow)
+    faster_is_no_worse(batches[..batches.size - 1], fast, slow, from, until)
+  }
+}
