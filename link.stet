@@ -70,6 +70,8 @@ pub fn Link.run(edit self, queue: Queue, until: Int) -> LinkReport {
   claim result.worst.lag == worst_lag(queue.history, @speed, old @now, until)
   claim @follows(queue.history) and @now == until
   claim result.bits_per_second == @speed and @speed == old @speed
+  claim result.carried_bytes == old @unsent and result.unsent_bytes == @unsent
+  claim result.sent_bytes == @sent - old @sent and @sent + @unsent == queue.total_bytes
 
   var worst = Peak {}, partly_sent = 0
   proof no_lag_after_arrival(queue.history[..@next], @speed, @now, until)
@@ -121,7 +123,7 @@ pub fn Link.run(edit self, queue: Queue, until: Int) -> LinkReport {
 pub fn Link.drain(self, queue: Queue) -> Leftover {
   proved require @follows(queue.history), are_in_order(queue.history)
   claim result.worst.lag == worst_lag(queue.history, @speed, @now, Int.max_value())
-  claim result.bits_per_second == @speed
+  claim result.bits_per_second == @speed and result.unsent_bytes == @unsent
 
   var link = copy self
   report = link.run(queue, Int.max_value())

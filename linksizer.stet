@@ -29,6 +29,22 @@ spec fn Day.faster_is_no_worse(self) -> Bool {
   every comparison in @comparisons { comparison.faster_is_no_worse() }
 }
 
+spec fn Day.balances(self) -> Bool {
+  every comparison in @comparisons { comparison.balances() }
+}
+
+// These give bytes by interval, and then by link.
+spec fn Day.carried(self) -> [[Int]] { @comparisons.map(comparison => comparison.carried()) }
+spec fn Day.unsent(self) -> [[Int]] { @comparisons.map(comparison => comparison.unsent()) }
+spec fn Final.unsent(self) -> [[Int]] { @backlogs.map(backlog => backlog.unsent()) }
+spec fn Sizer.unsent(self) -> [[Int]] { @schedules.map(schedule => schedule.unsent()) }
+
+// Each day carries in just what was unsent before it, and the last one leaves `after`.
+spec fn carries_over(before: [[Int]], days: [Day], after: [[Int]]) -> Bool {
+  last = days.last() else return after == before
+  after == last.unsent() and carries_over(before, days[..days.size - 1], last.carried())
+}
+
 pub type Reason = bad_time | out_of_order | gap_too_long | bad_range | too_many_bytes
 
 // `index` is the position of the first write that's at fault.
@@ -65,9 +81,10 @@ export fn Sizer.new(config: Config) -> Sizer fails BadConfig {
 // one is refused, none are taken.
 export fn Sizer.push(edit self, writes: [Write]) -> List<Day> fails Refusal {
   claim if succeeds {
-    every report in result { report.faster_is_no_worse() }
+    every report in result { report.faster_is_no_worse() and report.balances() }
   }
 
+  claim if succeeds { carries_over((old self).unsent(), result, @unsent()) }
   claim if fails { identical(self, old self) }
 
   @check(writes)
@@ -84,9 +101,10 @@ export fn Sizer.push(edit self, writes: [Write]) -> List<Day> fails Refusal {
 // day is then reported on time even if the disks are quiet.
 export fn Sizer.advance(edit self, time: Int) -> List<Day> fails Reason {
   claim if succeeds {
-    every report in result { report.faster_is_no_worse() }
+    every report in result { report.faster_is_no_worse() and report.balances() }
   }
 
+  claim if succeeds { carries_over((old self).unsent(), result, @unsent()) }
   claim if fails { identical(self, old self) }
 
   if time_fault(time, @now, @max_gap) is some(reason) { fail reason }
@@ -98,8 +116,11 @@ export fn Sizer.advance(edit self, time: Int) -> List<Day> fails Reason {
 // Ends the study at the latest time that was pushed or advanced to, and reports what's still
 // unsent.
 export fn Sizer.flush(take self) -> Final {
-  claim if result.last_day is some(report) { report.faster_is_no_worse() }
+  claim if result.last_day is some(report) { report.faster_is_no_worse() and report.balances() }
   claim every backlog in result.backlogs { backlog.faster_is_no_worse() }
+  claim if result.last_day is some(report) {
+    carries_over((old self).unsent(), [report], result.unsent())
+  }
 
   end = @now
   last_day = @end_day(end)
@@ -145,7 +166,8 @@ fn Sizer.move_to(edit self, time: Time, edit days: List<Day>) {
 }
 
 fn Sizer.end_day(edit self, end: Int) -> Day {
-  claim result.faster_is_no_worse()
+  claim result.faster_is_no_worse() and result.balances()
+  claim result.carried() == (old self).unsent() and result.unsent() == @unsent()
 
   var comparisons = List<Comparison>()
   for edit schedule in @schedules { comparisons.push(schedule.report(end)) }

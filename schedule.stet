@@ -33,6 +33,17 @@ pub spec fn Backlog.faster_is_no_worse(self) -> Bool {
   }
 }
 
+// On each link, all the work that was carried in or added is either sent or unsent.
+pub spec fn Comparison.balances(self) -> Bool {
+  every link in @links {
+    link.carried_bytes + @changed_bytes == link.sent_bytes + link.unsent_bytes
+  }
+}
+
+pub spec fn Comparison.carried(self) -> [Int] { @links.map(link => link.carried_bytes) }
+pub spec fn Comparison.unsent(self) -> [Int] { @links.map(link => link.unsent_bytes) }
+pub spec fn Backlog.unsent(self) -> [Int] { @links.map(link => link.unsent_bytes) }
+
 pub type Schedule {
   interval: Interval,
   origin: Int,  // Each interval begins a whole number of intervals after this.
@@ -43,6 +54,7 @@ pub type Schedule {
   links: List<Link>,
 }
   claim every link in @links { link.now == @reported_at and link.follows(@queue.history) }
+  claim every link in @links { link.sent + link.unsent == @reported_bytes }
   claim are_in_order(@queue.history)
   claim match @open {
     some(changes) => @reported_at < changes.cut
@@ -56,9 +68,13 @@ pub fn Schedule.new(interval: Interval, origin: Int, speeds: [Speed], max_bursts
   Schedule { interval, origin, queue: Queue.new(), links }
 }
 
+// Each link's unsent bytes at the last report.
+pub spec fn Schedule.unsent(self) -> [Int] { @links.map(link => Int(link.unsent)) }
+
 // Adds a write, which can't be earlier than the last write or report.
 pub fn Schedule.add(edit self, time: Time, disk: Int, extent: Extent) {
   require time >= @reported_at
+  claim @unsent() == (old self).unsent()
 
   if edit @open is some(changes) {
     if time < changes.cut {
@@ -77,7 +93,8 @@ pub fn Schedule.add(edit self, time: Time, disk: Int, extent: Extent) {
 // Reports on the time from the last report to `until`, which can't be earlier than the last write.
 pub fn Schedule.report(edit self, until: Int) -> Comparison {
   require until >= @reported_at
-  claim result.faster_is_no_worse()
+  claim result.faster_is_no_worse() and result.balances()
+  claim result.carried() == (old self).unsent() and result.unsent() == @unsent()
 
   if @open is some(changes) {
     @queue.put(changes.batch())
@@ -107,7 +124,7 @@ pub fn Schedule.report(edit self, until: Int) -> Comparison {
 // Returns what's unsent at the last report. An open interval still runs to its usual end, since
 // cutting it short would make its lag look better than it would be.
 pub fn Schedule.drain(self) -> Backlog {
-  claim result.faster_is_no_worse()
+  claim result.faster_is_no_worse() and result.unsent() == @unsent()
 
   Backlog { interval: @interval, links: @links.map(link => link.drain(@queue)) }
 }
