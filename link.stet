@@ -60,6 +60,7 @@ pub spec fn Link.follows(self, batches: [Batch]) -> Bool {
   @next <= batches.size
     and @free_at == arrival_of(batches[..@next], @speed)
     and @free_at <= @now
+    and @delivered == batches[..@next].sum(batch => batch.bytes)
     and (@next == batches.size or arrival_of(batches[..@next + 1], @speed) > @now)
 }
 
@@ -73,12 +74,22 @@ pub fn Link.run(edit self, queue: Queue, until: Int) -> LinkReport {
   claim result.carried_bytes == old @unsent and result.unsent_bytes == @unsent
   claim result.sent_bytes == @sent - old @sent and @sent + @unsent == queue.total_bytes
 
+  // It never looks up to date with work unsent, and nothing counts as sent before its batch is cut.
+  claim if @unsent > 0 {
+    @next < queue.history.size and result.worst.lag >= until - queue.history[@next].first_write
+  }
+
+  claim if @next < queue.history.size and queue.history[@next].cut >= until {
+    @unsent == queue.history[@next..].sum(batch => batch.bytes)
+  }
+
   var worst = Peak {}, partly_sent = 0
   proof no_lag_after_arrival(queue.history[..@next], @speed, @now, until)
   while @next < queue.end() {
     invariant @next <= queue.history.size and @now == old @now and @speed == old @speed
     invariant @free_at == arrival_of(queue.history[..@next], @speed) and @free_at <= until
     invariant @next == queue.history.size or arrival_of(queue.history[..@next + 1], @speed) > @now
+    invariant @delivered == queue.history[..@next].sum(batch => batch.bytes)
     invariant worst.lag == worst_lag(queue.history[..@next], @speed, @now, until)
 
     batch = queue.batch(@next)

@@ -5,7 +5,7 @@
 import ./byte_set { Extent }
 import ./config { BadConfig, Config }
 import ./schedule { Backlog, Comparison, Schedule }
-import ./units { ByteCount, Interval, Speed, Time, day }
+import ./units { ByteCount, Interval, Speed, Time, day, max_time }
 
 // `disk` is any number that the agent chooses. `offset` and `length` are in bytes.
 pub data Write { time: Int, disk: Int, offset: Int, length: Int }
@@ -77,9 +77,27 @@ export fn Sizer.new(config: Config) -> Sizer fails BadConfig {
   }
 }
 
+spec fn Sizer.accepts(self, writes: [Write]) -> Bool {
+  @written_ever + writes.sum(write => write.length) <= Int.max_value()
+    and every at in 0..writes.size { may_follow(writes[at], @time_before(writes, at), @max_gap) }
+}
+
+spec fn Sizer.time_before(self, writes: [Write], at: Int) -> Int {
+  if 0 < at <= writes.size { writes[at - 1].time } else { @now }
+}
+
+spec fn may_follow(write: Write, previous: Int, max_gap: Int) -> Bool {
+  0 <= write.time < max_time
+    and previous <= write.time <= previous + max_gap
+    and write.offset >= 0
+    and write.length >= 0
+    and write.offset + write.length <= Int.max_value()
+}
+
 // Takes writes in order of time, and returns the days that ended at or before the last of them. If
 // one is refused, none are taken.
 export fn Sizer.push(edit self, writes: [Write]) -> List<Day> fails Refusal {
+  claim succeeds == (old self).accepts(writes)
   claim if succeeds {
     every report in result { report.faster_is_no_worse() and report.balances() }
   }
@@ -130,8 +148,14 @@ export fn Sizer.flush(take self) -> Final {
 }
 
 fn Sizer.check(self, writes: [Write]) fails Refusal {
+  claim succeeds == @accepts(writes)
+
   var previous = Int(@now), written = Int(@written_ever)
   for index, write in writes {
+    invariant previous == @time_before(writes, index)
+    invariant written == @written_ever + writes[..index].sum(each => each.length)
+    invariant every at in 0..index { may_follow(writes[at], @time_before(writes, at), @max_gap) }
+
     if time_fault(write.time, previous, @max_gap) is some(reason) { fail Refusal { index, reason } }
     if not write.has_valid_range() { fail Refusal { index, reason: :bad_range } }
     written = written.checked_add(write.length) else fail Refusal { index, reason: :too_many_bytes }
