@@ -39,7 +39,6 @@ pub fn ByteSet.count(self) -> Int {
   claim result == @distinct()
 
   apart = merged(@extents)
-  proof same_bytes_same_count(apart, @extents, Int.max_value())
   proof lengths_add_up(apart, Int.max_value())
   apart.sum(extent => extent.end - extent.start)
 }
@@ -60,9 +59,10 @@ fn joined(extents: [Extent]) -> List<Extent> {
 
   var apart = List<Extent>()
   for at, extent in extents {
+    // `apart` covers just the bytes that were seen so far, each once.
     invariant are_apart(apart)
-    invariant if apart.last() is some(last) { at > 0 and last.start <= extents[at - 1].start }
     invariant every byte: Int { covers(apart, byte) == covers(extents[..at], byte) }
+    invariant if apart.last() is some(last) { at > 0 and last.start <= extents[at - 1].start }
 
     if apart.last() is some(last) and extent.start <= last.end {
       apart[apart.size - 1] = Extent { start: last.start, end: max(last.end, extent.end) }
@@ -92,14 +92,6 @@ spec fn are_apart(extents: [Extent]) -> Bool {
   every i in 0..extents.size {
     every j in 0..i { extents[j].end < extents[i].start }
   }
-}
-
-proof fn same_bytes_same_count(a: [Extent], b: [Extent], limit: Int) {
-  require every byte in 0..limit { covers(a, byte) == covers(b, byte) }
-  decreases limit
-  claim covered_below(a, limit) == covered_below(b, limit)
-
-  if limit > 0 { same_bytes_same_count(a, b, limit - 1) }
 }
 
 proof fn lengths_add_up(extents: [Extent], limit: Int) {

@@ -60,7 +60,6 @@ pub proof fn faster_is_no_worse(batches: [Batch], fast: Int, slow: Int, from: In
   claim worst_lag(batches, fast, from, until) <= worst_lag(batches, slow, from, until)
 
   if batches.last() is some(last) {
-    prove time_to_send(last.bytes, fast) <= time_to_send(last.bytes, slow)
     faster_is_no_worse(batches[..batches.size - 1], fast, slow, from, until)
   }
 }

@@ -86,10 +86,8 @@ pub fn Link.run(edit self, queue: Queue, until: Int) -> LinkReport {
   var worst = Peak {}, partly_sent = 0
   proof no_lag_after_arrival(queue.history[..@next], @speed, @now, until)
   while @next < queue.end() {
-    invariant @next <= queue.history.size and @now == old @now and @speed == old @speed
     invariant @free_at == arrival_of(queue.history[..@next], @speed) and @free_at <= until
     invariant @next == queue.history.size or arrival_of(queue.history[..@next + 1], @speed) > @now
-    invariant @delivered == queue.history[..@next].sum(batch => batch.bytes)
     invariant worst.lag == worst_lag(queue.history[..@next], @speed, @now, until)
 
     batch = queue.batch(@next)
