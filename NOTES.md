@@ -16,3 +16,15 @@ SPEC.md is a short brief. These are the answers that the library gives until the
 4. A link never sends more than its speed allows, and never looks up to date while it has unsent work.
 5. A call that's refused changes nothing.
 6. The reports depend only on the writes, and not on how the agent splits them into calls.
+
+## Other rules
+- Intervals are counted from the local midnight at or before the start, and include their beginning but not their end. One that doesn't divide a day runs on through midnight, and its bytes count as changed on the day that it first sees them.
+- A write at midnight belongs to the new day. A batch that arrives at midnight belongs to the old one.
+- Every day is reported, even one with no writes. Its worst lag is the worst reached during that day, so a backlog shows in each day that it lasts.
+- A batch's sending time is rounded up to a microsecond. A byte in flight at midnight counts on the day that it arrives.
+- A write of no bytes is accepted, and only moves time on.
+- The flush ends the study at the latest time given. An open interval still runs to its usual end, which the drain time and the last lag include.
+- Bursts are ranked by their excess over what the link can send, with the earlier first in a tie. A burst is only counted as far as the batch that had the worst lag. Where the link kept up, that batch alone is named, with no excess.
+- Times must be in the years 1970 to 9999, and a study's total bytes must fit in 63 bits.
+- Time may not jump by more than `MaxGap`, 366 days unless the caller changes it, so that one wild timestamp can't ruin a study.
+- linksize exits with 2 for a bad option. It stops with 1 at a bad line or an empty trace, having printed only the days that had ended.
