@@ -94,9 +94,9 @@ With four intervals and six speeds, one core took in 150 million random writes a
 These hold for every call of the Stet library that returns.
 
 - **An overwritten byte counts once.** A write marks just its own bytes on its own disk in the open interval, and an interval's batch counts each marked byte once. Where the intervals begin and end, and that every write reaches each of them, is only tested.
-- **A faster link never shows a worse lag** for the same interval, in any day's report or in the final flush. Each link's lag equals the definition in lag.stet, for the batches that it was given.
+- **A faster link never shows a worse lag** for the same interval, in any day's report or in the final flush.
+- **A link works out its lag exactly** as lag.stet defines it, and the queue that it reads loses no batch. If the link has unsent work, that lag is at least the age of its oldest undelivered batch. That each batch reaches the queue, and each lag the report, is only tested.
 - **Unsent work carries across midnight.** In every day's report, carried plus changed bytes equal sent plus unsent bytes. Each day carries in exactly what the one before left, and the final flush reports exactly what its last day left. A flush with no last day is only tested.
-- **A link with unsent work shows it,** by a lag of at least the age of its oldest undelivered batch.
 - **A push is accepted exactly when its writes are valid,** and a push or an advance that's refused changes nothing.
 
 ## What's only tested

@@ -23,6 +23,12 @@ pub fn Queue.batch(self, number: Int) -> Batch { @kept[number - @dropped] }
 // Adds a batch. A report counts an interval that's still open as far as it has got, so this
 // replaces an earlier version of the same batch.
 pub fn Queue.put(edit self, batch: Batch) {
+  spec before = old @history
+  claim @history == before + [batch]
+    or (before.last() is some(last)
+      and last.cut == batch.cut
+      and @history == before[..before.size - 1] + [batch])
+
   if @kept.last() is some(last) and last.cut == batch.cut {
     @total_bytes -= last.bytes
     _ = @kept.pop()
@@ -36,6 +42,8 @@ pub fn Queue.put(edit self, batch: Batch) {
 
 // Frees the batches that every link has delivered.
 pub fn Queue.drop_before(edit self, number: Int) {
+  claim @history == old @history
+
   @kept.remove_range(0, number - @dropped)
   @dropped = number
 }
