@@ -4,6 +4,7 @@ import (
 	"errors"
 	"math"
 	"reflect"
+	"strings"
 	"sync"
 	"testing"
 	"time"
@@ -50,6 +51,60 @@ func TestEveryFieldOfTheReportsReachesGo(t *testing.T) {
 	})
 }
 
+func TestTimesKeepTheirMicroseconds(t *testing.T) {
+	const us = time.Microsecond
+	config := Config{Start: start.Add(us), Intervals: []time.Duration{7 * us}, BitsPerSecond: []int64{8e6}, MaxGap: 5 * us}
+	sizer := must(New(config))
+	first, last, end := start.Add(3*us), start.Add(6*us), start.Add(11*us)
+	must(sizer.Push(Write{first.Add(999), 1, 0, 5}, Write{last, 1, 5, 5})) // Nanoseconds are dropped.
+	_, err := sizer.Advance(end.Add(us))
+	expect(t, err, ErrGapTooLong)
+	must(sizer.Advance(end))
+
+	bursts := []Burst{{first, last, 10, 3}}
+	expect(t, must(sizer.Flush()), Final{
+		End: end,
+		LastDay: &Day{config.Start, end, 10, []Comparison{
+			{7 * us, 10, []Link{{8e6, 0, 4, 6, Peak{8 * us, end, bursts}}}},
+		}},
+		Backlogs: []Backlog{{7 * us, []Leftover{{8e6, 6, 6 * us, Peak{14 * us, start.Add(17 * us), bursts}}}}},
+	})
+}
+
+func TestEveryBitOfADiskAndAnOffsetCounts(t *testing.T) {
+	sizer := must(New(hourly()))
+	must(sizer.Push(Write{start, 0, 0, 1}, Write{start, math.MinInt64, 0, 1}))
+	for bit := range 63 {
+		must(sizer.Push(Write{start, 1 << bit, 0, 1}, Write{start, 0, 1 << bit, 1}))
+	}
+	expect(t, must(sizer.Flush()).LastDay.Comparisons[0].ChangedBytes, 2+2*63)
+}
+
+func TestMaxBurstsLimitsTheBurstsNamed(t *testing.T) {
+	all := []int64{50_000, 40_000, 30_000, 20_000, 10_000}
+	for maxBursts, want := range map[int][]int64{0: all[:3], 1: all[:1], 4: all[:4], math.MaxInt: all} {
+		config := hourly()
+		config.MaxBursts = maxBursts
+		sizer := must(New(config))
+		for i := range int64(5) {
+			must(sizer.Push(Write{at(2 * float64(i)), 0, 0, 10_000 * (i + 1)}))
+		}
+		var got []int64
+		for _, burst := range must(sizer.Flush()).Backlogs[0].Links[0].Worst.Bursts {
+			got = append(got, burst.Bytes)
+		}
+		expect(t, got, want)
+	}
+}
+
+func TestMaxGapIs366DaysByDefault(t *testing.T) {
+	sizer := must(New(hourly()))
+	defer sizer.Close()
+	_, err := sizer.Advance(at(366 * 24).Add(time.Microsecond))
+	expect(t, err, ErrGapTooLong)
+	expect(t, len(must(sizer.Advance(at(366*24)))), 366)
+}
+
 func TestRefusedWritesChangeNothing(t *testing.T) {
 	sizer := must(New(hourly()))
 	for _, c := range []struct {
@@ -73,19 +128,23 @@ func TestRefusedWritesChangeNothing(t *testing.T) {
 }
 
 func TestBadConfigsAreRefused(t *testing.T) {
-	for i, spoil := range []func(*Config){
-		func(c *Config) { c.Start = time.Time{} },
-		func(c *Config) { c.Start = start.In(time.FixedZone("", 86400)) },
-		func(c *Config) { c.Intervals = nil },
-		func(c *Config) { c.Intervals[0] = 1500 * time.Nanosecond },
-		func(c *Config) { c.BitsPerSecond = nil },
-		func(c *Config) { c.BitsPerSecond[0] = 0 },
-		func(c *Config) { c.MaxBursts = -1 },
-		func(c *Config) { c.MaxGap = -1 },
+	for i, c := range []struct {
+		spoil   func(*Config)
+		message string
+	}{
+		{func(c *Config) { c.Start = time.Time{} }, "Start must"},
+		{func(c *Config) { c.Start = start.In(time.FixedZone("", 86400)) }, "Start's offset"},
+		{func(c *Config) { c.Intervals = nil }, "Intervals"},
+		{func(c *Config) { c.Intervals[0] = 1500 * time.Nanosecond }, "Intervals"},
+		{func(c *Config) { c.BitsPerSecond = nil }, "BitsPerSecond"},
+		{func(c *Config) { c.BitsPerSecond[0] = 0 }, "BitsPerSecond"},
+		{func(c *Config) { c.MaxBursts = -1 }, "MaxBursts"},
+		{func(c *Config) { c.MaxGap = -1 }, "MaxGap"},
+		{func(c *Config) { c.MaxGap = 999 * time.Nanosecond }, "MaxGap"},
 	} {
 		config := hourly()
-		spoil(&config)
-		if _, err := New(config); !errors.Is(err, ErrConfig) {
+		c.spoil(&config)
+		if _, err := New(config); !errors.Is(err, ErrConfig) || !strings.Contains(err.Error(), c.message) {
 			t.Errorf("config %d: %v", i, err)
 		}
 	}
