@@ -1,55 +1,81 @@
 // Compares whole studies with a slow model, which steps through time and keeps a set of blocks for
-// each interval. Its units are chosen so that nothing is rounded: a block takes a whole number of
-// ticks at each speed.
+// each interval.
 
 import random
 import ../bursts { Burst }
 import ../config { Config }
 import ../link { Leftover, LinkReport, Peak }
-import ../linksizer { Sizer, Write }
+import ../linksizer { Day, Final, Sizer, Write }
 
-const tick = 600_000_000  // Ten minutes.
-const ticks_per_day = 144
-const block_size = 450  // An hour's worth at one bit per second.
-const speeds: List<Int> = [2, 1, 6, 3]
+const day = 86_400_000_000
+
+// The model's units, as microseconds in a tick and bytes in a block. A coarse study lasts for days,
+// and a block takes a whole number of ticks at each speed. A fine one crosses at most one midnight,
+// and its sending times, capacities and bytes in flight all have to be rounded.
+table Scale | tick: Int   | block_size: Int | speeds: [Int; 4] {
+  coarse    | 600_000_000 | 450             | [2, 1, 6, 3]
+  fine      | 1           | 1               | [3_000_000, 1_700_001, 23_456_789, 8_000_000]
+}
 
 type Small = Int where 0 <= it <= 12
 type IntervalTicks = Int where 1 <= it <= 200
-type StartTick = Int where 0 <= it < 144
+type TicksToMidnight = Int where 1 <= it <= 144
+type UtcOffset = Int where -day < it < day
+type Bit = Int where 0 <= it < 63
 
 data Step { pause: Small, is_long_pause: Bool, is_second_disk: Bool, block: Small, blocks: Small }
 
-// The model's times are in ticks, from a midnight.
+data Setup {
+  scale: Scale,
+  utc_offset: UtcOffset,
+  to_midnight: TicksToMidnight,
+  intervals: [IntervalTicks; 3],
+  disk_bit: Bit,  // The two disks' numbers differ in just this bit.
+}
+
+// The model's times are in ticks, from the start of the study. This converts one for the library.
+fn Setup.time(self, at: Int) -> Int { 3 * day - @utc_offset + (at - @to_midnight) * @scale.tick }
+
+// The ticks from the local midnight before the start.
+fn Setup.since_midnight(self, at: Int) -> Int { at + day / @scale.tick - @to_midnight }
+
+fn Setup.day_number(self, at: Int) -> Int { @since_midnight(at) / (day / @scale.tick) }
+
 data Event { at: Int, disk: Int, block: Int, blocks: Int }
 data Window { first: Int, last: Int, end: Int, bytes: Int }
 
 // What happened in one tick. `oldest` is the end of the oldest window that the copy lacked.
 data Sample { sent: Int, lag: Int, oldest: Int }
 
-fn windows_of(events: [Event], interval: Int) -> List<Window> {
+fn Setup.windows(self, events: [Event], interval: Int) -> List<Window> {
   var windows = List<Window>()
-  for number, group in events.filter(it => it.blocks > 0).group_by(it => it.at / interval) {
+  groups = events.filter(it => it.blocks > 0).group_by(it => @since_midnight(it.at) / interval)
+  for number, group in groups {
     blocks = Set.of(group.flat_map(it => List.filled_by(it.blocks, n => (it.disk, it.block + n))))
     windows.push(Window {
       first: group[0].at,
       last: group[group.size - 1].at,
-      end: (number + 1) * interval,
-      bytes: blocks.size * block_size,
+      end: (number + 1) * interval - @since_midnight(0),
+      bytes: blocks.size * @scale.block_size,
     })
   }
 
   windows
 }
 
+// The whole bytes that a link sends in some ticks.
+fn Setup.bytes_in(self, ticks: Int, speed: Int) -> Int { ticks * @scale.tick * speed / 8_000_000 }
+
 // Returns a sample for each tick, until everything is sent.
-fn replay(windows: [Window], speed: Int) -> List<Sample> {
+fn Setup.replay(self, windows: [Window], speed: Int) -> List<Sample> {
   var samples = List<Sample>()
   for window in windows {
-    var left = window.bytes
-    while left > 0 {
+    var arrived = 0, busy_ticks = 0
+    while arrived < window.bytes {
       now = samples.size
-      sent = if now >= window.end { speed * 600 / 8 } else { 0 }
-      left -= sent
+      if now >= window.end { busy_ticks += 1 }
+      sent = min(@bytes_in(busy_ticks, speed), window.bytes) - arrived
+      arrived += sent
       samples.push(Sample { sent, lag: max(now + 1 - window.first, 0), oldest: window.end })
     }
   }
@@ -57,13 +83,11 @@ fn replay(windows: [Window], speed: Int) -> List<Sample> {
   samples
 }
 
-data Model { events: List<Event>, interval: Int, speed: Int, samples: List<Sample> }
+data Model { setup: Setup, interval: Int, speed: Int, samples: List<Sample> }
 
 fn Model.between(self, from: Int, to: Int) -> [Sample] {
   @samples[min(from, @samples.size)..min(to, @samples.size)]
 }
-
-fn Model.seen_by(self, count: Int) -> List<Window> { windows_of(@events[..count], @interval) }
 
 fn Model.unsent(self, at: Int, seen: [Window]) -> Int {
   seen.sum(it => it.bytes) - @between(0, at).sum(it => it.sent)
@@ -78,7 +102,7 @@ fn Model.peak(self, from: Int, to: Int, seen: [Window]) -> Peak {
   if lag <= 0 { return Peak {} }
   at = samples.find_where(it => it.lag == lag) else panic("the maximum is one of them")
   bursts = @bursts(seen.filter(it => it.end <= samples[at].oldest))
-  Peak { lag: lag * tick, at: (from + at) * tick, bursts }
+  Peak { lag: lag * @setup.scale.tick, at: @setup.time(from + at), bursts }
 }
 
 // Returns the two worst bursts behind the last of the windows.
@@ -86,7 +110,7 @@ fn Model.bursts(self, windows: [Window]) -> List<Burst> {
   var first = windows.size - 1
   while @samples[windows[first].end].oldest < windows[first].end { first -= 1 }
 
-  capacity = @speed * @interval * 600 / 8
+  capacity = @setup.bytes_in(@interval, @speed)
   var runs = List<List<Window>>()
   for at in first..windows.size {
     if at > first and windows[at].bytes <= capacity { continue }
@@ -96,8 +120,8 @@ fn Model.bursts(self, windows: [Window]) -> List<Burst> {
   }
 
   bursts = runs.map(run => Burst {
-    first_write: run[0].first * tick,
-    last_write: run[run.size - 1].last * tick,
+    first_write: @setup.time(run[0].first),
+    last_write: @setup.time(run[run.size - 1].last),
     bytes: run.sum(it => it.bytes),
     excess_bytes: run.sum(it => max(it.bytes - capacity, 0)),
   })
@@ -105,80 +129,96 @@ fn Model.bursts(self, windows: [Window]) -> List<Burst> {
   bursts.sorted_by(it => -it.excess_bytes).first_items(2)
 }
 
-fn check_study(start: Int, interval: Int, steps: [Step]) {
-  var events = List<Event>(), now = start
+fn check_study(setup: Setup, steps: [Step]) {
+  var events = List<Event>(), now = 0
   for step in steps {
     now += step.pause * if step.is_long_pause { 6 } else { 1 }
-    events.push(Event {
-      at: now,
-      disk: Int(step.is_second_disk),
-      block: step.block,
-      blocks: step.blocks,
-    })
+    disk = Int(step.is_second_disk) << setup.disk_bit
+    events.push(Event { at: now, disk, block: step.block, blocks: step.blocks })
   }
 
+  scale = setup.scale
   var sizer = Sizer.new(Config {
-    start: start * tick,
-    intervals: [interval * tick],
-    bits_per_second: speeds,
+    start: setup.time(0),
+    utc_offset: setup.utc_offset,
+    intervals: setup.intervals.map(ticks => ticks * scale.tick),
+    bits_per_second: scale.speeds.map(speed => speed),
     max_bursts: 2,
   })
 
   var days = sizer.push(events.map(it => Write {
-    time: it.at * tick,
+    time: setup.time(it.at),
     disk: it.disk,
-    offset: it.block * block_size,
-    length: it.blocks * block_size,
+    offset: it.block * scale.block_size,
+    length: it.blocks * scale.block_size,
   }))
 
-  expect days.size == now / ticks_per_day
+  expect days.size == setup.day_number(now)
   final = sizer.flush()
   if final.last_day is some(last) { days.push(last) }
 
-  windows = windows_of(events, interval)
-  for column, speed in speeds {
-    model = Model { events, interval, speed, samples: replay(windows, speed) }
-    var carried = 0, changed = 0
-    for number, day in days {
-      midnight = (number + 1) * ticks_per_day
-      (from, to) = (max(start, midnight - ticks_per_day), min(now, midnight))
-      seen = model.seen_by(events.count(it => it.at < midnight))
-      today = events.filter(it => it.at / ticks_per_day == number)
-      expect (day.start, day.end) == (from * tick, to * tick)
-      expect day.written_bytes == today.sum(it => it.blocks * block_size)
-      changed += day.comparisons[0].changed_bytes
-      expect changed == seen.sum(it => it.bytes)
-      expect day.comparisons[0].links[column] == LinkReport {
-        bits_per_second: speed,
-        carried_bytes: carried,
-        sent_bytes: model.between(from, to).sum(it => it.sent),
-        unsent_bytes: model.unsent(to, seen),
-        worst: model.peak(from, to, seen),
-      }
-
-      carried = model.unsent(to, seen)
-    }
-
-    expect final.backlogs[0].links[column] == Leftover {
-      bits_per_second: speed,
-      unsent_bytes: model.unsent(now, windows),
-      drain_time: max(model.samples.size - now, 0) * tick,
-      worst: model.peak(now, Int.max_value(), windows),
+  expect final.end == setup.time(now)
+  expect (days.last()?.end else setup.time(0)) == final.end
+  expect days.sum(it => it.written_bytes) == events.sum(it => it.blocks * scale.block_size)
+  for row, interval in setup.intervals {
+    for column, speed in scale.speeds {
+      samples = setup.replay(setup.windows(events, interval), speed)
+      Model { setup, interval, speed, samples }.check(events, days, final, (row, column))
     }
   }
 }
 
-test "agrees with the model" (start: StartTick, interval: IntervalTicks, steps: List<Step>) {
-  check_study(start, interval, steps)
+// Compares the model with the reports for one interval and one speed.
+fn Model.check(self, events: [Event], days: [Day], final: Final, place: (Int, Int)) {
+  (row, column) = place
+  (tick, now) = (@setup.scale.tick, events.last()?.at else 0)
+  var from = 0, carried = 0, changed = 0
+  for number, report in days {
+    to = min(now, @setup.to_midnight + number * (day / tick))
+    seen = @setup.windows(events.filter(it => @setup.day_number(it.at) <= number), @interval)
+    today = events.filter(it => @setup.day_number(it.at) == number)
+    expect (report.start, report.end) == (@setup.time(from), @setup.time(to))
+    expect report.written_bytes == today.sum(it => it.blocks * @setup.scale.block_size)
+
+    comparison = report.comparisons[row]
+    changed += comparison.changed_bytes
+    expect comparison.interval == @interval * tick
+    expect changed == seen.sum(it => it.bytes)
+    expect comparison.links[column] == LinkReport {
+      bits_per_second: @speed,
+      carried_bytes: carried,
+      sent_bytes: @between(from, to).sum(it => it.sent),
+      unsent_bytes: @unsent(to, seen),
+      worst: @peak(from, to, seen),
+    }
+
+    carried = @unsent(to, seen)
+    from = to
+  }
+
+  windows = @setup.windows(events, @interval)
+  expect final.backlogs[row].interval == @interval * tick
+  expect final.backlogs[row].links[column] == Leftover {
+    bits_per_second: @speed,
+    unsent_bytes: @unsent(now, windows),
+    drain_time: max(@samples.size - now, 0) * tick,
+    worst: @peak(now, Int.max_value(), windows),
+  }
+}
+
+test "agrees with the model" (setup: Setup, steps: List<Step>) {
+  check_study(Setup { ..setup, scale: each(Scale.all) }, steps)
 }
 
 test "agrees with the model when a study ends at midnight, with a write and a backlog" {
   step = Step { pause: 2, is_long_pause: false, is_second_disk: false, block: 0, blocks: 5 }
-  check_study(140, 1, [step, step])
+  scale = each(Scale.all)
+  setup = Setup { scale, utc_offset: 0, to_midnight: 4, intervals: [1, 3, 7], disk_bit: 0 }
+  check_study(setup, [step, step])
 }
 
 // Generated studies are short, and rarely have several bursts in one pileup.
-test "agrees with the model over several busy days" {
+test "agrees with the model over a long, busy study" {
   var rng = random.new(each(0..6))
   steps = List.filled_by(80, _ => Step {
     pause: rng.below(9),
@@ -188,5 +228,13 @@ test "agrees with the model over several busy days" {
     blocks: rng.below(7),
   })
 
-  check_study(rng.below(144), each(1, 3, 6, 7, 25, 144, 200), steps)
+  setup = Setup {
+    scale: each(Scale.all),
+    utc_offset: rng.below(2 * day - 1) + 1 - day,
+    to_midnight: rng.below(144) + 1,
+    intervals: each([1, 144, 7], [25, 3, 200], [6, 6, 2]),
+    disk_bit: 32 + rng.below(31),
+  }
+
+  check_study(setup, steps)
 }
