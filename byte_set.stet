@@ -14,7 +14,9 @@ pub type ByteSet { extents: List<Extent> = [], merge_size: Int = min_merge_size 
 
 pub fn ByteSet.new() -> ByteSet {
   claim every byte: Int { not result.has(byte) }
+  claim result.distinct() == 0
 
+  proof lengths_add_up([], Int.max_value())
   ByteSet {}
 }
 
@@ -28,11 +30,18 @@ pub fn ByteSet.add(edit self, extent: Extent) {
     @has(byte) == ((old self).has(byte) or extent.start <= byte < extent.end)
   }
 
+  claim @distinct()
+    == (old self).distinct()
+      + range_list(extent.start, extent.end).count(byte => not (old self).has(byte))
+
+  spec before = @extents
   @extents.push(extent)
   if @extents.size >= @merge_size {
     @extents = merged(replace(edit @extents, []))
     @merge_size = max(2 * @extents.size, min_merge_size)
   }
+
+  proof new_bytes_are_counted(before, extent, @extents, Int.max_value())
 }
 
 pub fn ByteSet.count(self) -> Int {
@@ -114,4 +123,18 @@ proof fn last_is_counted(extents: [Extent], limit: Int) {
     == covered_below(extents[..extents.size - 1], limit) + max(min(limit, last.end) - last.start, 0)
 
   if limit > 0 { last_is_counted(extents, limit - 1) }
+}
+
+proof fn new_bytes_are_counted(before: [Extent], added: Extent, after: [Extent], limit: Int) {
+  require limit <= Int.max_value()
+  require every byte: Int {
+    covers(after, byte) == (covers(before, byte) or added.start <= byte < added.end)
+  }
+
+  decreases limit
+  claim covered_below(after, limit)
+    == covered_below(before, limit)
+      + range_list(added.start, min(added.end, limit)).count(byte => not covers(before, byte))
+
+  if limit > 0 { new_bytes_are_counted(before, added, after, limit - 1) }
 }

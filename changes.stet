@@ -2,6 +2,7 @@
 
 import ./byte_set { ByteSet, Extent }
 import ./units { ByteCount, Time }
+import ./writes { Write, distinct_bytes, is_written }
 
 // What one interval gives a link to send. It can't be sent before `cut`, when the interval ends.
 pub data Batch { first_write: Time, last_write: Time, cut: Int, bytes: ByteCount }
@@ -11,11 +12,17 @@ pub type Changes {
   pub readonly cut: Int,
   last_write: Time,
   disks: Map<Int, ByteSet>,
+  pub readonly writes: ProofOnly<List<Write>> = proof_only([]),
 }
+  claim every disk: Int, byte: Int {
+    (@disks.get(disk) is some(set) and set.has(byte)) == is_written(@writes, disk, byte)
+  }
+  claim @disks.values().sum(set => set.distinct()) == distinct_bytes(@writes)
 
 pub fn Changes.new(first_write: Time, cut: Int) -> Changes {
   claim result.first_write == first_write and result.cut == cut
   claim every disk: Int, byte: Int { not result.has(disk, byte) }
+  claim result.writes == []
 
   Changes { first_write, cut, last_write: first_write, disks: Map() }
 }
@@ -31,14 +38,18 @@ pub fn Changes.add(edit self, time: Time, disk: Int, extent: Extent) {
       == ((old self).has(other, byte) or (other == disk and extent.start <= byte < extent.end))
   }
 
+  spec write = Write { time, disk, offset: extent.start, length: extent.end - extent.start }
+  claim @writes == old @writes + [write]
+
   @last_write = time
+  @writes = proof_only(@writes + [write])
   @disks.get_or_insert(disk, ByteSet.new()).add(extent)
 }
 
 // Returns the batch for the writes so far. More can still be added afterward.
 pub fn Changes.batch(self) -> Batch {
   // Each marked byte counts once.
-  claim result.bytes == @disks.values().sum(set => set.distinct())
+  claim result.bytes == distinct_bytes(@writes)
   claim result.first_write == @first_write and result.cut == @cut
 
   var bytes = 0

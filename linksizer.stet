@@ -6,9 +6,7 @@ import ./byte_set { Extent }
 import ./config { BadConfig, Config }
 import ./schedule { Backlog, Comparison, Schedule }
 import ./units { ByteCount, Interval, Speed, Time, day, max_time }
-
-// `disk` is any number that the agent chooses. `offset` and `length` are in bytes.
-pub data Write { time: Int, disk: Int, offset: Int, length: Int }
+import ./writes { Write }
 
 // The report for one day, with a comparison for each interval, in the order of the config.
 pub data Day {
@@ -167,10 +165,6 @@ fn time_fault(time: Int, previous: Int, max_gap: Int) -> Reason? {
   if Time.of(time) is none { return :bad_time }
   if time < previous { return :out_of_order }
   if time - previous > max_gap { :gap_too_long } else { none }
-}
-
-fn Write.has_valid_range(self) -> Bool {
-  @offset >= 0 and 0 <= @length <= Int.max_value() - @offset
 }
 
 fn Sizer.record(edit self, write: Write) {

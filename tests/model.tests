@@ -5,7 +5,8 @@ import random
 import ../bursts { Burst }
 import ../config { Config }
 import ../link { Leftover, LinkReport, Peak }
-import ../linksizer { Day, Final, Sizer, Write }
+import ../linksizer { Day, Final, Sizer }
+import ../writes { Write }
 
 const day = 86_400_000_000
 

@@ -1,7 +1,8 @@
 // Tries the rules in NOTES.md on studies with awkward numbers, where times and bytes are rounded.
 
 import ../config { Config }
-import ../linksizer { Day, Final, Sizer, Write }
+import ../linksizer { Day, Final, Sizer }
+import ../writes { Write }
 import ../units { day, second }
 
 type Pause = Int where 0 <= it <= day
