@@ -2,10 +2,14 @@
 
 import ./byte_set { ByteSet, Extent }
 import ./units { ByteCount, Time }
-import ./writes { Write, distinct_bytes, is_written }
+import ./writes { SpecBatch, Write, batch_of, distinct_bytes, is_written }
 
 // What one interval gives a link to send. It can't be sent before `cut`, when the interval ends.
 pub data Batch { first_write: Time, last_write: Time, cut: Int, bytes: ByteCount }
+
+pub spec fn Batch.to_spec(self) -> SpecBatch {
+  SpecBatch { first_write: @first_write, last_write: @last_write, cut: @cut, bytes: @bytes }
+}
 
 pub type Changes {
   pub readonly first_write: Time,
@@ -18,6 +22,7 @@ pub type Changes {
     (@disks.get(disk) is some(set) and set.has(byte)) == is_written(@writes, disk, byte)
   }
   claim @disks.values().sum(set => set.distinct()) == distinct_bytes(@writes)
+  claim if @writes.last() is some(last) { last.time == @last_write }
 
 pub fn Changes.new(first_write: Time, cut: Int) -> Changes {
   claim result.first_write == first_write and result.cut == cut
@@ -51,6 +56,9 @@ pub fn Changes.batch(self) -> Batch {
   // Each marked byte counts once.
   claim result.bytes == distinct_bytes(@writes)
   claim result.first_write == @first_write and result.cut == @cut
+  claim if @writes.size > 0 and @writes[0].time == @first_write {
+    result.to_spec() == batch_of(@writes, @cut)
+  }
 
   var bytes = 0
   for _, set in @disks { bytes += set.count() }

@@ -1,10 +1,10 @@
 // What lag means, in terms of every batch since the study began, and what follows from that. None
 // of this runs.
 
-import ./changes { Batch }
+import ./writes { SpecBatch }
 
 // When the last of the batches has wholly arrived. Each is sent once it's cut and the link is free.
-pub spec fn arrival_of(batches: [Batch], speed: Int) -> Int {
+pub spec fn arrival_of(batches: [SpecBatch], speed: Int) -> Int {
   last = batches.last() else return 0
   max(arrival_of(batches[..batches.size - 1], speed), last.cut) + time_to_send(last.bytes, speed)
 }
@@ -16,7 +16,7 @@ pub spec fn time_to_send(bytes: Int, speed: Int) -> Int {
 }
 
 // The greatest age that a write reaches between two times, while its batch hasn't arrived.
-pub spec fn worst_lag(batches: [Batch], speed: Int, from: Int, until: Int) -> Int {
+pub spec fn worst_lag(batches: [SpecBatch], speed: Int, from: Int, until: Int) -> Int {
   claim result >= 0
 
   last = batches.last() else return 0
@@ -25,17 +25,17 @@ pub spec fn worst_lag(batches: [Batch], speed: Int, from: Int, until: Int) -> In
   max(worst_lag(batches[..batches.size - 1], speed, from, until), lag)
 }
 
-pub spec fn are_in_order(batches: [Batch]) -> Bool {
+pub spec fn are_in_order(batches: [SpecBatch]) -> Bool {
   batches.sorted((a, b) => a.first_write < b.first_write)
 }
 
-pub proof fn no_lag_after_arrival(batches: [Batch], speed: Int, from: Int, until: Int) {
+pub proof fn no_lag_after_arrival(batches: [SpecBatch], speed: Int, from: Int, until: Int) {
   require arrival_of(batches, speed) <= from
   claim worst_lag(batches, speed, from, until) == 0
 }
 
 pub proof fn later_batches_are_no_worse(
-  batches: [Batch],
+  batches: [SpecBatch],
   at: Int,
   speed: Int,
   from: Int,
@@ -51,7 +51,7 @@ pub proof fn later_batches_are_no_worse(
   }
 }
 
-pub proof fn faster_is_no_worse(batches: [Batch], fast: Int, slow: Int, from: Int, until: Int) {
+pub proof fn faster_is_no_worse(batches: [SpecBatch], fast: Int, slow: Int, from: Int, until: Int) {
   about worst_lag(batches, fast, from, until), worst_lag(batches, slow, from, until)
 
   require fast >= slow >= 1

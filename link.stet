@@ -2,13 +2,13 @@
 // ended.
 
 import ./bursts { Burst, Pileup }
-import ./changes { Batch }
 import ./lag {
   are_in_order, arrival_of, later_batches_are_no_worse, no_lag_after_arrival, time_to_send,
   worst_lag,
 }
 import ./queue { Queue }
 import ./units { ByteCount, Interval, Speed, second }
+import ./writes { SpecBatch }
 
 // How a link did over one period, which is usually a day.
 pub data LinkReport {
@@ -56,7 +56,7 @@ pub fn Link.new(speed: Speed, interval: Interval, max_bursts: Int) -> Link {
 }
 
 // The link has delivered just those of the batches that arrive by its last report.
-pub spec fn Link.follows(self, batches: [Batch]) -> Bool {
+pub spec fn Link.follows(self, batches: [SpecBatch]) -> Bool {
   @next <= batches.size
     and @free_at == arrival_of(batches[..@next], @speed)
     and @free_at <= @now

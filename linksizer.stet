@@ -58,7 +58,12 @@ pub unique type Sizer {
 
   // Every other count of bytes is at most this one, so none can overflow if it doesn't.
   written_ever: ByteCount = 0,
+
+  // Every write that was accepted, except for those of no bytes.
+  writes: ProofOnly<List<Write>> = proof_only([]),
 }
+  claim every schedule in @schedules { schedule.writes() == @writes }
+  claim every write in @writes { write.time <= @now }
 
 export fn Sizer.new(config: Config) -> Sizer fails BadConfig {
   config.check()
@@ -97,6 +102,10 @@ spec fn may_follow(write: Write, previous: Int, max_gap: Int) -> Bool {
 export fn Sizer.push(edit self, writes: [Write]) -> List<Day> fails Refusal {
   claim succeeds == (old self).accepts(writes)
   claim if succeeds {
+    @writes == old @writes + writes.filter(write => write.length > 0)
+  }
+
+  claim if succeeds {
     every report in result { report.faster_is_no_worse() and report.balances() }
   }
 
@@ -105,7 +114,10 @@ export fn Sizer.push(edit self, writes: [Write]) -> List<Day> fails Refusal {
 
   @check(writes)
   var days = List<Day>()
-  for write in writes {
+  for at, write in writes {
+    invariant @now == (old self).time_before(writes, at)
+    invariant @writes == old @writes + writes[..at].filter(each => each.length > 0)
+
     @move_to(write.time, edit days)
     if write.length > 0 { @record(write) }
   }
@@ -168,13 +180,19 @@ fn time_fault(time: Int, previous: Int, max_gap: Int) -> Reason? {
 }
 
 fn Sizer.record(edit self, write: Write) {
+  proved require write.time == @now
+  claim @writes == old @writes + [write]
+
   extent = Extent { start: write.offset, end: write.offset + write.length }
   for edit schedule in @schedules { schedule.add(@now, write.disk, extent) }
   @written_today += write.length
   @written_ever += write.length
+  @writes = proof_only(@writes + [write])
 }
 
 fn Sizer.move_to(edit self, time: Time, edit days: List<Day>) {
+  proved require time >= @now
+
   while @midnight <= time {
     days.push(@end_day(@midnight))
     @midnight += day

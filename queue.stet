@@ -3,14 +3,16 @@
 
 import ./changes { Batch }
 import ./units { ByteCount }
+import ./writes { SpecBatch }
 
 pub type Queue {
   kept: List<Batch> = [],
-  dropped: Size = 0,
+  pub readonly dropped: Size = 0,
   pub readonly total_bytes: ByteCount = 0,  // This includes the batches that were dropped.
-  pub readonly history: ProofOnly<List<Batch>> = proof_only([]),  // So does this.
+  pub readonly history: ProofOnly<List<SpecBatch>> = proof_only([]),  // So does this.
 }
-  claim @dropped <= @history.size and @kept == @history[@dropped..]
+  claim @dropped + @kept.size == @history.size
+  claim every at, batch in @kept { batch.to_spec() == @history[@dropped + at] }
   claim @total_bytes == @history.sum(batch => batch.bytes)
 
 pub fn Queue.new() -> Queue { Queue {} }
@@ -24,10 +26,8 @@ pub fn Queue.batch(self, number: Int) -> Batch { @kept[number - @dropped] }
 // replaces an earlier version of the same batch.
 pub fn Queue.put(edit self, batch: Batch) {
   spec before = old @history
-  claim @history == before + [batch]
-    or (before.last() is some(last)
-      and last.cut == batch.cut
-      and @history == before[..before.size - 1] + [batch])
+  spec replaces = old @dropped < before.size and before[before.size - 1].cut == batch.cut
+  claim @history == before[..before.size - Int(replaces)] + [batch.to_spec()]
 
   if @kept.last() is some(last) and last.cut == batch.cut {
     @total_bytes -= last.bytes
@@ -37,7 +37,7 @@ pub fn Queue.put(edit self, batch: Batch) {
 
   @total_bytes += batch.bytes
   @kept.push(batch)
-  @history = proof_only(@history + [batch])
+  @history = proof_only(@history + [batch.to_spec()])
 }
 
 // Frees the batches that every link has delivered.

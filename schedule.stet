@@ -6,6 +6,7 @@ import ./lag { are_in_order, worst_lag }
 import ./link { Leftover, Link, LinkReport }
 import ./queue { Queue }
 import ./units { Interval, Speed, Time }
+import ./writes { SpecBatch, Write, batches_of, cut_after, one_more_batch, same_interval }
 
 // How the links compare for one interval, over one period.
 pub data Comparison {
@@ -45,14 +46,16 @@ pub spec fn Comparison.unsent(self) -> [Int] { @links.map(link => link.unsent_by
 pub spec fn Backlog.unsent(self) -> [Int] { @links.map(link => link.unsent_bytes) }
 
 pub type Schedule {
-  interval: Interval,
-  origin: Int,  // Each interval begins a whole number of intervals after this.
+  pub readonly interval: Interval,
+  pub readonly origin: Int,  // Each interval begins a whole number of intervals after this.
   open: Changes? = none,
   queue: Queue,
   reported_at: Int = 0,
   reported_bytes: Int = 0,  // The queue's total at that time.
   links: List<Link>,
+  closed: ProofOnly<List<Write>> = proof_only([]),  // The writes before the open interval's.
 }
+  claim @links.size > 0
   claim every link in @links { link.now == @reported_at and link.follows(@queue.history) }
   claim every link in @links { link.sent + link.unsent == @reported_bytes }
   claim are_in_order(@queue.history)
@@ -62,8 +65,38 @@ pub type Schedule {
       and every batch in @queue.history { batch.first_write <= changes.first_write }
     none => every batch in @queue.history { batch.first_write <= @reported_at }
   }
+  claim match @open {
+    some(changes) => fill_interval(changes, @interval, @origin)
+      and every write in @closed { cut_after(write.time, @interval, @origin) < changes.cut }
+    none => every write in @closed { cut_after(write.time, @interval, @origin) <= @reported_at }
+  }
+  claim are_queued(batches_of(@closed, @interval, @origin), @open, @queue)
+
+// The changes are those of some writes in one interval.
+spec fn fill_interval(changes: Changes, interval: Int, origin: Int) -> Bool {
+  changes.writes.size > 0
+    and changes.writes[0].time == changes.first_write
+    and every write in changes.writes { cut_after(write.time, interval, origin) == changes.cut }
+}
+
+// The queue has just these batches, and perhaps an early version of the open interval's.
+spec fn are_queued(batches: [SpecBatch], open: Changes?, queue: Queue) -> Bool {
+  queue.dropped <= batches.size
+    and (queue.history == batches
+      or (open is some(changes)
+        and queue.history.last() is some(last)
+        and last.cut == changes.cut
+        and queue.history == batches + [last]))
+}
+
+// Every write that was added, in order.
+pub spec fn Schedule.writes(self) -> [Write] {
+  if @open is some(changes) { @closed + changes.writes } else { @closed }
+}
 
 pub fn Schedule.new(interval: Interval, origin: Int, speeds: [Speed], max_bursts: Int) -> Schedule {
+  proved require speeds.size > 0
+
   links = speeds.map(speed => Link.new(speed, interval, max_bursts))
   Schedule { interval, origin, queue: Queue.new(), links }
 }
@@ -79,6 +112,10 @@ spec fn Schedule.has(self, time: Int, disk: Int, byte: Int) -> Bool {
 // Adds a write, which can't be earlier than the last write or report.
 pub fn Schedule.add(edit self, time: Time, disk: Int, extent: Extent) {
   require time >= @reported_at
+  proved require every write in @writes() { write.time <= time }
+  claim @writes()
+    == (old self).writes()
+      + [Write { time, disk, offset: extent.start, length: extent.end - extent.start }]
   claim @unsent() == (old self).unsent()
 
   // The write joins the open interval's bytes, unless that interval has ended.
@@ -90,11 +127,14 @@ pub fn Schedule.add(edit self, time: Time, disk: Int, extent: Extent) {
 
   if edit @open is some(changes) {
     if time < changes.cut {
+      proof same_interval(changes.writes[0].time, time, @interval, @origin)
       changes.add(time, disk, extent)
       return
     }
 
+    proof one_more_batch(@closed, changes.writes, changes.cut, @interval, @origin)
     @queue.put(changes.batch())
+    @closed = proof_only(@closed + changes.writes)
   }
 
   var changes = Changes.new(time, time + @interval - (time - @origin).floor_mod(@interval))
@@ -107,15 +147,22 @@ pub fn Schedule.report(edit self, until: Int) -> Comparison {
   require until >= @reported_at
   claim result.faster_is_no_worse() and result.balances()
   claim result.carried() == (old self).unsent() and result.unsent() == @unsent()
+  claim @writes() == (old self).writes()
+  claim @queue.history == batches_of(@writes(), @interval, @origin)
 
   if @open is some(changes) {
+    proof one_more_batch(@closed, changes.writes, changes.cut, @interval, @origin)
     @queue.put(changes.batch())
-    if changes.cut <= until { @open = none }
+    if changes.cut <= until {
+      @closed = proof_only(@closed + changes.writes)
+      @open = none
+    }
   }
 
   var links = List<LinkReport>(), needed = @queue.end()
   for at, edit link in @links {
     invariant links.size == at
+    invariant if at > 0 and @open is not none { needed < @queue.history.size }
     invariant every report in links {
       report.bits_per_second >= 1
         and report.worst.lag

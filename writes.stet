@@ -21,3 +21,65 @@ pub spec fn distinct_bytes(writes: [Write]) -> Int {
   bytes = range_list(last.offset, last.offset + last.length)
   distinct_bytes(earlier) + bytes.count(byte => not is_written(earlier, last.disk, byte))
 }
+
+// A Batch, in numbers that have no limit.
+pub spec data SpecBatch { first_write: Int, last_write: Int, cut: Int, bytes: Int }
+
+// The batch for the writes of the interval that ends at `cut`.
+pub spec fn batch_of(writes: [Write], cut: Int) -> SpecBatch {
+  SpecBatch {
+    first_write: writes.first()?.time else 0,
+    last_write: writes.last()?.time else 0,
+    cut,
+    bytes: distinct_bytes(writes),
+  }
+}
+
+// When the interval that includes `time` ends. Intervals are counted from `origin`.
+pub spec fn cut_after(time: Int, interval: Int, origin: Int) -> Int {
+  claim if interval >= 1 { time < result <= time + interval }
+
+  if interval < 1 {
+    0
+  } else {
+    origin + ((time - origin).floor_div(interval) + 1) * interval
+  }
+}
+
+// One batch for each interval that has writes. The writes are in order of time.
+pub spec fn batches_of(writes: [Write], interval: Int, origin: Int) -> [SpecBatch] {
+  decreases writes.size
+
+  last = writes.last() else return []
+  cut = cut_after(last.time, interval, origin)
+  inside = writes.filter(write => cut_after(write.time, interval, origin) == cut)
+  earlier = writes.filter(write => cut_after(write.time, interval, origin) != cut)
+  batches_of(earlier, interval, origin) + [batch_of(inside, cut)]
+}
+
+pub proof fn same_interval(time: Int, later: Int, interval: Int, origin: Int) {
+  require interval >= 1, time <= later < cut_after(time, interval, origin)
+  claim cut_after(later, interval, origin) == cut_after(time, interval, origin)
+}
+
+pub proof fn one_more_batch(
+  earlier: [Write],
+  inside: [Write],
+  cut: Int,
+  interval: Int,
+  origin: Int,
+) {
+  require every write in earlier { cut_after(write.time, interval, origin) < cut }
+  require every write in inside { cut_after(write.time, interval, origin) == cut }
+  require inside.size > 0
+  claim batches_of(earlier + inside, interval, origin)
+    == batches_of(earlier, interval, origin) + [batch_of(inside, cut)]
+  claim if batches_of(earlier, interval, origin).last() is some(last) { last.cut < cut }
+
+  spec all = earlier + inside
+  prove earlier.filter(write => cut_after(write.time, interval, origin) == cut) == []
+  prove inside.filter(write => cut_after(write.time, interval, origin) != cut) == []
+  prove all.filter(write => cut_after(write.time, interval, origin) == cut) == inside
+  prove all.filter(write => cut_after(write.time, interval, origin) != cut) == earlier
+  prove cut_after(all[all.size - 1].time, interval, origin) == cut
+}
