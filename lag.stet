@@ -1,5 +1,5 @@
-// What lag means, in terms of every batch since the study began, and what follows from that. None
-// of this runs.
+// What lag and sent bytes mean, in terms of every batch since the study began, and what follows
+// from that. None of this runs.
 
 import ./writes { SpecBatch }
 
@@ -23,6 +23,22 @@ pub spec fn worst_lag(batches: [SpecBatch], speed: Int, from: Int, until: Int) -
   arrival = arrival_of(batches, speed)
   lag = if arrival > from { min(arrival, until) - last.first_write } else { 0 }
   max(worst_lag(batches[..batches.size - 1], speed, from, until), lag)
+}
+
+// The whole bytes that have arrived by some time.
+pub spec fn sent_by(batches: [SpecBatch], speed: Int, time: Int) -> Int {
+  claim result >= 0
+
+  last = batches.last() else return 0
+  earlier = batches[..batches.size - 1]
+  busy_time = time - max(arrival_of(earlier, speed), last.cut)
+  sent_by(earlier, speed, time) + min(bytes_in(busy_time, speed), max(last.bytes, 0))
+}
+
+pub spec fn bytes_in(time: Int, speed: Int) -> Int {
+  claim result >= 0
+
+  if time <= 0 or speed <= 0 { 0 } else { time * speed / 8_000_000 }
 }
 
 pub spec fn are_in_order(batches: [SpecBatch]) -> Bool {
@@ -61,5 +77,32 @@ pub proof fn faster_is_no_worse(batches: [SpecBatch], fast: Int, slow: Int, from
 
   if batches.last() is some(last) {
     faster_is_no_worse(batches[..batches.size - 1], fast, slow, from, until)
+  }
+}
+
+pub proof fn sent_just_on_arrival(bytes: Int, speed: Int, time: Int) {
+  require speed >= 1, bytes >= 1
+  claim (bytes_in(time, speed) >= bytes) == (time >= time_to_send(bytes, speed))
+}
+
+pub proof fn all_sent_after_arrival(batches: [SpecBatch], speed: Int, time: Int) {
+  require speed >= 1, arrival_of(batches, speed) <= time
+  require every batch in batches { batch.bytes >= 1 }
+  claim sent_by(batches, speed, time) == batches.sum(batch => batch.bytes)
+
+  if batches.last() is some(last) {
+    earlier = batches[..batches.size - 1]
+    all_sent_after_arrival(earlier, speed, time)
+    sent_just_on_arrival(last.bytes, speed, time - max(arrival_of(earlier, speed), last.cut))
+  }
+}
+
+pub proof fn later_batches_are_unsent(batches: [SpecBatch], at: Int, speed: Int, time: Int) {
+  require 0 <= at < batches.size, time < arrival_of(batches[..at + 1], speed)
+  claim sent_by(batches, speed, time) == sent_by(batches[..at + 1], speed, time)
+  claim time < arrival_of(batches, speed)
+
+  if at + 1 < batches.size {
+    later_batches_are_unsent(batches[..batches.size - 1], at, speed, time)
   }
 }

@@ -3,8 +3,8 @@
 
 import ./bursts { Burst, Pileup }
 import ./lag {
-  are_in_order, arrival_of, later_batches_are_no_worse, no_lag_after_arrival, time_to_send,
-  worst_lag,
+  all_sent_after_arrival, later_batches_are_unsent, sent_by, sent_just_on_arrival, are_in_order,
+  arrival_of, later_batches_are_no_worse, no_lag_after_arrival, time_to_send, worst_lag,
 }
 import ./queue { Queue }
 import ./units { ByteCount, Interval, Speed, second }
@@ -68,7 +68,10 @@ pub spec fn Link.follows(self, batches: [SpecBatch]) -> Bool {
 pub fn Link.run(edit self, queue: Queue, until: Int) -> LinkReport {
   require until >= @now
   proved require @follows(queue.history), are_in_order(queue.history)
+  proved require every batch in queue.history { batch.bytes >= 1 }
   claim result.worst.lag == worst_lag(queue.history, @speed, old @now, until)
+  claim @sent == sent_by(queue.history, @speed, until)
+  claim (@unsent == 0) == (@next == queue.history.size)
   claim @follows(queue.history) and @now == until
   claim result.bits_per_second == @speed and @speed == old @speed
   claim result.carried_bytes == old @unsent and result.unsent_bytes == @unsent
@@ -102,6 +105,9 @@ pub fn Link.run(edit self, queue: Queue, until: Int) -> LinkReport {
 
     // The batches behind this one have younger writes, so they can't be the worst yet.
     if arrival > until {
+      proof all_sent_after_arrival(queue.history[..@next], @speed, until)
+      proof later_batches_are_unsent(queue.history, @next, @speed, until)
+      proof sent_just_on_arrival(batch.bytes, @speed, until - start)
       proof later_batches_are_no_worse(queue.history, @next, @speed, @now, until)
       if start < until { partly_sent = Int(capacity(until - start, @speed)) }
       break
@@ -113,6 +119,7 @@ pub fn Link.run(edit self, queue: Queue, until: Int) -> LinkReport {
     @pileup.add(batch, has_waited)
   }
 
+  proof all_sent_after_arrival(queue.history[..@next], @speed, until)
   sent = @delivered + partly_sent
   report = LinkReport {
     bits_per_second: @speed,
@@ -131,11 +138,23 @@ pub fn Link.run(edit self, queue: Queue, until: Int) -> LinkReport {
 // Returns what's unsent at the last report, and how sending it would go.
 pub fn Link.drain(self, queue: Queue) -> Leftover {
   proved require @follows(queue.history), are_in_order(queue.history)
+  proved require every batch in queue.history { batch.bytes >= 1 }
   claim result.worst.lag == worst_lag(queue.history, @speed, @now, Int.max_value())
+  claim match result.drain_time {
+    some(time) => time == max(arrival_of(queue.history, @speed) - @now, 0)
+    none => arrival_of(queue.history, @speed) > Int.max_value()
+  }
+
   claim result.bits_per_second == @speed and result.unsent_bytes == @unsent
 
   var link = copy self
   report = link.run(queue, Int.max_value())
+  prove if link.next < queue.history.size {
+    arrival_of(queue.history, @speed) > Int.max_value()
+  } by {
+    later_batches_are_unsent(queue.history, link.next, @speed, Int.max_value())
+  }
+
   Leftover {
     bits_per_second: @speed,
     unsent_bytes: @unsent,

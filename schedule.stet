@@ -58,7 +58,7 @@ pub type Schedule {
   claim @links.size > 0
   claim every link in @links { link.now == @reported_at and link.follows(@queue.history) }
   claim every link in @links { link.sent + link.unsent == @reported_bytes }
-  claim are_in_order(@queue.history)
+  claim are_in_order(@queue.history) and every batch in @queue.history { batch.bytes >= 1 }
   claim match @open {
     some(changes) => @reported_at < changes.cut
       and changes.first_write < changes.cut
@@ -75,6 +75,7 @@ pub type Schedule {
 // The changes are those of some writes in one interval.
 spec fn fill_interval(changes: Changes, interval: Int, origin: Int) -> Bool {
   changes.writes.size > 0
+    and changes.writes[0].length >= 1
     and changes.writes[0].time == changes.first_write
     and every write in changes.writes { cut_after(write.time, interval, origin) == changes.cut }
 }

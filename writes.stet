@@ -16,6 +16,9 @@ pub spec fn is_written(writes: [Write], disk: Int, byte: Int) -> Bool {
 
 // Counts each byte of each disk once, at the first write that touches it.
 pub spec fn distinct_bytes(writes: [Write]) -> Int {
+  claim result >= 0
+  claim if writes.size > 0 { result >= writes[0].length }
+
   last = writes.last() else return 0
   earlier = writes[..writes.size - 1]
   bytes = range_list(last.offset, last.offset + last.length)
