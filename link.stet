@@ -4,10 +4,10 @@
 import ./bursts { Burst, Pileup }
 import ./lag {
   all_sent_after_arrival, later_batches_are_unsent, sent_by, sent_just_on_arrival, are_in_order,
-  arrival_of, later_batches_are_no_worse, no_lag_after_arrival, time_to_send, worst_lag,
+  arrival_of, bytes_in, later_batches_are_no_worse, no_lag_after_arrival, time_to_send, worst_lag,
 }
 import ./queue { Queue }
-import ./units { ByteCount, Interval, Speed, second }
+import ./units { ByteCount, Interval, Speed, Time, second }
 import ./writes { SpecBatch }
 
 // How a link did over one period, which is usually a day.
@@ -35,6 +35,25 @@ pub data Leftover {
   worst: Peak,
 }
 
+// The report is what lag.stet says of these batches, between two times.
+pub spec fn LinkReport.is_right(self, batches: [SpecBatch], from: Int, until: Int) -> Bool {
+  sent = sent_by(batches, @bits_per_second, until)
+  @sent_bytes == sent - sent_by(batches, @bits_per_second, from)
+    and @unsent_bytes == batches.sum(batch => batch.bytes) - sent
+    and @worst.lag == worst_lag(batches, @bits_per_second, from, until)
+}
+
+// The same for a flush at `end`.
+pub spec fn Leftover.is_right(self, batches: [SpecBatch], end: Int) -> Bool {
+  arrival = arrival_of(batches, @bits_per_second)
+  @unsent_bytes == batches.sum(batch => batch.bytes) - sent_by(batches, @bits_per_second, end)
+    and @worst.lag == worst_lag(batches, @bits_per_second, end, Int.max_value())
+    and match @drain_time {
+      some(time) => arrival <= Int.max_value() and time == max(arrival - end, 0)
+      none => arrival > Int.max_value()
+    }
+}
+
 pub type Link {
   pub readonly speed: Speed,
   pub readonly next: Size = 0,  // The first batch that hasn't wholly arrived.
@@ -51,8 +70,8 @@ pub type Link {
 // Sending a byte takes this many microseconds at one bit per second.
 const byte_time = 8 * second
 
-pub fn Link.new(speed: Speed, interval: Interval, max_bursts: Int) -> Link {
-  Link { speed, pileup: Pileup.new(interval, capacity(interval, speed), max_bursts) }
+pub fn Link.new(speed: Speed, interval: Interval, max_bursts: Int, start: Time = 0) -> Link {
+  Link { speed, pileup: Pileup.new(interval, capacity(interval, speed), max_bursts), now: start }
 }
 
 // The link has delivered just those of the batches that arrive by its last report.
@@ -61,6 +80,7 @@ pub spec fn Link.follows(self, batches: [SpecBatch]) -> Bool {
     and @free_at == arrival_of(batches[..@next], @speed)
     and @free_at <= @now
     and @delivered == batches[..@next].sum(batch => batch.bytes)
+    and @sent == sent_by(batches, @speed, @now)
     and (@next == batches.size or arrival_of(batches[..@next + 1], @speed) > @now)
 }
 
@@ -69,8 +89,7 @@ pub fn Link.run(edit self, queue: Queue, until: Int) -> LinkReport {
   require until >= @now
   proved require @follows(queue.history), are_in_order(queue.history)
   proved require every batch in queue.history { batch.bytes >= 1 }
-  claim result.worst.lag == worst_lag(queue.history, @speed, old @now, until)
-  claim @sent == sent_by(queue.history, @speed, until)
+  claim result.is_right(queue.history, old @now, until)
   claim (@unsent == 0) == (@next == queue.history.size)
   claim @follows(queue.history) and @now == until
   claim result.bits_per_second == @speed and @speed == old @speed
@@ -92,6 +111,8 @@ pub fn Link.run(edit self, queue: Queue, until: Int) -> LinkReport {
     invariant @free_at == arrival_of(queue.history[..@next], @speed) and @free_at <= until
     invariant @next == queue.history.size or arrival_of(queue.history[..@next + 1], @speed) > @now
     invariant worst.lag == worst_lag(queue.history[..@next], @speed, @now, until)
+    invariant partly_sent == 0
+    invariant @delivered == queue.history[..@next].sum(batch => batch.bytes)
 
     batch = queue.batch(@next)
     start = max(@free_at, batch.cut)
@@ -110,6 +131,8 @@ pub fn Link.run(edit self, queue: Queue, until: Int) -> LinkReport {
       proof sent_just_on_arrival(batch.bytes, @speed, until - start)
       proof later_batches_are_no_worse(queue.history, @next, @speed, @now, until)
       if start < until { partly_sent = Int(capacity(until - start, @speed)) }
+      prove partly_sent == bytes_in(until - start, @speed) and partly_sent < batch.bytes
+      prove @delivered + partly_sent == sent_by(queue.history[..@next + 1], @speed, until)
       break
     }
 
@@ -121,6 +144,7 @@ pub fn Link.run(edit self, queue: Queue, until: Int) -> LinkReport {
 
   proof all_sent_after_arrival(queue.history[..@next], @speed, until)
   sent = @delivered + partly_sent
+  prove sent == sent_by(queue.history, @speed, until)
   report = LinkReport {
     bits_per_second: @speed,
     carried_bytes: @unsent,
@@ -139,12 +163,8 @@ pub fn Link.run(edit self, queue: Queue, until: Int) -> LinkReport {
 pub fn Link.drain(self, queue: Queue) -> Leftover {
   proved require @follows(queue.history), are_in_order(queue.history)
   proved require every batch in queue.history { batch.bytes >= 1 }
-  claim result.worst.lag == worst_lag(queue.history, @speed, @now, Int.max_value())
-  claim match result.drain_time {
-    some(time) => time == max(arrival_of(queue.history, @speed) - @now, 0)
-    none => arrival_of(queue.history, @speed) > Int.max_value()
-  }
-
+  proved require @sent + @unsent == queue.total_bytes
+  claim result.is_right(queue.history, @now)
   claim result.bits_per_second == @speed and result.unsent_bytes == @unsent
 
   var link = copy self

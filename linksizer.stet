@@ -71,7 +71,7 @@ export fn Sizer.new(config: Config) -> Sizer fails BadConfig {
   speeds = config.bits_per_second.map(speed => Speed(speed))
   Sizer {
     schedules: config.intervals.map(
-      n => Schedule.new(Interval(n), origin, speeds, config.max_bursts)
+      n => Schedule.new(Interval(n), origin, speeds, config.max_bursts, config.start)
     ),
     max_gap: config.max_gap,
     now: config.start,
@@ -204,6 +204,7 @@ fn Sizer.move_to(edit self, time: Time, edit days: List<Day>) {
 fn Sizer.end_day(edit self, end: Int) -> Day {
   claim result.faster_is_no_worse() and result.balances()
   claim result.carried() == (old self).unsent() and result.unsent() == @unsent()
+  claim every schedule in @schedules { schedule.is_reported() }
 
   var comparisons = List<Comparison>()
   for edit schedule in @schedules { comparisons.push(schedule.report(end)) }

@@ -41,6 +41,25 @@ pub spec fn Comparison.balances(self) -> Bool {
   }
 }
 
+// There's a report for each speed, in order, and it's right for these batches.
+pub spec fn Comparison.is_right(
+  self,
+  speeds: [Int],
+  batches: [SpecBatch],
+  from: Int,
+  until: Int,
+) -> Bool {
+  @links.size == speeds.size and every at, link in @links {
+    link.bits_per_second == speeds[at] and link.is_right(batches, from, until)
+  }
+}
+
+pub spec fn Backlog.is_right(self, speeds: [Int], batches: [SpecBatch], end: Int) -> Bool {
+  @links.size == speeds.size and every at, link in @links {
+    link.bits_per_second == speeds[at] and link.is_right(batches, end)
+  }
+}
+
 pub spec fn Comparison.carried(self) -> [Int] { @links.map(link => link.carried_bytes) }
 pub spec fn Comparison.unsent(self) -> [Int] { @links.map(link => link.unsent_bytes) }
 pub spec fn Backlog.unsent(self) -> [Int] { @links.map(link => link.unsent_bytes) }
@@ -50,8 +69,8 @@ pub type Schedule {
   pub readonly origin: Int,  // Each interval begins a whole number of intervals after this.
   open: Changes? = none,
   queue: Queue,
-  reported_at: Int = 0,
-  reported_bytes: Int = 0,  // The queue's total at that time.
+  pub readonly reported_at: Int,
+  pub readonly reported_bytes: Int = 0,  // The queue's total at that time.
   links: List<Link>,
   closed: ProofOnly<List<Write>> = proof_only([]),  // The writes before the open interval's.
 }
@@ -95,11 +114,26 @@ pub spec fn Schedule.writes(self) -> [Write] {
   if @open is some(changes) { @closed + changes.writes } else { @closed }
 }
 
-pub fn Schedule.new(interval: Interval, origin: Int, speeds: [Speed], max_bursts: Int) -> Schedule {
+pub fn Schedule.new(
+  interval: Interval,
+  origin: Int,
+  speeds: [Speed],
+  max_bursts: Int,
+  start: Time = 0,
+) -> Schedule {
   proved require speeds.size > 0
+  claim result.speeds() == speeds.map(speed => Int(speed)) and result.writes() == []
 
-  links = speeds.map(speed => Link.new(speed, interval, max_bursts))
-  Schedule { interval, origin, queue: Queue.new(), links }
+  links = speeds.map(speed => Link.new(speed, interval, max_bursts, start))
+  Schedule { interval, origin, queue: Queue.new(), reported_at: start, links }
+}
+
+pub spec fn Schedule.batches(self) -> [SpecBatch] { batches_of(@writes(), @interval, @origin) }
+pub spec fn Schedule.speeds(self) -> [Int] { @links.map(link => Int(link.speed)) }
+
+// Nothing has been written since the last report.
+pub spec fn Schedule.is_reported(self) -> Bool {
+  @queue.history == @batches() and @queue.total_bytes == @reported_bytes
 }
 
 // Each link's unsent bytes at the last report.
@@ -117,7 +151,7 @@ pub fn Schedule.add(edit self, time: Time, disk: Int, extent: Extent) {
   claim @writes()
     == (old self).writes()
       + [Write { time, disk, offset: extent.start, length: extent.end - extent.start }]
-  claim @unsent() == (old self).unsent()
+  claim @unsent() == (old self).unsent() and @speeds() == (old self).speeds()
 
   // The write joins the open interval's bytes, unless that interval has ended.
   claim every other: Int, byte: Int {
@@ -148,8 +182,12 @@ pub fn Schedule.report(edit self, until: Int) -> Comparison {
   require until >= @reported_at
   claim result.faster_is_no_worse() and result.balances()
   claim result.carried() == (old self).unsent() and result.unsent() == @unsent()
-  claim @writes() == (old self).writes()
-  claim @queue.history == batches_of(@writes(), @interval, @origin)
+  claim @writes() == (old self).writes() and @speeds() == (old self).speeds()
+  claim result.interval == @interval
+    and result.is_right(@speeds(), @batches(), old @reported_at, until)
+  claim result.changed_bytes == @reported_bytes - old @reported_bytes
+  claim @reported_bytes == @batches().sum(batch => batch.bytes)
+  claim @is_reported() and @reported_at == until
 
   if @open is some(changes) {
     proof one_more_batch(@closed, changes.writes, changes.cut, @interval, @origin)
@@ -184,7 +222,9 @@ pub fn Schedule.report(edit self, until: Int) -> Comparison {
 // Returns what's unsent at the last report. An open interval still runs to its usual end, since
 // cutting it short would make its lag look better than it would be.
 pub fn Schedule.drain(self) -> Backlog {
+  proved require @is_reported()
   claim result.faster_is_no_worse() and result.unsent() == @unsent()
+  claim result.interval == @interval and result.is_right(@speeds(), @batches(), @reported_at)
 
   Backlog { interval: @interval, links: @links.map(link => link.drain(@queue)) }
 }
