@@ -1,6 +1,7 @@
 // What a study compares. Times and lengths of time are in microseconds.
 
 import ./units { Interval, Speed, Time, day }
+import ./writes { cut_after }
 
 pub data Config {
   start: Int,           // When the agent began to watch, counted from 1970 in UTC.
@@ -30,4 +31,14 @@ pub fn Config.check(self) fails BadConfig {
 }
 
 // The local midnight that begins the first day.
-pub fn Config.first_midnight(self) -> Int { @start - (@start + @utc_offset).floor_mod(day) }
+pub fn Config.first_midnight(self) -> Int {
+  claim result == @origin()
+
+  @start - (@start + @utc_offset).floor_mod(day)
+}
+
+// The first local midnight after `time`.
+pub spec fn Config.midnight_after(self, time: Int) -> Int { cut_after(time, day, -@utc_offset) }
+
+// The copying intervals are counted from this time.
+pub spec fn Config.origin(self) -> Int { @midnight_after(@start) - day }

@@ -6,7 +6,7 @@ import ./byte_set { Extent }
 import ./config { BadConfig, Config }
 import ./schedule { Backlog, Comparison, Schedule }
 import ./units { ByteCount, Interval, Speed, Time, day, max_time }
-import ./writes { Write }
+import ./writes { Write, batches_of, changed_bytes, writes_before }
 
 // The report for one day, with a comparison for each interval, in the order of the config.
 pub data Day {
@@ -20,6 +20,36 @@ pub data Final {
   end: Int,
   last_day: Day?,  // The unfinished day. It's none if it has had neither time nor writes.
   backlogs: List<Backlog>,
+}
+
+// The day's report is right for a study with these writes, of which it sees those before its
+// midnight.
+pub spec fn Day.is_right(self, config: Config, writes: [Write]) -> Bool {
+  @is_right_for(
+    config,
+    writes_before(writes, @start),
+    writes_before(writes, config.midnight_after(@start)),
+  )
+}
+
+// `earlier` has the writes before the day, and `seen` has those and the day's own.
+spec fn Day.is_right_for(self, config: Config, earlier: [Write], seen: [Write]) -> Bool {
+  origin = config.origin()
+  @written_bytes == seen.sum(write => write.length) - earlier.sum(write => write.length)
+    and @comparisons.size == config.intervals.size
+    and every at, comparison in @comparisons {
+      interval = config.intervals[at]
+      comparison.interval == interval
+        and comparison.changed_bytes
+          == changed_bytes(seen, interval, origin) - changed_bytes(earlier, interval, origin)
+        and comparison.is_right(
+          config.bits_per_second,
+          batches_of(seen, interval, origin),
+          @start,
+          @end,
+        )
+        and comparison.balances()
+    }
 }
 
 // Within each of the day's comparisons, a faster link shows no worse a lag.
@@ -59,13 +89,58 @@ pub unique type Sizer {
   // Every other count of bytes is at most this one, so none can overflow if it doesn't.
   written_ever: ByteCount = 0,
 
+  config: ProofOnly<Config>,
+
   // Every write that was accepted, except for those of no bytes.
   writes: ProofOnly<List<Write>> = proof_only([]),
+  days: ProofOnly<List<Day>> = proof_only([]),  // Every day that a call has returned.
 }
-  claim every schedule in @schedules { schedule.writes() == @writes }
-  claim every write in @writes { write.time <= @now }
+  // The days so far are right, and so no later write could have changed them.
+  claim every report in @days { report.is_right(@config, @writes) }
+  claim every report in @days {
+    report.end == @config.midnight_after(report.start) and report.end <= @day_start
+  }
+  claim cover(@days, @config.start, @day_start)
+  claim @config.start <= @day_start <= @now < @midnight
+  claim @midnight == @config.midnight_after(@day_start) and @max_gap == @config.max_gap
+  claim every write in @writes { @config.start <= write.time <= @now }
+  claim @written_ever == @writes.sum(write => write.length)
+  claim @written_today
+    == @written_ever - writes_before(@writes, @day_start).sum(write => write.length)
+  claim are_for(@schedules, @config, @writes)
+  claim are_reported_to(@schedules, @day_start, writes_before(@writes, @day_start))
+
+// The days run from one time to another, with no gap or overlap.
+spec fn cover(days: [Day], from: Int, until: Int) -> Bool {
+  last = days.last() else return until == from
+  last.end == until and cover(days[..days.size - 1], from, last.start)
+}
+
+// There's a schedule for each interval, with a link for each speed, and it has had these writes.
+spec fn are_for(schedules: [Schedule], config: Config, writes: [Write]) -> Bool {
+  schedules.size == config.intervals.size and every at, schedule in schedules {
+    schedule.interval == config.intervals[at]
+      and schedule.origin == config.origin()
+      and schedule.speeds() == config.bits_per_second
+      and schedule.writes() == writes
+  }
+}
+
+spec fn are_reported_to(schedules: [Schedule], time: Int, writes: [Write]) -> Bool {
+  every schedule in schedules {
+    schedule.reported_at == time
+      and schedule.reported_bytes == changed_bytes(writes, schedule.interval, schedule.origin)
+  }
+}
 
 export fn Sizer.new(config: Config) -> Sizer fails BadConfig {
+  claim if succeeds {
+    result.config == config
+      and result.writes == []
+      and result.days == []
+      and result.now == config.start
+  }
+
   config.check()
   origin = config.first_midnight()
   speeds = config.bits_per_second.map(speed => Speed(speed))
@@ -77,6 +152,7 @@ export fn Sizer.new(config: Config) -> Sizer fails BadConfig {
     now: config.start,
     day_start: config.start,
     midnight: origin + day,
+    config: proof_only(config),
   }
 }
 
@@ -105,6 +181,9 @@ export fn Sizer.push(edit self, writes: [Write]) -> List<Day> fails Refusal {
     @writes == old @writes + writes.filter(write => write.length > 0)
   }
 
+  claim if succeeds { @now == (old self).time_before(writes, writes.size) }
+  claim if succeeds { @days == old @days + result and @config == old @config }
+
   claim if succeeds {
     every report in result { report.faster_is_no_worse() and report.balances() }
   }
@@ -117,6 +196,9 @@ export fn Sizer.push(edit self, writes: [Write]) -> List<Day> fails Refusal {
   for at, write in writes {
     invariant @now == (old self).time_before(writes, at)
     invariant @writes == old @writes + writes[..at].filter(each => each.length > 0)
+    invariant @days == old @days + days
+    invariant carries_over((old self).unsent(), days, @unsent())
+    invariant every report in days { report.faster_is_no_worse() and report.balances() }
 
     @move_to(write.time, edit days)
     if write.length > 0 { @record(write) }
@@ -128,6 +210,9 @@ export fn Sizer.push(edit self, writes: [Write]) -> List<Day> fails Refusal {
 // Says that every write before `time` has been pushed, and returns the days that ended by then. A
 // day is then reported on time even if the disks are quiet.
 export fn Sizer.advance(edit self, time: Int) -> List<Day> fails Reason {
+  claim succeeds == (0 <= time < max_time and old @now <= time <= old @now + old @config.max_gap)
+  claim if succeeds { @now == time and @writes == old @writes }
+  claim if succeeds { @days == old @days + result and @config == old @config }
   claim if succeeds {
     every report in result { report.faster_is_no_worse() and report.balances() }
   }
@@ -150,10 +235,14 @@ export fn Sizer.flush(take self) -> Final {
     carries_over((old self).unsent(), [report], result.unsent())
   }
 
+  claim if result.last_day is some(report) { report.is_right(old @config, old @writes) }
+
   end = @now
-  last_day = @end_day(end)
+  var schedules = take @schedules
+  comparisons = compare(edit schedules, end)
+  last_day = Day { start: @day_start, end, written_bytes: @written_today, comparisons }
   is_empty = last_day.start == end and last_day.written_bytes == 0
-  backlogs = @schedules.map(schedule => schedule.drain())
+  backlogs = schedules.map(schedule => schedule.drain())
   Final { end, last_day: if is_empty { none } else { last_day }, backlogs }
 }
 
@@ -181,7 +270,7 @@ fn time_fault(time: Int, previous: Int, max_gap: Int) -> Reason? {
 
 fn Sizer.record(edit self, write: Write) {
   proved require write.time == @now
-  claim @writes == old @writes + [write]
+  claim @writes == old @writes + [write] and @unsent() == (old self).unsent()
 
   extent = Extent { start: write.offset, end: write.offset + write.length }
   for edit schedule in @schedules { schedule.add(@now, write.disk, extent) }
@@ -192,24 +281,43 @@ fn Sizer.record(edit self, write: Write) {
 
 fn Sizer.move_to(edit self, time: Time, edit days: List<Day>) {
   proved require time >= @now
+  claim @now == time and days.size >= (old days).size
+  claim days == old days + days[(old days).size..] and @days == old @days + days[(old days).size..]
 
   while @midnight <= time {
-    days.push(@end_day(@midnight))
-    @midnight += day
+    invariant @now <= time
+
+    days.push(@end_day())
   }
 
   @now = time
 }
 
-fn Sizer.end_day(edit self, end: Int) -> Day {
+fn Sizer.end_day(edit self) -> Day {
   claim result.faster_is_no_worse() and result.balances()
   claim result.carried() == (old self).unsent() and result.unsent() == @unsent()
-  claim every schedule in @schedules { schedule.is_reported() }
+  claim result.is_right(@config, @writes)
+  claim result.start == old @day_start and result.end == old @midnight == @day_start == @now
+  claim @days == old @days + [result]
+
+  comparisons = compare(edit @schedules, @midnight)
+  report = Day { start: @day_start, end: @midnight, written_bytes: @written_today, comparisons }
+  @now = @midnight
+  @day_start = @midnight
+  @midnight += day
+  @written_today = 0
+  @days = proof_only(@days + [report])
+  report
+}
+
+// Reports on each interval, from its last report to `end`.
+fn compare(edit schedules: List<Schedule>, end: Int) -> List<Comparison> {
+  claim result.size == schedules.size == (old schedules).size
+  claim every at, comparison in result {
+    schedules[at].has_reported((old schedules)[at], end, comparison)
+  }
 
   var comparisons = List<Comparison>()
-  for edit schedule in @schedules { comparisons.push(schedule.report(end)) }
-  report = Day { start: @day_start, end, written_bytes: @written_today, comparisons }
-  @day_start = end
-  @written_today = 0
-  report
+  for edit schedule in schedules { comparisons.push(schedule.report(end)) }
+  comparisons
 }

@@ -177,17 +177,28 @@ pub fn Schedule.add(edit self, time: Time, disk: Int, extent: Extent) {
   @open = changes
 }
 
+// What a report says, and what it does to a schedule.
+pub spec fn Schedule.has_reported(self, before: Schedule, until: Int, report: Comparison) -> Bool {
+  report.faster_is_no_worse()
+    and report.balances()
+    and report.carried() == before.unsent()
+    and report.unsent() == @unsent()
+    and report.interval == @interval
+    and report.is_right(@speeds(), @batches(), before.reported_at, until)
+    and report.changed_bytes == @reported_bytes - before.reported_bytes
+    and @reported_bytes == @batches().sum(batch => batch.bytes)
+    and @reported_at == until
+    and @is_reported()
+    and @interval == before.interval
+    and @origin == before.origin
+    and @speeds() == before.speeds()
+    and @writes() == before.writes()
+}
+
 // Reports on the time from the last report to `until`, which can't be earlier than the last write.
 pub fn Schedule.report(edit self, until: Int) -> Comparison {
   require until >= @reported_at
-  claim result.faster_is_no_worse() and result.balances()
-  claim result.carried() == (old self).unsent() and result.unsent() == @unsent()
-  claim @writes() == (old self).writes() and @speeds() == (old self).speeds()
-  claim result.interval == @interval
-    and result.is_right(@speeds(), @batches(), old @reported_at, until)
-  claim result.changed_bytes == @reported_bytes - old @reported_bytes
-  claim @reported_bytes == @batches().sum(batch => batch.bytes)
-  claim @is_reported() and @reported_at == until
+  claim @has_reported(old self, until, result)
 
   if @open is some(changes) {
     proof one_more_batch(@closed, changes.writes, changes.cut, @interval, @origin)

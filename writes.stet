@@ -60,6 +60,15 @@ pub spec fn batches_of(writes: [Write], interval: Int, origin: Int) -> [SpecBatc
   batches_of(earlier, interval, origin) + [batch_of(inside, cut)]
 }
 
+// What there is to send of some writes, once each interval's overwrites are merged.
+pub spec fn changed_bytes(writes: [Write], interval: Int, origin: Int) -> Int {
+  batches_of(writes, interval, origin).sum(batch => batch.bytes)
+}
+
+pub spec fn writes_before(writes: [Write], time: Int) -> [Write] {
+  writes.filter(write => write.time < time)
+}
+
 pub proof fn same_interval(time: Int, later: Int, interval: Int, origin: Int) {
   require interval >= 1, time <= later < cut_after(time, interval, origin)
   claim cut_after(later, interval, origin) == cut_after(time, interval, origin)
