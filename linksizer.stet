@@ -6,7 +6,7 @@ import ./byte_set { Extent }
 import ./config { BadConfig, Config }
 import ./schedule { Backlog, Comparison, Schedule }
 import ./units { ByteCount, Interval, Speed, Time, day, max_time }
-import ./writes { Write, batches_of, changed_bytes, writes_before }
+import ./writes { Write, batches_of, changed_bytes, no_bytes_since, writes_before }
 
 // The report for one day, with a comparison for each interval, in the order of the config.
 pub data Day {
@@ -50,6 +50,28 @@ spec fn Day.is_right_for(self, config: Config, earlier: [Write], seen: [Write]) 
         )
         and comparison.balances()
     }
+}
+
+// The flush is right for a study with these writes, whose whole days ended at `day_start`.
+spec fn Final.is_right(self, config: Config, writes: [Write], day_start: Int) -> Bool {
+  is_empty = day_start == @end and every write in writes { write.time < @end }
+  last_day_is_right = match @last_day {
+    some(report) => not is_empty
+      and report.start == day_start
+      and report.end == @end
+      and report.is_right(config, writes)
+    none => is_empty
+  }
+
+  last_day_is_right and @backlogs.size == config.intervals.size and every at, backlog in @backlogs {
+    interval = config.intervals[at]
+    backlog.interval == interval
+      and backlog.is_right(
+        config.bits_per_second,
+        batches_of(writes, interval, config.origin()),
+        @end,
+      )
+  }
 }
 
 // Within each of the day's comparisons, a faster link shows no worse a lag.
@@ -103,7 +125,7 @@ pub unique type Sizer {
   claim cover(@days, @config.start, @day_start)
   claim @config.start <= @day_start <= @now < @midnight
   claim @midnight == @config.midnight_after(@day_start) and @max_gap == @config.max_gap
-  claim every write in @writes { @config.start <= write.time <= @now }
+  claim every write in @writes { @config.start <= write.time <= @now and write.length > 0 }
   claim @written_ever == @writes.sum(write => write.length)
   claim @written_today
     == @written_ever - writes_before(@writes, @day_start).sum(write => write.length)
@@ -235,13 +257,26 @@ export fn Sizer.flush(take self) -> Final {
     carries_over((old self).unsent(), [report], result.unsent())
   }
 
-  claim if result.last_day is some(report) { report.is_right(old @config, old @writes) }
+  claim if result.last_day is none { result.unsent() == (old self).unsent() }
+  claim result.end == old @now and result.is_right(old @config, old @writes, old @day_start)
 
+  proof no_bytes_since(@writes, @day_start)
+  prove if @written_today == 0 { writes_before(@writes, @day_start) == @writes }
   end = @now
   var schedules = take @schedules
   comparisons = compare(edit schedules, end)
   last_day = Day { start: @day_start, end, written_bytes: @written_today, comparisons }
   is_empty = last_day.start == end and last_day.written_bytes == 0
+  prove if is_empty {
+    every comparison in last_day.comparisons { comparison.changed_bytes == 0 }
+  }
+
+  prove if is_empty {
+    every comparison in last_day.comparisons { comparison.carried() == comparison.unsent() }
+  }
+
+  prove last_day.carried() == (old self).unsent()
+  prove if is_empty { last_day.carried() == last_day.unsent() }
   backlogs = schedules.map(schedule => schedule.drain())
   Final { end, last_day: if is_empty { none } else { last_day }, backlogs }
 }
@@ -269,7 +304,7 @@ fn time_fault(time: Int, previous: Int, max_gap: Int) -> Reason? {
 }
 
 fn Sizer.record(edit self, write: Write) {
-  proved require write.time == @now
+  proved require write.time == @now and write.length > 0
   claim @writes == old @writes + [write] and @unsent() == (old self).unsent()
 
   extent = Extent { start: write.offset, end: write.offset + write.length }

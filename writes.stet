@@ -95,3 +95,14 @@ pub proof fn one_more_batch(
   prove all.filter(write => cut_after(write.time, interval, origin) != cut) == earlier
   prove cut_after(all[all.size - 1].time, interval, origin) == cut
 }
+
+pub proof fn no_bytes_since(writes: [Write], time: Int) {
+  require every write in writes { write.length > 0 }
+
+  spec earlier = writes_before(writes, time)
+  claim earlier.sum(write => write.length) <= writes.sum(write => write.length)
+  claim (earlier.sum(write => write.length) == writes.sum(write => write.length))
+    == every write in writes { write.time < time }
+
+  if writes.size > 0 { no_bytes_since(writes[..writes.size - 1], time) }
+}
