@@ -106,3 +106,53 @@ pub proof fn later_batches_are_unsent(batches: [SpecBatch], at: Int, speed: Int,
     later_batches_are_unsent(batches[..batches.size - 1], at, speed, time)
   }
 }
+
+// A byte that's in flight at `from` counts when it arrives, so the limit is rounded up.
+pub proof fn speed_is_kept(batches: [SpecBatch], speed: Int, from: Int, until: Int) {
+  require speed >= 1, from <= until, every batch in batches { batch.bytes >= 1 }
+
+  spec sent = sent_by(batches, speed, until) - sent_by(batches, speed, from)
+  claim sent >= 0 and (sent - 1) * 8_000_000 < (until - from) * speed
+
+  if batches.last() is some(last) {
+    earlier = batches[..batches.size - 1]
+    start = max(arrival_of(earlier, speed), last.cut)
+    if until <= start {
+      speed_is_kept(earlier, speed, from, until)
+    } else {
+      all_sent_after_arrival(earlier, speed, until)
+      all_sent_after_arrival(earlier, speed, max(from, start))
+      if from < start { speed_is_kept(earlier, speed, from, start) }
+    }
+  }
+}
+
+pub proof fn unsent_work_shows(batches: [SpecBatch], speed: Int, from: Int, until: Int) {
+  require speed >= 1, from <= until, every batch in batches { batch.bytes >= 1 }
+
+  spec unsent = batches.sum(batch => batch.bytes) - sent_by(batches, speed, until)
+  claim unsent >= 0
+  claim if unsent > 0 and every batch in batches { batch.first_write < until } {
+    worst_lag(batches, speed, from, until) > 0
+  }
+
+  if arrival_of(batches, speed) <= until {
+    all_sent_after_arrival(batches, speed, until)
+  } else if batches.size > 0 {
+    unsent_work_shows(batches[..batches.size - 1], speed, from, until)
+  }
+}
+
+pub proof fn backlog_shows(batches: [SpecBatch], speed: Int, end: Int) {
+  require speed >= 1, end < Int.max_value()
+  require every batch in batches { batch.bytes >= 1 and batch.first_write <= end }
+
+  spec unsent = batches.sum(batch => batch.bytes) - sent_by(batches, speed, end)
+  claim unsent >= 0
+  claim if unsent > 0 {
+    arrival_of(batches, speed) > end and worst_lag(batches, speed, end, Int.max_value()) > 0
+  }
+
+  unsent_work_shows(batches, speed, end, end)
+  if arrival_of(batches, speed) <= end { all_sent_after_arrival(batches, speed, end) }
+}

@@ -52,26 +52,31 @@ spec fn Day.is_right_for(self, config: Config, earlier: [Write], seen: [Write]) 
     }
 }
 
-// The flush is right for a study with these writes, whose whole days ended at `day_start`.
-spec fn Final.is_right(self, config: Config, writes: [Write], day_start: Int) -> Bool {
-  is_empty = day_start == @end and every write in writes { write.time < @end }
+// The report is right for a flush of this study.
+pub spec fn Final.is_right(self, study: Sizer) -> Bool {
+  config = study.config
+  writes = study.writes
+  is_empty = study.day_start == @end and every write in writes { write.time < @end }
   last_day_is_right = match @last_day {
     some(report) => not is_empty
-      and report.start == day_start
+      and report.start == study.day_start
       and report.end == @end
       and report.is_right(config, writes)
     none => is_empty
   }
 
-  last_day_is_right and @backlogs.size == config.intervals.size and every at, backlog in @backlogs {
-    interval = config.intervals[at]
-    backlog.interval == interval
-      and backlog.is_right(
-        config.bits_per_second,
-        batches_of(writes, interval, config.origin()),
-        @end,
-      )
-  }
+  @end == study.now
+    and last_day_is_right
+    and @backlogs.size == config.intervals.size
+    and every at, backlog in @backlogs {
+      interval = config.intervals[at]
+      backlog.interval == interval
+        and backlog.is_right(
+          config.bits_per_second,
+          batches_of(writes, interval, config.origin()),
+          @end,
+        )
+    }
 }
 
 // Within each of the day's comparisons, a faster link shows no worse a lag.
@@ -103,19 +108,19 @@ pub data Refusal { index: Int, reason: Reason }
 pub unique type Sizer {
   schedules: List<Schedule>,
   max_gap: Int,
-  now: Time,  // The latest time that the agent has given.
-  day_start: Int,
+  pub readonly now: Time,  // The latest time that the agent has given.
+  pub readonly day_start: Int,
   midnight: Int,  // When the current day will end.
   written_today: ByteCount = 0,
 
   // Every other count of bytes is at most this one, so none can overflow if it doesn't.
   written_ever: ByteCount = 0,
 
-  config: ProofOnly<Config>,
+  pub readonly config: ProofOnly<Config>,
 
   // Every write that was accepted, except for those of no bytes.
-  writes: ProofOnly<List<Write>> = proof_only([]),
-  days: ProofOnly<List<Day>> = proof_only([]),  // Every day that a call has returned.
+  pub readonly writes: ProofOnly<List<Write>> = proof_only([]),
+  pub readonly days: ProofOnly<List<Day>> = proof_only([]),  // Every day that a call has returned.
 }
   // The days so far are right, and so no later write could have changed them.
   claim every report in @days { report.is_right(@config, @writes) }
@@ -123,6 +128,7 @@ pub unique type Sizer {
     report.end == @config.midnight_after(report.start) and report.end <= @day_start
   }
   claim cover(@days, @config.start, @day_start)
+  claim every speed in @config.bits_per_second { speed >= 1 }
   claim @config.start <= @day_start <= @now < @midnight
   claim @midnight == @config.midnight_after(@day_start) and @max_gap == @config.max_gap
   claim every write in @writes { @config.start <= write.time <= @now and write.length > 0 }
@@ -258,7 +264,7 @@ export fn Sizer.flush(take self) -> Final {
   }
 
   claim if result.last_day is none { result.unsent() == (old self).unsent() }
-  claim result.end == old @now and result.is_right(old @config, old @writes, old @day_start)
+  claim result.is_right(old self)
 
   proof no_bytes_since(@writes, @day_start)
   prove if @written_today == 0 { writes_before(@writes, @day_start) == @writes }

@@ -106,3 +106,20 @@ pub proof fn no_bytes_since(writes: [Write], time: Int) {
 
   if writes.size > 0 { no_bytes_since(writes[..writes.size - 1], time) }
 }
+
+pub proof fn batches_come_from_writes(writes: [Write], interval: Int, origin: Int, end: Int) {
+  require every write in writes { write.length > 0 and write.time < end }
+  decreases writes.size
+  claim every batch in batches_of(writes, interval, origin) {
+    batch.bytes >= 1 and batch.first_write < end
+  }
+
+  if writes.last() is some(last) {
+    cut = cut_after(last.time, interval, origin)
+    inside = writes.filter(write => cut_after(write.time, interval, origin) == cut)
+    earlier = writes.filter(write => cut_after(write.time, interval, origin) != cut)
+    prove inside.size > 0
+    prove inside[0].length > 0 and inside[0].time < end
+    batches_come_from_writes(earlier, interval, origin, end)
+  }
+}
