@@ -1,5 +1,6 @@
 // Finds the bursts of writes that put a link behind.
 
+import ./blame { SpecBurst, inserted, largest, largest_are_enough, piled_up }
 import ./changes { Batch }
 import ./units { Interval }
 
@@ -12,15 +13,34 @@ pub data Burst {
   excess_bytes: Int,  // What the link couldn't send at the pace that it was written.
 }
 
+spec fn Burst.matches(self, other: SpecBurst) -> Bool {
+  @first_write == other.first_write
+    and @last_write == other.last_write
+    and @bytes == other.bytes
+    and @excess_bytes == other.excess_bytes
+}
+
+pub spec fn all_match(bursts: [Burst], others: [SpecBurst]) -> Bool {
+  bursts.size == others.size and every at, burst in bursts { burst.matches(others[at]) }
+}
+
 // The bursts since a link was last idle. Nothing earlier can add to its lag.
 pub type Pileup {
-  interval: Interval,
-  capacity: i128,  // The bytes that the link can send in one interval.
-  max_bursts: Int,
+  pub readonly interval: Interval,
+  pub readonly capacity: i128,  // The bytes that the link can send in one interval.
+  pub readonly max_bursts: Int,
   earlier: List<Burst> = [],  // Only the largest are kept, largest first.
   latest: Burst? = none,      // This one may still grow.
   latest_cut: Int = 0,
+  pub readonly all: ProofOnly<List<SpecBurst>> = proof_only([]),
 }
+  claim match @latest {
+    some(latest) => @all.last() is some(last)
+      and latest.matches(last)
+      and @latest_cut == last.cut
+      and all_match(@earlier, largest(@all[..@all.size - 1], @max_bursts))
+    none => @all == [] and @earlier == []
+  }
 
 pub fn Pileup.new(interval: Interval, capacity: i128, max_bursts: Int) -> Pileup {
   Pileup { interval, capacity, max_bursts }
@@ -28,10 +48,14 @@ pub fn Pileup.new(interval: Interval, capacity: i128, max_bursts: Int) -> Pileup
 
 // Adds the link's next batch. `has_waited` says whether the link was still busy at the batch's cut.
 pub fn Pileup.add(edit self, batch: Batch, has_waited: Bool) {
+  spec after = piled_up(old @all, batch.to_spec(), has_waited, old @interval, old @capacity)
+  claim @all == after
+
   excess_bytes = Int(max(batch.bytes - @capacity, 0))
   if not has_waited {
     @earlier.clear()
     @latest = none
+    @all = proof_only([])
   } else if excess_bytes == 0 {
     return
   }
@@ -51,10 +75,14 @@ pub fn Pileup.add(edit self, batch: Batch, has_waited: Bool) {
   }
 
   @latest_cut = batch.cut
+  @all = proof_only(after)
 }
 
 // Returns the bursts that are responsible for the lag of the link's next batch, without adding it.
 pub fn Pileup.largest_with(self, batch: Batch, has_waited: Bool) -> List<Burst> {
+  spec after = piled_up(@all, batch.to_spec(), has_waited, @interval, @capacity)
+  claim all_match(result, largest(after, @max_bursts))
+
   var pileup = copy self
   pileup.add(batch, has_waited)
   pileup.largest()
@@ -62,11 +90,27 @@ pub fn Pileup.largest_with(self, batch: Batch, has_waited: Bool) -> List<Burst> 
 
 // Returns the bursts with the most excess, largest first. Of two that tie, the earlier comes first.
 fn Pileup.largest(self) -> List<Burst> {
+  claim all_match(result, largest(@all, @max_bursts))
+
   var bursts = copy @earlier
   if @latest is some(latest) {
+    spec kept = largest(@all[..@all.size - 1], @max_bursts)
+    proof largest_are_enough(@all, @max_bursts)
+    proof matches_count_alike(bursts, kept, latest.excess_bytes)
     bursts.insert(bursts.count(burst => burst.excess_bytes >= latest.excess_bytes), latest)
+    prove all_match(bursts, inserted(kept, @all[@all.size - 1]))
   }
 
   if bursts.size > @max_bursts { _ = bursts.pop() }
   bursts
+}
+
+proof fn matches_count_alike(bursts: [Burst], others: [SpecBurst], excess: Int) {
+  require all_match(bursts, others)
+  claim bursts.count(burst => burst.excess_bytes >= excess)
+    == others.count(burst => burst.excess_bytes >= excess)
+
+  if bursts.size > 0 {
+    matches_count_alike(bursts[..bursts.size - 1], others[..others.size - 1], excess)
+  }
 }
