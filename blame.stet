@@ -1,5 +1,6 @@
 // Which bursts are responsible for a lag, and how they rank. None of this runs.
 
+import ./lag { arrival_of, bytes_in }
 import ./writes { SpecBatch }
 
 // A Burst, in numbers that have no limit. `cut` is when its last interval ends.
@@ -11,7 +12,21 @@ pub spec data SpecBurst {
   cut: Int,
 }
 
-// The bursts since a link was last idle, in order of time, once it comes to one more batch.
+// The bursts behind the last of the batches, in order of time: those since the link was last idle.
+pub spec fn bursts_behind(batches: [SpecBatch], speed: Int, interval: Int) -> [SpecBurst] {
+  last = batches.last() else return []
+  earlier = batches[..batches.size - 1]
+  has_waited = arrival_of(earlier, speed) > last.cut
+  piled_up(
+    bursts_behind(earlier, speed, interval),
+    last,
+    has_waited,
+    interval,
+    bytes_in(interval, speed),
+  )
+}
+
+// What those bursts are once the link comes to one more batch.
 pub spec fn piled_up(
   before: [SpecBurst],
   batch: SpecBatch,
@@ -19,6 +34,8 @@ pub spec fn piled_up(
   interval: Int,
   capacity: Int,
 ) -> [SpecBurst] {
+  opaque
+
   own = SpecBurst {
     first_write: batch.first_write,
     last_write: batch.last_write,

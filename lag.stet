@@ -25,6 +25,14 @@ pub spec fn worst_lag(batches: [SpecBatch], speed: Int, from: Int, until: Int) -
   max(worst_lag(batches[..batches.size - 1], speed, from, until), lag)
 }
 
+// The batches up to the first one that reaches that lag. There are none if there's no lag.
+pub spec fn up_to_worst(batches: [SpecBatch], speed: Int, from: Int, until: Int) -> [SpecBatch] {
+  if batches.size == 0 { return [] }
+  earlier = batches[..batches.size - 1]
+  is_worse = worst_lag(batches, speed, from, until) > worst_lag(earlier, speed, from, until)
+  if is_worse { batches } else { up_to_worst(earlier, speed, from, until) }
+}
+
 // The whole bytes that have arrived by some time.
 pub spec fn sent_by(batches: [SpecBatch], speed: Int, time: Int) -> Int {
   claim result >= 0
@@ -48,6 +56,11 @@ pub spec fn are_in_order(batches: [SpecBatch]) -> Bool {
 pub proof fn no_lag_after_arrival(batches: [SpecBatch], speed: Int, from: Int, until: Int) {
   require arrival_of(batches, speed) <= from
   claim worst_lag(batches, speed, from, until) == 0
+  claim up_to_worst(batches, speed, from, until) == []
+
+  if batches.size > 0 {
+    no_lag_after_arrival(batches[..batches.size - 1], speed, from, until)
+  }
 }
 
 pub proof fn later_batches_are_no_worse(
@@ -61,6 +74,8 @@ pub proof fn later_batches_are_no_worse(
   require from <= until < arrival_of(batches[..at + 1], speed)
   claim worst_lag(batches, speed, from, until) == worst_lag(batches[..at + 1], speed, from, until)
   claim worst_lag(batches, speed, from, until) >= until - batches[at].first_write
+  claim up_to_worst(batches, speed, from, until)
+    == up_to_worst(batches[..at + 1], speed, from, until)
 
   if at + 1 < batches.size {
     later_batches_are_no_worse(batches[..batches.size - 1], at, speed, from, until)

@@ -1,10 +1,12 @@
 // One candidate link. It sends whole batches in order at a steady speed, each once its interval has
 // ended.
 
-import ./bursts { Burst, Pileup }
+import ./blame { bursts_behind, largest }
+import ./bursts { Burst, Pileup, all_match }
 import ./lag {
   all_sent_after_arrival, later_batches_are_unsent, sent_by, sent_just_on_arrival, are_in_order,
-  arrival_of, bytes_in, later_batches_are_no_worse, no_lag_after_arrival, time_to_send, worst_lag,
+  arrival_of, bytes_in, later_batches_are_no_worse, no_lag_after_arrival, time_to_send, up_to_worst,
+  worst_lag,
 }
 import ./queue { Queue }
 import ./units { ByteCount, Interval, Speed, Time, second }
@@ -35,19 +37,47 @@ pub data Leftover {
   worst: Peak,
 }
 
-// The report is what lag.stet says of these batches, between two times.
-pub spec fn LinkReport.is_right(self, batches: [SpecBatch], from: Int, until: Int) -> Bool {
+// The settings that all of an interval's links share.
+pub spec data Terms { interval: Int, max_bursts: Int }
+
+// The peak is what lag.stet and blame.stet say of these batches, between two times.
+pub spec fn Peak.is_right(
+  self,
+  batches: [SpecBatch],
+  terms: Terms,
+  speed: Int,
+  from: Int,
+  until: Int,
+) -> Bool {
+  @lag == worst_lag(batches, speed, from, until)
+    and @blames(up_to_worst(batches, speed, from, until), terms, speed)
+}
+
+// The peak is that of the last of these batches.
+spec fn Peak.blames(self, batches: [SpecBatch], terms: Terms, speed: Int) -> Bool {
+  last = batches.last() else return @at == 0 and @bursts == []
+  @at == last.first_write + @lag
+    and all_match(@bursts, largest(bursts_behind(batches, speed, terms.interval), terms.max_bursts))
+}
+
+pub spec fn LinkReport.is_right(
+  self,
+  batches: [SpecBatch],
+  terms: Terms,
+  from: Int,
+  until: Int,
+) -> Bool {
   sent = sent_by(batches, @bits_per_second, until)
   @sent_bytes == sent - sent_by(batches, @bits_per_second, from)
     and @unsent_bytes == batches.sum(batch => batch.bytes) - sent
-    and @worst.lag == worst_lag(batches, @bits_per_second, from, until)
+    and @worst.is_right(batches, terms, @bits_per_second, from, until)
 }
 
 // The same for a flush at `end`.
-pub spec fn Leftover.is_right(self, batches: [SpecBatch], end: Int) -> Bool {
+pub spec fn Leftover.is_right(self, batches: [SpecBatch], terms: Terms, end: Int) -> Bool {
   arrival = arrival_of(batches, @bits_per_second)
   @unsent_bytes == batches.sum(batch => batch.bytes) - sent_by(batches, @bits_per_second, end)
-    and @worst.lag == worst_lag(batches, @bits_per_second, end, Int.max_value())
+    and @worst.is_right(batches, terms, @bits_per_second, end, Int.max_value())
     and match @drain_time {
       some(time) => arrival <= Int.max_value() and time == max(arrival - end, 0)
       none => arrival > Int.max_value()
@@ -66,12 +96,17 @@ pub type Link {
   pub readonly sent: ByteCount = 0,
   pub readonly unsent: ByteCount = 0,
 }
+  claim @pileup.capacity == bytes_in(@pileup.interval, @speed)
 
 // Sending a byte takes this many microseconds at one bit per second.
 const byte_time = 8 * second
 
 pub fn Link.new(speed: Speed, interval: Interval, max_bursts: Int, start: Time = 0) -> Link {
   Link { speed, pileup: Pileup.new(interval, capacity(interval, speed), max_bursts), now: start }
+}
+
+pub spec fn Link.terms(self) -> Terms {
+  Terms { interval: @pileup.interval, max_bursts: @pileup.max_bursts }
 }
 
 // The link has delivered just those of the batches that arrive by its last report.
@@ -81,6 +116,7 @@ pub spec fn Link.follows(self, batches: [SpecBatch]) -> Bool {
     and @free_at <= @now
     and @delivered == batches[..@next].sum(batch => batch.bytes)
     and @sent == sent_by(batches, @speed, @now)
+    and @pileup.all == bursts_behind(batches[..@next], @speed, @pileup.interval)
     and (@next == batches.size or arrival_of(batches[..@next + 1], @speed) > @now)
 }
 
@@ -89,10 +125,10 @@ pub fn Link.run(edit self, queue: Queue, until: Int) -> LinkReport {
   require until >= @now
   proved require @follows(queue.history), are_in_order(queue.history)
   proved require every batch in queue.history { batch.bytes >= 1 }
-  claim result.is_right(queue.history, old @now, until)
+  claim result.is_right(queue.history, @terms(), old @now, until)
   claim (@unsent == 0) == (@next == queue.history.size)
   claim @follows(queue.history) and @now == until
-  claim result.bits_per_second == @speed and @speed == old @speed
+  claim result.bits_per_second == @speed and @speed == old @speed and @terms() == (old self).terms()
   claim result.carried_bytes == old @unsent and result.unsent_bytes == @unsent
   claim result.sent_bytes == @sent - old @sent and @sent + @unsent == queue.total_bytes
 
@@ -111,6 +147,13 @@ pub fn Link.run(edit self, queue: Queue, until: Int) -> LinkReport {
     invariant @free_at == arrival_of(queue.history[..@next], @speed) and @free_at <= until
     invariant @next == queue.history.size or arrival_of(queue.history[..@next + 1], @speed) > @now
     invariant worst.lag == worst_lag(queue.history[..@next], @speed, @now, until)
+    invariant worst.blames(
+      up_to_worst(queue.history[..@next], @speed, @now, until),
+      @terms(),
+      @speed,
+    )
+    invariant @pileup.all == bursts_behind(queue.history[..@next], @speed, @pileup.interval)
+    invariant @terms() == (old self).terms() and @pileup.capacity == old @pileup.capacity
     invariant partly_sent == 0
     invariant @delivered == queue.history[..@next].sum(batch => batch.bytes)
 
@@ -123,6 +166,13 @@ pub fn Link.run(edit self, queue: Queue, until: Int) -> LinkReport {
     if lag > worst.lag {
       worst = Peak { lag, at, bursts: @pileup.largest_with(batch, has_waited) }
     }
+
+    prove worst.lag == worst_lag(queue.history[..@next + 1], @speed, @now, until)
+    prove worst.blames(
+      up_to_worst(queue.history[..@next + 1], @speed, @now, until),
+      @terms(),
+      @speed,
+    )
 
     // The batches behind this one have younger writes, so they can't be the worst yet.
     if arrival > until {
@@ -164,7 +214,7 @@ pub fn Link.drain(self, queue: Queue) -> Leftover {
   proved require @follows(queue.history), are_in_order(queue.history)
   proved require every batch in queue.history { batch.bytes >= 1 }
   proved require @sent + @unsent == queue.total_bytes
-  claim result.is_right(queue.history, @now)
+  claim result.is_right(queue.history, @terms(), @now)
   claim result.bits_per_second == @speed and result.unsent_bytes == @unsent
 
   var link = copy self

@@ -4,6 +4,7 @@
 
 import ./byte_set { Extent }
 import ./config { BadConfig, Config }
+import ./link { Terms }
 import ./schedule { Backlog, Comparison, Schedule }
 import ./units { ByteCount, Interval, Speed, Time, day, max_time }
 import ./writes { Write, batches_of, changed_bytes, no_bytes_since, writes_before }
@@ -44,6 +45,7 @@ spec fn Day.is_right_for(self, config: Config, earlier: [Write], seen: [Write]) 
           == changed_bytes(seen, interval, origin) - changed_bytes(earlier, interval, origin)
         and comparison.is_right(
           config.bits_per_second,
+          Terms { interval, max_bursts: config.max_bursts },
           batches_of(seen, interval, origin),
           @start,
           @end,
@@ -73,6 +75,7 @@ pub spec fn Final.is_right(self, study: Sizer) -> Bool {
       backlog.interval == interval
         and backlog.is_right(
           config.bits_per_second,
+          Terms { interval, max_bursts: config.max_bursts },
           batches_of(writes, interval, config.origin()),
           @end,
         )
@@ -148,6 +151,7 @@ spec fn cover(days: [Day], from: Int, until: Int) -> Bool {
 spec fn are_for(schedules: [Schedule], config: Config, writes: [Write]) -> Bool {
   schedules.size == config.intervals.size and every at, schedule in schedules {
     schedule.interval == config.intervals[at]
+      and schedule.max_bursts == config.max_bursts
       and schedule.origin == config.origin()
       and schedule.speeds() == config.bits_per_second
       and schedule.writes() == writes

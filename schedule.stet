@@ -3,7 +3,7 @@
 import ./byte_set { Extent }
 import ./changes { Changes }
 import ./lag { are_in_order, worst_lag }
-import ./link { Leftover, Link, LinkReport }
+import ./link { Leftover, Link, LinkReport, Terms }
 import ./queue { Queue }
 import ./units { Interval, Speed, Time }
 import ./writes { SpecBatch, Write, batches_of, cut_after, one_more_batch, same_interval }
@@ -45,18 +45,25 @@ pub spec fn Comparison.balances(self) -> Bool {
 pub spec fn Comparison.is_right(
   self,
   speeds: [Int],
+  terms: Terms,
   batches: [SpecBatch],
   from: Int,
   until: Int,
 ) -> Bool {
   @links.size == speeds.size and every at, link in @links {
-    link.bits_per_second == speeds[at] and link.is_right(batches, from, until)
+    link.bits_per_second == speeds[at] and link.is_right(batches, terms, from, until)
   }
 }
 
-pub spec fn Backlog.is_right(self, speeds: [Int], batches: [SpecBatch], end: Int) -> Bool {
+pub spec fn Backlog.is_right(
+  self,
+  speeds: [Int],
+  terms: Terms,
+  batches: [SpecBatch],
+  end: Int,
+) -> Bool {
   @links.size == speeds.size and every at, link in @links {
-    link.bits_per_second == speeds[at] and link.is_right(batches, end)
+    link.bits_per_second == speeds[at] and link.is_right(batches, terms, end)
   }
 }
 
@@ -72,9 +79,10 @@ pub type Schedule {
   pub readonly reported_at: Int,
   pub readonly reported_bytes: Int = 0,  // The queue's total at that time.
   links: List<Link>,
+  pub readonly max_bursts: ProofOnly<Int>,
   closed: ProofOnly<List<Write>> = proof_only([]),  // The writes before the open interval's.
 }
-  claim @links.size > 0
+  claim @links.size > 0 and every link in @links { link.terms() == @terms() }
   claim every link in @links { link.now == @reported_at and link.follows(@queue.history) }
   claim every link in @links { link.sent + link.unsent == @reported_bytes }
   claim are_in_order(@queue.history) and every batch in @queue.history { batch.bytes >= 1 }
@@ -125,10 +133,18 @@ pub fn Schedule.new(
   claim result.speeds() == speeds.map(speed => Int(speed)) and result.writes() == []
 
   links = speeds.map(speed => Link.new(speed, interval, max_bursts, start))
-  Schedule { interval, origin, queue: Queue.new(), reported_at: start, links }
+  Schedule {
+    interval,
+    origin,
+    queue: Queue.new(),
+    reported_at: start,
+    links,
+    max_bursts: proof_only(max_bursts),
+  }
 }
 
 pub spec fn Schedule.batches(self) -> [SpecBatch] { batches_of(@writes(), @interval, @origin) }
+pub spec fn Schedule.terms(self) -> Terms { Terms { interval: @interval, max_bursts: @max_bursts } }
 pub spec fn Schedule.speeds(self) -> [Int] { @links.map(link => Int(link.speed)) }
 
 // Nothing has been written since the last report.
@@ -184,12 +200,12 @@ pub spec fn Schedule.has_reported(self, before: Schedule, until: Int, report: Co
     and report.carried() == before.unsent()
     and report.unsent() == @unsent()
     and report.interval == @interval
-    and report.is_right(@speeds(), @batches(), before.reported_at, until)
+    and report.is_right(@speeds(), @terms(), @batches(), before.reported_at, until)
     and report.changed_bytes == @reported_bytes - before.reported_bytes
     and @reported_bytes == @batches().sum(batch => batch.bytes)
     and @reported_at == until
     and @is_reported()
-    and @interval == before.interval
+    and @terms() == before.terms()
     and @origin == before.origin
     and @speeds() == before.speeds()
     and @writes() == before.writes()
@@ -235,7 +251,8 @@ pub fn Schedule.report(edit self, until: Int) -> Comparison {
 pub fn Schedule.drain(self) -> Backlog {
   proved require @is_reported()
   claim result.faster_is_no_worse() and result.unsent() == @unsent()
-  claim result.interval == @interval and result.is_right(@speeds(), @batches(), @reported_at)
+  claim result.interval == @interval
+    and result.is_right(@speeds(), @terms(), @batches(), @reported_at)
 
   Backlog { interval: @interval, links: @links.map(link => link.drain(@queue)) }
 }
