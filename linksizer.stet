@@ -143,8 +143,9 @@ pub unique type Sizer {
 
 // The days run from one time to another, with no gap or overlap.
 spec fn cover(days: [Day], from: Int, until: Int) -> Bool {
-  last = days.last() else return until == from
-  last.end == until and cover(days[..days.size - 1], from, last.start)
+  until == (days.last()?.end else from) and every at, report in days {
+    report.start == if at == 0 { from } else { days[at - 1].end }
+  }
 }
 
 // There's a schedule for each interval, with a link for each speed, and it has had these writes.
