@@ -1,6 +1,6 @@
 // What a study compares. Times and lengths of time are in microseconds.
 
-import ./units { Interval, Speed, Time, day }
+import ./units { Interval, Speed, Time, day, max_time }
 import ./writes { cut_after }
 
 pub data Config {
@@ -21,7 +21,20 @@ export const default_max_gap = 366 * day
 // The setting that's out of range.
 pub type BadConfig = start | utc_offset | intervals | speeds | max_bursts | max_gap
 
+pub spec fn Config.is_valid(self) -> Bool {
+  0 <= @start < max_time
+    and @utc_offset.abs() < day
+    and @intervals.size > 0
+    and @bits_per_second.size > 0
+    and @max_bursts >= 1
+    and @max_gap >= 1
+    and (every interval in @intervals { 1 <= interval <= max_time })
+    and every speed in @bits_per_second { speed >= 1 }
+}
+
 pub fn Config.check(self) fails BadConfig {
+  claim succeeds == @is_valid()
+
   if Time.of(@start) is none { fail :start }
   if not -day < @utc_offset < day { fail :utc_offset }
   if @intervals.is_empty() or @intervals.any(n => Interval.of(n) is none) { fail :intervals }

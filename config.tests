@@ -1,4 +1,4 @@
-import ./units { hour, max_time }
+import ./units { hour }
 
 fn good() -> Config {
   Config { start: day, intervals: [1, max_time], bits_per_second: [1] }

@@ -167,6 +167,7 @@ spec fn are_reported_to(schedules: [Schedule], time: Int, writes: [Write]) -> Bo
 }
 
 export fn Sizer.new(config: Config) -> Sizer fails BadConfig {
+  claim succeeds == config.is_valid()
   claim if succeeds {
     result.config == config
       and result.writes == []
@@ -194,6 +195,10 @@ spec fn Sizer.accepts(self, writes: [Write]) -> Bool {
     and every at in 0..writes.size { may_follow(writes[at], @time_before(writes, at), @max_gap) }
 }
 
+spec fn Sizer.first_refuses(self, writes: [Write], at: Int) -> Bool {
+  0 <= at < writes.size and @accepts(writes[..at]) and not @accepts(writes[..at + 1])
+}
+
 spec fn Sizer.time_before(self, writes: [Write], at: Int) -> Int {
   if 0 < at <= writes.size { writes[at - 1].time } else { @now }
 }
@@ -210,6 +215,7 @@ spec fn may_follow(write: Write, previous: Int, max_gap: Int) -> Bool {
 // one is refused, none are taken.
 export fn Sizer.push(edit self, writes: [Write]) -> List<Day> fails Refusal {
   claim succeeds == (old self).accepts(writes)
+  claim if fails Refusal(refusal) { (old self).first_refuses(writes, refusal.index) }
   claim if succeeds {
     @writes == old @writes + writes.filter(write => write.length > 0)
   }
@@ -294,6 +300,7 @@ export fn Sizer.flush(take self) -> Final {
 
 fn Sizer.check(self, writes: [Write]) fails Refusal {
   claim succeeds == @accepts(writes)
+  claim if fails Refusal(refusal) { @first_refuses(writes, refusal.index) }
 
   var previous = Int(@now), written = Int(@written_ever)
   for index, write in writes {
