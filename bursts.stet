@@ -2,7 +2,7 @@
 
 import ./blame { SpecBurst, inserted, largest, largest_are_enough, piled_up }
 import ./changes { Batch }
-import ./units { Interval }
+import ./units { AnyTime, Interval }
 
 // A run of adjacent intervals that each changed more than the link can send in one interval. Where
 // the link kept up, it's just the one interval that was being copied, and has no excess.
@@ -31,9 +31,11 @@ pub type Pileup {
   pub readonly max_bursts: Int,
   earlier: List<Burst> = [],  // Only the largest are kept, largest first.
   latest: Burst? = none,      // This one may still grow.
-  latest_cut: Int = 0,
+  latest_cut: AnyTime = 0,
   pub readonly all: ProofOnly<List<SpecBurst>> = proof_only([]),
 }
+  claim @capacity >= 0
+  claim if @latest is some(latest) { 0 <= latest.excess_bytes <= latest.bytes }
   claim match @latest {
     some(latest) => @all.last() is some(last)
       and latest.matches(last)
@@ -43,11 +45,17 @@ pub type Pileup {
   }
 
 pub fn Pileup.new(interval: Interval, capacity: i128, max_bursts: Int) -> Pileup {
+  proved require capacity >= 0
+
   Pileup { interval, capacity, max_bursts }
 }
 
+pub spec fn Pileup.latest_bytes(self) -> Int { @latest?.bytes else 0 }
+
 // Adds the link's next batch. `has_waited` says whether the link was still busy at the batch's cut.
 pub fn Pileup.add(edit self, batch: Batch, has_waited: Bool) {
+  proved require @latest_bytes() + batch.bytes <= Int.max_value()
+  claim @latest_bytes() <= (old self).latest_bytes() + batch.bytes
   spec after = piled_up(old @all, batch.to_spec(), has_waited, old @interval, old @capacity)
   claim @all == after
 
@@ -80,6 +88,7 @@ pub fn Pileup.add(edit self, batch: Batch, has_waited: Bool) {
 
 // Returns the bursts that are responsible for the lag of the link's next batch, without adding it.
 pub fn Pileup.largest_with(self, batch: Batch, has_waited: Bool) -> List<Burst> {
+  proved require @latest_bytes() + batch.bytes <= Int.max_value()
   spec after = piled_up(@all, batch.to_spec(), has_waited, @interval, @capacity)
   claim all_match(result, largest(after, @max_bursts))
 

@@ -89,6 +89,7 @@ spec fn covers(extents: [Extent], byte: Int) -> Bool {
 
 spec fn covered_below(extents: [Extent], limit: Int) -> Int {
   decreases limit
+  claim 0 <= result <= max(limit, 0)
 
   if limit <= 0 {
     0

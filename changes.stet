@@ -1,11 +1,11 @@
 // Collects the writes of one copying interval, on all the disks.
 
 import ./byte_set { ByteSet, Extent }
-import ./units { ByteCount, Time }
+import ./units { AnyTime, ByteCount, Time }
 import ./writes { SpecBatch, Write, batch_of, distinct_bytes, is_written }
 
 // What one interval gives a link to send. It can't be sent before `cut`, when the interval ends.
-pub data Batch { first_write: Time, last_write: Time, cut: Int, bytes: ByteCount }
+pub data Batch { first_write: Time, last_write: Time, cut: AnyTime, bytes: ByteCount }
 
 pub spec fn Batch.to_spec(self) -> SpecBatch {
   SpecBatch { first_write: @first_write, last_write: @last_write, cut: @cut, bytes: @bytes }
@@ -13,7 +13,7 @@ pub spec fn Batch.to_spec(self) -> SpecBatch {
 
 pub type Changes {
   pub readonly first_write: Time,
-  pub readonly cut: Int,
+  pub readonly cut: AnyTime,
   last_write: Time,
   disks: Map<Int, ByteSet>,
   pub readonly writes: ProofOnly<List<Write>> = proof_only([]),
@@ -24,7 +24,7 @@ pub type Changes {
   claim @disks.values().sum(set => set.distinct()) == distinct_bytes(@writes)
   claim if @writes.last() is some(last) { last.time == @last_write }
 
-pub fn Changes.new(first_write: Time, cut: Int) -> Changes {
+pub fn Changes.new(first_write: Time, cut: AnyTime) -> Changes {
   claim result.first_write == first_write and result.cut == cut
   claim every disk: Int, byte: Int { not result.has(disk, byte) }
   claim result.writes == []
@@ -53,6 +53,8 @@ pub fn Changes.add(edit self, time: Time, disk: Int, extent: Extent) {
 
 // Returns the batch for the writes so far. More can still be added afterward.
 pub fn Changes.batch(self) -> Batch {
+  proved require distinct_bytes(@writes) <= Int.max_value()
+
   // Each marked byte counts once.
   claim result.bytes == distinct_bytes(@writes)
   claim result.first_write == @first_write and result.cut == @cut

@@ -45,6 +45,7 @@ pub fn Config.check(self) fails BadConfig {
 
 // The local midnight that begins the first day.
 pub fn Config.first_midnight(self) -> Int {
+  proved require @is_valid()
   claim result == @origin()
 
   @start - (@start + @utc_offset).floor_mod(day)

@@ -8,8 +8,8 @@ import ./lag {
   arrival_of, bytes_in, later_batches_are_no_worse, no_lag_after_arrival, time_to_send, up_to_worst,
   worst_lag,
 }
-import ./queue { Queue }
-import ./units { ByteCount, Interval, Speed, Time, second }
+import ./queue { BatchNumber, Queue }
+import ./units { AnyTime, ByteCount, Interval, Speed, Time, second }
 import ./writes { SpecBatch }
 
 // How a link did over one period, which is usually a day.
@@ -86,17 +86,18 @@ pub spec fn Leftover.is_right(self, batches: [SpecBatch], terms: Terms, end: Int
 
 pub type Link {
   pub readonly speed: Speed,
-  pub readonly next: Size = 0,  // The first batch that hasn't wholly arrived.
-  free_at: Int = 0,             // When the batch before that one arrived.
-  delivered: ByteCount = 0,     // The bytes in the batches that have arrived.
-  pileup: Pileup,               // This too covers only the batches that have arrived.
+  pub readonly next: BatchNumber = 0,  // The first batch that hasn't wholly arrived.
+  free_at: AnyTime = 0,                // When the batch before that one arrived.
+  delivered: ByteCount = 0,            // The bytes in the batches that have arrived.
+  pileup: Pileup,                      // This too covers only the batches that have arrived.
 
   // The time of the last report, and the totals then.
-  pub readonly now: Int = 0,
+  pub readonly now: AnyTime = 0,
   pub readonly sent: ByteCount = 0,
   pub readonly unsent: ByteCount = 0,
 }
   claim @pileup.capacity == bytes_in(@pileup.interval, @speed)
+  claim @pileup.latest_bytes() <= @delivered
 
 // Sending a byte takes this many microseconds at one bit per second.
 const byte_time = 8 * second
@@ -124,7 +125,8 @@ pub spec fn Link.follows(self, batches: [SpecBatch]) -> Bool {
 pub fn Link.run(edit self, queue: Queue, until: Int) -> LinkReport {
   require until >= @now
   proved require @follows(queue.history), are_in_order(queue.history)
-  proved require every batch in queue.history { batch.bytes >= 1 }
+  proved require queue.dropped <= @next
+  claim @next >= old @next
   claim result.is_right(queue.history, @terms(), old @now, until)
   claim (@unsent == 0) == (@next == queue.history.size)
   claim @follows(queue.history) and @now == until
@@ -154,10 +156,12 @@ pub fn Link.run(edit self, queue: Queue, until: Int) -> LinkReport {
     )
     invariant @pileup.all == bursts_behind(queue.history[..@next], @speed, @pileup.interval)
     invariant @terms() == (old self).terms() and @pileup.capacity == old @pileup.capacity
-    invariant partly_sent == 0
+    invariant partly_sent == 0 and @next >= old @next and @pileup.latest_bytes() <= @delivered
     invariant @delivered == queue.history[..@next].sum(batch => batch.bytes)
 
     batch = queue.batch(@next)
+    prove queue.history[@next + 1..].sum(each => each.bytes) >= 0
+    prove @delivered + batch.bytes <= queue.total_bytes
     start = max(@free_at, batch.cut)
     arrival = start + send_time(batch.bytes, @speed)
     at = Int(min(arrival, i128(until)))
@@ -212,7 +216,7 @@ pub fn Link.run(edit self, queue: Queue, until: Int) -> LinkReport {
 // Returns what's unsent at the last report, and how sending it would go.
 pub fn Link.drain(self, queue: Queue) -> Leftover {
   proved require @follows(queue.history), are_in_order(queue.history)
-  proved require every batch in queue.history { batch.bytes >= 1 }
+  proved require queue.dropped <= @next
   proved require @sent + @unsent == queue.total_bytes
   claim result.is_right(queue.history, @terms(), @now)
   claim result.bits_per_second == @speed and result.unsent_bytes == @unsent

@@ -2,6 +2,9 @@
 //
 // A time is a count of microseconds since 1970 in UTC, and a length of time is in microseconds too.
 
+// A panic would lose the study, so every index and sum has to be proved safe.
+must not panic
+
 import ./byte_set { Extent }
 import ./config { BadConfig, Config }
 import ./link { Terms }
@@ -235,11 +238,17 @@ export fn Sizer.push(edit self, writes: [Write]) -> List<Day> fails Refusal {
   for at, write in writes {
     invariant @now == (old self).time_before(writes, at)
     invariant @writes == old @writes + writes[..at].filter(each => each.length > 0)
+    invariant @written_ever == old @written_ever + writes[..at].sum(each => each.length)
     invariant @days == old @days + days
     invariant carries_over((old self).unsent(), days, @unsent())
     invariant every report in days { report.faster_is_no_worse() and report.balances() }
 
+    prove writes[at + 1..].sum(each => each.length) >= 0
+    prove @written_ever + write.length <= Int.max_value()
+    spec earlier = days
+    spec unsent = @unsent()
     @move_to(write.time, edit days)
+    proof carrying_goes_on((old self).unsent(), earlier, unsent, days[earlier.size..], @unsent())
     if write.length > 0 { @record(write) }
   }
 
@@ -316,13 +325,16 @@ fn Sizer.check(self, writes: [Write]) fails Refusal {
 }
 
 fn time_fault(time: Int, previous: Int, max_gap: Int) -> Reason? {
+  proved require previous >= 0
+
   if Time.of(time) is none { return :bad_time }
   if time < previous { return :out_of_order }
   if time - previous > max_gap { :gap_too_long } else { none }
 }
 
 fn Sizer.record(edit self, write: Write) {
-  proved require write.time == @now and write.length > 0
+  proved require write.time == @now and write.length > 0 and write.has_valid_range()
+  proved require @written_ever + write.length <= Int.max_value()
   claim @writes == old @writes + [write] and @unsent() == (old self).unsent()
 
   extent = Extent { start: write.offset, end: write.offset + write.length }
@@ -336,9 +348,14 @@ fn Sizer.move_to(edit self, time: Time, edit days: List<Day>) {
   proved require time >= @now
   claim @now == time and days.size >= (old days).size
   claim days == old days + days[(old days).size..] and @days == old @days + days[(old days).size..]
+  claim carries_over((old self).unsent(), days[(old days).size..], @unsent())
+  claim every report in days[(old days).size..] {
+    report.faster_is_no_worse() and report.balances()
+  }
 
   while @midnight <= time {
-    invariant @now <= time
+    invariant @now <= time and days.size >= (old days).size
+    invariant carries_over((old self).unsent(), days[(old days).size..], @unsent())
 
     days.push(@end_day())
   }
@@ -347,6 +364,7 @@ fn Sizer.move_to(edit self, time: Time, edit days: List<Day>) {
 }
 
 fn Sizer.end_day(edit self) -> Day {
+  proved require @midnight < max_time
   claim result.faster_is_no_worse() and result.balances()
   claim result.carried() == (old self).unsent() and result.unsent() == @unsent()
   claim result.is_right(@config, @writes)
@@ -365,6 +383,7 @@ fn Sizer.end_day(edit self) -> Day {
 
 // Reports on each interval, from its last report to `end`.
 fn compare(edit schedules: List<Schedule>, end: Int) -> List<Comparison> {
+  proved require every schedule in schedules { schedule.reported_at <= end }
   claim result.size == schedules.size == (old schedules).size
   claim every at, comparison in result {
     schedules[at].has_reported((old schedules)[at], end, comparison)
@@ -373,4 +392,19 @@ fn compare(edit schedules: List<Schedule>, end: Int) -> List<Comparison> {
   var comparisons = List<Comparison>()
   for edit schedule in schedules { comparisons.push(schedule.report(end)) }
   comparisons
+}
+
+proof fn carrying_goes_on(
+  before: [[Int]],
+  first: [Day],
+  between: [[Int]],
+  second: [Day],
+  after: [[Int]],
+) {
+  require carries_over(before, first, between), carries_over(between, second, after)
+  claim carries_over(before, first + second, after)
+
+  if second.last() is some(last) {
+    carrying_goes_on(before, first, between, second[..second.size - 1], last.carried())
+  }
 }

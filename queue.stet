@@ -5,28 +5,39 @@ import ./changes { Batch }
 import ./units { ByteCount }
 import ./writes { SpecBatch }
 
+pub type BatchNumber = Int where it >= 0
+
 pub type Queue {
   kept: List<Batch> = [],
-  pub readonly dropped: Size = 0,
+  pub readonly dropped: BatchNumber = 0,
   pub readonly total_bytes: ByteCount = 0,  // This includes the batches that were dropped.
   pub readonly history: ProofOnly<List<SpecBatch>> = proof_only([]),  // So does this.
 }
   claim @dropped + @kept.size == @history.size
   claim every at, batch in @kept { batch.to_spec() == @history[@dropped + at] }
   claim @total_bytes == @history.sum(batch => batch.bytes)
+  claim every batch in @history { batch.bytes >= 1 }
+  claim @history.size <= @total_bytes
 
 pub fn Queue.new() -> Queue { Queue {} }
 
 // The number that the next batch will get.
 pub fn Queue.end(self) -> Int { @dropped + @kept.size }
 
-pub fn Queue.batch(self, number: Int) -> Batch { @kept[number - @dropped] }
+pub fn Queue.batch(self, number: Int) -> Batch {
+  proved require @dropped <= number < @history.size
+
+  @kept[number - @dropped]
+}
 
 // Adds a batch. A report counts an interval that's still open as far as it has got, so this
 // replaces an earlier version of the same batch.
 pub fn Queue.put(edit self, batch: Batch) {
+  proved require batch.bytes >= 1
   spec before = old @history
   spec replaces = old @dropped < before.size and before[before.size - 1].cut == batch.cut
+  proved require before[..before.size - Int(replaces)].sum(each => each.bytes) + batch.bytes
+    <= Int.max_value()
   claim @history == before[..before.size - Int(replaces)] + [batch.to_spec()]
 
   if @kept.last() is some(last) and last.cut == batch.cut {
@@ -42,6 +53,7 @@ pub fn Queue.put(edit self, batch: Batch) {
 
 // Frees the batches that every link has delivered.
 pub fn Queue.drop_before(edit self, number: Int) {
+  proved require @dropped <= number <= @history.size
   claim @history == old @history
 
   @kept.remove_range(0, number - @dropped)

@@ -5,8 +5,10 @@ import ./changes { Changes }
 import ./lag { are_in_order, worst_lag }
 import ./link { Leftover, Link, LinkReport, Terms }
 import ./queue { Queue }
-import ./units { Interval, Speed, Time }
-import ./writes { SpecBatch, Write, batches_of, cut_after, one_more_batch, same_interval }
+import ./units { Interval, Speed, Time, max_time }
+import ./writes {
+  SpecBatch, Write, batches_of, cut_after, merging_adds_nothing, one_more_batch, same_interval,
+}
 
 // How the links compare for one interval, over one period.
 pub data Comparison {
@@ -85,7 +87,7 @@ pub type Schedule {
   claim @links.size > 0 and every link in @links { link.terms() == @terms() }
   claim every link in @links { link.now == @reported_at and link.follows(@queue.history) }
   claim every link in @links { link.sent + link.unsent == @reported_bytes }
-  claim are_in_order(@queue.history) and every batch in @queue.history { batch.bytes >= 1 }
+  claim are_in_order(@queue.history)
   claim match @open {
     some(changes) => @reported_at < changes.cut
       and changes.first_write < changes.cut
@@ -98,6 +100,10 @@ pub type Schedule {
     none => every write in @closed { cut_after(write.time, @interval, @origin) <= @reported_at }
   }
   claim are_queued(batches_of(@closed, @interval, @origin), @open, @queue)
+  claim every link in @links { @queue.dropped <= link.next }
+  claim -max_time < @origin < max_time
+  claim every write in @writes() { write.length >= 1 }
+  claim @writes().sum(write => write.length) <= Int.max_value()
 
 // The changes are those of some writes in one interval.
 spec fn fill_interval(changes: Changes, interval: Int, origin: Int) -> Bool {
@@ -129,7 +135,7 @@ pub fn Schedule.new(
   max_bursts: Int,
   start: Time = 0,
 ) -> Schedule {
-  proved require speeds.size > 0
+  proved require speeds.size > 0, -max_time < origin < max_time
   claim result.speeds() == speeds.map(speed => Int(speed)) and result.writes() == []
 
   links = speeds.map(speed => Link.new(speed, interval, max_bursts, start))
@@ -164,6 +170,7 @@ spec fn Schedule.has(self, time: Int, disk: Int, byte: Int) -> Bool {
 pub fn Schedule.add(edit self, time: Time, disk: Int, extent: Extent) {
   require time >= @reported_at
   proved require every write in @writes() { write.time <= time }
+  proved require @writes().sum(write => write.length) + extent.end - extent.start <= Int.max_value()
   claim @writes()
     == (old self).writes()
       + [Write { time, disk, offset: extent.start, length: extent.end - extent.start }]
@@ -184,6 +191,8 @@ pub fn Schedule.add(edit self, time: Time, disk: Int, extent: Extent) {
     }
 
     proof one_more_batch(@closed, changes.writes, changes.cut, @interval, @origin)
+    proof merging_adds_nothing(@closed + changes.writes, @interval, @origin)
+    proof merging_adds_nothing(@closed, @interval, @origin)
     @queue.put(changes.batch())
     @closed = proof_only(@closed + changes.writes)
   }
@@ -218,6 +227,8 @@ pub fn Schedule.report(edit self, until: Int) -> Comparison {
 
   if @open is some(changes) {
     proof one_more_batch(@closed, changes.writes, changes.cut, @interval, @origin)
+    proof merging_adds_nothing(@closed + changes.writes, @interval, @origin)
+    proof merging_adds_nothing(@closed, @interval, @origin)
     @queue.put(changes.batch())
     if changes.cut <= until {
       @closed = proof_only(@closed + changes.writes)
@@ -227,7 +238,8 @@ pub fn Schedule.report(edit self, until: Int) -> Comparison {
 
   var links = List<LinkReport>(), needed = @queue.end()
   for at, edit link in @links {
-    invariant links.size == at
+    invariant links.size == at and @queue.dropped <= needed <= @queue.history.size
+    invariant every done in 0..at { needed <= @links[done].next }
     invariant if at > 0 and @open is not none { needed < @queue.history.size }
     invariant every report in links {
       report.bits_per_second >= 1

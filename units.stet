@@ -11,6 +11,9 @@ pub const max_time = 2_932_897 * day
 // Microseconds since 1970 began in UTC.
 pub type Time = Int where 0 <= it < max_time
 
+// The same, for the end of an interval or the arrival of a batch, which may be after `max_time`.
+pub type AnyTime = Int where it >= 0
+
 // The length of a copying interval, in microseconds.
 pub type Interval = Int where 1 <= it <= max_time
 

@@ -18,6 +18,9 @@ pub spec fn is_written(writes: [Write], disk: Int, byte: Int) -> Bool {
 pub spec fn distinct_bytes(writes: [Write]) -> Int {
   claim result >= 0
   claim if writes.size > 0 { result >= writes[0].length }
+  claim if every write in writes { write.length >= 0 } {
+    result <= writes.sum(write => write.length)
+  }
 
   last = writes.last() else return 0
   earlier = writes[..writes.size - 1]
@@ -121,5 +124,20 @@ pub proof fn batches_come_from_writes(writes: [Write], interval: Int, origin: In
     prove inside.size > 0
     prove inside[0].length > 0 and inside[0].time < end
     batches_come_from_writes(earlier, interval, origin, end)
+  }
+}
+
+pub proof fn merging_adds_nothing(writes: [Write], interval: Int, origin: Int) {
+  require every write in writes { write.length >= 0 }
+  decreases writes.size
+  claim 0 <= changed_bytes(writes, interval, origin) <= writes.sum(write => write.length)
+
+  if writes.last() is some(last) {
+    cut = cut_after(last.time, interval, origin)
+    inside = writes.filter(write => cut_after(write.time, interval, origin) == cut)
+    earlier = writes.filter(write => cut_after(write.time, interval, origin) != cut)
+    merging_adds_nothing(earlier, interval, origin)
+    prove inside.sum(write => write.length) + earlier.sum(write => write.length)
+      == writes.sum(write => write.length)
   }
 }
