@@ -63,6 +63,12 @@ pub fn Changes.batch(self) -> Batch {
   }
 
   var bytes = 0
-  for _, set in @disks { bytes += set.count() }
+  for _, set in @disks {
+    invariant bytes >= 0
+      and bytes + _rest.entry_list().sum(entry => entry.value.distinct()) == distinct_bytes(@writes)
+
+    bytes += set.count()
+  }
+
   Batch { first_write: @first_write, last_write: @last_write, cut: @cut, bytes }
 }
