@@ -111,7 +111,4 @@ pub proof fn largest_are_enough(bursts: [SpecBurst], most: Int) {
   ranking_sorts(earlier)
   larger_ones_lead(ranked(earlier), last.excess_bytes)
   larger_ones_lead(largest(earlier, most), last.excess_bytes)
-  all = ranked(earlier).count(burst => burst.excess_bytes >= last.excess_bytes)
-  kept = largest(earlier, most).count(burst => burst.excess_bytes >= last.excess_bytes)
-  prove kept == min(all, largest(earlier, most).size)
 }

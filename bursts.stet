@@ -107,7 +107,6 @@ fn Pileup.largest(self) -> List<Burst> {
     proof largest_are_enough(@all, @max_bursts)
     proof matches_count_alike(bursts, kept, latest.excess_bytes)
     bursts.insert(bursts.count(burst => burst.excess_bytes >= latest.excess_bytes), latest)
-    prove all_match(bursts, inserted(kept, @all[@all.size - 1]))
   }
 
   if bursts.size > @max_bursts { _ = bursts.pop() }

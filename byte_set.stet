@@ -69,8 +69,8 @@ fn joined(extents: [Extent]) -> List<Extent> {
   var apart = List<Extent>()
   for at, extent in extents {
     // `apart` covers just the bytes that were seen so far, each once.
-    invariant are_apart(apart)
     invariant every byte: Int { covers(apart, byte) == covers(extents[..at], byte) }
+    invariant are_apart(apart)
     invariant if apart.last() is some(last) { at > 0 and last.start <= extents[at - 1].start }
 
     if apart.last() is some(last) and extent.start <= last.end {

@@ -108,7 +108,6 @@ pub proof fn all_sent_after_arrival(batches: [SpecBatch], speed: Int, time: Int)
   if batches.last() is some(last) {
     earlier = batches[..batches.size - 1]
     all_sent_after_arrival(earlier, speed, time)
-    sent_just_on_arrival(last.bytes, speed, time - max(arrival_of(earlier, speed), last.cut))
   }
 }
 
@@ -135,7 +134,6 @@ pub proof fn speed_is_kept(batches: [SpecBatch], speed: Int, from: Int, until: I
     if until <= start {
       speed_is_kept(earlier, speed, from, until)
     } else {
-      all_sent_after_arrival(earlier, speed, until)
       all_sent_after_arrival(earlier, speed, max(from, start))
       if from < start { speed_is_kept(earlier, speed, from, start) }
     }
@@ -151,9 +149,7 @@ pub proof fn unsent_work_shows(batches: [SpecBatch], speed: Int, from: Int, unti
     worst_lag(batches, speed, from, until) > 0
   }
 
-  if arrival_of(batches, speed) <= until {
-    all_sent_after_arrival(batches, speed, until)
-  } else if batches.size > 0 {
+  if batches.size > 0 and arrival_of(batches, speed) > until {
     unsent_work_shows(batches[..batches.size - 1], speed, from, until)
   }
 }
@@ -167,7 +163,4 @@ pub proof fn backlog_shows(batches: [SpecBatch], speed: Int, end: Int) {
   claim if unsent > 0 {
     arrival_of(batches, speed) > end and worst_lag(batches, speed, end, Int.max_value()) > 0
   }
-
-  unsent_work_shows(batches, speed, end, end)
-  if arrival_of(batches, speed) <= end { all_sent_after_arrival(batches, speed, end) }
 }

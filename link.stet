@@ -4,9 +4,9 @@
 import ./blame { bursts_behind, largest }
 import ./bursts { Burst, Pileup, all_match }
 import ./lag {
-  all_sent_after_arrival, later_batches_are_unsent, sent_by, sent_just_on_arrival, are_in_order,
-  arrival_of, bytes_in, later_batches_are_no_worse, no_lag_after_arrival, time_to_send, up_to_worst,
-  worst_lag,
+  all_sent_after_arrival, are_in_order, arrival_of, bytes_in, later_batches_are_no_worse,
+  later_batches_are_unsent, no_lag_after_arrival, sent_by, sent_just_on_arrival, time_to_send,
+  up_to_worst, worst_lag,
 }
 import ./queue { BatchNumber, Queue }
 import ./units { AnyTime, ByteCount, Interval, Speed, Time, second }
@@ -155,13 +155,10 @@ pub fn Link.run(edit self, queue: Queue, until: Int) -> LinkReport {
       @speed,
     )
     invariant @pileup.all == bursts_behind(queue.history[..@next], @speed, @pileup.interval)
-    invariant @terms() == (old self).terms() and @pileup.capacity == old @pileup.capacity
     invariant partly_sent == 0 and @next >= old @next and @pileup.latest_bytes() <= @delivered
     invariant @delivered == queue.history[..@next].sum(batch => batch.bytes)
 
     batch = queue.batch(@next)
-    prove queue.history[@next + 1..].sum(each => each.bytes) >= 0
-    prove @delivered + batch.bytes <= queue.total_bytes
     start = max(@free_at, batch.cut)
     arrival = start + send_time(batch.bytes, @speed)
     at = Int(min(arrival, i128(until)))
@@ -171,7 +168,6 @@ pub fn Link.run(edit self, queue: Queue, until: Int) -> LinkReport {
       worst = Peak { lag, at, bursts: @pileup.largest_with(batch, has_waited) }
     }
 
-    prove worst.lag == worst_lag(queue.history[..@next + 1], @speed, @now, until)
     prove worst.blames(
       up_to_worst(queue.history[..@next + 1], @speed, @now, until),
       @terms(),
@@ -185,8 +181,6 @@ pub fn Link.run(edit self, queue: Queue, until: Int) -> LinkReport {
       proof sent_just_on_arrival(batch.bytes, @speed, until - start)
       proof later_batches_are_no_worse(queue.history, @next, @speed, @now, until)
       if start < until { partly_sent = Int(capacity(until - start, @speed)) }
-      prove partly_sent == bytes_in(until - start, @speed) and partly_sent < batch.bytes
-      prove @delivered + partly_sent == sent_by(queue.history[..@next + 1], @speed, until)
       break
     }
 
@@ -196,7 +190,6 @@ pub fn Link.run(edit self, queue: Queue, until: Int) -> LinkReport {
     @pileup.add(batch, has_waited)
   }
 
-  proof all_sent_after_arrival(queue.history[..@next], @speed, until)
   sent = @delivered + partly_sent
   prove sent == sent_by(queue.history, @speed, until)
   report = LinkReport {
@@ -223,11 +216,7 @@ pub fn Link.drain(self, queue: Queue) -> Leftover {
 
   var link = copy self
   report = link.run(queue, Int.max_value())
-  prove if link.next < queue.history.size {
-    arrival_of(queue.history, @speed) > Int.max_value()
-  } by {
-    later_batches_are_unsent(queue.history, link.next, @speed, Int.max_value())
-  }
+  prove if link.next < queue.history.size { arrival_of(queue.history, @speed) > Int.max_value() }
 
   Leftover {
     bits_per_second: @speed,

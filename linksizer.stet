@@ -353,12 +353,7 @@ fn Sizer.move_to(edit self, time: Time, edit days: List<Day>) {
     report.faster_is_no_worse() and report.balances()
   }
 
-  while @midnight <= time {
-    invariant @now <= time and days.size >= (old days).size
-    invariant carries_over((old self).unsent(), days[(old days).size..], @unsent())
-
-    days.push(@end_day())
-  }
+  while @midnight <= time { days.push(@end_day()) }
 
   @now = time
 }

@@ -93,10 +93,8 @@ pub proof fn one_more_batch(
 
   spec all = earlier + inside
   prove earlier.filter(write => cut_after(write.time, interval, origin) == cut) == []
-  prove inside.filter(write => cut_after(write.time, interval, origin) != cut) == []
   prove all.filter(write => cut_after(write.time, interval, origin) == cut) == inside
   prove all.filter(write => cut_after(write.time, interval, origin) != cut) == earlier
-  prove cut_after(all[all.size - 1].time, interval, origin) == cut
 }
 
 pub proof fn no_bytes_since(writes: [Write], time: Int) {
@@ -121,7 +119,6 @@ pub proof fn batches_come_from_writes(writes: [Write], interval: Int, origin: In
     cut = cut_after(last.time, interval, origin)
     inside = writes.filter(write => cut_after(write.time, interval, origin) == cut)
     earlier = writes.filter(write => cut_after(write.time, interval, origin) != cut)
-    prove inside.size > 0
     prove inside[0].length > 0 and inside[0].time < end
     batches_come_from_writes(earlier, interval, origin, end)
   }
