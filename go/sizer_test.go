@@ -71,6 +71,30 @@ func TestTimesKeepTheirMicroseconds(t *testing.T) {
 	})
 }
 
+func TestADayEndsAtMidnightWestOfUTC(t *testing.T) {
+	config := hourly()
+	config.Start = time.Date(2027, 1, 4, 22, 0, 0, 0, time.FixedZone("NST", -12600))
+	sizer := must(New(config))
+	defer sizer.Close()
+	midnight := time.Date(2027, 1, 5, 3, 30, 0, 0, time.UTC)
+	expect(t, must(sizer.Advance(midnight.Add(-time.Microsecond))), nil)
+	expect(t, must(sizer.Advance(midnight))[0].End.Format(time.RFC3339Nano), "2027-01-05T00:00:00-03:30")
+}
+
+// The proofs take these limits from the code, so only a test can tell that they're the right years.
+func TestTimesRunFrom1970To9999(t *testing.T) {
+	first, last := time.Unix(0, 0).UTC(), time.Date(9999, 12, 31, 23, 59, 59, 999_999_000, time.UTC)
+	for edge, beyond := range map[time.Time]time.Duration{first: -time.Microsecond, last: time.Microsecond} {
+		config := hourly()
+		config.Start = edge
+		sizer := must(New(config))
+		_, err := sizer.Advance(edge.Add(beyond))
+		expect(t, err, ErrBadTime)
+		must(sizer.Push(Write{edge, 0, 0, 1}))
+		expect(t, must(sizer.Flush()).End.UnixMicro(), edge.UnixMicro())
+	}
+}
+
 func TestEveryBitOfADiskAndAnOffsetCounts(t *testing.T) {
 	sizer := must(New(hourly()))
 	must(sizer.Push(Write{start, 0, 0, 1}, Write{start, math.MinInt64, 0, 1}))

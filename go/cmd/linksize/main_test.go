@@ -49,3 +49,15 @@ func TestMistakesAreExplained(t *testing.T) {
 		}
 	}
 }
+
+func TestABadLineLeavesOnlyTheDaysThatHadEnded(t *testing.T) {
+	const good = "2027-01-04T09:00:00Z,1,0,10\n2027-01-05T09:00:00Z,1,0,10\n"
+	var whole, cut, errOut strings.Builder
+	run(nil, strings.NewReader(good), &whole, &errOut)
+	firstDay, _, _ := strings.Cut(whole.String(), "\n\n")
+
+	code := run(nil, strings.NewReader(good+"2027-01-06T09:00:00Z,1,0,-1\n"), &cut, &errOut)
+	if code != 1 || !strings.HasPrefix(firstDay, "2027-01-04 09:00:00 to") || cut.String() != firstDay+"\n\n" {
+		t.Errorf("exit %d, with %q and %q", code, &cut, &errOut)
+	}
+}
