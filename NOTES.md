@@ -25,6 +25,7 @@ SPEC.md is a short brief. These are the answers that the library gives until the
 - A write of no bytes is accepted, and only moves time on.
 - The flush ends the study at the latest time given. An open interval still runs to its usual end, which the drain time and the last lag include.
 - Bursts are ranked by their excess over what the link can send, with the earlier first in a tie. A burst is only counted as far as the batch that had the worst lag. Where the link kept up, that batch alone is named, with no excess.
+- Times are kept to the microsecond, and any nanoseconds are dropped.
 - Times must be in the years 1970 to 9999, and a study's total bytes must fit in 63 bits.
 - Time may not jump by more than `MaxGap`, 366 days unless the caller changes it, so that one wild timestamp can't ruin a study.
 - linksize exits with 2 for a bad option. It stops with 1 at a bad line or an empty trace, having printed only the days that had ended.

@@ -91,17 +91,23 @@ Writes must come in time order, across all disks. `go doc -all` in go/ describes
 With four intervals and six speeds, one core took in 150 million random writes at about 8 million a second. Memory grows with the separate ranges in each open interval, and with the batches that the slowest link hasn't delivered.
 
 ## What's proved
-These hold for every call of the Stet library that returns.
+These hold for every sequence of calls to the Stet library. The claims are in linksizer.stet and proved.stet.
 
-- **An overwritten byte counts once.** A write marks just its own bytes on its own disk in the open interval, and an interval's batch counts each marked byte once. Where the intervals begin and end, and that every write reaches each of them, is only tested.
+- **Every field of every report follows from the config and the accepted writes,** as writes.stet (intervals and distinct bytes), lag.stet (lag, bytes sent and drain time) and blame.stet (bursts) define it. That covers each interval and speed, in each day and in the final flush.
+- **An overwritten byte counts once.** A day's changed bytes count each byte of each disk once for each interval that writes it, on the day that the interval first sees it.
+- **Each day is reported once,** by the call that reaches its local midnight, with no gap or overlap. The flush reports the rest.
 - **A faster link never shows a worse lag** for the same interval, in any day's report or in the final flush.
-- **A link works out its lag exactly** as lag.stet defines it, and the queue that it reads loses no batch. If the link has unsent work, that lag is at least the age of its oldest undelivered batch. That each batch reaches the queue, and each lag the report, is only tested.
-- **Unsent work carries across midnight.** In every day's report, carried plus changed bytes equal sent plus unsent bytes. Each day carries in exactly what the one before left, and the final flush reports exactly what its last day left. A flush with no last day is only tested.
-- **A push is accepted exactly when its writes are valid,** and a push or an advance that's refused changes nothing.
+- **Unsent work carries across midnight.** In every day's report, carried plus changed bytes equal sent plus unsent bytes. Each day carries in exactly what the one before left, and the flush reports exactly what's left, even if it has no last day.
+- **No link beats its speed.** A day's sent bytes are at most what the speed allows in that time, rounded up to a byte.
+- **No link looks up to date with work unsent.** If it has any at midnight, that day shows a lag. If it has any at the flush, its backlog shows a lag and a drain time that isn't zero.
+- **The split into calls doesn't matter.** Two studies with the same config that have taken the same writes, and reached the same time, give the same days and the same flush.
+- **A config, a push or an advance is accepted exactly when it's valid.** A refused push names its first bad write, and a refused call changes nothing.
+- **No call overflows, indexes out of range or panics.**
 
 ## What's only tested
-- Where days end, how much of a batch in flight counts as sent, drain times and bursts are compared with a slow model, in tests/model.tests.
-- That no link beats its speed, and that splitting writes into different calls changes nothing, are tried on generated studies, in tests/rules.tests.
-- The Go package and command have Go tests, which include concurrent callers and nine million writes. test/hosts.sh runs them.
+- **That the definitions mean what NOTES.md says.** The proofs tie the code to writes.stet, lag.stet and blame.stet, and would share a mistake in them. So tests/model.tests compares whole studies with a slow model that steps through time, with several intervals at once, any offset from UTC, and numbers that have to be rounded. tests/rules.tests tries the rules on large numbers.
+- **Which reason a refusal gives,** the default limits, and the constants in units.stet, such as the length of a day and the last year.
+- **All the Go code.** The proofs stop at the C interface. The Go tests cover the conversion of each field, the lock, callers that race, the freeing of memory, the command, and nine million writes. test/hosts.sh runs them.
+- **Memory and speed.** Tests check that overwrites, delivered batches and reports don't pile up. Speed was only measured by hand.
 
-Indexes and arithmetic are checked at run time. If a check ever fails, or an allocation does, the call returns `ErrStopped` and that study is lost.
+Memory is checked at run time. If an allocation fails, the call returns `ErrStopped` and that study is lost, while others carry on.
