@@ -1,6 +1,7 @@
 package linksizer
 
 import (
+	"fmt"
 	"math"
 	"math/rand/v2"
 	"testing"
@@ -43,4 +44,52 @@ func TestNamingEveryBurstIsAsQuickAsNamingThree(t *testing.T) {
 		}
 	}
 	expectAsQuick(t, naming(math.MaxInt), naming(3))
+}
+
+// Each of these gives the length of the nth write of some traffic, in which a link that sends a
+// megabyte for each write keeps up with the light ones.
+var traffic = map[string]func(n int64) int64{
+	"light":          func(n int64) int64 { return 1000 },
+	"one long burst": func(n int64) int64 { return 2e6 },
+	"equal bursts":   func(n int64) int64 { return 1 + n%2*4e6 },
+	"growing bursts": func(n int64) int64 { return 1 + n%2*(4e6+n) },
+	"fading bursts":  func(n int64) int64 { return 1 + n%2*(4e6-n) },
+	"barely behind":  func(n int64) int64 { return 1 + n%2*2_000_100 },
+	"recovering":     func(n int64) int64 { return 1 + n%2*(n/500%2)*(3e6+n) },
+	"random":         func(n int64) int64 { return 1 + rand.New(rand.NewPCG(1, uint64(n))).Int64N(3e6) },
+}
+
+// pushTraffic begins a study with such a link, and pushes a write in each of its first intervals.
+func pushTraffic(length func(int64) int64, count int64, interval time.Duration, maxBursts int) *Sizer {
+	speed := int64(math.Ceil(8e6 / interval.Seconds()))
+	sizer := must(New(Config{Start: start, Intervals: []time.Duration{interval}, BitsPerSecond: []int64{speed}, MaxBursts: maxBursts}))
+	var writes []Write
+	for n := range count {
+		writes = append(writes, Write{start.Add(time.Duration(n) * interval), 1, 0, length(n)})
+		if len(writes) == 1000 || n == count-1 {
+			must(sizer.Push(writes...))
+			writes = writes[:0]
+		}
+	}
+	return sizer
+}
+
+// However much a study has to remember, a write or a day mustn't take longer because of it.
+func TestALongStudyIsAsQuickAsManyShortOnes(t *testing.T) {
+	const short, many = 2500, 32
+	for name, length := range traffic {
+		for _, c := range []struct {
+			interval  time.Duration
+			maxBursts int
+		}{{time.Second, 1}, {time.Second, 10_000}, {time.Second, math.MaxInt}, {6 * time.Hour, 3}} {
+			t.Run(fmt.Sprint(name, c), func(t *testing.T) {
+				study := func(count int64) { must(pushTraffic(length, count, c.interval, c.maxBursts).Flush()) }
+				expectAsQuick(t, func() { study(many * short) }, func() {
+					for range many {
+						study(short)
+					}
+				})
+			})
+		}
+	}
 }
