@@ -8,13 +8,13 @@ import ./writes { SpecBatch }
 pub type BatchNumber = Int where it >= 0
 
 pub type Queue {
-  kept: List<Batch> = [],
+  kept: Deque<Batch> = Deque(),
   pub readonly dropped: BatchNumber = 0,
   pub readonly total_bytes: ByteCount = 0,  // This includes the batches that were dropped.
   pub readonly history: ProofOnly<List<SpecBatch>> = proof_only([]),  // So does this.
 }
   claim @dropped + @kept.size == @history.size
-  claim every at, batch in @kept { batch.to_spec() == @history[@dropped + at] }
+  claim every at, batch in @kept.items() { batch.to_spec() == @history[@dropped + at] }
   claim @total_bytes == @history.sum(batch => batch.bytes)
   claim every batch in @history { batch.bytes >= 1 }
   claim @history.size <= @total_bytes
@@ -42,20 +42,22 @@ pub fn Queue.put(edit self, batch: Batch) {
 
   if @kept.last() is some(last) and last.cut == batch.cut {
     @total_bytes -= last.bytes
-    _ = @kept.pop()
+    @kept.pop_back()
     @history = proof_only(@history[..@history.size - 1])
   }
 
   @total_bytes += batch.bytes
-  @kept.push(batch)
+  @kept.push_back(batch)
   @history = proof_only(@history + [batch.to_spec()])
 }
 
 // Frees the batches that every link has delivered.
 pub fn Queue.drop_before(edit self, number: Int) {
   proved require @dropped <= number <= @history.size
-  claim @history == old @history
+  claim @history == old @history and @dropped == number
 
-  @kept.remove_range(0, number - @dropped)
-  @dropped = number
+  while @dropped < number {
+    @kept.pop_front()
+    @dropped += 1
+  }
 }
