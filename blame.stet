@@ -63,7 +63,7 @@ pub spec fn largest(bursts: [SpecBurst], most: Int) -> [SpecBurst] {
   ranked(bursts)[..min(max(most, 0), bursts.size)]
 }
 
-spec fn ranked(bursts: [SpecBurst]) -> [SpecBurst] {
+pub spec fn ranked(bursts: [SpecBurst]) -> [SpecBurst] {
   claim result.size == bursts.size
 
   last = bursts.last() else return []
@@ -75,13 +75,13 @@ pub spec fn inserted(bursts: [SpecBurst], added: SpecBurst) -> [SpecBurst] {
   bursts[..at] + [added] + bursts[at..]
 }
 
-spec fn are_ranked(bursts: [SpecBurst]) -> Bool {
+pub spec fn are_ranked(bursts: [SpecBurst]) -> Bool {
   every i in 0..bursts.size {
     every j in 0..i { bursts[j].excess_bytes >= bursts[i].excess_bytes }
   }
 }
 
-proof fn larger_ones_lead(bursts: [SpecBurst], excess: Int) {
+pub proof fn larger_ones_lead(bursts: [SpecBurst], excess: Int) {
   require are_ranked(bursts)
 
   spec count = bursts.count(burst => burst.excess_bytes >= excess)

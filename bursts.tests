@@ -1,12 +1,16 @@
 // The link sends 100 bytes in an interval of 10. Each batch is its cut, its bytes, and whether it
 // waited. Each burst is its first write, its last write, its bytes and its excess.
-fn bursts_of(batches: [(Int, Int, Bool)], max_bursts: Size = 3) -> List<(Int, Int, Int, Int)> {
+fn bursts_of(
+  batches: [(Int, Int, Bool)],
+  max_bursts: BurstLimit = 3,
+) -> List<(Int, Int, Int, Int)> {
   var pileup = Pileup.new(10, 100, max_bursts)
   for (cut, bytes, has_waited) in batches {
     pileup.add(Batch { first_write: cut - 9, last_write: cut - 2, cut, bytes }, has_waited)
   }
 
-  pileup.largest().map(b => (b.first_write, b.last_write, b.bytes, b.excess_bytes))
+  pileup.mark()
+  pileup.take_marked().map(b => (b.first_write, b.last_write, b.bytes, b.excess_bytes))
 }
 
 test "a link that keeps up blames only the interval that it's copying" {
@@ -31,4 +35,24 @@ test "a burst that starts small can grow into the largest" {
 test "bursts that the link has recovered from are forgotten" {
   batches = [(10, 900, false), (30, 200, true), (200, 150, false)]
   expect bursts_of(batches) == [(191, 198, 150, 50)]
+}
+
+test "a mark keeps its bursts, while later ones grow, are cut back or are forgotten" {
+  var pileup = Pileup.new(10, 100, 2)
+  for n, bytes in [300, 500, 400] {
+    pileup.add(Batch { first_write: n, last_write: n, cut: 20 * n, bytes }, n > 0)
+  }
+
+  pileup.mark()
+  (step, has_waited) = each((10, true), (20, true), (20, false))
+  for n in 1..20 {
+    pileup.add(
+      Batch { first_write: 40, last_write: 40, cut: 40 + step * n, bytes: 900 },
+      has_waited,
+    )
+    expect pileup.earlier.size <= 4
+  }
+
+  expect pileup.take_marked().map(burst => burst.bytes) == [500, 400]
+  expect pileup.take_marked() == []
 }

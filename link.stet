@@ -3,13 +3,14 @@
 
 import ./blame { bursts_behind, largest }
 import ./bursts { Burst, Pileup, all_match }
+import ./changes { Batch }
 import ./lag {
   all_sent_after_arrival, are_in_order, arrival_of, bytes_in, later_batches_are_no_worse,
   later_batches_are_unsent, no_lag_after_arrival, sent_by, sent_just_on_arrival, time_to_send,
   up_to_worst, worst_lag,
 }
 import ./queue { BatchNumber, Queue }
-import ./units { AnyTime, ByteCount, Interval, Speed, Time, second }
+import ./units { AnyTime, BurstLimit, ByteCount, Interval, Speed, Time, second }
 import ./writes { SpecBatch }
 
 // How a link did over one period, which is usually a day.
@@ -102,7 +103,7 @@ pub type Link {
 // Sending a byte takes this many microseconds at one bit per second.
 const byte_time = 8 * second
 
-pub fn Link.new(speed: Speed, interval: Interval, max_bursts: Int, start: Time = 0) -> Link {
+pub fn Link.new(speed: Speed, interval: Interval, max_bursts: BurstLimit, start: Time = 0) -> Link {
   Link { speed, pileup: Pileup.new(interval, capacity(interval, speed), max_bursts), now: start }
 }
 
@@ -118,6 +119,7 @@ pub spec fn Link.follows(self, batches: [SpecBatch]) -> Bool {
     and @delivered == batches[..@next].sum(batch => batch.bytes)
     and @sent == sent_by(batches, @speed, @now)
     and @pileup.all == bursts_behind(batches[..@next], @speed, @pileup.interval)
+    and @pileup.marked == []
     and (@next == batches.size or arrival_of(batches[..@next + 1], @speed) > @now)
 }
 
@@ -143,51 +145,53 @@ pub fn Link.run(edit self, queue: Queue, until: Int) -> LinkReport {
     @unsent == queue.history[@next..].sum(batch => batch.bytes)
   }
 
-  var worst = Peak {}, partly_sent = 0
+  var lag = 0, lag_at = 0
   proof no_lag_after_arrival(queue.history[..@next], @speed, @now, until)
   while @next < queue.end() {
     invariant @free_at == arrival_of(queue.history[..@next], @speed) and @free_at <= until
     invariant @next == queue.history.size or arrival_of(queue.history[..@next + 1], @speed) > @now
-    invariant worst.lag == worst_lag(queue.history[..@next], @speed, @now, until)
-    invariant worst.blames(
+    invariant lag == worst_lag(queue.history[..@next], @speed, @now, until)
+    invariant is_peak_of(
       up_to_worst(queue.history[..@next], @speed, @now, until),
-      @terms(),
+      lag,
+      lag_at,
+      @pileup,
       @speed,
     )
     invariant @pileup.all == bursts_behind(queue.history[..@next], @speed, @pileup.interval)
-    invariant partly_sent == 0 and @next >= old @next and @pileup.latest_bytes() <= @delivered
+    invariant @next >= old @next and @pileup.latest_bytes() <= @delivered
     invariant @delivered == queue.history[..@next].sum(batch => batch.bytes)
 
     batch = queue.batch(@next)
-    start = max(@free_at, batch.cut)
-    arrival = start + send_time(batch.bytes, @speed)
-    at = Int(min(arrival, i128(until)))
-    lag = at - batch.first_write
-    has_waited = start > batch.cut
-    if lag > worst.lag {
-      worst = Peak { lag, at, bursts: @pileup.largest_with(batch, has_waited) }
-    }
+    arrival = @start_of(batch) + send_time(batch.bytes, @speed)
+    if arrival > until { break }
 
-    prove worst.blames(
-      up_to_worst(queue.history[..@next + 1], @speed, @now, until),
-      @terms(),
-      @speed,
-    )
-
-    // The batches behind this one have younger writes, so they can't be the worst yet.
-    if arrival > until {
-      proof all_sent_after_arrival(queue.history[..@next], @speed, until)
-      proof later_batches_are_unsent(queue.history, @next, @speed, until)
-      proof sent_just_on_arrival(batch.bytes, @speed, until - start)
-      proof later_batches_are_no_worse(queue.history, @next, @speed, @now, until)
-      if start < until { partly_sent = Int(capacity(until - start, @speed)) }
-      break
-    }
-
+    @pileup.add(batch, @free_at > batch.cut)
     @next += 1
-    @free_at = at
+    @free_at = Int(arrival)
     @delivered += batch.bytes
-    @pileup.add(batch, has_waited)
+    if @free_at - batch.first_write > lag {
+      lag = @free_at - batch.first_write
+      lag_at = @free_at
+      @pileup.mark()
+    }
+  }
+
+  var worst = Peak { lag, at: lag_at, bursts: @pileup.take_marked() }, partly_sent = 0
+
+  // The batches behind the first unsent one have younger writes, so they can't be the worst yet.
+  if @next < queue.end() {
+    batch = queue.batch(@next)
+    start = @start_of(batch)
+    proof all_sent_after_arrival(queue.history[..@next], @speed, until)
+    proof later_batches_are_unsent(queue.history, @next, @speed, until)
+    proof sent_just_on_arrival(batch.bytes, @speed, until - start)
+    proof later_batches_are_no_worse(queue.history, @next, @speed, @now, until)
+    if start < until { partly_sent = Int(capacity(until - start, @speed)) }
+    if until - batch.first_write > worst.lag {
+      bursts = @pileup.largest_with(batch, @free_at > batch.cut)
+      worst = Peak { lag: until - batch.first_write, at: until, bursts }
+    }
   }
 
   sent = @delivered + partly_sent
@@ -204,6 +208,15 @@ pub fn Link.run(edit self, queue: Queue, until: Int) -> LinkReport {
   @sent = sent
   @unsent = report.unsent_bytes
   report
+}
+
+// When the link can begin to send its next batch.
+fn Link.start_of(self, batch: Batch) -> Int { max(@free_at, batch.cut) }
+
+// The lag is that of the last of these batches, and the pileup was marked there.
+spec fn is_peak_of(batches: [SpecBatch], lag: Int, at: Int, pileup: Pileup, speed: Int) -> Bool {
+  pileup.marked == bursts_behind(batches, speed, pileup.interval)
+    and at == if batches.last() is some(last) { last.first_write + lag } else { 0 }
 }
 
 // Returns what's unsent at the last report, and how sending it would go.

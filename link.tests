@@ -1,5 +1,3 @@
-import ./changes { Batch }
-
 // It sends a byte a second, and its interval is 10 seconds.
 fn slow_link() -> Link { Link.new(8, 10 * second, 3) }
 

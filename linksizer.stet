@@ -9,7 +9,7 @@ import ./byte_set { Extent }
 import ./config { BadConfig, Config }
 import ./link { Terms }
 import ./schedule { Backlog, Comparison, Schedule }
-import ./units { ByteCount, Interval, Speed, Time, day, max_time }
+import ./units { BurstLimit, ByteCount, Interval, Speed, Time, day, max_time }
 import ./writes { Write, batches_of, changed_bytes, no_bytes_since, writes_before }
 
 // The report for one day, with a comparison for each interval, in the order of the config.
@@ -183,7 +183,7 @@ export fn Sizer.new(config: Config) -> Sizer fails BadConfig {
   speeds = config.bits_per_second.map(speed => Speed(speed))
   Sizer {
     schedules: config.intervals.map(
-      n => Schedule.new(Interval(n), origin, speeds, config.max_bursts, config.start)
+      n => Schedule.new(Interval(n), origin, speeds, BurstLimit(config.max_bursts), config.start)
     ),
     max_gap: config.max_gap,
     now: config.start,

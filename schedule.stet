@@ -5,7 +5,7 @@ import ./changes { Changes }
 import ./lag { are_in_order, worst_lag }
 import ./link { Leftover, Link, LinkReport, Terms }
 import ./queue { Queue }
-import ./units { Interval, Speed, Time, max_time }
+import ./units { BurstLimit, Interval, Speed, Time, max_time }
 import ./writes {
   SpecBatch, Write, batches_of, cut_after, merging_adds_nothing, one_more_batch, same_interval,
 }
@@ -132,7 +132,7 @@ pub fn Schedule.new(
   interval: Interval,
   origin: Int,
   speeds: [Speed],
-  max_bursts: Int,
+  max_bursts: BurstLimit,
   start: Time = 0,
 ) -> Schedule {
   proved require speeds.size > 0, -max_time < origin < max_time

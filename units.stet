@@ -21,3 +21,6 @@ pub type Interval = Int where 1 <= it <= max_time
 pub type Speed = Int where it >= 1
 
 pub type ByteCount = Int where it >= 0
+
+// The most bursts to name for one lag.
+pub type BurstLimit = Int where it >= 1
