@@ -93,3 +93,12 @@ func TestALongStudyIsAsQuickAsManyShortOnes(t *testing.T) {
 		}
 	}
 }
+
+func TestDeliveredBatchesAreFreedBeforeMidnight(t *testing.T) {
+	// A block is written every millisecond for a quarter of an hour, and each has soon arrived.
+	sizer := pushTraffic(func(int64) int64 { return 4096 }, 900_000, time.Millisecond, 3)
+	defer sizer.Close()
+	if held := sizer.heap.size; held > 100_000 {
+		t.Errorf("it holds %d bytes", held)
+	}
+}
