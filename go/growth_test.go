@@ -102,3 +102,33 @@ func TestDeliveredBatchesAreFreedBeforeMidnight(t *testing.T) {
 		t.Errorf("it holds %d bytes", held)
 	}
 }
+
+// At any time of day, a study holds little more than the batches that its link hasn't delivered.
+func TestMemoryFollowsTheBacklog(t *testing.T) {
+	const count = 50_000
+	for name, length := range traffic {
+		// The batches wait here for a link that sends a megabyte in each interval.
+		var waiting []int64
+		most := 0
+		for n := range int64(count) {
+			waiting = append(waiting, length(n))
+			most = max(most, len(waiting))
+			room := int64(1e6)
+			for ; len(waiting) > 0 && waiting[0] <= room; waiting = waiting[1:] {
+				room -= waiting[0]
+			}
+			if len(waiting) > 0 {
+				waiting[0] -= room
+			}
+		}
+
+		for _, interval := range []time.Duration{time.Microsecond, time.Millisecond, time.Second, time.Minute} {
+			sizer := pushTraffic(length, count, interval, 3)
+			// A batch takes 32 bytes. The queue may have just doubled, and the heap keeps what it outgrew.
+			if held := int(sizer.heap.size); held > 10_000+3*32*most {
+				t.Errorf("%s, every %v: it holds %d bytes, for a backlog of at most %d batches", name, interval, held, most)
+			}
+			sizer.Close()
+		}
+	}
+}
