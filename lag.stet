@@ -63,6 +63,16 @@ pub proof fn no_lag_after_arrival(batches: [SpecBatch], speed: Int, from: Int, u
   }
 }
 
+pub proof fn lag_is_final(batches: [SpecBatch], speed: Int, from: Int, until: Int, later: Int) {
+  require arrival_of(batches, speed) <= until <= later
+  claim worst_lag(batches, speed, from, until) == worst_lag(batches, speed, from, later)
+  claim up_to_worst(batches, speed, from, until) == up_to_worst(batches, speed, from, later)
+
+  if batches.size > 0 {
+    lag_is_final(batches[..batches.size - 1], speed, from, until, later)
+  }
+}
+
 pub proof fn later_batches_are_no_worse(
   batches: [SpecBatch],
   at: Int,

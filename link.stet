@@ -5,9 +5,9 @@ import ./blame { bursts_behind, largest }
 import ./bursts { Burst, Pileup, all_match }
 import ./changes { Batch }
 import ./lag {
-  all_sent_after_arrival, are_in_order, arrival_of, bytes_in, later_batches_are_no_worse,
-  later_batches_are_unsent, no_lag_after_arrival, sent_by, sent_just_on_arrival, time_to_send,
-  up_to_worst, worst_lag,
+  all_sent_after_arrival, are_in_order, arrival_of, bytes_in, lag_is_final,
+  later_batches_are_no_worse, later_batches_are_unsent, no_lag_after_arrival, sent_by,
+  sent_just_on_arrival, time_to_send, up_to_worst, worst_lag,
 }
 import ./queue { BatchNumber, Queue }
 import ./units { AnyTime, BurstLimit, ByteCount, Interval, Speed, Time, second }
@@ -88,9 +88,14 @@ pub spec fn Leftover.is_right(self, batches: [SpecBatch], terms: Terms, end: Int
 pub type Link {
   pub readonly speed: Speed,
   pub readonly next: BatchNumber = 0,  // The first batch that hasn't wholly arrived.
-  free_at: AnyTime = 0,                // When the batch before that one arrived.
+  pub readonly free_at: AnyTime = 0,   // When the batch before that one arrived.
   delivered: ByteCount = 0,            // The bytes in the batches that have arrived.
   pileup: Pileup,                      // This too covers only the batches that have arrived.
+
+  // The worst lag of the batches that have arrived since the last report, and when that was. The
+  // pileup is marked there.
+  lag: Int = 0,
+  lag_at: Int = 0,
 
   // The time of the last report, and the totals then.
   pub readonly now: AnyTime = 0,
@@ -111,24 +116,61 @@ pub spec fn Link.terms(self) -> Terms {
   Terms { interval: @pileup.interval, max_bursts: @pileup.max_bursts }
 }
 
-// The link has delivered just those of the batches that arrive by its last report.
+// The link has delivered all the batches that arrive by its last report, and perhaps some more.
 pub spec fn Link.follows(self, batches: [SpecBatch]) -> Bool {
   @next <= batches.size
     and @free_at == arrival_of(batches[..@next], @speed)
-    and @free_at <= @now
     and @delivered == batches[..@next].sum(batch => batch.bytes)
     and @sent == sent_by(batches, @speed, @now)
     and @pileup.all == bursts_behind(batches[..@next], @speed, @pileup.interval)
-    and @pileup.marked == []
-    and (@next == batches.size or arrival_of(batches[..@next + 1], @speed) > @now)
+    and @lag == worst_lag(batches[..@next], @speed, @now, Int.max_value())
+    and @has_marked(up_to_worst(batches[..@next], @speed, @now, Int.max_value()))
+    and @waits_at(batches, @now)
+}
+
+// The worst lag is that of the last of these batches.
+spec fn Link.has_marked(self, batches: [SpecBatch]) -> Bool {
+  @pileup.marked == bursts_behind(batches, @speed, @pileup.interval)
+    and @lag_at == if batches.last() is some(last) { last.first_write + @lag } else { 0 }
+}
+
+// The next batch, if there is one, arrives after `time`.
+spec fn Link.waits_at(self, batches: [SpecBatch], time: Int) -> Bool {
+  @next >= batches.size or arrival_of(batches[..@next + 1], @speed) > time
+}
+
+// Delivers the batches that arrive by `until`. The next report can't be earlier than that.
+pub fn Link.deliver(edit self, queue: Queue, until: Int) {
+  proved require @follows(queue.history), queue.dropped <= @next, @free_at <= until
+  claim @follows(queue.history) and @waits_at(queue.history, until)
+  claim @next >= old @next and @free_at <= until and @terms() == (old self).terms()
+
+  while @next < queue.end() {
+    invariant @follows(queue.history) and @next >= old @next and @free_at <= until
+    invariant @pileup.latest_bytes() <= @delivered
+
+    batch = queue.batch(@next)
+    arrival = @start_of(batch) + send_time(batch.bytes, @speed)
+    if arrival > until { return }
+
+    @pileup.add(batch, @free_at > batch.cut)
+    @next += 1
+    @free_at = Int(arrival)
+    @delivered += batch.bytes
+    if @free_at - batch.first_write > @lag {
+      @lag = @free_at - batch.first_write
+      @lag_at = @free_at
+      @pileup.mark()
+    }
+  }
 }
 
 // Runs the link from its last report to `until`.
 pub fn Link.run(edit self, queue: Queue, until: Int) -> LinkReport {
   require until >= @now
   proved require @follows(queue.history), are_in_order(queue.history)
-  proved require queue.dropped <= @next
-  claim @next >= old @next
+  proved require queue.dropped <= @next, @free_at <= until
+  claim @next >= old @next and @free_at <= until
   claim result.is_right(queue.history, @terms(), old @now, until)
   claim (@unsent == 0) == (@next == queue.history.size)
   claim @follows(queue.history) and @now == until
@@ -145,39 +187,10 @@ pub fn Link.run(edit self, queue: Queue, until: Int) -> LinkReport {
     @unsent == queue.history[@next..].sum(batch => batch.bytes)
   }
 
-  var lag = 0, lag_at = 0
-  proof no_lag_after_arrival(queue.history[..@next], @speed, @now, until)
-  while @next < queue.end() {
-    invariant @free_at == arrival_of(queue.history[..@next], @speed) and @free_at <= until
-    invariant @next == queue.history.size or arrival_of(queue.history[..@next + 1], @speed) > @now
-    invariant lag == worst_lag(queue.history[..@next], @speed, @now, until)
-    invariant is_peak_of(
-      up_to_worst(queue.history[..@next], @speed, @now, until),
-      lag,
-      lag_at,
-      @pileup,
-      @speed,
-    )
-    invariant @pileup.all == bursts_behind(queue.history[..@next], @speed, @pileup.interval)
-    invariant @next >= old @next and @pileup.latest_bytes() <= @delivered
-    invariant @delivered == queue.history[..@next].sum(batch => batch.bytes)
-
-    batch = queue.batch(@next)
-    arrival = @start_of(batch) + send_time(batch.bytes, @speed)
-    if arrival > until { break }
-
-    @pileup.add(batch, @free_at > batch.cut)
-    @next += 1
-    @free_at = Int(arrival)
-    @delivered += batch.bytes
-    if @free_at - batch.first_write > lag {
-      lag = @free_at - batch.first_write
-      lag_at = @free_at
-      @pileup.mark()
-    }
-  }
-
-  var worst = Peak { lag, at: lag_at, bursts: @pileup.take_marked() }, partly_sent = 0
+  @deliver(queue, until)
+  proof lag_is_final(queue.history[..@next], @speed, @now, until, Int.max_value())
+  proof no_lag_after_arrival(queue.history[..@next], @speed, until, Int.max_value())
+  var worst = Peak { lag: @lag, at: @lag_at, bursts: @pileup.take_marked() }, partly_sent = 0
 
   // The batches behind the first unsent one have younger writes, so they can't be the worst yet.
   if @next < queue.end() {
@@ -204,6 +217,8 @@ pub fn Link.run(edit self, queue: Queue, until: Int) -> LinkReport {
     worst,
   }
 
+  @lag = 0
+  @lag_at = 0
   @now = until
   @sent = sent
   @unsent = report.unsent_bytes
@@ -213,17 +228,11 @@ pub fn Link.run(edit self, queue: Queue, until: Int) -> LinkReport {
 // When the link can begin to send its next batch.
 fn Link.start_of(self, batch: Batch) -> Int { max(@free_at, batch.cut) }
 
-// The lag is that of the last of these batches, and the pileup was marked there.
-spec fn is_peak_of(batches: [SpecBatch], lag: Int, at: Int, pileup: Pileup, speed: Int) -> Bool {
-  pileup.marked == bursts_behind(batches, speed, pileup.interval)
-    and at == if batches.last() is some(last) { last.first_write + lag } else { 0 }
-}
-
 // Returns what's unsent at the last report, and how sending it would go.
 pub fn Link.drain(self, queue: Queue) -> Leftover {
   proved require @follows(queue.history), are_in_order(queue.history)
   proved require queue.dropped <= @next
-  proved require @sent + @unsent == queue.total_bytes
+  proved require @sent + @unsent == queue.total_bytes, @free_at <= @now
   claim result.is_right(queue.history, @terms(), @now)
   claim result.bits_per_second == @speed and result.unsent_bytes == @unsent
 

@@ -45,6 +45,14 @@ test "a batch that arrives just as a period ends belongs to that period" {
   expect link.run(queue, 200 * second).peak() == (0, 0)
 }
 
+test "delivering batches before a report doesn't change it" {
+  queue = queue_of([(3, 10, 25), (12, 20, 15), (55, 60, 5), (65, 70, 45)])
+  var early = slow_link(), late = slow_link()
+  early.deliver(queue, each(0, 35, 50, 65, 100) * second)
+  expect early.run(queue, 100 * second) == late.run(queue, 100 * second)
+  expect early.run(queue, 200 * second) == late.run(queue, 200 * second)
+}
+
 test "an open interval is unsent, and may still grow" {
   var queue = queue_of([(90, 120, 5)]), link = slow_link()
   expect link.run(queue, 100 * second).bytes() == (0, 0, 5)

@@ -378,7 +378,10 @@ fn Sizer.end_day(edit self) -> Day {
 
 // Reports on each interval, from its last report to `end`.
 fn compare(edit schedules: List<Schedule>, end: Int) -> List<Comparison> {
-  proved require every schedule in schedules { schedule.reported_at <= end }
+  proved require every schedule in schedules {
+    schedule.reported_at <= end and every write in schedule.writes() { write.time <= end }
+  }
+
   claim result.size == schedules.size == (old schedules).size
   claim every at, comparison in result {
     schedules[at].has_reported((old schedules)[at], end, comparison)

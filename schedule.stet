@@ -87,6 +87,7 @@ pub type Schedule {
   claim @links.size > 0 and every link in @links { link.terms() == @terms() }
   claim every link in @links { link.now == @reported_at and link.follows(@queue.history) }
   claim every link in @links { link.sent + link.unsent == @reported_bytes }
+  claim every link in @links { link.free_at <= max(@reported_at, @open?.first_write else 0) }
   claim are_in_order(@queue.history)
   claim match @open {
     some(changes) => @reported_at < changes.cut
@@ -155,7 +156,9 @@ pub spec fn Schedule.speeds(self) -> [Int] { @links.map(link => Int(link.speed))
 
 // Nothing has been written since the last report.
 pub spec fn Schedule.is_reported(self) -> Bool {
-  @queue.history == @batches() and @queue.total_bytes == @reported_bytes
+  @queue.history == @batches()
+    and @queue.total_bytes == @reported_bytes
+    and every link in @links { link.free_at <= @reported_at }
 }
 
 // Each link's unsent bytes at the last report.
@@ -195,11 +198,45 @@ pub fn Schedule.add(edit self, time: Time, disk: Int, extent: Extent) {
     proof merging_adds_nothing(@closed, @interval, @origin)
     @queue.put(changes.batch())
     @closed = proof_only(@closed + changes.writes)
+
+    // A day can have millions of batches, so those that have arrived don't wait for its report.
+    deliver(edit @links, edit @queue, time)
   }
 
   var changes = Changes.new(time, time + @interval - (time - @origin).floor_mod(@interval))
   changes.add(time, disk, extent)
   @open = changes
+}
+
+// Has each link deliver the batches that arrive by `until`, and frees those that none still needs.
+fn deliver(edit links: List<Link>, edit queue: Queue, until: Int) {
+  proved require every link in links {
+    link.follows(queue.history) and queue.dropped <= link.next and link.free_at <= until
+  }
+
+  claim queue.history == old queue.history and queue.total_bytes == old queue.total_bytes
+  claim links.size == (old links).size and every at, link in links {
+    before = (old links)[at]
+    link.follows(queue.history)
+      and queue.dropped <= link.next
+      and link.free_at <= until
+      and link.speed == before.speed
+      and link.terms() == before.terms()
+      and link.now == before.now
+      and link.sent == before.sent
+      and link.unsent == before.unsent
+  }
+
+  var needed = queue.end()
+  for at, edit link in links {
+    invariant queue.dropped <= needed <= queue.history.size
+    invariant every done in 0..at { needed <= links[done].next }
+
+    link.deliver(queue, until)
+    needed = min(needed, link.next)
+  }
+
+  queue.drop_before(needed)
 }
 
 // What a report says, and what it does to a schedule.
@@ -223,6 +260,7 @@ pub spec fn Schedule.has_reported(self, before: Schedule, until: Int, report: Co
 // Reports on the time from the last report to `until`, which can't be earlier than the last write.
 pub fn Schedule.report(edit self, until: Int) -> Comparison {
   require until >= @reported_at
+  proved require every write in @writes() { write.time <= until }
   claim @has_reported(old self, until, result)
 
   if @open is some(changes) {
@@ -236,11 +274,12 @@ pub fn Schedule.report(edit self, until: Int) -> Comparison {
     }
   }
 
-  var links = List<LinkReport>(), needed = @queue.end()
+  deliver(edit @links, edit @queue, until)
+  prove if @open is not none { @links[0].next < @queue.history.size }
+  prove @unsent() == (old self).unsent() and @speeds() == (old self).speeds()
+  var links = List<LinkReport>()
   for at, edit link in @links {
-    invariant links.size == at and @queue.dropped <= needed <= @queue.history.size
-    invariant every done in 0..at { needed <= @links[done].next }
-    invariant if at > 0 and @open is not none { needed < @queue.history.size }
+    invariant links.size == at
     invariant every report in links {
       report.bits_per_second >= 1
         and report.worst.lag
@@ -248,10 +287,8 @@ pub fn Schedule.report(edit self, until: Int) -> Comparison {
     }
 
     links.push(link.run(@queue, until))
-    needed = min(needed, link.next)
   }
 
-  @queue.drop_before(needed)
   changed_bytes = @queue.total_bytes - @reported_bytes
   @reported_at = until
   @reported_bytes = @queue.total_bytes

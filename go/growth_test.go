@@ -103,27 +103,31 @@ func TestDeliveredBatchesAreFreedBeforeMidnight(t *testing.T) {
 	}
 }
 
+// longestBacklog returns the most batches that the link of pushTraffic has undelivered at once.
+func longestBacklog(length func(int64) int64, count int64, interval time.Duration) (most int) {
+	micros := interval.Microseconds()
+	var arrivals []int64
+	var freeAt int64
+	for n := range count {
+		cut := (n + 1) * micros
+		freeAt = max(freeAt, cut) + (length(n)*micros+1e6-1)/1e6
+		arrivals = append(arrivals, freeAt)
+		for arrivals[0] <= cut {
+			arrivals = arrivals[1:]
+		}
+		most = max(most, len(arrivals))
+	}
+	return most
+}
+
 // At any time of day, a study holds little more than the batches that its link hasn't delivered.
 func TestMemoryFollowsTheBacklog(t *testing.T) {
 	const count = 50_000
 	for name, length := range traffic {
-		// The batches wait here for a link that sends a megabyte in each interval.
-		var waiting []int64
-		most := 0
-		for n := range int64(count) {
-			waiting = append(waiting, length(n))
-			most = max(most, len(waiting))
-			room := int64(1e6)
-			for ; len(waiting) > 0 && waiting[0] <= room; waiting = waiting[1:] {
-				room -= waiting[0]
-			}
-			if len(waiting) > 0 {
-				waiting[0] -= room
-			}
-		}
-
 		for _, interval := range []time.Duration{time.Microsecond, time.Millisecond, time.Second, time.Minute} {
 			sizer := pushTraffic(length, count, interval, 3)
+			most := longestBacklog(length, count, interval)
+
 			// A batch takes 32 bytes. The queue may have just doubled, and the heap keeps what it outgrew.
 			if held := int(sizer.heap.size); held > 10_000+3*32*most {
 				t.Errorf("%s, every %v: it holds %d bytes, for a backlog of at most %d batches", name, interval, held, most)
