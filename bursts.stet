@@ -7,7 +7,7 @@ import ./blame {
   ranking_sorts,
 }
 import ./changes { Batch }
-import ./units { AnyTime, BurstLimit, Interval }
+import ./units { AnyTime, BurstLimit, ByteCount, Interval }
 
 // A run of adjacent intervals that each changed more than the link can send in one interval. Where
 // the link kept up, it's just the one interval that was being copied, and has no excess.
@@ -15,7 +15,7 @@ pub data Burst {
   first_write: Int,
   last_write: Int,
   bytes: Int,
-  excess_bytes: Int,  // What the link couldn't send at the pace that it was written.
+  excess_bytes: ByteCount,  // What the link couldn't send at the pace that it was written.
 }
 
 spec fn Burst.matches(self, other: SpecBurst) -> Bool {
@@ -49,9 +49,7 @@ pub type Pileup {
   pub readonly marked: ProofOnly<List<SpecBurst>> = proof_only([]),  // `all`, as of the mark.
 }
   claim @capacity >= 0
-  claim if @latest is some(latest) { 0 <= latest.excess_bytes <= latest.bytes }
-  claim every burst in @earlier { burst.excess_bytes >= 0 }
-  claim every burst in @unshared { burst.excess_bytes >= 0 }
+  claim if @latest is some(latest) { latest.excess_bytes <= latest.bytes }
   claim match @latest {
     some(latest) => @all.last() is some(last)
       and latest.matches(last)
@@ -160,9 +158,7 @@ fn Pileup.unshare(edit self) {
 
 // Returns the bursts with the most excess, largest first. Of two that tie, the earlier comes first.
 fn largest_of(take bursts: List<Burst>, most: BurstLimit) -> List<Burst> {
-  proved require every burst in bursts { burst.excess_bytes >= 0 }
   claim specs(result) == largest(specs(old bursts), most)
-  claim every burst in result { burst.excess_bytes >= 0 }
 
   bursts.sort_by_int(burst => -burst.excess_bytes)
   proof sorting_ranks(bursts, old bursts)
