@@ -35,6 +35,8 @@ func TestMistakesAreExplained(t *testing.T) {
 		{"", good + "# a comment\n2027-01-04T09:00:00Z,1,0,ten\n", 1, `line 3: "ten" isn't a whole number`},
 		{"", good + "noon,1,0,10\n", 1, "line 2: parsing time"},
 		{"", good + "2027-01-04T09:00:00Z,1,0\n", 1, "line 2: wrong number of fields"},
+		{"", "0001-01-01T00:00:00Z,1,0,10\n" + good, 1, "line 1: "},
+		{"-mbps 0", "", 2, "BitsPerSecond"},
 		{"-max-gap 1h", good + "2027-01-04T11:00:00Z,1,0,10\n", 1, "line 2: the time jumps"},
 		{"-mbps fast", good, 2, `"fast" isn't a speed`},
 		{"-mbps 0.0000001", good, 2, "isn't a speed"},
