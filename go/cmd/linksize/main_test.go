@@ -1,7 +1,9 @@
 package main
 
 import (
+	"fmt"
 	"os"
+	"regexp"
 	"strings"
 	"testing"
 )
@@ -61,5 +63,34 @@ func TestABadLineLeavesOnlyTheDaysThatHadEnded(t *testing.T) {
 	code := run(nil, strings.NewReader(good+"2027-01-06T09:00:00Z,1,0,-1\n"), &cut, &errOut)
 	if code != 1 || !strings.HasPrefix(firstDay, "2027-01-04 09:00:00 to") || cut.String() != firstDay+"\n\n" {
 		t.Errorf("exit %d, with %q and %q", code, &cut, &errOut)
+	}
+}
+
+// The exit code and the message point to whichever is at fault, wherever it is.
+func TestABadOptionOrLineGetsTheBlame(t *testing.T) {
+	const good = "2027-01-04T09:00:00Z,1,0,10\n"
+	check := func(args, trace string, want int, line string) {
+		var out, errOut strings.Builder
+		code := run(strings.Fields(args), strings.NewReader(trace), &out, &errOut)
+		if code != want || out.Len() > 0 || regexp.MustCompile(`line \d+`).FindString(errOut.String()) != line {
+			t.Errorf("%q, with %q: exit %d, with %q and %q", args, trace, code, &out, &errOut)
+		}
+	}
+
+	traces := []string{"", good}
+	for _, bad := range []string{
+		"noon,1,0,10", "1969-12-31T23:59:59Z,1,0,10", "9999-12-31T23:59:59-05:00,1,0,10", "2027-01-04T09:00:00+24:00,1,0,10",
+		"2027-01-04T09:00:00Z,sda,0,10", "2027-01-04T09:00:00Z,1,-1,10", "2027-01-04T09:00:00Z,1,0,-1", "2027-01-04T09:00:00Z,1,0",
+	} {
+		for i, before := range []string{"", good, "# a comment\n\n"} {
+			trace := before + bad + "\n" + good
+			check("", trace, 1, fmt.Sprint("line ", i+1))
+			traces = append(traces, trace)
+		}
+	}
+	for _, args := range []string{"-mbps fast", "-mbps 0", "-intervals 5", "-intervals 0s", "-intervals 1ns", "-bursts -1", "-max-gap -1h"} {
+		for _, trace := range traces {
+			check(args, trace, 2, "")
+		}
 	}
 }
