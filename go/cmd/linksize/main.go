@@ -40,19 +40,30 @@ func run(args []string, in io.Reader, out, errOut io.Writer) int {
 	if flags.NArg() > 0 {
 		argsErr = errors.New("the trace is read from standard input, as in: linksize < trace.csv")
 	}
-	if err := errors.Join(intervalsErr, speedsErr, argsErr); err != nil {
+	err := errors.Join(intervalsErr, speedsErr, argsErr)
+	if err == nil {
+		err = checkOptions(config)
+	}
+	if err != nil {
 		fmt.Fprintln(errOut, "linksize:", err)
 		return 2
 	}
 
 	if err := study(config, in, bufio.NewWriter(out)); err != nil {
 		fmt.Fprintln(errOut, "linksize:", err)
-		if errors.Is(err, linksizer.ErrConfig) {
-			return 2
-		}
 		return 1
 	}
 	return 0
+}
+
+// checkOptions tries all of a config but its start, which will come from the trace.
+func checkOptions(config linksizer.Config) error {
+	config.Start = time.Unix(0, 0).UTC()
+	sizer, err := linksizer.New(config)
+	if err == nil {
+		sizer.Close()
+	}
+	return err
 }
 
 func study(config linksizer.Config, in io.Reader, out *bufio.Writer) error {
@@ -68,7 +79,7 @@ func study(config linksizer.Config, in io.Reader, out *bufio.Writer) error {
 	config.Start = write.Time
 	sizer, err := linksizer.New(config)
 	if err != nil {
-		return err
+		return onLine(trace, fmt.Errorf("can't start at this time: %w", err))
 	}
 	defer sizer.Close()
 
