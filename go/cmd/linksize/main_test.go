@@ -2,6 +2,7 @@ package main
 
 import (
 	"fmt"
+	"math"
 	"os"
 	"regexp"
 	"strings"
@@ -91,6 +92,16 @@ func TestABadOptionOrLineGetsTheBlame(t *testing.T) {
 	for _, args := range []string{"-mbps fast", "-mbps 0", "-intervals 5", "-intervals 0s", "-intervals 1ns", "-bursts -1", "-max-gap -1h"} {
 		for _, trace := range traces {
 			check(args, trace, 2, "")
+		}
+	}
+}
+
+func TestASpeedIsItsNumberOfMegabits(t *testing.T) {
+	for text, want := range map[string]int64{
+		"10": 10e6, "010": 10e6, "1.544": 1_544_000, "0.000001": 1, "9223372036854.775807": math.MaxInt64, "1e3": 1e9, "0x10": 16e6,
+	} {
+		if got, err := parseMegabits(text); got != want || err != nil {
+			t.Errorf("%s: got %d, %v", text, got, err)
 		}
 	}
 }
