@@ -145,7 +145,10 @@ func parseList[T any](text string, parse func(string) (T, error)) ([]T, error) {
 
 // parseMegabits returns bits, exactly.
 func parseMegabits(text string) (int64, error) {
-	bits, ok := new(big.Rat).SetString(text + "e6")
+	bits, ok := new(big.Rat).SetString(text)
+	if ok {
+		bits.Mul(bits, big.NewRat(1e6, 1))
+	}
 	if !ok || !bits.IsInt() || !bits.Num().IsInt64() {
 		return 0, fmt.Errorf("%q isn't a speed in megabits per second", text)
 	}
