@@ -170,6 +170,7 @@ spec fn are_reported_to(schedules: [Schedule], time: Int, writes: [Write]) -> Bo
 }
 
 export fn Sizer.new(config: Config) -> Sizer fails BadConfig {
+  claim terminates
   claim succeeds == config.is_valid()
   claim if succeeds {
     result.config == config
@@ -217,6 +218,7 @@ spec fn may_follow(write: Write, previous: Int, max_gap: Int) -> Bool {
 // Takes writes in order of time, and returns the days that ended at or before the last of them. If
 // one is refused, none are taken.
 export fn Sizer.push(edit self, writes: [Write]) -> List<Day> fails Refusal {
+  claim terminates
   claim succeeds == (old self).accepts(writes)
   claim if fails Refusal(refusal) { (old self).first_refuses(writes, refusal.index) }
   claim if succeeds {
@@ -258,6 +260,7 @@ export fn Sizer.push(edit self, writes: [Write]) -> List<Day> fails Refusal {
 // Says that every write before `time` has been pushed, and returns the days that ended by then. A
 // day is then reported on time even if the disks are quiet.
 export fn Sizer.advance(edit self, time: Int) -> List<Day> fails Reason {
+  claim terminates
   claim succeeds == (0 <= time < max_time and old @now <= time <= old @now + old @config.max_gap)
   claim if succeeds { @now == time and @writes == old @writes }
   claim if succeeds { @days == old @days + result and @config == old @config }
@@ -277,6 +280,7 @@ export fn Sizer.advance(edit self, time: Int) -> List<Day> fails Reason {
 // Ends the study at the latest time that was pushed or advanced to, and reports what's still
 // unsent.
 export fn Sizer.flush(take self) -> Final {
+  claim terminates
   claim if result.last_day is some(report) { report.faster_is_no_worse() and report.balances() }
   claim every backlog in result.backlogs { backlog.faster_is_no_worse() }
   claim if result.last_day is some(report) {
@@ -353,7 +357,11 @@ fn Sizer.move_to(edit self, time: Time, edit days: List<Day>) {
     report.faster_is_no_worse() and report.balances()
   }
 
-  while @midnight <= time { days.push(@end_day()) }
+  while @midnight <= time {
+    decreases time - @midnight
+
+    days.push(@end_day())
+  }
 
   @now = time
 }
