@@ -32,8 +32,21 @@ pub spec fn Config.is_valid(self) -> Bool {
     and every speed in @bits_per_second { speed >= 1 }
 }
 
+pub spec fn Config.has_bad(self, setting: BadConfig) -> Bool {
+  match setting {
+    :start => not 0 <= @start < max_time
+    :utc_offset => @utc_offset.abs() >= day
+    :intervals => @intervals.size == 0
+      or any interval in @intervals { not 1 <= interval <= max_time }
+    :speeds => @bits_per_second.size == 0 or any speed in @bits_per_second { speed < 1 }
+    :max_bursts => @max_bursts < 1
+    :max_gap => @max_gap < 1
+  }
+}
+
 pub fn Config.check(self) fails BadConfig {
   claim succeeds == @is_valid()
+  claim if fails BadConfig(setting) { @has_bad(setting) }
 
   if Time.of(@start) is none { fail :start }
   if not -day < @utc_offset < day { fail :utc_offset }

@@ -172,6 +172,7 @@ spec fn are_reported_to(schedules: [Schedule], time: Int, writes: [Write]) -> Bo
 export fn Sizer.new(config: Config) -> Sizer fails BadConfig {
   claim terminates
   claim succeeds == config.is_valid()
+  claim if fails BadConfig(setting) { config.has_bad(setting) }
   claim if succeeds {
     result.config == config
       and result.writes == []
@@ -203,6 +204,27 @@ spec fn Sizer.first_refuses(self, writes: [Write], at: Int) -> Bool {
   0 <= at < writes.size and @accepts(writes[..at]) and not @accepts(writes[..at + 1])
 }
 
+// Whether the reason is true of the write that's refused.
+spec fn Sizer.explains(self, writes: [Write], refusal: Refusal) -> Bool {
+  at = refusal.index
+  write = writes.get(at) else return false
+  match refusal.reason {
+    :bad_range =>
+      write.offset < 0 or write.length < 0 or write.offset + write.length > Int.max_value()
+    :too_many_bytes => @written_ever + writes[..at + 1].sum(each => each.length) > Int.max_value()
+    else => explains_time(refusal.reason, write.time, @time_before(writes, at), @max_gap)
+  }
+}
+
+spec fn explains_time(reason: Reason, time: Int, previous: Int, max_gap: Int) -> Bool {
+  match reason {
+    :bad_time => not 0 <= time < max_time
+    :out_of_order => time < previous
+    :gap_too_long => time > previous + max_gap
+    :bad_range | :too_many_bytes => false
+  }
+}
+
 spec fn Sizer.time_before(self, writes: [Write], at: Int) -> Int {
   if 0 < at <= writes.size { writes[at - 1].time } else { @now }
 }
@@ -221,6 +243,7 @@ export fn Sizer.push(edit self, writes: [Write]) -> List<Day> fails Refusal {
   claim terminates
   claim succeeds == (old self).accepts(writes)
   claim if fails Refusal(refusal) { (old self).first_refuses(writes, refusal.index) }
+  claim if fails Refusal(refusal) { (old self).explains(writes, refusal) }
   claim if succeeds {
     @writes == old @writes + writes.filter(write => write.length > 0)
   }
@@ -262,6 +285,7 @@ export fn Sizer.push(edit self, writes: [Write]) -> List<Day> fails Refusal {
 export fn Sizer.advance(edit self, time: Int) -> List<Day> fails Reason {
   claim terminates
   claim succeeds == (0 <= time < max_time and old @now <= time <= old @now + old @config.max_gap)
+  claim if fails Reason(reason) { explains_time(reason, time, old @now, old @config.max_gap) }
   claim if succeeds { @now == time and @writes == old @writes }
   claim if succeeds { @days == old @days + result and @config == old @config }
   claim if succeeds {
@@ -314,6 +338,7 @@ export fn Sizer.flush(take self) -> Final {
 fn Sizer.check(self, writes: [Write]) fails Refusal {
   claim succeeds == @accepts(writes)
   claim if fails Refusal(refusal) { @first_refuses(writes, refusal.index) }
+  claim if fails Refusal(refusal) { @explains(writes, refusal) }
 
   var previous = Int(@now), written = Int(@written_ever)
   for index, write in writes {
