@@ -3,7 +3,7 @@
 part proofs/bursts
 
 import ./blame {
-  SpecBurst, are_ranked, inserted, larger_ones_lead, largest, largest_are_enough, piled_up, ranked,
+  SpecBurst, are_ranked, larger_ones_lead, largest, largest_are_enough, piled_up, ranked,
   ranking_sorts,
 }
 import ./changes { Batch }

@@ -68,8 +68,10 @@ fn joined(extents: [Extent]) -> List<Extent> {
 
   var apart = List<Extent>()
   for at, extent in extents {
-    // `apart` covers just the bytes that were seen so far, each once.
+    // `apart` covers just the bytes that were seen so far.
     invariant every byte: Int { covers(apart, byte) == covers(extents[..at], byte) }
+
+    // It covers each of them once.
     invariant are_apart(apart)
     invariant if apart.last() is some(last) { at > 0 and last.start <= extents[at - 1].start }
 

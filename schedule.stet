@@ -228,10 +228,7 @@ fn deliver(edit links: List<Link>, edit queue: Queue, until: Int) {
   }
 
   var needed = queue.end()
-  for at, edit link in links {
-    invariant queue.dropped <= needed <= queue.history.size
-    invariant every done in 0..at { needed <= links[done].next }
-
+  for edit link in links {
     link.deliver(queue, until)
     needed = min(needed, link.next)
   }

@@ -37,7 +37,6 @@ proof fn one_more_stands(earlier: [Burst], latest: Burst, all: [SpecBurst], most
   prove specs(earlier + [latest])[..earlier.size] == specs(earlier)
   prove uncut(all)[..all.size - 1] == uncut(all[..all.size - 1])
 
-  largest_are_enough(specs(earlier + [latest]), most)
   largest_are_enough(uncut(all), most)
 }
 
@@ -52,10 +51,7 @@ proof fn ranked_ones_stay(bursts: [SpecBurst]) {
   require are_ranked(bursts)
   claim ranked(bursts) == bursts
 
-  if bursts.last() is some(last) {
-    ranked_ones_stay(bursts[..bursts.size - 1])
-    larger_ones_lead(bursts[..bursts.size - 1], last.excess_bytes)
-  }
+  if bursts.last() is some(last) { ranked_ones_stay(bursts[..bursts.size - 1]) }
 }
 
 // Where each of the ranked bursts came from.
