@@ -88,7 +88,7 @@ func main() {
 
 Writes must come in time order, across all disks. `go doc -all` in go/ describes every field and error, and NOTES.md has the finer rules.
 
-With four intervals and six speeds, one core took in 150 million random writes at about 8 million a second. Memory grows with the separate ranges in each open interval, and with the batches that the slowest link hasn't delivered.
+With four intervals and six speeds, one core took in 150 million random writes at about 8 million a second. Memory grows with the separate ranges in each open interval, and with the batches that the slowest link hasn't delivered. An interval that's longer than a day has its ranges counted again at each midnight.
 
 ## What's proved
 These hold for every sequence of calls to the Stet library. The claims are in linksizer.stet and proved.stet.
@@ -101,13 +101,13 @@ These hold for every sequence of calls to the Stet library. The claims are in li
 - **No link beats its speed.** A day's sent bytes are at most what the speed allows in that time, rounded up to a byte.
 - **No link looks up to date with work unsent.** If it has any at midnight, that day shows a lag. If it has any at the flush, its backlog shows a lag and a drain time that isn't zero.
 - **The split into calls doesn't matter.** Two studies with the same config that have taken the same writes, and reached the same time, give the same days and the same flush.
-- **A config, a push or an advance is accepted exactly when it's valid.** A refused push names its first bad write, and a refused call changes nothing.
-- **No call overflows, indexes out of range or panics.**
+- **A config, a push or an advance is accepted exactly when it's valid.** A refused call gives a true reason and changes nothing, and a refused push names its first bad write.
+- **Every call ends,** and none overflows, indexes out of range or panics.
 
 ## What's only tested
 - **That the definitions mean what NOTES.md says.** The proofs tie the code to writes.stet, lag.stet and blame.stet, and would share a mistake in them. So tests/model.tests compares whole studies with a slow model that steps through time, with several intervals at once, any offset from UTC, and numbers that have to be rounded. tests/rules.tests tries the rules on large numbers.
-- **Which reason a refusal gives,** the default limits, and the constants in units.stet, such as the length of a day and the last year.
+- **The default limits,** and the constants in units.stet, such as the length of a day and the last year.
 - **All the Go code.** The proofs stop at the C interface. The Go tests cover the conversion of each field, the lock, callers that race, the freeing of memory, the command, and nine million writes. test/hosts.sh runs them.
-- **Memory and speed.** Tests check that overwrites, delivered batches and reports don't pile up. Speed was only measured by hand.
+- **Memory and speed.** Tests check that overwrites, delivered batches and reports don't pile up, and that a long backlog or a large `MaxBursts` doesn't slow each write. The rate above was only measured by hand.
 
-Memory is checked at run time. If an allocation fails, the call returns `ErrStopped` and that study is lost, while others carry on.
+A study has no memory limit. If one of the library's allocations fails, the call returns `ErrStopped` and that study is lost, while others carry on. But a system that's out of memory may kill the agent before an allocation fails.

@@ -36,8 +36,8 @@ type Config struct {
 	// MaxBursts is the most bursts to name for one lag. Zero means 3.
 	MaxBursts int
 
-	// MaxGap is the furthest that time may jump in one step, so that one wild timestamp is refused
-	// and doesn't ruin the study. Zero means 366 days.
+	// MaxGap is the furthest that time may jump in one step. Zero means 366 days. A wrong timestamp
+	// within it is accepted, and true ones are then out of order, so set it as low as you can.
 	MaxGap time.Duration
 }
 
