@@ -88,7 +88,7 @@ func main() {
 
 Writes must come in time order, across all disks. `go doc -all` in go/ describes every field and error, and NOTES.md has the finer rules.
 
-With four intervals and six speeds, one core took in 150 million random writes at about 8 million a second. Memory grows with the separate ranges in each open interval, and with the batches that the slowest link hasn't delivered. An interval that's longer than a day has its ranges counted again at each midnight.
+With four intervals and six speeds, one core took in 150 million random writes at 5 to 8 million a second, depending on the machine. Memory grows with the separate ranges in each open interval, and with the batches that the slowest link hasn't delivered. An interval that's longer than a day has its ranges counted again at each midnight.
 
 ## What's proved
 These hold for every sequence of calls to the Stet library. The claims are in linksizer.stet and proved.stet.
