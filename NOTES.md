@@ -1,14 +1,7 @@
 # Notes
 
 ## Open questions
-SPEC.md is a short brief. These are the answers that the library gives until the owner says otherwise.
-
-- **What is lag?** The age of the oldest write that the remote copy lacks, which is what a disaster at that moment would lose. An interval's changes are sent when it ends, and count as copied only once all of them have arrived. So even an endless link lags by up to one interval.
-- **Whose midnight?** That of one fixed offset from UTC. Daylight saving time isn't followed, so every day has 24 hours, and after the clocks change a day ends at 01:00 or 23:00 local time.
-- **May writes come out of order?** No. The agent merges its disks' writes by time, and an earlier one is refused. Counting it late would change intervals and days that were already reported.
-- **How far may time jump?** By `MaxGap`, which is 366 days unless the caller changes it. That stops a timestamp that's centuries out, but not one with next year's date. Such a write is accepted, a year of empty days is reported, and every true write after it is refused as out of order. A shorter default would catch it, but would refuse a trace with a long quiet spell.
-- **What is a burst?** A run of adjacent intervals that each change more than the link can send in one interval. It's responsible for a lag if the link hasn't been idle since.
-- **How much of a link's speed is usable?** All of it. Protocol overhead, compression and latency are left to the caller, who passes the effective speed.
+None.
 
 ## Rules that must always hold
 1. A byte that's overwritten many times within one copying interval is counted exactly once.
@@ -17,8 +10,17 @@ SPEC.md is a short brief. These are the answers that the library gives until the
 4. A link never sends more than its speed allows, and never looks up to date while it has unsent work.
 5. A call that's refused changes nothing.
 6. The reports depend only on the writes, and not on how the agent splits them into calls.
+7. The needed speed is exact. The same writes, studied with that speed listed, never show a lag over the limit. One step slower, they do.
+8. For the same interval, a faster link never shows more time over the limit.
+9. The days' times over the limit, and the drain's, add up to the whole study's.
 
 ## Other rules
+- Lag is the age of the oldest write that the remote copy lacks, which is what a disaster at that moment would lose. An interval's changes are sent when it ends, and count as copied only once all of them have arrived. So even an endless link lags by up to one interval.
+- A burst is a run of adjacent intervals that each change more than the link can send in one interval. It's responsible for a lag if the link hasn't been idle since.
+- All of a link's speed is usable. Protocol overhead, compression and latency are left to the caller, who passes the effective speed.
+- Midnight is that of one fixed offset from UTC. Daylight saving time isn't followed, so every day has 24 hours, and after the clocks change a day ends at 01:00 or 23:00 local time.
+- Writes must come in order. The agent merges its disks' writes by time, and an earlier one is refused.
+- Time may jump by `MaxGap`, which is 366 days unless the caller changes it. A wrong date within that is accepted, the days up to it are reported, and every true write after it is refused as out of order.
 - Intervals are counted from the local midnight at or before the start, and include their beginning but not their end. One that doesn't divide a day runs on through midnight, and its bytes count as changed on the day that it first sees them.
 - A write at midnight belongs to the new day. A batch that arrives at midnight belongs to the old one.
 - Every day is reported, even one with no writes. Its worst lag is the worst reached during that day, so a backlog shows in each day that it lasts.
@@ -30,3 +32,15 @@ SPEC.md is a short brief. These are the answers that the library gives until the
 - Times must be in the years 1970 to 9999, and a study's total bytes must fit in 63 bits.
 - linksize takes a `-bursts` or `-max-gap` of 0 to mean the default.
 - linksize exits with 2 for a bad option, before it reads the trace. It stops with 1 at a bad line or an empty trace, having printed only the days that had ended.
+
+### With a limit on lag
+- The limit is in whole microseconds, and zero means none. The step is in whole bits per second, and zero means 1 Mbit/s. A negative or fractional one is refused, and a bad step is refused even with no limit.
+- A lag equal to the limit is within it. A breach is an unbroken stretch above it, and two that touch are one.
+- Each day gives a link's time over the limit, and the breaches that began in it. One that crosses midnight is counted once, and its time is split. One that begins at midnight belongs to the new day, and one that begins just as the study ends belongs to the drain.
+- The flush gives the whole study's time over, its number of breaches and the longest, the earlier in a tie. These include the drain, whose share of the time is given too.
+- An interval's needed speed is the least positive multiple of the step with no breach, drain included. The listed speeds have no bearing on it. Each day gives it as if nothing were written from that day's end on.
+- The flush names the bursts that force the needed speed: those responsible for the lag of the first batch that would arrive over the limit on a link one step slower. If one step is enough, it names none.
+- If no multiple of the step that fits in 63 bits would do, that interval has no speed and no bursts. That isn't an error.
+- The recommendation is the interval with the lowest needed speed, the shorter in a tie, or none if no interval has one.
+- Memory may also grow with the batches since a link of the needed speed was last idle, but not with the whole study. Time stays in proportion to the study's length, also when the needed speed keeps rising.
+- linksize prints speeds exactly, and rounds times over the limit as it does lags. It ends with the recommendation, and exits with 0 whether or not the limit can be met.
