@@ -1,6 +1,6 @@
 // What a study compares. Times and lengths of time are in microseconds.
 
-import ./units { Interval, Speed, Time, day, max_time }
+import ./units { Interval, LagLimit, Speed, Time, day, max_time }
 import ./writes { cut_after }
 
 pub data Config {
@@ -13,13 +13,17 @@ pub data Config {
   // The furthest that time may jump in one step. Without this, one wild timestamp would produce
   // centuries of reports, and every true write after it would be refused as out of order.
   max_gap: Int = default_max_gap,
+
+  limit: Int = 0,            // The most lag that's allowed, or 0 for no limit.
+  step: Int = default_step,  // Speeds are sold in multiples of this many bits per second.
 }
 
 export const default_max_bursts = 3
 export const default_max_gap = 366 * day
+export const default_step = 1_000_000
 
 // The setting that's out of range.
-pub type BadConfig = start | utc_offset | intervals | speeds | max_bursts | max_gap
+pub type BadConfig = start | utc_offset | intervals | speeds | max_bursts | max_gap | limit | step
 
 pub spec fn Config.is_valid(self) -> Bool {
   0 <= @start < max_time
@@ -28,6 +32,8 @@ pub spec fn Config.is_valid(self) -> Bool {
     and @bits_per_second.size > 0
     and @max_bursts >= 1
     and @max_gap >= 1
+    and 0 <= @limit <= max_time
+    and @step >= 1
     and (every interval in @intervals { 1 <= interval <= max_time })
     and every speed in @bits_per_second { speed >= 1 }
 }
@@ -41,6 +47,8 @@ pub spec fn Config.has_bad(self, setting: BadConfig) -> Bool {
     :speeds => @bits_per_second.size == 0 or any speed in @bits_per_second { speed < 1 }
     :max_bursts => @max_bursts < 1
     :max_gap => @max_gap < 1
+    :limit => not 0 <= @limit <= max_time
+    :step => @step < 1
   }
 }
 
@@ -54,6 +62,8 @@ pub fn Config.check(self) fails BadConfig {
   if @bits_per_second.is_empty() or @bits_per_second.any(n => Speed.of(n) is none) { fail :speeds }
   if @max_bursts < 1 { fail :max_bursts }
   if @max_gap < 1 { fail :max_gap }
+  if LagLimit.of(@limit) is none { fail :limit }
+  if Speed.of(@step) is none { fail :step }
 }
 
 // The local midnight that begins the first day.

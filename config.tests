@@ -14,6 +14,8 @@ test "each setting is checked" {
   expect Config { ..good(), bits_per_second: [1, 0] }.check() fails :speeds
   expect Config { ..good(), max_bursts: 0 }.check() fails :max_bursts
   expect Config { ..good(), max_gap: 0 }.check() fails :max_gap
+  expect Config { ..good(), limit: each(-1, max_time + 1) }.check() fails :limit
+  expect Config { ..good(), step: each(-1, 0) }.check() fails :step
 }
 
 expect good().first_midnight() == day

@@ -17,6 +17,9 @@ pub type AnyTime = Int where it >= 0
 // The length of a copying interval, in microseconds.
 pub type Interval = Int where 1 <= it <= max_time
 
+// The most lag that's allowed, in microseconds, or 0 for no limit.
+pub type LagLimit = Int where 0 <= it <= max_time
+
 // Bits per second.
 pub type Speed = Int where it >= 1
 

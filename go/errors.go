@@ -48,6 +48,8 @@ var configErrors = map[C.linksizer_BadConfig]error{
 	C.linksizer_BadConfig_speeds:     badConfig("BitsPerSecond needs one or more, each positive"),
 	C.linksizer_BadConfig_max_bursts: badConfig("MaxBursts can't be negative"),
 	C.linksizer_BadConfig_max_gap:    badConfig("MaxGap must be zero, or at least a microsecond"),
+	C.linksizer_BadConfig_limit:      badConfig("Limit must be zero, or a positive number of whole microseconds"),
+	C.linksizer_BadConfig_step:       badConfig("Step can't be negative"),
 }
 
 func badConfig(rule string) error { return fmt.Errorf("%w: %s", ErrConfig, rule) }

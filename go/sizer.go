@@ -39,6 +39,12 @@ type Config struct {
 	// MaxGap is the furthest that time may jump in one step. Zero means 366 days. A wrong timestamp
 	// within it is accepted, and true ones are then out of order, so set it as low as you can.
 	MaxGap time.Duration
+
+	// Limit is the most lag that's allowed, in whole microseconds. Zero means no limit.
+	Limit time.Duration
+
+	// Step is the unit in which speeds are sold, in bits per second. Zero means 1 Mbit/s.
+	Step int64
 }
 
 // A Write covers Length bytes from Offset. Disk is any number that the agent chooses.
@@ -65,6 +71,9 @@ func New(config Config) (*Sizer, error) {
 		}
 		intervals = append(intervals, interval.Microseconds())
 	}
+	if config.Limit%time.Microsecond != 0 {
+		return nil, configErrors[C.linksizer_BadConfig_limit]
+	}
 
 	var pinner runtime.Pinner
 	defer pinner.Unpin()
@@ -76,6 +85,8 @@ func New(config Config) (*Sizer, error) {
 		bits_per_second: lend(&pinner, config.BitsPerSecond),
 		max_bursts:      cmp.Or(C.int64_t(config.MaxBursts), C.linksizer_default_max_bursts),
 		max_gap:         C.int64_t(config.MaxGap.Microseconds()),
+		limit:           C.int64_t(config.Limit.Microseconds()),
+		step:            cmp.Or(C.int64_t(config.Step), C.linksizer_default_step),
 	}
 	if config.MaxGap == 0 {
 		input.max_gap = C.default_max_gap()

@@ -165,6 +165,11 @@ func TestBadConfigsAreRefused(t *testing.T) {
 		{func(c *Config) { c.MaxBursts = -1 }, "MaxBursts"},
 		{func(c *Config) { c.MaxGap = -1 }, "MaxGap"},
 		{func(c *Config) { c.MaxGap = 999 * time.Nanosecond }, "MaxGap"},
+		{func(c *Config) { c.Limit = -time.Second }, "Limit"},
+		{func(c *Config) { c.Limit = 1500 * time.Nanosecond }, "Limit"},
+		{func(c *Config) { c.Limit = -time.Nanosecond }, "Limit"},
+		{func(c *Config) { c.Step = -1 }, "Step"},
+		{func(c *Config) { c.Limit, c.Step = time.Hour, -1 }, "Step"},
 	} {
 		config := hourly()
 		c.spoil(&config)
