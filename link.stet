@@ -2,6 +2,7 @@
 // ended.
 
 import ./blame { bursts_behind, largest }
+import ./breaches { Breach, Tally }
 import ./bursts { Burst, Pileup, all_match }
 import ./changes { Batch }
 import ./lag {
@@ -9,8 +10,9 @@ import ./lag {
   later_batches_are_no_worse, later_batches_are_unsent, no_lag_after_arrival, sent_by,
   sent_just_on_arrival, time_to_send, up_to_worst, worst_lag,
 }
+import ./limit { breaches_of, longest_of, time_in }
 import ./queue { BatchNumber, Queue }
-import ./units { AnyTime, BurstLimit, ByteCount, Interval, Speed, Time, second }
+import ./units { AnyTime, BurstLimit, ByteCount, Interval, LagLimit, Speed, Time, second }
 import ./writes { SpecBatch }
 
 // How a link did over one period, which is usually a day.
@@ -20,6 +22,8 @@ pub data LinkReport {
   sent_bytes: Int,
   unsent_bytes: Int,  // This includes the changes of an interval that's still open.
   worst: Peak,
+  time_over: Int,  // How long the lag was over the limit. With no limit, there are no breaches.
+  breaches_begun: Int,
 }
 
 // The greatest age of a write that the remote copy lacked, when it first got that old, and the
@@ -33,13 +37,22 @@ pub data Leftover {
   unsent_bytes: Int,
 
   // This is none if the work would outlast the largest time, in some 290,000 years. The worst lag
-  // is then only as of that time.
+  // and the breaches are then only as of that time.
   drain_time: Int?,
   worst: Peak,
+  breaches: Breaches,
+}
+
+// A link's breaches of the limit over the whole study, including the drain.
+pub data Breaches {
+  time_over: Int,
+  drain_time_over: Int,  // The part of that which comes after the study's end.
+  count: Int,
+  longest: Breach,  // The earlier in a tie. Its times are 0 if there's no breach.
 }
 
 // The settings that all of an interval's links share.
-pub spec data Terms { interval: Int, max_bursts: Int }
+pub spec data Terms { interval: Int, max_bursts: Int, limit: Int }
 
 // The peak is what lag.stet and blame.stet say of these batches, between two times.
 pub spec fn Peak.is_right(
@@ -69,9 +82,13 @@ pub spec fn LinkReport.is_right(
   until: Int,
 ) -> Bool {
   sent = sent_by(batches, @bits_per_second, until)
+  before = breaches_of(batches, @bits_per_second, terms.limit, from)
+  after = breaches_of(batches, @bits_per_second, terms.limit, until)
   @sent_bytes == sent - sent_by(batches, @bits_per_second, from)
     and @unsent_bytes == batches.sum(batch => batch.bytes) - sent
     and @worst.is_right(batches, terms, @bits_per_second, from, until)
+    and @time_over == time_in(after) - time_in(before)
+    and @breaches_begun == after.size - before.size
 }
 
 // The same for a flush at `end`.
@@ -79,10 +96,19 @@ pub spec fn Leftover.is_right(self, batches: [SpecBatch], terms: Terms, end: Int
   arrival = arrival_of(batches, @bits_per_second)
   @unsent_bytes == batches.sum(batch => batch.bytes) - sent_by(batches, @bits_per_second, end)
     and @worst.is_right(batches, terms, @bits_per_second, end, Int.max_value())
+    and @breaches.is_right(batches, @bits_per_second, terms.limit, end)
     and match @drain_time {
       some(time) => arrival <= Int.max_value() and time == max(arrival - end, 0)
       none => arrival > Int.max_value()
     }
+}
+
+spec fn Breaches.is_right(self, batches: [SpecBatch], speed: Int, limit: Int, end: Int) -> Bool {
+  all = breaches_of(batches, speed, limit, Int.max_value())
+  @time_over == time_in(all)
+    and @drain_time_over == time_in(all) - time_in(breaches_of(batches, speed, limit, end))
+    and @count == all.size
+    and @longest.matches(longest_of(all))
 }
 
 pub type Link {
@@ -91,6 +117,7 @@ pub type Link {
   pub readonly free_at: AnyTime = 0,   // When the batch before that one arrived.
   delivered: ByteCount = 0,            // The bytes in the batches that have arrived.
   pileup: Pileup,                      // This too covers only the batches that have arrived.
+  tally: Tally,                        // So does this.
 
   // The worst lag of the batches that have arrived since the last report, and when that was. The
   // pileup is marked there.
@@ -101,19 +128,28 @@ pub type Link {
   pub readonly now: AnyTime = 0,
   pub readonly sent: ByteCount = 0,
   pub readonly unsent: ByteCount = 0,
+  reported: Tally,
 }
   claim @pileup.capacity == bytes_in(@pileup.interval, @speed)
   claim @pileup.latest_bytes() <= @delivered
+  claim @tally.latest.end <= @free_at
 
 // Sending a byte takes this many microseconds at one bit per second.
 const byte_time = 8 * second
 
-pub fn Link.new(speed: Speed, interval: Interval, max_bursts: BurstLimit, start: Time = 0) -> Link {
-  Link { speed, pileup: Pileup.new(interval, capacity(interval, speed), max_bursts), now: start }
+pub fn Link.new(
+  speed: Speed,
+  interval: Interval,
+  max_bursts: BurstLimit,
+  start: Time = 0,
+  limit: LagLimit = 0,
+) -> Link {
+  pileup = Pileup.new(interval, capacity(interval, speed), max_bursts)
+  Link { speed, pileup, tally: Tally.new(limit), now: start, reported: Tally.new(limit) }
 }
 
 pub spec fn Link.terms(self) -> Terms {
-  Terms { interval: @pileup.interval, max_bursts: @pileup.max_bursts }
+  Terms { interval: @pileup.interval, max_bursts: @pileup.max_bursts, limit: @tally.limit }
 }
 
 // The link has delivered all the batches that arrive by its last report, and perhaps some more.
@@ -125,6 +161,8 @@ pub spec fn Link.follows(self, batches: [SpecBatch]) -> Bool {
     and @pileup.all == bursts_behind(batches[..@next], @speed, @pileup.interval)
     and @lag == worst_lag(batches[..@next], @speed, @now, Int.max_value())
     and @has_marked(up_to_worst(batches[..@next], @speed, @now, Int.max_value()))
+    and @tally.all == breaches_of(batches[..@next], @speed, @tally.limit, Int.max_value())
+    and @reported.all == breaches_of(batches, @speed, @tally.limit, @now)
     and @waits_at(batches, @now)
 }
 
@@ -154,6 +192,7 @@ pub fn Link.deliver(edit self, queue: Queue, until: Int) {
     if arrival > until { return }
 
     @pileup.add(batch, @free_at > batch.cut)
+    @tally.add(batch.first_write, @free_at, Int(arrival))
     @next += 1
     @free_at = Int(arrival)
     @delivered += batch.bytes
@@ -191,6 +230,7 @@ pub fn Link.run(edit self, queue: Queue, until: Int) -> LinkReport {
   proof lag_is_final(queue.history[..@next], @speed, @now, until, Int.max_value())
   proof no_lag_after_arrival(queue.history[..@next], @speed, until, Int.max_value())
   var worst = Peak { lag: @lag, at: @lag_at, bursts: @pileup.take_marked() }, partly_sent = 0
+  var tally = @tally
 
   // The batches behind the first unsent one have younger writes, so they can't be the worst yet.
   if @next < queue.end() {
@@ -201,6 +241,7 @@ pub fn Link.run(edit self, queue: Queue, until: Int) -> LinkReport {
     proof sent_just_on_arrival(batch.bytes, @speed, until - start)
     proof later_batches_are_no_worse(queue.history, @next, @speed, @now, until)
     if start < until { partly_sent = Int(capacity(until - start, @speed)) }
+    tally.add(batch.first_write, @free_at, until)
     if until - batch.first_write > worst.lag {
       bursts = @pileup.largest_with(batch, @free_at > batch.cut)
       worst = Peak { lag: until - batch.first_write, at: until, bursts }
@@ -215,6 +256,8 @@ pub fn Link.run(edit self, queue: Queue, until: Int) -> LinkReport {
     sent_bytes: sent - @sent,
     unsent_bytes: queue.total_bytes - sent,
     worst,
+    time_over: tally.time_over - @reported.time_over,
+    breaches_begun: tally.count - @reported.count,
   }
 
   @lag = 0
@@ -222,6 +265,7 @@ pub fn Link.run(edit self, queue: Queue, until: Int) -> LinkReport {
   @now = until
   @sent = sent
   @unsent = report.unsent_bytes
+  @reported = tally
   report
 }
 
@@ -245,6 +289,12 @@ pub fn Link.drain(self, queue: Queue) -> Leftover {
     unsent_bytes: @unsent,
     drain_time: if report.unsent_bytes == 0 { max(link.free_at - @now, 0) } else { none },
     worst: report.worst,
+    breaches: Breaches {
+      time_over: link.reported.time_over,
+      drain_time_over: report.time_over,
+      count: link.reported.count,
+      longest: link.reported.longest,
+    },
   }
 }
 

@@ -9,7 +9,7 @@ import ./byte_set { Extent }
 import ./config { BadConfig, Config }
 import ./link { Terms }
 import ./schedule { Backlog, Comparison, Schedule }
-import ./units { BurstLimit, ByteCount, Interval, Speed, Time, day, max_time }
+import ./units { BurstLimit, ByteCount, Interval, LagLimit, Speed, Time, day, max_time }
 import ./writes { Write, batches_of, changed_bytes, no_bytes_since, writes_before }
 
 // The report for one day, with a comparison for each interval, in the order of the config.
@@ -48,7 +48,7 @@ spec fn Day.is_right_for(self, config: Config, earlier: [Write], seen: [Write]) 
           == changed_bytes(seen, interval, origin) - changed_bytes(earlier, interval, origin)
         and comparison.is_right(
           config.bits_per_second,
-          Terms { interval, max_bursts: config.max_bursts },
+          Terms { interval, max_bursts: config.max_bursts, limit: config.limit },
           batches_of(seen, interval, origin),
           @start,
           @end,
@@ -78,7 +78,7 @@ pub spec fn Final.is_right(self, study: Sizer) -> Bool {
       backlog.interval == interval
         and backlog.is_right(
           config.bits_per_second,
-          Terms { interval, max_bursts: config.max_bursts },
+          Terms { interval, max_bursts: config.max_bursts, limit: config.limit },
           batches_of(writes, interval, config.origin()),
           @end,
         )
@@ -156,6 +156,7 @@ spec fn are_for(schedules: [Schedule], config: Config, writes: [Write]) -> Bool 
   schedules.size == config.intervals.size and every at, schedule in schedules {
     schedule.interval == config.intervals[at]
       and schedule.max_bursts == config.max_bursts
+      and schedule.limit == config.limit
       and schedule.origin == config.origin()
       and schedule.speeds() == config.bits_per_second
       and schedule.writes() == writes
@@ -185,7 +186,14 @@ export fn Sizer.new(config: Config) -> Sizer fails BadConfig {
   speeds = config.bits_per_second.map(speed => Speed(speed))
   Sizer {
     schedules: config.intervals.map(
-      n => Schedule.new(Interval(n), origin, speeds, BurstLimit(config.max_bursts), config.start)
+      n => Schedule.new(
+        Interval(n),
+        origin,
+        speeds,
+        BurstLimit(config.max_bursts),
+        config.start,
+        LagLimit(config.limit),
+      )
     ),
     max_gap: config.max_gap,
     now: config.start,

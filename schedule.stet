@@ -5,7 +5,7 @@ import ./changes { Changes }
 import ./lag { are_in_order, worst_lag }
 import ./link { Leftover, Link, LinkReport, Terms }
 import ./queue { Queue }
-import ./units { BurstLimit, Interval, Speed, Time, max_time }
+import ./units { BurstLimit, Interval, LagLimit, Speed, Time, max_time }
 import ./writes {
   SpecBatch, Write, batches_of, cut_after, merging_adds_nothing, one_more_batch, same_interval,
 }
@@ -82,6 +82,7 @@ pub type Schedule {
   pub readonly reported_bytes: Int = 0,  // The queue's total at that time.
   links: List<Link>,
   pub readonly max_bursts: ProofOnly<Int>,
+  pub readonly limit: ProofOnly<Int>,
   closed: ProofOnly<List<Write>> = proof_only([]),  // The writes before the open interval's.
 }
   claim @links.size > 0 and every link in @links { link.terms() == @terms() }
@@ -135,11 +136,12 @@ pub fn Schedule.new(
   speeds: [Speed],
   max_bursts: BurstLimit,
   start: Time = 0,
+  limit: LagLimit = 0,
 ) -> Schedule {
   proved require speeds.size > 0, -max_time < origin < max_time
   claim result.speeds() == speeds.map(speed => Int(speed)) and result.writes() == []
 
-  links = speeds.map(speed => Link.new(speed, interval, max_bursts, start))
+  links = speeds.map(speed => Link.new(speed, interval, max_bursts, start, limit))
   Schedule {
     interval,
     origin,
@@ -147,11 +149,16 @@ pub fn Schedule.new(
     reported_at: start,
     links,
     max_bursts: proof_only(max_bursts),
+    limit: proof_only(limit),
   }
 }
 
 pub spec fn Schedule.batches(self) -> [SpecBatch] { batches_of(@writes(), @interval, @origin) }
-pub spec fn Schedule.terms(self) -> Terms { Terms { interval: @interval, max_bursts: @max_bursts } }
+
+pub spec fn Schedule.terms(self) -> Terms {
+  Terms { interval: @interval, max_bursts: @max_bursts, limit: @limit }
+}
+
 pub spec fn Schedule.speeds(self) -> [Int] { @links.map(link => Int(link.speed)) }
 
 // Nothing has been written since the last report.

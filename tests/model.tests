@@ -2,9 +2,10 @@
 // each interval.
 
 import random
+import ../breaches { Breach }
 import ../bursts { Burst }
 import ../config { Config }
-import ../link { Leftover, LinkReport, Peak }
+import ../link { Breaches, Leftover, LinkReport, Peak }
 import ../linksizer { Day, Final, Sizer }
 import ../writes { Write }
 
@@ -22,6 +23,7 @@ type Small = Int where 0 <= it <= 12
 type IntervalTicks = Int where 1 <= it <= 200
 type TicksToMidnight = Int where 1 <= it <= 144
 type UtcOffset = Int where -day < it < day
+type LimitTicks = Int where 0 <= it <= 300
 type Bit = Int where 0 <= it < 63
 
 data Step { pause: Small, is_long_pause: Bool, is_second_disk: Bool, block: Small, blocks: Small }
@@ -32,6 +34,7 @@ data Setup {
   to_midnight: TicksToMidnight,
   intervals: [IntervalTicks; 3],
   disk_bit: Bit,  // The two disks' numbers differ in just this bit.
+  limit: LimitTicks,
 }
 
 // The model's times are in ticks, from the start of the study. This converts one for the library.
@@ -106,6 +109,30 @@ fn Model.peak(self, from: Int, to: Int, seen: [Window]) -> Peak {
   Peak { lag: lag * @setup.scale.tick, at: @setup.time(from + at), bursts }
 }
 
+// Whether the lag is over the limit during a tick.
+fn Model.is_over(self, at: Int) -> Bool {
+  @setup.limit > 0 and @samples.get(at) is some(sample) and sample.lag > @setup.limit
+}
+
+fn Model.time_over(self, from: Int, to: Int) -> Int {
+  var ticks = 0
+  for at in from..to { ticks += Int(@is_over(at)) }
+  ticks * @setup.scale.tick
+}
+
+// The breaches that begin between two ticks.
+fn Model.breaches(self, from: Int, to: Int) -> List<Breach> {
+  var breaches = List<Breach>()
+  for at in from..to {
+    if not @is_over(at) or @is_over(at - 1) { continue }
+    var end = at
+    while @is_over(end) { end += 1 }
+    breaches.push(Breach { start: @setup.time(at), end: @setup.time(end) })
+  }
+
+  breaches
+}
+
 // Returns the two worst bursts behind the last of the windows.
 fn Model.bursts(self, windows: [Window]) -> List<Burst> {
   var first = windows.size - 1
@@ -145,6 +172,7 @@ fn check_study(setup: Setup, steps: [Step]) {
     intervals: setup.intervals.map(ticks => ticks * scale.tick),
     bits_per_second: scale.speeds.map(speed => speed),
     max_bursts: 2,
+    limit: setup.limit * scale.tick,
   })
 
   var days = sizer.push(events.map(it => Write {
@@ -191,6 +219,8 @@ fn Model.check(self, events: [Event], days: [Day], final: Final, place: (Int, In
       sent_bytes: @between(from, to).sum(it => it.sent),
       unsent_bytes: @unsent(to, seen),
       worst: @peak(from, to, seen),
+      time_over: @time_over(from, to),
+      breaches_begun: @breaches(from, to).size,
     }
 
     carried = @unsent(to, seen)
@@ -198,12 +228,19 @@ fn Model.check(self, events: [Event], days: [Day], final: Final, place: (Int, In
   }
 
   windows = @setup.windows(events, @interval)
+  breaches = @breaches(0, @samples.size)
   expect final.backlogs[row].interval == @interval * tick
   expect final.backlogs[row].links[column] == Leftover {
     bits_per_second: @speed,
     unsent_bytes: @unsent(now, windows),
     drain_time: max(@samples.size - now, 0) * tick,
     worst: @peak(now, Int.max_value(), windows),
+    breaches: Breaches {
+      time_over: @time_over(0, @samples.size),
+      drain_time_over: @time_over(now, @samples.size),
+      count: breaches.size,
+      longest: breaches.sorted_by(it => it.start - it.end).first() else Breach {},
+    },
   }
 }
 
@@ -214,7 +251,8 @@ test "agrees with the model" (setup: Setup, steps: List<Step>) {
 test "agrees with the model when a study ends at midnight, with a write and a backlog" {
   step = Step { pause: 2, is_long_pause: false, is_second_disk: false, block: 0, blocks: 5 }
   scale = each(Scale.all)
-  setup = Setup { scale, utc_offset: 0, to_midnight: 4, intervals: [1, 3, 7], disk_bit: 0 }
+  limit = each(0, 1, 2, 5)
+  setup = Setup { scale, utc_offset: 0, to_midnight: 4, intervals: [1, 3, 7], disk_bit: 0, limit }
   check_study(setup, [step, step])
 }
 
@@ -235,6 +273,7 @@ test "agrees with the model over a long, busy study" {
     to_midnight: rng.below(144) + 1,
     intervals: each([1, 144, 7], [25, 3, 200], [6, 6, 2]),
     disk_bit: 32 + rng.below(31),
+    limit: each(0, 4, 12, 40, 250),
   }
 
   check_study(setup, steps)
