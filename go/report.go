@@ -9,7 +9,7 @@ import (
 	"unsafe"
 )
 
-// Forever stands for a lag or a drain time that's too long for a time.Duration, about 292 years.
+// Forever stands for a lag or other length of time that's too long for a time.Duration, about 292 years.
 const Forever = time.Duration(math.MaxInt64)
 
 // A Day runs from midnight to midnight, except that the first and last may be shorter.
@@ -33,6 +33,8 @@ type Link struct {
 	SentBytes     int64
 	UnsentBytes   int64 // This includes the changes of an interval that's still open.
 	Worst         Peak
+	TimeOver      time.Duration // How long the lag was over Config.Limit.
+	BreachesBegun int64         // One that crosses midnight counts only on the day that it began.
 }
 
 // A Peak is the greatest age of a write that the remote copy lacked. It's zero if there was none.
@@ -69,6 +71,17 @@ type Leftover struct {
 	UnsentBytes   int64
 	DrainTime     time.Duration
 	Worst         Peak
+	Breaches      Breaches
+}
+
+// Breaches sums up one link's unbroken stretches of lag over Config.Limit, for the whole study and
+// the drain after it. It's zero if there were none, or if there's no limit.
+type Breaches struct {
+	TimeOver      time.Duration // The days' TimeOver and DrainTimeOver add up to this.
+	DrainTimeOver time.Duration
+	Count         int64
+	Longest       time.Duration
+	LongestStart  time.Time // That of the earlier one in a tie.
 }
 
 // A zone converts the library's reports, giving their times in the study's own offset from UTC.
@@ -83,7 +96,8 @@ func (z zone) comparison(c C.linksizer_Comparison) Comparison {
 }
 
 func (z zone) link(l C.linksizer_LinkReport) Link {
-	return Link{int64(l.bits_per_second), int64(l.carried_bytes), int64(l.sent_bytes), int64(l.unsent_bytes), z.peak(l.worst)}
+	return Link{int64(l.bits_per_second), int64(l.carried_bytes), int64(l.sent_bytes), int64(l.unsent_bytes), z.peak(l.worst),
+		duration(l.time_over), int64(l.breaches_begun)}
 }
 
 func (z zone) peak(p C.linksizer_Peak) Peak {
@@ -115,7 +129,15 @@ func (z zone) leftover(l C.linksizer_Leftover) Leftover {
 	if l.drain_time.is_some {
 		drainTime = duration(l.drain_time.value)
 	}
-	return Leftover{int64(l.bits_per_second), int64(l.unsent_bytes), drainTime, z.peak(l.worst)}
+	return Leftover{int64(l.bits_per_second), int64(l.unsent_bytes), drainTime, z.peak(l.worst), z.breaches(l.breaches)}
+}
+
+func (z zone) breaches(b C.linksizer_Breaches) Breaches {
+	if b.count == 0 {
+		return Breaches{}
+	}
+	return Breaches{duration(b.time_over), duration(b.drain_time_over), int64(b.count),
+		duration(b.longest.end - b.longest.start), z.time(b.longest.start)}
 }
 
 func (z zone) time(micros C.int64_t) time.Time { return time.UnixMicro(int64(micros)).In(z.location) }

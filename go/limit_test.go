@@ -1,0 +1,109 @@
+package linksizer
+
+import (
+	"math"
+	"testing"
+	"time"
+)
+
+const minute = time.Minute
+
+// clock gives a time on the first day. Its hours run on into the later ones.
+func clock(hour, minutes time.Duration) time.Time { return start.Add(hour*time.Hour + minutes*minute) }
+
+// limited copies every 10 minutes, with a limit of 30, over links of some megabits a second.
+func limited(megabits ...int64) Config {
+	config := Config{Start: start, Intervals: []time.Duration{10 * minute}, Limit: 30 * minute}
+	for _, speed := range megabits {
+		config.BitsPerSecond = append(config.BitsPerSecond, speed*1e6)
+	}
+	return config
+}
+
+func write(when time.Time, length int64) Write { return Write{when, 1, 0, length} }
+
+// study returns all the days, including the unfinished one, and the flush.
+func study(config Config, end time.Time, writes ...Write) ([]Day, Final) {
+	sizer := must(New(config))
+	days := must(sizer.Push(writes...))
+	days = append(days, must(sizer.Advance(end))...)
+	final := must(sizer.Flush())
+	if final.LastDay != nil {
+		days = append(days, *final.LastDay)
+	}
+	return days, final
+}
+
+type dayOver struct {
+	time  time.Duration
+	begun int64
+}
+
+// expectBreaches checks the first interval's links at the flush.
+func expectBreaches(t *testing.T, final Final, want ...Breaches) {
+	t.Helper()
+	var got []Breaches
+	for _, link := range final.Backlogs[0].Links {
+		got = append(got, link.Breaches)
+	}
+	expect(t, got, want)
+}
+
+// expectDaysOver checks the first link of the first interval.
+func expectDaysOver(t *testing.T, days []Day, want ...dayOver) {
+	t.Helper()
+	var got []dayOver
+	for _, day := range days {
+		link := day.Comparisons[0].Links[0]
+		got = append(got, dayOver{link.TimeOver, link.BreachesBegun})
+	}
+	expect(t, got, want)
+}
+
+func TestALagEqualToTheLimitIsWithinIt(t *testing.T) {
+	first, second := write(clock(9, 0), 3e9), write(clock(9, 5), 3e9)
+	days, final := study(limited(8, 20), clock(12, 0), first, second)
+	expectBreaches(t, final, Breaches{30 * minute, 0, 1, 30 * minute, clock(9, 30)}, Breaches{})
+	expect(t, days[0].Comparisons[0].Links[1].Worst.Lag, 30*minute)
+
+	second.Length++
+	_, final = study(limited(20), clock(12, 0), first, second)
+	expectBreaches(t, final, Breaches{time.Microsecond, 0, 1, time.Microsecond, clock(9, 30)})
+}
+
+func TestBreachesThatTouchAreOne(t *testing.T) {
+	_, final := study(limited(20, 24, 30), clock(12, 0), write(clock(9, 0), 3e9), write(clock(9, 10), 3e9), write(clock(9, 20), 3e9))
+	expectBreaches(t, final,
+		Breaches{30 * minute, 0, 1, 30 * minute, clock(9, 40)},
+		Breaches{13*minute + 20*time.Second, 0, 2, 10 * minute, clock(9, 50)},
+		Breaches{})
+}
+
+func TestABreachIsSplitAtMidnightAndRunsOnInTheDrain(t *testing.T) {
+	days, final := study(limited(8), clock(24, 5), write(clock(23, 20), 3e9))
+	expectDaysOver(t, days, dayOver{10 * minute, 1}, dayOver{5 * minute, 0})
+	expectBreaches(t, final, Breaches{30 * minute, 15 * minute, 1, 30 * minute, clock(23, 50)})
+
+	days, final = study(limited(8), clock(24, 5), write(clock(23, 30), 3e9))
+	expectDaysOver(t, days, dayOver{0, 0}, dayOver{5 * minute, 1})
+	expectBreaches(t, final, Breaches{30 * minute, 25 * minute, 1, 30 * minute, clock(24, 0)})
+}
+
+func TestThreeDaysWithATie(t *testing.T) {
+	days, final := study(limited(8), clock(60, 0), write(clock(9, 0), 3e9), write(clock(33, 0), 6e9), write(clock(57, 0), 6e9))
+	expectDaysOver(t, days, dayOver{30 * minute, 1}, dayOver{80 * minute, 1}, dayOver{80 * minute, 1})
+	expectBreaches(t, final, Breaches{190 * minute, 0, 3, 80 * minute, clock(33, 30)})
+}
+
+func TestNothingWritten(t *testing.T) {
+	days, final := study(limited(8), clock(12, 0))
+	expectDaysOver(t, days, dayOver{})
+	expectBreaches(t, final, Breaches{})
+}
+
+func TestAHopelessLinkIsOverTheLimitForever(t *testing.T) {
+	config := hourly()
+	config.Limit = 2 * time.Hour
+	_, final := study(config, start, write(start, math.MaxInt64))
+	expectBreaches(t, final, Breaches{Forever, Forever, 1, Forever, at(2)})
+}
