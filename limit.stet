@@ -39,3 +39,32 @@ pub spec fn longest_of(breaches: [SpecBreach]) -> SpecBreach {
   best = longest_of(breaches[..breaches.size - 1])
   if last.end - last.start > best.end - best.start { last } else { best }
 }
+
+// Every batch arrives within the limit.
+pub spec fn is_within(batches: [SpecBatch], speed: Int, limit: Int) -> Bool {
+  last = batches.last() else return true
+  is_within(batches[..batches.size - 1], speed, limit)
+    and arrival_of(batches, speed) <= last.first_write + limit
+}
+
+// The batches up to the first one that doesn't.
+pub spec fn up_to_late(batches: [SpecBatch], speed: Int, limit: Int) -> [SpecBatch] {
+  if batches.size == 0 { return [] }
+  earlier = batches[..batches.size - 1]
+  if is_within(earlier, speed, limit) { batches } else { up_to_late(earlier, speed, limit) }
+}
+
+// The most steps of speed that are too slow, found by counting down from `steps`, or else 0.
+pub spec fn slow_steps(batches: [SpecBatch], limit: Int, step: Int, steps: Int) -> Int {
+  decreases steps
+  claim 0 <= result <= max(steps, 0)
+
+  if steps <= 0 { return 0 }
+  if not is_within(batches, steps * step, limit) { return steps }
+  slow_steps(batches, limit, step, steps - 1)
+}
+
+// The steps in the fastest speed that's sold, and that a study could list.
+pub spec fn most_steps(step: Int) -> Int {
+  if step < 1 { 0 } else { Int.max_value() / step }
+}

@@ -299,11 +299,11 @@ pub fn Link.drain(self, queue: Queue) -> Leftover {
 }
 
 // The microseconds that it takes to send some bytes, rounded up.
-fn send_time(bytes: ByteCount, speed: Speed) -> i128 {
+pub fn send_time(bytes: ByteCount, speed: Speed) -> i128 {
   claim result == time_to_send(bytes, speed)
 
   (i128(bytes) * byte_time + speed - 1) / speed
 }
 
 // The whole bytes that can be sent in some microseconds.
-fn capacity(time: Int, speed: Speed) -> i128 { i128(time) * speed / byte_time }
+pub fn capacity(time: Int, speed: Speed) -> i128 { i128(time) * speed / byte_time }

@@ -155,8 +155,9 @@ spec fn cover(days: [Day], from: Int, until: Int) -> Bool {
 spec fn are_for(schedules: [Schedule], config: Config, writes: [Write]) -> Bool {
   schedules.size == config.intervals.size and every at, schedule in schedules {
     schedule.interval == config.intervals[at]
-      and schedule.max_bursts == config.max_bursts
-      and schedule.limit == config.limit
+      and schedule.search.max_bursts == config.max_bursts
+      and schedule.search.limit == config.limit
+      and schedule.search.step == config.step
       and schedule.origin == config.origin()
       and schedule.speeds() == config.bits_per_second
       and schedule.writes() == writes
@@ -193,6 +194,7 @@ export fn Sizer.new(config: Config) -> Sizer fails BadConfig {
         BurstLimit(config.max_bursts),
         config.start,
         LagLimit(config.limit),
+        Speed(config.step),
       )
     ),
     max_gap: config.max_gap,

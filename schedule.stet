@@ -1,10 +1,12 @@
 // One candidate copying interval, with a link for each candidate speed.
 
+import ./bursts { Burst }
 import ./byte_set { Extent }
-import ./changes { Changes }
+import ./changes { Batch, Changes }
 import ./lag { are_in_order, worst_lag }
 import ./link { Leftover, Link, LinkReport, Terms }
 import ./queue { Queue }
+import ./search { Need, Search }
 import ./units { BurstLimit, Interval, LagLimit, Speed, Time, max_time }
 import ./writes {
   SpecBatch, Write, batches_of, cut_after, merging_adds_nothing, one_more_batch, same_interval,
@@ -15,10 +17,12 @@ pub data Comparison {
   interval: Int,
   changed_bytes: Int,  // What's left to send of the period's writes, once overwrites are merged.
   links: List<LinkReport>,
+  needed: Need,  // This is as if nothing were written after the period.
 }
 
-// What each link still had to do at the final flush, for one interval.
-pub data Backlog { interval: Int, links: List<Leftover> }
+// What each link still had to do at the final flush, for one interval, and the speed that the whole
+// study needs.
+pub data Backlog { interval: Int, links: List<Leftover>, needed: Need, forced_by: List<Burst> }
 
 pub spec fn Comparison.faster_is_no_worse(self) -> Bool {
   every a in @links {
@@ -81,8 +85,7 @@ pub type Schedule {
   pub readonly reported_at: Int,
   pub readonly reported_bytes: Int = 0,  // The queue's total at that time.
   links: List<Link>,
-  pub readonly max_bursts: ProofOnly<Int>,
-  pub readonly limit: ProofOnly<Int>,
+  pub readonly search: Search,
   closed: ProofOnly<List<Write>> = proof_only([]),  // The writes before the open interval's.
 }
   claim @links.size > 0 and every link in @links { link.terms() == @terms() }
@@ -137,6 +140,7 @@ pub fn Schedule.new(
   max_bursts: BurstLimit,
   start: Time = 0,
   limit: LagLimit = 0,
+  step: Speed = 1,
 ) -> Schedule {
   proved require speeds.size > 0, -max_time < origin < max_time
   claim result.speeds() == speeds.map(speed => Int(speed)) and result.writes() == []
@@ -148,15 +152,14 @@ pub fn Schedule.new(
     queue: Queue.new(),
     reported_at: start,
     links,
-    max_bursts: proof_only(max_bursts),
-    limit: proof_only(limit),
+    search: Search.new(interval, max_bursts, limit, step),
   }
 }
 
 pub spec fn Schedule.batches(self) -> [SpecBatch] { batches_of(@writes(), @interval, @origin) }
 
 pub spec fn Schedule.terms(self) -> Terms {
-  Terms { interval: @interval, max_bursts: @max_bursts, limit: @limit }
+  Terms { interval: @interval, max_bursts: @search.max_bursts, limit: @search.limit }
 }
 
 pub spec fn Schedule.speeds(self) -> [Int] { @links.map(link => Int(link.speed)) }
@@ -203,7 +206,9 @@ pub fn Schedule.add(edit self, time: Time, disk: Int, extent: Extent) {
     proof one_more_batch(@closed, changes.writes, changes.cut, @interval, @origin)
     proof merging_adds_nothing(@closed + changes.writes, @interval, @origin)
     proof merging_adds_nothing(@closed, @interval, @origin)
-    @queue.put(changes.batch())
+    batch = changes.batch()
+    @queue.put(batch)
+    @search.add(batch)
     @closed = proof_only(@closed + changes.writes)
 
     // A day can have millions of batches, so those that have arrived don't wait for its report.
@@ -271,8 +276,10 @@ pub fn Schedule.report(edit self, until: Int) -> Comparison {
     proof one_more_batch(@closed, changes.writes, changes.cut, @interval, @origin)
     proof merging_adds_nothing(@closed + changes.writes, @interval, @origin)
     proof merging_adds_nothing(@closed, @interval, @origin)
-    @queue.put(changes.batch())
+    batch = changes.batch()
+    @queue.put(batch)
     if changes.cut <= until {
+      @search.add(batch)
       @closed = proof_only(@closed + changes.writes)
       @open = none
     }
@@ -296,7 +303,15 @@ pub fn Schedule.report(edit self, until: Int) -> Comparison {
   changed_bytes = @queue.total_bytes - @reported_bytes
   @reported_at = until
   @reported_bytes = @queue.total_bytes
-  Comparison { interval: @interval, changed_bytes, links }
+  open = @open_batch()
+  Comparison { interval: @interval, changed_bytes, links, needed: @search.need_so_far(open) }
+}
+
+// The open interval's batch, as the last report counted it.
+fn Schedule.open_batch(self) -> Batch? {
+  proved require @is_reported()
+
+  if @open is none { none } else { @queue.batch(@queue.end() - 1) }
 }
 
 // Returns what's unsent at the last report. An open interval still runs to its usual end, since
@@ -307,5 +322,7 @@ pub fn Schedule.drain(self) -> Backlog {
   claim result.interval == @interval
     and result.is_right(@speeds(), @terms(), @batches(), @reported_at)
 
-  Backlog { interval: @interval, links: @links.map(link => link.drain(@queue)) }
+  links = @links.map(link => link.drain(@queue))
+  search = @search.finished(@open_batch())
+  Backlog { interval: @interval, links, needed: search.need(), forced_by: search.bursts }
 }

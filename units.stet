@@ -23,6 +23,9 @@ pub type LagLimit = Int where 0 <= it <= max_time
 // Bits per second.
 pub type Speed = Int where it >= 1
 
+// A speed, as a number of the steps in which speeds are sold.
+pub type Steps = Int where it >= 0
+
 pub type ByteCount = Int where it >= 0
 
 // The most bursts to name for one lag.

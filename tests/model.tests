@@ -7,6 +7,7 @@ import ../bursts { Burst }
 import ../config { Config }
 import ../link { Breaches, Leftover, LinkReport, Peak }
 import ../linksizer { Day, Final, Sizer }
+import ../search { Need }
 import ../writes { Write }
 
 const day = 86_400_000_000
@@ -35,6 +36,7 @@ data Setup {
   intervals: [IntervalTicks; 3],
   disk_bit: Bit,  // The two disks' numbers differ in just this bit.
   limit: LimitTicks,
+  step_halvings: Small,
 }
 
 // The model's times are in ticks, from the start of the study. This converts one for the library.
@@ -137,24 +139,60 @@ fn Model.breaches(self, from: Int, to: Int) -> List<Breach> {
 fn Model.bursts(self, windows: [Window]) -> List<Burst> {
   var first = windows.size - 1
   while @samples[windows[first].end].oldest < windows[first].end { first -= 1 }
+  @setup.bursts(windows[first..], @interval, @speed)
+}
 
-  capacity = @setup.bytes_in(@interval, @speed)
+// The same, for windows between which the link was never idle.
+fn Setup.bursts(self, windows: [Window], interval: Int, speed: Int) -> List<Burst> {
+  capacity = @bytes_in(interval, speed)
   var runs = List<List<Window>>()
-  for at in first..windows.size {
-    if at > first and windows[at].bytes <= capacity { continue }
-    is_adjacent = at > first and windows[at].end == windows[at - 1].end + @interval
+  for at in 0..windows.size {
+    if at > 0 and windows[at].bytes <= capacity { continue }
+    is_adjacent = at > 0 and windows[at].end == windows[at - 1].end + interval
     if not is_adjacent or windows[at - 1].bytes <= capacity { runs.push([]) }
     runs[runs.size - 1].push(windows[at])
   }
 
   bursts = runs.map(run => Burst {
-    first_write: @setup.time(run[0].first),
-    last_write: @setup.time(run[run.size - 1].last),
+    first_write: @time(run[0].first),
+    last_write: @time(run[run.size - 1].last),
     bytes: run.sum(it => it.bytes),
     excess_bytes: run.sum(it => max(it.bytes - capacity, 0)),
   })
 
   bursts.sorted_by(it => -it.excess_bytes).first_items(2)
+}
+
+// The step runs from more than most studies need, to far less.
+fn Setup.step(self) -> Int { max(@scale.speeds[2] >> (2 * @step_halvings), 1) }
+
+// Returns the windows from when a link was last idle to the first that's late, or none if none is.
+// Most speeds don't send a block in whole ticks, so this works in microseconds.
+fn Setup.late_pileup(self, windows: [Window], speed: Int) -> List<Window>? {
+  var pileup = List<Window>(), now = 0
+  for window in windows {
+    if now <= @time(window.end) {
+      pileup.clear()
+      now = @time(window.end)
+    }
+
+    pileup.push(window)
+    now += (8_000_000 * window.bytes).ceil_div(speed)
+    if now > @time(window.first + @limit) { return pileup }
+  }
+
+  none
+}
+
+// Checks a needed speed, and returns the bursts that force it.
+fn Setup.check_need(self, need: Need, windows: [Window], interval: Int) -> List<Burst> {
+  expect (need is :no_limit) == (@limit == 0)
+  if need is :impossible { expect windows.any(it => it.end >= it.first + @limit) }
+  :speed(speed) = need else return []
+  expect speed > 0 and speed % @step() == 0 and @late_pileup(windows, speed) is none
+  if speed == @step() { return [] }
+  pileup = @late_pileup(windows, speed - @step()) else panic("a slower link would do")
+  @bursts(pileup, interval, speed - @step())
 }
 
 fn check_study(setup: Setup, steps: [Step]) {
@@ -173,6 +211,7 @@ fn check_study(setup: Setup, steps: [Step]) {
     bits_per_second: scale.speeds.map(speed => speed),
     max_bursts: 2,
     limit: setup.limit * scale.tick,
+    step: setup.step(),
   })
 
   var days = sizer.push(events.map(it => Write {
@@ -190,6 +229,14 @@ fn check_study(setup: Setup, steps: [Step]) {
   expect (days.last()?.end else setup.time(0)) == final.end
   expect days.sum(it => it.written_bytes) == events.sum(it => it.blocks * scale.block_size)
   for row, interval in setup.intervals {
+    for number, report in days {
+      seen = setup.windows(events.filter(it => setup.day_number(it.at) <= number), interval)
+      _ = setup.check_need(report.comparisons[row].needed, seen, interval)
+    }
+
+    backlog = final.backlogs[row]
+    expect backlog.forced_by
+      == setup.check_need(backlog.needed, setup.windows(events, interval), interval)
     for column, speed in scale.speeds {
       samples = setup.replay(setup.windows(events, interval), speed)
       Model { setup, interval, speed, samples }.check(events, days, final, (row, column))
@@ -252,7 +299,16 @@ test "agrees with the model when a study ends at midnight, with a write and a ba
   step = Step { pause: 2, is_long_pause: false, is_second_disk: false, block: 0, blocks: 5 }
   scale = each(Scale.all)
   limit = each(0, 1, 2, 5)
-  setup = Setup { scale, utc_offset: 0, to_midnight: 4, intervals: [1, 3, 7], disk_bit: 0, limit }
+  setup = Setup {
+    scale,
+    utc_offset: 0,
+    to_midnight: 4,
+    intervals: [1, 3, 7],
+    disk_bit: 0,
+    limit,
+    step_halvings: 2,
+  }
+
   check_study(setup, [step, step])
 }
 
@@ -274,6 +330,7 @@ test "agrees with the model over a long, busy study" {
     intervals: each([1, 144, 7], [25, 3, 200], [6, 6, 2]),
     disk_bit: 32 + rng.below(31),
     limit: each(0, 4, 12, 40, 250),
+    step_halvings: rng.below(13),
   }
 
   check_study(setup, steps)
