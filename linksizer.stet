@@ -8,6 +8,7 @@ must not panic
 import ./byte_set { Extent }
 import ./config { BadConfig, Config }
 import ./link { Terms }
+import ./recommendation { Recommendation, is_best, recommend }
 import ./schedule { Backlog, Comparison, Schedule }
 import ./units { BurstLimit, ByteCount, Interval, LagLimit, Speed, Time, day, max_time }
 import ./writes { Write, batches_of, changed_bytes, no_bytes_since, writes_before }
@@ -24,6 +25,7 @@ pub data Final {
   end: Int,
   last_day: Day?,  // The unfinished day. It's none if it has had neither time nor writes.
   backlogs: List<Backlog>,
+  recommendation: Recommendation?,  // It's none if no interval has a needed speed.
 }
 
 // The day's report is right for a study with these writes, of which it sees those before its
@@ -72,6 +74,7 @@ pub spec fn Final.is_right(self, study: Sizer) -> Bool {
 
   @end == study.now
     and last_day_is_right
+    and is_best(@recommendation, @backlogs)
     and @backlogs.size == config.intervals.size
     and every at, backlog in @backlogs {
       interval = config.intervals[at]
@@ -342,7 +345,8 @@ export fn Sizer.flush(take self) -> Final {
   prove last_day.carried() == (old self).unsent()
   prove if is_empty { last_day.carried() == last_day.unsent() }
   backlogs = schedules.map(schedule => schedule.drain())
-  Final { end, last_day: if is_empty { none } else { last_day }, backlogs }
+  recommendation = recommend(backlogs)
+  Final { end, last_day: if is_empty { none } else { last_day }, backlogs, recommendation }
 }
 
 fn Sizer.check(self, writes: [Write]) fails Refusal {

@@ -24,6 +24,14 @@ type Comparison struct {
 	Interval     time.Duration
 	ChangedBytes int64  // What's left of WrittenBytes once overwrites are merged.
 	Links        []Link // One for each of Config.BitsPerSecond, in order.
+	Needed       Need   // The speed needed so far, as if nothing were written from the day's end on.
+}
+
+// A Need is the least multiple of Config.Step at which one interval's lag is never over
+// Config.Limit, including the drain. It's zero if there's no limit.
+type Need struct {
+	BitsPerSecond int64
+	Impossible    bool // No speed that fits in an int64 would do, so BitsPerSecond is zero.
 }
 
 // A Link is one speed's day. CarriedBytes + ChangedBytes is always SentBytes + UnsentBytes.
@@ -57,12 +65,26 @@ type Final struct {
 	End      time.Time
 	LastDay  *Day      // The unfinished day, or nil if it has had neither time nor writes.
 	Backlogs []Backlog // One for each of Config.Intervals, in order.
+
+	// Recommendation is nil if there's no limit, or if no interval can meet it.
+	Recommendation *Recommendation
+}
+
+// A Recommendation is the interval with the lowest needed speed, the shorter in a tie.
+type Recommendation struct {
+	Interval      time.Duration
+	BitsPerSecond int64
 }
 
 // A Backlog is what each link still had to do at the end, with one copying interval.
 type Backlog struct {
 	Interval time.Duration
 	Links    []Leftover // One for each of Config.BitsPerSecond, in order.
+	Needed   Need       // The speed that the whole study needs.
+
+	// ForcedBy has the bursts responsible for the first batch that would arrive over the limit on a
+	// link one step slower. There are none if one step is enough, or if no speed is.
+	ForcedBy []Burst
 }
 
 // A Leftover is one link's unsent work, and how sending it would go if nothing more were written.
@@ -92,7 +114,14 @@ func (z zone) day(d C.linksizer_Day) Day {
 }
 
 func (z zone) comparison(c C.linksizer_Comparison) Comparison {
-	return Comparison{duration(c.interval), int64(c.changed_bytes), convert(c.links.data, c.links.size, z.link)}
+	return Comparison{duration(c.interval), int64(c.changed_bytes), convert(c.links.data, c.links.size, z.link), need(c.needed)}
+}
+
+func need(n C.linksizer_Need) Need {
+	if n.kind == C.linksizer_Need_speed {
+		return Need{BitsPerSecond: *(*int64)(unsafe.Pointer(&n.anon0))}
+	}
+	return Need{Impossible: n.kind == C.linksizer_Need_impossible}
 }
 
 func (z zone) link(l C.linksizer_LinkReport) Link {
@@ -117,11 +146,15 @@ func (z zone) final(f C.linksizer_Final) Final {
 		day := z.day(f.last_day.value)
 		final.LastDay = &day
 	}
+	if best := f.recommendation; best.is_some {
+		final.Recommendation = &Recommendation{duration(best.value.interval), int64(best.value.bits_per_second)}
+	}
 	return final
 }
 
 func (z zone) backlog(b C.linksizer_Backlog) Backlog {
-	return Backlog{duration(b.interval), convert(b.links.data, b.links.size, z.leftover)}
+	return Backlog{duration(b.interval), convert(b.links.data, b.links.size, z.leftover),
+		need(b.needed), convert(b.forced_by.data, b.forced_by.size, z.burst)}
 }
 
 func (z zone) leftover(l C.linksizer_Leftover) Leftover {

@@ -40,14 +40,14 @@ func TestEveryFieldOfTheReportsReachesGo(t *testing.T) {
 	bursts := []Burst{{at(22), at(22.5), 14400, 10800}}
 
 	expect(t, must(sizer.Advance(at(26))), []Day{{start, at(24), 18000, []Comparison{
-		{time.Hour, 14400, []Link{{8, 0, 3600, 10800, Peak{2 * time.Hour, at(24), bursts}, 0, 0}}},
+		{time.Hour, 14400, []Link{{8, 0, 3600, 10800, Peak{2 * time.Hour, at(24), bursts}, 0, 0}}, Need{}},
 	}}})
 	expect(t, must(sizer.Flush()), Final{
 		End: at(26),
 		LastDay: &Day{at(24), at(26), 0, []Comparison{
-			{time.Hour, 0, []Link{{8, 10800, 7200, 3600, Peak{4 * time.Hour, at(26), bursts}, 0, 0}}},
+			{time.Hour, 0, []Link{{8, 10800, 7200, 3600, Peak{4 * time.Hour, at(26), bursts}, 0, 0}}, Need{}},
 		}},
-		Backlogs: []Backlog{{time.Hour, []Leftover{{8, 3600, time.Hour, Peak{5 * time.Hour, at(27), bursts}, Breaches{}}}}},
+		Backlogs: []Backlog{{time.Hour, []Leftover{{8, 3600, time.Hour, Peak{5 * time.Hour, at(27), bursts}, Breaches{}}}, Need{}, nil}},
 	})
 }
 
@@ -65,9 +65,9 @@ func TestTimesKeepTheirMicroseconds(t *testing.T) {
 	expect(t, must(sizer.Flush()), Final{
 		End: end,
 		LastDay: &Day{config.Start, end, 10, []Comparison{
-			{7 * us, 10, []Link{{8e6, 0, 4, 6, Peak{8 * us, end, bursts}, 0, 0}}},
+			{7 * us, 10, []Link{{8e6, 0, 4, 6, Peak{8 * us, end, bursts}, 0, 0}}, Need{}},
 		}},
-		Backlogs: []Backlog{{7 * us, []Leftover{{8e6, 6, 6 * us, Peak{14 * us, start.Add(17 * us), bursts}, Breaches{}}}}},
+		Backlogs: []Backlog{{7 * us, []Leftover{{8e6, 6, 6 * us, Peak{14 * us, start.Add(17 * us), bursts}, Breaches{}}}, Need{}, nil}},
 	})
 }
 
@@ -148,7 +148,7 @@ func TestRefusedWritesChangeNothing(t *testing.T) {
 	}
 	_, err := sizer.Advance(at(-1))
 	expect(t, err, ErrOutOfOrder)
-	expect(t, must(sizer.Flush()), Final{End: start, Backlogs: []Backlog{{time.Hour, []Leftover{{BitsPerSecond: 8}}}}})
+	expect(t, must(sizer.Flush()), Final{End: start, Backlogs: []Backlog{{time.Hour, []Leftover{{BitsPerSecond: 8}}, Need{}, nil}}})
 }
 
 func TestBadConfigsAreRefused(t *testing.T) {

@@ -228,6 +228,13 @@ fn check_study(setup: Setup, steps: [Step]) {
   expect final.end == setup.time(now)
   expect (days.last()?.end else setup.time(0)) == final.end
   expect days.sum(it => it.written_bytes) == events.sum(it => it.blocks * scale.block_size)
+  offers = final.backlogs.filter_map(it => if it.needed is :speed(speed) {
+    (speed, it.interval)
+  } else {
+    none
+  })
+
+  expect final.recommendation.map(it => (it.bits_per_second, it.interval)) == offers.min()
   for row, interval in setup.intervals {
     for number, report in days {
       seen = setup.windows(events.filter(it => setup.day_number(it.at) <= number), interval)
