@@ -1,7 +1,8 @@
 // Linksize reads a trace of disk writes from standard input, and compares links for each day.
 //
 // Each line is "time,disk,offset,length", with the time in RFC 3339. The study starts at the first
-// write, and that time's offset from UTC decides when midnight is.
+// write, and that time's offset from UTC decides when midnight is. Given a limit on lag, it also says
+// what speed to buy.
 package main
 
 import (
@@ -13,6 +14,7 @@ import (
 	"io"
 	"math/big"
 	"os"
+	"regexp"
 	"strconv"
 	"strings"
 	"time"
@@ -30,17 +32,25 @@ func run(args []string, in io.Reader, out, errOut io.Writer) int {
 	speeds := flags.String("mbps", "10,100,1000", "the link speeds to compare, in megabits per second")
 	flags.IntVar(&config.MaxBursts, "bursts", 0, "the most bursts to name for one lag (default 3)")
 	flags.DurationVar(&config.MaxGap, "max-gap", 0, "the MaxGap between two writes (default 366 days)")
+	limit := flags.String("limit", "0", "the most lag that's allowed, such as 1h, or 0 for no limit")
+	step := flags.String("step", "1", "the step in which speeds are sold, in megabits per second")
 	if flags.Parse(args) != nil {
 		return 2
 	}
 
-	var intervalsErr, speedsErr, argsErr error
+	var intervalsErr, speedsErr, limitErr, stepErr, argsErr error
 	config.Intervals, intervalsErr = parseList(*intervals, time.ParseDuration)
 	config.BitsPerSecond, speedsErr = parseList(*speeds, parseMegabits)
+	if config.Limit, limitErr = parseExactDuration(*limit); limitErr != nil {
+		limitErr = fmt.Errorf("-limit: %w", limitErr)
+	}
+	if config.Step, stepErr = parseMegabits(*step); stepErr != nil {
+		stepErr = fmt.Errorf("-step: %w", stepErr)
+	}
 	if flags.NArg() > 0 {
 		argsErr = errors.New("the trace is read from standard input, as in: linksize < trace.csv")
 	}
-	err := errors.Join(intervalsErr, speedsErr, argsErr)
+	err := errors.Join(intervalsErr, speedsErr, limitErr, stepErr, argsErr)
 	if err == nil {
 		err = checkOptions(config)
 	}
@@ -83,7 +93,7 @@ func study(config linksizer.Config, in io.Reader, out *bufio.Writer) error {
 	}
 	defer sizer.Close()
 
-	report := printer{out, map[candidate]linksizer.Peak{}}
+	report := printer{out, config.Limit, map[candidate]linksizer.Peak{}}
 	for ; err != io.EOF; write, err = readWrite(trace) {
 		if err != nil {
 			return err
@@ -141,6 +151,26 @@ func parseList[T any](text string, parse func(string) (T, error)) ([]T, error) {
 		items = append(items, item)
 	}
 	return items, nil
+}
+
+// parseExactDuration refuses what time.ParseDuration would round, so that 0.5ns isn't taken for 0.
+func parseExactDuration(text string) (time.Duration, error) {
+	if _, err := time.ParseDuration(text); err != nil {
+		return 0, err
+	}
+	exact := new(big.Rat)
+	for _, term := range regexp.MustCompile(`([\d.]+)([^\d.]+)`).FindAllStringSubmatch(text, -1) {
+		number, _ := new(big.Rat).SetString(term[1])
+		unit, _ := time.ParseDuration("1" + term[2])
+		exact.Add(exact, number.Mul(number, big.NewRat(int64(unit), 1)))
+	}
+	if strings.HasPrefix(text, "-") {
+		exact.Neg(exact)
+	}
+	if !exact.IsInt() || !exact.Num().IsInt64() {
+		return 0, fmt.Errorf("%q isn't a whole number of microseconds", text)
+	}
+	return time.Duration(exact.Num().Int64()), nil
 }
 
 // parseMegabits returns bits, exactly.

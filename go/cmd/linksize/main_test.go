@@ -10,19 +10,48 @@ import (
 )
 
 func TestTheSampleTrace(t *testing.T) {
+	expectReport(t, "-mbps 50,1000", "report.txt")
+	expectReport(t, "-mbps 50,1000 -limit 0 -step 10", "report.txt")
+	expectReport(t, "-intervals 5m,1h -mbps 50,1000 -limit 2h", "limit.txt")
+	expectReport(t, "-intervals 5m,1h -mbps 50,1000 -limit 1.5h30m -step 0", "limit.txt")
+}
+
+func expectReport(t *testing.T, args, name string) {
+	t.Helper()
 	trace, err := os.Open("testdata/trace.csv")
 	if err != nil {
 		t.Fatal(err)
 	}
 	defer trace.Close()
-	want, err := os.ReadFile("testdata/report.txt")
+	want, err := os.ReadFile("testdata/" + name)
 	if err != nil {
 		t.Fatal(err)
 	}
 
 	var out strings.Builder
-	if code := run([]string{"-mbps", "50,1000"}, trace, &out, &out); code != 0 || out.String() != string(want) {
-		t.Errorf("exit %d, with:\n%s", code, &out)
+	if code := run(strings.Fields(args), trace, &out, &out); code != 0 || out.String() != string(want) {
+		t.Errorf("%s: exit %d, with:\n%s", args, code, &out)
+	}
+}
+
+func TestALimitEndsWithARecommendation(t *testing.T) {
+	const most = "9223372036854.775807"
+	for _, c := range []struct{ args, length, row, sentence string }{
+		{"-intervals 10m -limit 30m -step 0.000001", "3000000001", "10m0s 20.000001 Mbit/s 3.0 GB in 0s from Jan 4 09:00:00",
+			"To stay within 30m0s, buy 20.000001 Mbit/s and copy every 10m0s."},
+		{"-intervals 30m,10m -limit 30m -step 100", "3000000000", "30m0s no speed will do -",
+			"To stay within 30m0s, buy 100 Mbit/s and copy every 10m0s."},
+		{"-intervals 30m -limit 30m", "1", "30m0s no speed will do -",
+			"No speed will stay within 30m0s with any of these intervals."},
+		{"-intervals 1s -limit 9s -step 0.000001 -mbps " + most, "9223372036854775807", "1s " + most + " 0s 0s 0 -",
+			"To stay within 9s, buy " + most + " Mbit/s and copy every 1s."},
+	} {
+		var out strings.Builder
+		code := run(strings.Fields(c.args), strings.NewReader("2027-01-04T09:00:00Z,1,0,"+c.length), &out, &out)
+		text := regexp.MustCompile(` +`).ReplaceAllString(out.String(), " ")
+		if code != 0 || !strings.Contains(text, "\n "+c.row+"\n") || !strings.HasSuffix(text, "\n"+c.sentence+"\n") {
+			t.Errorf("%s: exit %d, with:\n%s", c.args, code, &out)
+		}
 	}
 }
 
@@ -45,6 +74,13 @@ func TestMistakesAreExplained(t *testing.T) {
 		{"-mbps 0.0000001", good, 2, "isn't a speed"},
 		{"-mbps 0", good, 2, "BitsPerSecond"},
 		{"-intervals 5", good, 2, "missing unit"},
+		{"-limit -1s", good, 2, "Limit"},
+		{"-limit 1500ns", good, 2, "Limit"},
+		{"-limit .5ns", good, 2, "-limit"},
+		{"-limit 1.h1.0001µs", good, 2, "-limit"},
+		{"-limit 5", good, 2, "-limit"},
+		{"-step -1", good, 2, "Step"},
+		{"-limit 1h -step 0.0000001", good, 2, "-step"},
 		{"trace.csv", good, 2, "standard input"},
 	} {
 		var out, errOut strings.Builder
@@ -89,7 +125,8 @@ func TestABadOptionOrLineGetsTheBlame(t *testing.T) {
 			traces = append(traces, trace)
 		}
 	}
-	for _, args := range []string{"-mbps fast", "-mbps 0", "-intervals 5", "-intervals 0s", "-intervals 1ns", "-bursts -1", "-max-gap -1h"} {
+	for _, args := range []string{"-mbps fast", "-mbps 0", "-intervals 5", "-intervals 0s", "-intervals 1ns", "-bursts -1", "-max-gap -1h",
+		"-limit -1s", "-limit 1500ns", "-step -1"} {
 		for _, trace := range traces {
 			check(args, trace, 2, "")
 		}

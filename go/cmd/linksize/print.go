@@ -20,6 +20,7 @@ type candidate struct {
 // writer keeps any error until it's flushed.
 type printer struct {
 	out   *bufio.Writer
+	limit time.Duration
 	worst map[candidate]linksizer.Peak
 }
 
@@ -30,12 +31,30 @@ func (p *printer) day(day linksizer.Day) {
 		for _, link := range comparison.Links {
 			c := candidate{comparison.Interval, link.BitsPerSecond}
 			p.note(c, link.Worst)
-			rows = append(rows, c.row(size(comparison.ChangedBytes), size(link.SentBytes), size(link.UnsentBytes),
-				span(link.Worst.Lag), bursts(link.Worst)))
+			rows = append(rows, p.row(c, size(comparison.ChangedBytes), size(link.SentBytes), size(link.UnsentBytes),
+				span(link.Worst.Lag), bursts(link.Worst.Bursts)))
 		}
 	}
 	p.table(rows)
+	if p.limit > 0 {
+		p.dayAgainstLimit(day)
+	}
 	fmt.Fprintln(p.out)
+}
+
+func (p *printer) dayAgainstLimit(day linksizer.Day) {
+	breaches := [][]string{{"interval", "Mbit/s", "time over", "breaches begun"}}
+	needs := [][]string{{"interval", "needed so far"}}
+	for _, comparison := range day.Comparisons {
+		for _, link := range comparison.Links {
+			c := candidate{comparison.Interval, link.BitsPerSecond}
+			breaches = append(breaches, p.row(c, span(link.TimeOver), fmt.Sprint(link.BreachesBegun)))
+		}
+		needs = append(needs, []string{comparison.Interval.String(), need(comparison.Needed)})
+	}
+	fmt.Fprintf(p.out, "Against the limit of %v\n", p.limit)
+	p.table(breaches)
+	p.table(needs)
 }
 
 func (p *printer) final(final linksizer.Final) {
@@ -48,10 +67,34 @@ func (p *printer) final(final linksizer.Final) {
 		for _, link := range backlog.Links {
 			c := candidate{backlog.Interval, link.BitsPerSecond}
 			p.note(c, link.Worst)
-			rows = append(rows, c.row(size(link.UnsentBytes), span(link.DrainTime), span(p.worst[c].Lag), bursts(p.worst[c])))
+			rows = append(rows, p.row(c, size(link.UnsentBytes), span(link.DrainTime), span(p.worst[c].Lag), bursts(p.worst[c].Bursts)))
 		}
 	}
 	p.table(rows)
+	if p.limit > 0 {
+		p.finalAgainstLimit(final)
+	}
+}
+
+func (p *printer) finalAgainstLimit(final linksizer.Final) {
+	breaches := [][]string{{"interval", "Mbit/s", "time over", "in the drain", "breaches", "longest"}}
+	needs := [][]string{{"interval", "needed", "forced by"}}
+	for _, backlog := range final.Backlogs {
+		for _, link := range backlog.Links {
+			c, b := candidate{backlog.Interval, link.BitsPerSecond}, link.Breaches
+			breaches = append(breaches, p.row(c, span(b.TimeOver), span(b.DrainTimeOver), fmt.Sprint(b.Count), longest(b)))
+		}
+		needs = append(needs, []string{backlog.Interval.String(), need(backlog.Needed), bursts(backlog.ForcedBy)})
+	}
+	fmt.Fprintf(p.out, "Against the limit of %v, over the whole study\n", p.limit)
+	p.table(breaches)
+	p.table(needs)
+
+	if best := final.Recommendation; best != nil {
+		fmt.Fprintf(p.out, "\nTo stay within %v, buy %s Mbit/s and copy every %v.\n", p.limit, exactMegabits(best.BitsPerSecond), best.Interval)
+	} else {
+		fmt.Fprintf(p.out, "\nNo speed will stay within %v with any of these intervals.\n", p.limit)
+	}
 }
 
 func (p *printer) note(c candidate, peak linksizer.Peak) {
@@ -68,24 +111,48 @@ func (p *printer) table(rows [][]string) {
 	table.Flush()
 }
 
-func (c candidate) row(cells ...string) []string {
+func (p *printer) row(c candidate, cells ...string) []string {
 	megabits := strconv.FormatFloat(float64(c.bitsPerSecond)/1e6, 'f', -1, 64)
+	if p.limit > 0 { // A float may round a speed of over 15 digits, and here one bit can decide a breach.
+		megabits = exactMegabits(c.bitsPerSecond)
+	}
 	return append([]string{c.interval.String(), megabits}, cells...)
 }
 
-func bursts(peak linksizer.Peak) string {
-	if len(peak.Bursts) == 0 {
+func exactMegabits(bits int64) string {
+	text := fmt.Sprintf("%d.%06d", bits/1e6, bits%1e6)
+	return strings.TrimSuffix(strings.TrimRight(text, "0"), ".")
+}
+
+func need(n linksizer.Need) string {
+	if n.Impossible {
+		return "no speed will do"
+	}
+	return exactMegabits(n.BitsPerSecond) + " Mbit/s"
+}
+
+func longest(b linksizer.Breaches) string {
+	if b.Count == 0 {
+		return "-"
+	}
+	return fmt.Sprintf("%s from %s", span(b.Longest), shortStamp(b.LongestStart))
+}
+
+func bursts(named []linksizer.Burst) string {
+	if len(named) == 0 {
 		return "-"
 	}
 	var parts []string
-	for _, burst := range peak.Bursts {
+	for _, burst := range named {
 		length := span(burst.LastWrite.Sub(burst.FirstWrite))
-		parts = append(parts, fmt.Sprintf("%s in %s from %s", size(burst.Bytes), length, burst.FirstWrite.Format("Jan 2 15:04:05")))
+		parts = append(parts, fmt.Sprintf("%s in %s from %s", size(burst.Bytes), length, shortStamp(burst.FirstWrite)))
 	}
 	return strings.Join(parts, "; ")
 }
 
 func stamp(t time.Time) string { return t.Format(time.DateTime) }
+
+func shortStamp(t time.Time) string { return t.Format("Jan 2 15:04:05") }
 
 func span(d time.Duration) string {
 	switch {
