@@ -1,7 +1,7 @@
 # Notes
 
 ## Open questions
-None.
+- **May a very fine step cost more time?** An exact speed and time in proportion to the study's length can clash, and then the speed stays exact. If the step is so fine that a microsecond for each batch changes the needed speed, a day on which that speed rises goes over all the batches since its link was idle. That takes a step near or below the speed divided by the interval's microseconds, which is 7 bit/s for 400 Mbit/s and a minute. At a step of 1 bit/s, a year of steady minutes took 2.5 s, and four times as long as half a year. At 1 kbit/s it took 0.2 s. The alternative is a daily speed that may be a few steps too high.
 
 ## Rules that must always hold
 1. A byte that's overwritten many times within one copying interval is counted exactly once.
@@ -42,5 +42,5 @@ None.
 - The flush names the bursts that force the needed speed: those responsible for the lag of the first batch that would arrive over the limit on a link one step slower. If one step is enough, it names none.
 - If no multiple of the step that fits in 63 bits would do, that interval has no speed and no bursts. That isn't an error.
 - The recommendation is the interval with the lowest needed speed, the shorter in a tie, or none if no interval has one.
-- Memory may also grow with the batches since a link of the needed speed was last idle, but not with the whole study. Time stays in proportion to the study's length, also when the needed speed keeps rising.
+- Memory may also grow with the batches since a link of the needed speed was last idle, but not with the whole study. Time stays in proportion to the study's length, also when the needed speed keeps rising, except as the open question says.
 - linksize prints speeds exactly, and rounds times over the limit as it does lags. It ends with the recommendation, and exits with 0 whether or not the limit can be met.

@@ -135,7 +135,7 @@ pub type Link {
   claim @tally.latest.end <= @free_at
 
 // Sending a byte takes this many microseconds at one bit per second.
-const byte_time = 8 * second
+pub const byte_time = 8 * second
 
 pub fn Link.new(
   speed: Speed,

@@ -6,6 +6,7 @@
 import ./blame { bursts_behind, largest }
 import ./bursts { Burst, Pileup, all_match }
 import ./changes { Batch }
+import ./estimate { Estimate }
 import ./lag { arrival_of }
 import ./limit { is_within, most_steps, slow_steps, up_to_late }
 import ./link { Terms, capacity, send_time }
@@ -53,6 +54,10 @@ pub type Search {
   // Finding a new speed goes over all the kept batches, so it waits for them to double.
   settle_size: Int = 0,
 
+  // These bracket the needed speed. They nearly always agree, and then a day needs no replay.
+  low: Estimate,
+  high: Estimate,
+
   pub readonly history: ProofOnly<List<SpecBatch>> = proof_only([]),
 }
 
@@ -62,13 +67,16 @@ pub fn Search.new(
   limit: LagLimit,
   step: Speed,
 ) -> Search {
-  Search { interval, max_bursts, limit, step }
+  (low, high) = (Estimate.new(0, limit, step), Estimate.new(1, limit, step))
+  Search { interval, max_bursts, limit, step, low, high }
 }
 
 // Adds the batch of an interval that has ended.
 pub fn Search.add(edit self, batch: Batch) {
   @history = proof_only(@history + [batch.to_spec()])
   :speed(speed) = @need() else return
+  @low.add(batch)
+  @high.add(batch)
   if @free_at is some(free_at) {
     if free_at <= batch.cut { @kept.clear() }
     @free_at = timely_arrival(batch, free_at, speed, @limit)
@@ -82,6 +90,14 @@ pub fn Search.add(edit self, batch: Batch) {
 // Returns the speed that's needed if nothing more is written. An open interval's batch may still
 // grow, so it's counted but not kept.
 pub fn Search.need_so_far(edit self, open: Batch?) -> Need {
+  if @need() is not :speed(_) { return @need() }
+  (low, high) = match open {
+    some(batch) => (@low.slow_with(batch), @high.slow_with(batch))
+    none => (@low.slow, @high.slow)
+  }
+
+  if low == high { return speed_above(low, @step) }
+
   @settle()
   if open is some(batch) and @need() is :speed(speed) and @free_at is some(free_at) {
     if timely_arrival(batch, free_at, speed, @limit) is none { return @finished(open).need() }
@@ -100,26 +116,24 @@ pub fn Search.finished(self, open: Batch?) -> Search {
 
 // The speed on trial, which is the needed one unless a batch is late.
 pub fn Search.need(self) -> Need {
-  if @limit == 0 { return :no_limit }
-  if @slow == Int.max_value() / @step { :impossible } else { :speed((@slow + 1) * @step) }
+  if @limit == 0 { :no_limit } else { speed_above(@slow, @step) }
+}
+
+fn speed_above(slow: Steps, step: Speed) -> Need {
+  if slow >= Int.max_value() / step { :impossible } else { :speed((slow + 1) * step) }
 }
 
 // If a batch is late, raises the speed on trial to the least at which none is.
 fn Search.settle(edit self) {
   if @free_at is not none or @need() is not :speed(_) { return }
 
-  var slow = @slow + 1, most = Int.max_value() / @step, best: Replay? = none
+  var slow = max(@slow + 1, @low.slow), most = Int(@high.slow)
   while slow < most {
     middle = most - (most - slow) / 2
-    if replay(@kept, middle * @step, @limit) is some(timely) {
-      best = timely
-      most = middle - 1
-    } else {
-      slow = middle
-    }
+    if replay(@kept, middle * @step, @limit) is none { slow = middle } else { most = middle - 1 }
   }
 
-  if best is some(timely) {
+  if speed_above(slow, @step) is :speed(speed) and replay(@kept, speed, @limit) is some(timely) {
     @bursts = @blame(slow * @step)
     @kept.remove_range(0, timely.last_idle)
     @free_at = timely.free_at

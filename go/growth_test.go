@@ -62,7 +62,11 @@ var traffic = map[string]func(n int64) int64{
 // pushTraffic begins a study with such a link, and pushes a write in each of its first intervals.
 func pushTraffic(length func(int64) int64, count int64, interval time.Duration, maxBursts int) *Sizer {
 	speed := int64(math.Ceil(8e6 / interval.Seconds()))
-	sizer := must(New(Config{Start: start, Intervals: []time.Duration{interval}, BitsPerSecond: []int64{speed}, MaxBursts: maxBursts}))
+	return pushInto(Config{Start: start, Intervals: []time.Duration{interval}, BitsPerSecond: []int64{speed}, MaxBursts: maxBursts}, length, count)
+}
+
+func pushInto(config Config, length func(int64) int64, count int64) *Sizer {
+	sizer, interval := must(New(config)), config.Intervals[0]
 	var writes []Write
 	for n := range count {
 		writes = append(writes, Write{start.Add(time.Duration(n) * interval), 1, 0, length(n)})
@@ -133,6 +137,56 @@ func TestMemoryFollowsTheBacklog(t *testing.T) {
 				t.Errorf("%s, every %v: it holds %d bytes, for a backlog of at most %d batches", name, interval, held, most)
 			}
 			sizer.Close()
+		}
+	}
+}
+
+// limitedTo lists only a link that always keeps up, so that any growth comes from the needed speed.
+func limitedTo(intervals, interval time.Duration, step int64) Config {
+	return Config{
+		Start: start, Intervals: []time.Duration{interval}, BitsPerSecond: []int64{math.MaxInt64}, Limit: intervals * interval, Step: step,
+	}
+}
+
+// With a long limit and a fine step, all of these raise the needed speed again and again, and a link
+// of that speed is seldom or never idle.
+var risingTraffic = map[string]func(n int64) int64{
+	"steady":  func(n int64) int64 { return 30e9 },
+	"uneven":  func(n int64) int64 { return 30e9 + n*n%9973*1e3 },
+	"growing": func(n int64) int64 { return 30e9 + n*1e6 },
+}
+
+func TestALongStudyIsAsQuickWhileTheNeededSpeedRises(t *testing.T) {
+	const short, many = 1000, 32
+	for name, length := range risingTraffic {
+		for _, interval := range []time.Duration{time.Second, 6 * time.Hour, 7 * time.Hour} {
+			t.Run(fmt.Sprint(name, interval), func(t *testing.T) {
+				study := func(count int64) { must(pushInto(limitedTo(1000, interval, 1), length, count).Flush()) }
+				expectAsQuick(t, func() { study(many * short) }, func() {
+					for range many {
+						study(short)
+					}
+				})
+			})
+		}
+	}
+}
+
+func TestALimitHoldsNoMemoryWhileTheNeededLinkIsOftenIdle(t *testing.T) {
+	for _, name := range []string{"light", "equal bursts", "growing bursts", "fading bursts", "random"} {
+		for _, config := range []Config{
+			limitedTo(2, time.Millisecond, 1), limitedTo(2, time.Hour, 1),
+			limitedTo(1000, time.Second, 1e9), // One step is ample.
+			limitedTo(1, time.Second, 1),      // No speed will do.
+		} {
+			unlimited := config
+			unlimited.Limit = 0
+			with, without := pushInto(config, traffic[name], 50_000), pushInto(unlimited, traffic[name], 50_000)
+			if with.heap.size > without.heap.size+2000 {
+				t.Errorf("%s, with %+v: it holds %d bytes, against %d", name, config, with.heap.size, without.heap.size)
+			}
+			with.Close()
+			without.Close()
 		}
 	}
 }
