@@ -1,5 +1,6 @@
 // Tries the rules in NOTES.md on studies with awkward numbers, where times and bytes are rounded.
 
+import random
 import ../config { Config }
 import ../linksizer { Day, Final, Sizer }
 import ../writes { Write }
@@ -11,11 +12,26 @@ type Rate = Int where 1 <= it <= 100_000_000
 type UtcOffset = Int where -day < it < day
 
 data Step { pause: Pause, disk: Bool, offset: u32, length: u32 }
-data Study { utc_offset: UtcOffset, interval: Length, speeds: [Rate; 3], steps: List<Step> }
+
+data Study {
+  utc_offset: UtcOffset,
+  interval: Length,
+  speeds: [Rate; 3],
+  steps: List<Step>,
+  limit: Pause,
+  speed_step: Rate,
+}
 
 fn Study.sizer(self) -> Sizer {
   bits_per_second = @speeds.map(speed => Int(speed))
-  Sizer.new(Config { start: 0, utc_offset: @utc_offset, intervals: [@interval], bits_per_second })
+  Sizer.new(Config {
+    start: 0,
+    utc_offset: @utc_offset,
+    intervals: [@interval],
+    bits_per_second,
+    limit: @limit,
+    step: @speed_step,
+  })
 }
 
 fn Study.writes(self) -> List<Write> {
@@ -91,4 +107,103 @@ test "reports don't depend on how the writes are split into calls" (study: Study
   }
 
   expect finish(sizer, days) == study.run()
+}
+
+// The worst lag that any report shows for each link.
+fn worst_lags(config: Config, writes: [Write]) -> List<Int> {
+  var sizer = Sizer.new(config)
+  pushed = sizer.push(writes)
+  (days, final) = finish(sizer, pushed)
+  var lags = final.backlogs[0].links.map(it => it.worst.lag)
+  for report in days {
+    for column, link in report.comparisons[0].links {
+      lags[column] = max(lags[column], link.worst.lag)
+    }
+  }
+
+  lags
+}
+
+// Studies each day's writes so far again, with that day's needed speed and one step slower listed.
+fn check_needs(config: Config, writes: [Write]) {
+  var sizer = Sizer.new(config)
+  pushed = sizer.push(writes)
+  (days, final) = finish(sizer, pushed)
+  if days.last() is some(last) {
+    expect last.comparisons[0].needed == final.backlogs[0].needed
+  }
+
+  for number, report in days {
+    seen = writes.filter(it => it.time < report.end or number == days.size - 1)
+    :speed(speed) = report.comparisons[0].needed else {
+      fastest = Int.max_value() / config.step * config.step
+      expect worst_lags(Config { ..config, bits_per_second: [fastest] }, seen)[0] > config.limit
+      continue
+    }
+
+    bits_per_second = [speed, speed - config.step].filter(it => it > 0)
+    lags = worst_lags(Config { ..config, bits_per_second, limit: 0 }, seen)
+    expect speed % config.step == 0 and lags[0] <= config.limit
+    expect lags[1..].all(lag => lag > config.limit)
+  }
+}
+
+test "the needed speed is exact" (study: Study) {
+  config = Config {
+    start: 0,
+    utc_offset: study.utc_offset,
+    intervals: [study.interval],
+    bits_per_second: [1],
+    limit: study.limit + each(1, study.interval),
+    step: each(1, study.speed_step),
+  }
+
+  check_needs(config, study.writes())
+}
+
+// The writes are so large that a microsecond of rounding is worth from none to millions of steps.
+test "the needed speed is exact over a backlog of many days" {
+  var rng = random.new(each(0..3))
+  (interval, size) = (each(day / 8, day / 7 + 1, day * 3 / 2), each(1 << 42, 1 << 44, 1 << 54))
+  writes = List.filled_by(50, n => Write {
+    time: n * interval + rng.below(second),
+    disk: 0,
+    offset: 0,
+    length: size + rng.below(size / 50 * (n + 1)),
+  })
+
+  limit = each(3, 20) * interval
+  check_needs(
+    Config { start: 0, intervals: [interval], bits_per_second: [1], limit, step: 1 },
+    writes,
+  )
+}
+
+test "a faster link never shows more time over the limit" (study: Study) {
+  (days, final) = study.run()
+  for a, fast in study.speeds {
+    for b, slow in study.speeds {
+      if fast < slow { continue }
+      expect days.all(
+        it => it.comparisons[0].links[a].time_over <= it.comparisons[0].links[b].time_over
+      )
+      totals = final.backlogs[0].links.map(it => it.breaches)
+      expect totals[a].time_over <= totals[b].time_over
+      expect totals[a].drain_time_over <= totals[b].drain_time_over
+    }
+  }
+}
+
+test "the days' times over the limit, and the drain's, add up" (study: Study) {
+  (days, final) = study.run()
+  for column, leftover in final.backlogs[0].links {
+    var time_over = leftover.breaches.drain_time_over
+    for report in days {
+      link = report.comparisons[0].links[column]
+      expect 0 <= link.time_over <= report.end - report.start
+      time_over += link.time_over
+    }
+
+    expect time_over == leftover.breaches.time_over
+  }
 }
