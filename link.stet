@@ -10,7 +10,7 @@ import ./lag {
   later_batches_are_no_worse, later_batches_are_unsent, no_lag_after_arrival, sent_by,
   sent_just_on_arrival, time_to_send, up_to_worst, worst_lag,
 }
-import ./limit { breaches_of, longest_of, time_in }
+import ./limit { breaches_are_final, breaches_of, later_batches_add_no_breach, longest_of, time_in }
 import ./queue { BatchNumber, Queue }
 import ./units { AnyTime, BurstLimit, ByteCount, Interval, LagLimit, Speed, Time, second }
 import ./writes { SpecBatch }
@@ -177,6 +177,30 @@ spec fn Link.waits_at(self, batches: [SpecBatch], time: Int) -> Bool {
   @next >= batches.size or arrival_of(batches[..@next + 1], @speed) > time
 }
 
+// A batch of later writes, or more writes in the last batch, can't change what has been reported.
+pub proof fn new_batch_is_ahead(
+  link: Link,
+  before: [SpecBatch],
+  closed: [SpecBatch],
+  batch: SpecBatch,
+) {
+  require link.follows(before), link.now < batch.cut, link.free_at < batch.cut
+  require (before == closed and batch.first_write >= link.now)
+    or (before.last() is some(last)
+      and before == closed + [last]
+      and last.cut == batch.cut
+      and last.first_write == batch.first_write)
+  claim link.follows(closed + [batch])
+
+  after = closed + [batch]
+  prove link.next <= closed.size
+  prove after[..link.next] == before[..link.next] and after[..closed.size] == closed
+  prove sent_by(after, link.speed, link.now) == sent_by(before, link.speed, link.now)
+  prove breaches_of(after, link.speed, link.tally.limit, link.now)
+    == breaches_of(before, link.speed, link.tally.limit, link.now)
+  prove link.waits_at(after, link.now)
+}
+
 // Delivers the batches that arrive by `until`. The next report can't be earlier than that.
 pub fn Link.deliver(edit self, queue: Queue, until: Int) {
   proved require @follows(queue.history), queue.dropped <= @next, @free_at <= until
@@ -185,7 +209,7 @@ pub fn Link.deliver(edit self, queue: Queue, until: Int) {
 
   while @next < queue.end() {
     invariant @follows(queue.history) and @next >= old @next and @free_at <= until
-    invariant @pileup.latest_bytes() <= @delivered
+    invariant @pileup.latest_bytes() <= @delivered and @tally.latest.end <= @free_at
 
     batch = queue.batch(@next)
     arrival = @start_of(batch) + send_time(batch.bytes, @speed)
@@ -229,6 +253,7 @@ pub fn Link.run(edit self, queue: Queue, until: Int) -> LinkReport {
   @deliver(queue, until)
   proof lag_is_final(queue.history[..@next], @speed, @now, until, Int.max_value())
   proof no_lag_after_arrival(queue.history[..@next], @speed, until, Int.max_value())
+  proof breaches_are_final(queue.history[..@next], @speed, @tally.limit, until, Int.max_value())
   var worst = Peak { lag: @lag, at: @lag_at, bursts: @pileup.take_marked() }, partly_sent = 0
   var tally = @tally
 
@@ -240,6 +265,7 @@ pub fn Link.run(edit self, queue: Queue, until: Int) -> LinkReport {
     proof later_batches_are_unsent(queue.history, @next, @speed, until)
     proof sent_just_on_arrival(batch.bytes, @speed, until - start)
     proof later_batches_are_no_worse(queue.history, @next, @speed, @now, until)
+    proof later_batches_add_no_breach(queue.history, @next, @speed, @tally.limit, until)
     if start < until { partly_sent = Int(capacity(until - start, @speed)) }
     tally.add(batch.first_write, @free_at, until)
     if until - batch.first_write > worst.lag {
@@ -250,6 +276,7 @@ pub fn Link.run(edit self, queue: Queue, until: Int) -> LinkReport {
 
   sent = @delivered + partly_sent
   prove sent == sent_by(queue.history, @speed, until)
+  prove tally.all == breaches_of(queue.history, @speed, @tally.limit, until)
   report = LinkReport {
     bits_per_second: @speed,
     carried_bytes: @unsent,

@@ -55,6 +55,11 @@ spec fn Day.is_right_for(self, config: Config, earlier: [Write], seen: [Write]) 
           @start,
           @end,
         )
+        and comparison.needed.is_right(
+          batches_of(seen, interval, origin),
+          config.limit,
+          config.step,
+        )
         and comparison.balances()
     }
 }
@@ -78,13 +83,12 @@ pub spec fn Final.is_right(self, study: Sizer) -> Bool {
     and @backlogs.size == config.intervals.size
     and every at, backlog in @backlogs {
       interval = config.intervals[at]
+      terms = Terms { interval, max_bursts: config.max_bursts, limit: config.limit }
+      batches = batches_of(writes, interval, config.origin())
       backlog.interval == interval
-        and backlog.is_right(
-          config.bits_per_second,
-          Terms { interval, max_bursts: config.max_bursts, limit: config.limit },
-          batches_of(writes, interval, config.origin()),
-          @end,
-        )
+        and backlog.is_right(config.bits_per_second, terms, batches, @end)
+        and backlog.needed.is_right(batches, config.limit, config.step)
+        and backlog.needed.is_forced_by(backlog.forced_by, batches, terms, config.step)
     }
 }
 
@@ -186,26 +190,33 @@ export fn Sizer.new(config: Config) -> Sizer fails BadConfig {
   }
 
   config.check()
-  origin = config.first_midnight()
-  speeds = config.bits_per_second.map(speed => Speed(speed))
   Sizer {
-    schedules: config.intervals.map(
-      n => Schedule.new(
-        Interval(n),
-        origin,
-        speeds,
-        BurstLimit(config.max_bursts),
-        config.start,
-        LagLimit(config.limit),
-        Speed(config.step),
-      )
-    ),
+    schedules: schedules_for(config),
     max_gap: config.max_gap,
     now: config.start,
     day_start: config.start,
-    midnight: origin + day,
+    midnight: config.first_midnight() + day,
     config: proof_only(config),
   }
+}
+
+fn schedules_for(config: Config) -> List<Schedule> {
+  proved require config.is_valid()
+  claim are_for(result, config, []) and are_reported_to(result, config.start, [])
+
+  origin = config.first_midnight()
+  speeds = config.bits_per_second.map(speed => Speed(speed))
+  config.intervals.map(
+    n => Schedule.new(
+      Interval(n),
+      origin,
+      speeds,
+      BurstLimit(config.max_bursts),
+      config.start,
+      LagLimit(config.limit),
+      Speed(config.step),
+    )
+  )
 }
 
 spec fn Sizer.accepts(self, writes: [Write]) -> Bool {

@@ -4,7 +4,8 @@ import ./bursts { Burst }
 import ./byte_set { Extent }
 import ./changes { Batch, Changes }
 import ./lag { are_in_order, worst_lag }
-import ./link { Leftover, Link, LinkReport, Terms }
+import ./limit { can_follow }
+import ./link { Leftover, Link, LinkReport, Terms, new_batch_is_ahead }
 import ./queue { Queue }
 import ./search { Need, Search }
 import ./units { BurstLimit, Interval, LagLimit, Speed, Time, max_time }
@@ -104,7 +105,8 @@ pub type Schedule {
       and every write in @closed { cut_after(write.time, @interval, @origin) < changes.cut }
     none => every write in @closed { cut_after(write.time, @interval, @origin) <= @reported_at }
   }
-  claim are_queued(batches_of(@closed, @interval, @origin), @open, @queue)
+  claim are_queued(batches_of(@closed, @interval, @origin), @open, @queue, @reported_at)
+  claim @search.interval == @interval and @search.history == batches_of(@closed, @interval, @origin)
   claim every link in @links { @queue.dropped <= link.next }
   claim -max_time < @origin < max_time
   claim every write in @writes() { write.length >= 1 }
@@ -119,12 +121,13 @@ spec fn fill_interval(changes: Changes, interval: Int, origin: Int) -> Bool {
 }
 
 // The queue has just these batches, and perhaps an early version of the open interval's.
-spec fn are_queued(batches: [SpecBatch], open: Changes?, queue: Queue) -> Bool {
+spec fn are_queued(batches: [SpecBatch], open: Changes?, queue: Queue, reported_at: Int) -> Bool {
   queue.dropped <= batches.size
-    and (queue.history == batches
+    and ((queue.history == batches and (open?.first_write else reported_at) >= reported_at)
       or (open is some(changes)
         and queue.history.last() is some(last)
         and last.cut == changes.cut
+        and last.first_write == changes.first_write
         and queue.history == batches + [last]))
 }
 
@@ -144,6 +147,8 @@ pub fn Schedule.new(
 ) -> Schedule {
   proved require speeds.size > 0, -max_time < origin < max_time
   claim result.speeds() == speeds.map(speed => Int(speed)) and result.writes() == []
+  claim result.terms() == Terms { interval, max_bursts, limit } and result.search.step == step
+  claim result.origin == origin and result.reported_at == start and result.reported_bytes == 0
 
   links = speeds.map(speed => Link.new(speed, interval, max_bursts, start, limit))
   Schedule {
@@ -188,6 +193,7 @@ pub fn Schedule.add(edit self, time: Time, disk: Int, extent: Extent) {
     == (old self).writes()
       + [Write { time, disk, offset: extent.start, length: extent.end - extent.start }]
   claim @unsent() == (old self).unsent() and @speeds() == (old self).speeds()
+  claim @terms() == (old self).terms() and @search.step == old @search.step
 
   // The write joins the open interval's bytes, unless that interval has ended.
   claim every other: Int, byte: Int {
@@ -207,6 +213,10 @@ pub fn Schedule.add(edit self, time: Time, disk: Int, extent: Extent) {
     proof merging_adds_nothing(@closed + changes.writes, @interval, @origin)
     proof merging_adds_nothing(@closed, @interval, @origin)
     batch = changes.batch()
+    prove every link in @links { link.follows(@search.history + [batch.to_spec()]) } by {
+      new_batch_is_ahead(link, @queue.history, @search.history, batch.to_spec())
+    }
+
     @queue.put(batch)
     @search.add(batch)
     @closed = proof_only(@closed + changes.writes)
@@ -256,11 +266,13 @@ pub spec fn Schedule.has_reported(self, before: Schedule, until: Int, report: Co
     and report.unsent() == @unsent()
     and report.interval == @interval
     and report.is_right(@speeds(), @terms(), @batches(), before.reported_at, until)
+    and report.needed.is_right(@batches(), @search.limit, @search.step)
     and report.changed_bytes == @reported_bytes - before.reported_bytes
     and @reported_bytes == @batches().sum(batch => batch.bytes)
     and @reported_at == until
     and @is_reported()
     and @terms() == before.terms()
+    and @search.step == before.search.step
     and @origin == before.origin
     and @speeds() == before.speeds()
     and @writes() == before.writes()
@@ -277,6 +289,10 @@ pub fn Schedule.report(edit self, until: Int) -> Comparison {
     proof merging_adds_nothing(@closed + changes.writes, @interval, @origin)
     proof merging_adds_nothing(@closed, @interval, @origin)
     batch = changes.batch()
+    prove every link in @links { link.follows(@search.history + [batch.to_spec()]) } by {
+      new_batch_is_ahead(link, @queue.history, @search.history, batch.to_spec())
+    }
+
     @queue.put(batch)
     if changes.cut <= until {
       @search.add(batch)
@@ -300,16 +316,32 @@ pub fn Schedule.report(edit self, until: Int) -> Comparison {
     links.push(link.run(@queue, until))
   }
 
+  prove links.map(link => link.carried_bytes) == (old self).unsent()
+  prove links.map(link => link.unsent_bytes) == @unsent()
   changed_bytes = @queue.total_bytes - @reported_bytes
   @reported_at = until
   @reported_bytes = @queue.total_bytes
+  Comparison { interval: @interval, changed_bytes, links, needed: @need_so_far() }
+}
+
+fn Schedule.need_so_far(edit self) -> Need {
+  proved require @queue.history == @batches()
+  claim result.is_right(@batches(), @search.limit, @search.step)
+  claim @terms() == (old self).terms() and @search.step == old @search.step
+
   open = @open_batch()
-  Comparison { interval: @interval, changed_bytes, links, needed: @search.need_so_far(open) }
+  @search.need_so_far(open)
 }
 
 // The open interval's batch, as the last report counted it.
 fn Schedule.open_batch(self) -> Batch? {
-  proved require @is_reported()
+  proved require @queue.history == @batches()
+  claim @search.with_open(result) == @batches()
+  claim if result is some(batch) { can_follow(@search.history, batch.to_spec()) }
+
+  if @open is some(changes) {
+    proof one_more_batch(@closed, changes.writes, changes.cut, @interval, @origin)
+  }
 
   if @open is none { none } else { @queue.batch(@queue.end() - 1) }
 }
@@ -321,8 +353,10 @@ pub fn Schedule.drain(self) -> Backlog {
   claim result.faster_is_no_worse() and result.unsent() == @unsent()
   claim result.interval == @interval
     and result.is_right(@speeds(), @terms(), @batches(), @reported_at)
+  claim result.needed.is_right(@batches(), @search.limit, @search.step)
+  claim result.needed.is_forced_by(result.forced_by, @batches(), @terms(), @search.step)
 
   links = @links.map(link => link.drain(@queue))
-  search = @search.finished(@open_batch())
-  Backlog { interval: @interval, links, needed: search.need(), forced_by: search.bursts }
+  (needed, forced_by) = @search.finish(@open_batch())
+  Backlog { interval: @interval, links, needed, forced_by }
 }

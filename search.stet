@@ -7,8 +7,11 @@ import ./blame { bursts_behind, largest }
 import ./bursts { Burst, Pileup, all_match }
 import ./changes { Batch }
 import ./estimate { Estimate }
-import ./lag { arrival_of }
-import ./limit { is_within, most_steps, slow_steps, up_to_late }
+import ./lag { arrival_of, time_to_send }
+import ./limit {
+  can_follow, faster_is_within, is_within, lateness_stays, most_steps, too_slow, too_slow_divides,
+  too_slow_only_rises, up_to_late,
+}
 import ./link { Terms, capacity, send_time }
 import ./units { AnyTime, BurstLimit, Interval, LagLimit, Speed, Steps }
 import ./writes { SpecBatch }
@@ -17,7 +20,7 @@ import ./writes { SpecBatch }
 pub type Need = no_limit | impossible | speed(Int)
 
 pub spec fn Need.is_right(self, batches: [SpecBatch], limit: Int, step: Int) -> Bool {
-  slow = slow_steps(batches, limit, step, most_steps(step))
+  slow = too_slow(batches, limit, step)
   match self {
     :no_limit => limit == 0
     :impossible => limit != 0 and slow == most_steps(step)
@@ -46,10 +49,10 @@ pub type Search {
   pub readonly max_bursts: BurstLimit,
   pub readonly limit: LagLimit,
   pub readonly step: Speed,
-  slow: Steps = 0,  // This many steps are too slow. The link on trial has one more.
-  pub readonly bursts: List<Burst> = [],  // What made that slower link late.
-  kept: List<Batch> = [],  // The batches since the link on trial was last seen to be idle.
-  free_at: AnyTime? = 0,  // When they'll all have arrived, or none if one is late.
+  slow: Steps = 0,           // This many steps are too slow. The link on trial has one more.
+  bursts: List<Burst> = [],  // What made that slower link late.
+  kept: List<Batch> = [],    // The batches since the link on trial was last seen to be idle.
+  free_at: AnyTime? = 0,     // When they'll all have arrived, or none if one is late.
 
   // Finding a new speed goes over all the kept batches, so it waits for them to double.
   settle_size: Int = 0,
@@ -59,6 +62,45 @@ pub type Search {
   high: Estimate,
 
   pub readonly history: ProofOnly<List<SpecBatch>> = proof_only([]),
+}
+  claim @slow <= too_slow(@history, @limit, @step)
+  claim @history.sum(batch => batch.bytes) <= Int.max_value()
+  claim every batch in @history { batch.bytes >= 1 }
+  claim @low.overhead == 0 and @low.limit == @limit and @low.step == @step
+  claim @high.overhead == 1 and @high.limit == @limit and @high.step == @step
+  claim @kept.size <= @history.size
+  claim if not @is_running() { @bursts == [] }
+  claim if @is_running() { explain(@bursts, @history, @terms(), @slow * @step) }
+  claim if @is_running() { @low.history == @history and @high.history == @history }
+  claim if @is_running() {
+    every at, batch in @kept { batch.to_spec() == @history[@dropped() + at] }
+  }
+  claim if @is_running() {
+    @history == [] or is_idle_at(@history, @dropped(), @speed(), @limit)
+  }
+  claim if @is_running() {
+    (@free_at is not none) == is_within(@history, @speed(), @limit)
+      and if @free_at is some(time) { time == arrival_of(@history, @speed()) }
+  }
+
+pub spec fn Search.terms(self) -> Terms {
+  Terms { interval: @interval, max_bursts: @max_bursts, limit: @limit }
+}
+
+spec fn Search.is_running(self) -> Bool { @limit != 0 and @slow < most_steps(@step) }
+spec fn Search.speed(self) -> Int { (@slow + 1) * @step }
+spec fn Search.dropped(self) -> Int { @history.size - @kept.size }
+
+// One of the batches finds the link idle, and none before it was late.
+spec fn is_idle_at(batches: [SpecBatch], at: Int, speed: Int, limit: Int) -> Bool {
+  0 <= at < batches.size
+    and is_within(batches[..at], speed, limit)
+    and arrival_of(batches[..at], speed) <= batches[at].cut
+}
+
+// The batches so far, and an open interval's.
+pub spec fn Search.with_open(self, open: Batch?) -> [SpecBatch] {
+  if open is some(batch) { @history + [batch.to_spec()] } else { @history }
 }
 
 pub fn Search.new(
@@ -73,8 +115,14 @@ pub fn Search.new(
 
 // Adds the batch of an interval that has ended.
 pub fn Search.add(edit self, batch: Batch) {
+  proved require can_follow(@history, batch.to_spec())
+  claim @history == old @history + [batch.to_spec()]
+
+  proof too_slow_only_rises(@history, batch.to_spec(), @limit, @step)
+  proof too_slow_divides(@history, @limit, @step, @slow)
+  need = @need()
   @history = proof_only(@history + [batch.to_spec()])
-  :speed(speed) = @need() else return
+  :speed(speed) = need else return
   @low.add(batch)
   @high.add(batch)
   if @free_at is some(free_at) {
@@ -90,6 +138,13 @@ pub fn Search.add(edit self, batch: Batch) {
 // Returns the speed that's needed if nothing more is written. An open interval's batch may still
 // grow, so it's counted but not kept.
 pub fn Search.need_so_far(edit self, open: Batch?) -> Need {
+  proved require if open is some(batch) { can_follow(@history, batch.to_spec()) }
+  claim result.is_right(@with_open(open), @limit, @step) and @history == old @history
+
+  if open is some(batch) {
+    proof too_slow_only_rises(@history, batch.to_spec(), @limit, @step)
+  }
+
   if @need() is not :speed(_) { return @need() }
   (low, high) = match open {
     some(batch) => (@low.slow_with(batch), @high.slow_with(batch))
@@ -99,23 +154,28 @@ pub fn Search.need_so_far(edit self, open: Batch?) -> Need {
   if low == high { return speed_above(low, @step) }
 
   @settle()
+  proof too_slow_divides(@with_open(open), @limit, @step, @slow + 1)
   if open is some(batch) and @need() is :speed(speed) and @free_at is some(free_at) {
-    if timely_arrival(batch, free_at, speed, @limit) is none { return @finished(open).need() }
+    if timely_arrival(batch, free_at, speed, @limit) is none { return @finish(open).0 }
   }
 
   @need()
 }
 
-// Returns the search as it would end, with its `need` and `bursts` up to date.
-pub fn Search.finished(self, open: Batch?) -> Search {
+// The same, with the bursts that force that speed.
+pub fn Search.finish(self, open: Batch?) -> (Need, List<Burst>) {
+  proved require if open is some(batch) { can_follow(@history, batch.to_spec()) }
+  claim result.0.is_right(@with_open(open), @limit, @step)
+  claim result.0.is_forced_by(result.1, @with_open(open), @terms(), @step)
+
   var search = copy self
   if open is some(batch) { search.add(batch) }
   search.settle()
-  search
+  (search.need(), search.bursts)
 }
 
 // The speed on trial, which is the needed one unless a batch is late.
-pub fn Search.need(self) -> Need {
+fn Search.need(self) -> Need {
   if @limit == 0 { :no_limit } else { speed_above(@slow, @step) }
 }
 
@@ -125,15 +185,17 @@ fn speed_above(slow: Steps, step: Speed) -> Need {
 
 // If a batch is late, raises the speed on trial to the least at which none is.
 fn Search.settle(edit self) {
+  claim @history == old @history
+  claim if @limit != 0 { @slow == too_slow(@history, @limit, @step) }
+  claim if @is_running() { @free_at is not none }
+
+  proof too_slow_divides(@history, @limit, @step, @slow + 1)
   if @free_at is not none or @need() is not :speed(_) { return }
 
-  var slow = max(@slow + 1, @low.slow), most = Int(@high.slow)
-  while slow < most {
-    middle = most - (most - slow) / 2
-    if replay(@kept, middle * @step, @limit) is none { slow = middle } else { most = middle - 1 }
-  }
-
-  if speed_above(slow, @step) is :speed(speed) and replay(@kept, speed, @limit) is some(timely) {
+  slow = @bisect()
+  proof too_slow_divides(@history, @limit, @step, slow)
+  proof too_slow_divides(@history, @limit, @step, slow + 1)
+  if speed_above(slow, @step) is :speed(speed) and @replay(speed) is some(timely) {
     @bursts = @blame(slow * @step)
     @kept.remove_range(0, timely.last_idle)
     @free_at = timely.free_at
@@ -145,11 +207,66 @@ fn Search.settle(edit self) {
   @slow = slow
 }
 
-// Returns the bursts behind the first kept batch that's late at this speed.
+// Returns the most steps that are too slow, once the link on trial is.
+fn Search.bisect(self) -> Steps {
+  proved require @is_running(), @free_at is none
+  claim result == too_slow(@history, @limit, @step) and result > @slow
+
+  proof too_slow_divides(@history, @limit, @step, @slow + 1)
+  var slow = max(@slow + 1, @low.slow), most = Int(@high.slow)
+  while slow < most {
+    decreases most - slow
+    invariant @slow < slow <= too_slow(@history, @limit, @step) <= most <= most_steps(@step)
+
+    middle = most - (most - slow) / 2
+    proof too_slow_divides(@history, @limit, @step, middle)
+    if @replay(middle * @step) is none { slow = middle } else { most = middle - 1 }
+  }
+
+  slow
+}
+
+// When the last of the kept batches arrived, and the last one that found the link idle.
+data Replay { free_at: AnyTime = 0, last_idle: Size = 0 }
+
+// Sends the kept batches over a faster link. Returns none if one is late.
+fn Search.replay(self, speed: Speed) -> Replay? {
+  proved require @is_running(), @free_at is none, speed >= @speed()
+  claim (result is not none) == is_within(@history, speed, @limit)
+  claim if result is some(timely) {
+    timely.free_at == arrival_of(@history, speed)
+      and is_idle_at(@history, @dropped() + timely.last_idle, speed, @limit)
+  }
+
+  proof faster_is_within(@history[..@dropped()], speed, @speed(), @limit)
+  var timely = Replay {}
+  for at, batch in @kept {
+    invariant @has_sent(at, speed, timely.free_at)
+    invariant is_idle_at(@history, @dropped() + timely.last_idle, speed, @limit)
+
+    proof one_more_is_sent(self, at, speed, timely.free_at)
+    if timely.free_at <= batch.cut { timely.last_idle = at }
+    timely.free_at = try timely_arrival(batch, timely.free_at, speed, @limit)
+  }
+
+  timely
+}
+
+// Returns the bursts behind the first batch that's late at this speed.
 fn Search.blame(self, speed: Speed) -> List<Burst> {
+  proved require @is_running(), speed >= @speed(), not is_within(@history, speed, @limit)
+  claim explain(result, @history, @terms(), speed)
+
+  proof faster_is_within(@history[..@dropped()], speed, @speed(), @limit)
   var pileup = Pileup.new(@interval, capacity(@interval, speed), @max_bursts), free_at = 0
-  for batch in @kept {
+  for at, batch in @kept {
+    invariant @has_sent(at, speed, free_at)
+    invariant pileup.latest_bytes() <= @history[..@dropped() + at].sum(each => each.bytes)
+    invariant at == 0 or pileup.all == bursts_behind(@history[..@dropped() + at], speed, @interval)
+
+    proof one_more_is_sent(self, at, speed, free_at)
     pileup.add(batch, free_at > batch.cut)
+    prove pileup.all == bursts_behind(@history[..@dropped() + at + 1], speed, @interval)
     free_at = timely_arrival(batch, free_at, speed, @limit) else break
   }
 
@@ -157,22 +274,40 @@ fn Search.blame(self, speed: Speed) -> List<Burst> {
   pileup.take_marked()
 }
 
-// When the last of some batches arrived, and the last one that found the link idle.
-data Replay { free_at: AnyTime = 0, last_idle: Size = 0 }
-
-// Sends batches over a link that's idle at first. Returns none if one is late.
-fn replay(batches: [Batch], speed: Speed, limit: LagLimit) -> Replay? {
-  var timely = Replay {}
-  for at, batch in batches {
-    if timely.free_at <= batch.cut { timely.last_idle = at }
-    timely.free_at = try timely_arrival(batch, timely.free_at, speed, limit)
-  }
-
-  timely
-}
-
 // When a batch arrives, or none if that's over the limit.
 fn timely_arrival(batch: Batch, free_at: Int, speed: Speed, limit: LagLimit) -> AnyTime? {
   arrival = max(free_at, batch.cut) + send_time(batch.bytes, speed)
   if arrival <= batch.first_write + limit { Int(arrival) } else { none }
+}
+
+// A replay has sent the first few kept batches, all of them in time.
+spec fn Search.has_sent(self, count: Int, speed: Int, free_at: Int) -> Bool {
+  0 <= count <= @kept.size
+    and is_within(@history[..@dropped() + count], speed, @limit)
+    and if count == 0 {
+      free_at == 0 and is_idle_at(@history, @dropped(), speed, @limit)
+    } else {
+      free_at == arrival_of(@history[..@dropped() + count], speed)
+    }
+}
+
+proof fn one_more_is_sent(search: Search, at: Int, speed: Int, free_at: Int) {
+  require search.is_running(), at < search.kept.size, search.has_sent(at, speed, free_at)
+
+  spec batch = search.kept[at]
+  spec before = search.history[..search.dropped() + at]
+  spec after = search.history[..search.dropped() + at + 1]
+  spec arrival = max(free_at, batch.cut) + time_to_send(batch.bytes, speed)
+  claim after == before + [batch.to_spec()] and arrival == arrival_of(after, speed)
+  claim after.sum(each => each.bytes) <= Int.max_value()
+  claim (free_at > batch.cut) == (arrival_of(before, speed) > batch.cut)
+  claim is_within(after, speed, search.limit) == (arrival <= batch.first_write + search.limit)
+  claim if arrival > batch.first_write + search.limit {
+    not is_within(search.history, speed, search.limit)
+      and up_to_late(search.history, speed, search.limit) == after
+  }
+
+  if arrival > batch.first_write + search.limit {
+    lateness_stays(search.history, after.size, speed, search.limit)
+  }
 }

@@ -24,15 +24,15 @@ test "an open interval counts, and may still grow" {
   expect search.need_so_far(nth(0, 100)) == :speed(40)
   search.add(nth(0, 100))
   expect search.need_so_far(nth(5, 101)) == :speed(48)
-  expect search.finished(nth(5, 110)).bursts.map(it => it.bytes) == [110]
+  expect search.finish(nth(5, 110)).1.map(it => it.bytes) == [110]
 }
 
 test "the bursts named are those since the slower link was idle" {
   var search = new_search()
   for n, bytes in [55, 1, 80, 30, 115] { search.add(nth(n, bytes)) }
-  finished = search.finished(none)
-  expect finished.need() == :speed(48)
-  expect finished.bursts.map(it => (it.bytes, it.excess_bytes)) == [(115, 65), (80, 30)]
+  (need, bursts) = search.finish(none)
+  expect need == :speed(48)
+  expect bursts.map(it => (it.bytes, it.excess_bytes)) == [(115, 65), (80, 30)]
 }
 
 test "a speed is impossible only if no multiple of the step fits in an Int" {
@@ -45,9 +45,9 @@ test "a speed is impossible only if no multiple of the step fits in an Int" {
   )
 
   // There are 8 seconds in which to send, so it takes a bit a second for each byte.
-  finished = Search.new(10 * second, 3, 18 * second, step).finished(nth(0, bytes))
-  expect finished.need() == need
-  expect finished.bursts.is_empty() == (need is :impossible or step == max)
+  (found, bursts) = Search.new(10 * second, 3, 18 * second, step).finish(nth(0, bytes))
+  expect found == need
+  expect bursts.is_empty() == (need is :impossible or step == max)
 }
 
 test "no later batch makes an impossible limit possible, and none is kept" {
@@ -59,4 +59,4 @@ test "no later batch makes an impossible limit possible, and none is kept" {
   expect search.bursts.is_empty() and search.kept.is_empty()
 }
 
-expect Search.new(second, 3, max_time, 1).finished(nth(0, 1)).need() == :speed(1)
+expect Search.new(second, 3, max_time, 1).finish(nth(0, 1)).0 == :speed(1)
