@@ -11,7 +11,9 @@ import ./link { Terms }
 import ./recommendation { Recommendation, is_best, recommend }
 import ./schedule { Backlog, Comparison, Schedule }
 import ./units { BurstLimit, ByteCount, Interval, LagLimit, Speed, Time, day, max_time }
-import ./writes { Write, batches_of, changed_bytes, no_bytes_since, writes_before }
+import ./writes {
+  Write, are_in_time_order, batches_of, changed_bytes, no_bytes_since, writes_before,
+}
 
 // The report for one day, with a comparison for each interval, in the order of the config.
 pub data Day {
@@ -141,7 +143,7 @@ pub unique type Sizer {
     report.end == @config.midnight_after(report.start) and report.end <= @day_start
   }
   claim cover(@days, @config.start, @day_start)
-  claim every speed in @config.bits_per_second { speed >= 1 }
+  claim @config.is_valid() and are_in_time_order(@writes)
   claim @config.start <= @day_start <= @now < @midnight
   claim @midnight == @config.midnight_after(@day_start) and @max_gap == @config.max_gap
   claim every write in @writes { @config.start <= write.time <= @now and write.length > 0 }
@@ -152,7 +154,7 @@ pub unique type Sizer {
   claim are_reported_to(@schedules, @day_start, writes_before(@writes, @day_start))
 
 // The days run from one time to another, with no gap or overlap.
-spec fn cover(days: [Day], from: Int, until: Int) -> Bool {
+pub spec fn cover(days: [Day], from: Int, until: Int) -> Bool {
   until == (days.last()?.end else from) and every at, report in days {
     report.start == if at == 0 { from } else { days[at - 1].end }
   }

@@ -1,10 +1,22 @@
 // What follows for a caller from the claims of linksizer.stet, which say that each report is right.
 // These rules are worded without lag.stet and writes.stet, so they check those definitions too.
 
+part proofs/limit_laws
+
 import ./config { Config }
-import ./lag { backlog_shows, speed_is_kept, unsent_work_shows }
-import ./linksizer { Day, Final, Sizer }
-import ./writes { Write, batches_come_from_writes, batches_of, writes_before }
+import ./lag {
+  are_in_order, arrival_of, backlog_shows, speed_is_kept, time_to_send, unsent_work_shows,
+  worst_lag,
+}
+import ./limit {
+  breaches_of, faster_is_within, is_within, most_steps, time_in, too_slow, too_slow_divides,
+}
+import ./linksizer { Day, Final, Sizer, cover }
+import ./units { max_time }
+import ./writes {
+  SpecBatch, Write, are_in_time_order, batch_of, batches_come_from_writes, batches_of, cut_after,
+  distinct_bytes, same_interval, writes_before,
+}
 
 // No link beats its speed, or sends bytes that it doesn't have. The limit is rounded up, since a
 // byte in flight at midnight counts on the day that it arrives.
@@ -75,6 +87,141 @@ pub proof fn calls_are_irrelevant(a: Sizer, b: Sizer, final_a: Final, final_b: F
       every column, link in backlog.links { link == final_b.backlogs[at].links[column] }
     }
   }
+}
+
+// A row is one of the study's intervals, and a column is one of its speeds.
+spec fn has_link(study: Sizer, row: Int, column: Int) -> Bool {
+  0 <= row < study.config.intervals.size and 0 <= column < study.config.bits_per_second.size
+}
+
+spec fn all_days(study: Sizer, final: Final) -> [Day] {
+  if final.last_day is some(last) { study.days + [last] } else { study.days }
+}
+
+spec fn lag_in(report: Day, row: Int, column: Int) -> Int {
+  comparison = report.comparisons.get(row) else return 0
+  comparison.links.get(column)?.worst.lag else 0
+}
+
+spec fn time_over_in(report: Day, row: Int, column: Int) -> Int {
+  comparison = report.comparisons.get(row) else return 0
+  comparison.links.get(column)?.time_over else 0
+}
+
+// Neither a day nor the flush shows a lag over the limit for one link.
+spec fn stays_within(study: Sizer, final: Final, row: Int, column: Int, limit: Int) -> Bool {
+  backlog = final.backlogs.get(row) else return false
+  link = backlog.links.get(column) else return false
+  link.worst.lag <= limit
+    and every report in all_days(study, final) { lag_in(report, row, column) <= limit }
+}
+
+// One study finds the needed speed. Another has the same writes and interval, and lists some
+// multiple of the step. That link stays within the limit just if it has the needed speed or more.
+pub proof fn needed_speed_is_exact(
+  first: Sizer,
+  first_final: Final,
+  first_row: Int,
+  second: Sizer,
+  second_final: Final,
+  row: Int,
+  column: Int,
+) {
+  require first_final.is_right(first), has_link(first, first_row, 0), first.config.limit > 0
+  require second_final.is_right(second), has_link(second, row, column)
+  require first.writes == second.writes, first.config.origin() == second.config.origin()
+  require first.config.intervals[first_row] == second.config.intervals[row]
+
+  spec speed = second.config.bits_per_second[column]
+  spec step = first.config.step
+
+  require speed % step == 0
+
+  claim stays_within(second, second_final, row, column, first.config.limit)
+    == (first_final.backlogs[first_row].needed is :speed(needed) and speed >= needed)
+
+  lateness_shows(second, second_final, row, column, first.config.limit)
+  batches = batches_in(first, first_row)
+  too_slow_divides(batches, first.config.limit, step, speed / step)
+  prove 1 <= speed / step <= most_steps(step) and speed / step * step == speed
+  prove first_final.backlogs[first_row].needed.is_right(batches, first.config.limit, step)
+  prove (speed / step > too_slow(batches, first.config.limit, step))
+    == (speed >= (too_slow(batches, first.config.limit, step) + 1) * step)
+}
+
+// A link has a breach just if it shows a lag over the limit.
+pub proof fn breaches_match_lags(study: Sizer, final: Final, row: Int, column: Int) {
+  require final.is_right(study), has_link(study, row, column), study.config.limit > 0
+  claim (final.backlogs[row].links[column].breaches.count == 0)
+    == stays_within(study, final, row, column, study.config.limit)
+
+  lateness_shows(study, final, row, column, study.config.limit)
+  batches_come_from_writes(
+    study.writes,
+    study.config.intervals[row],
+    study.config.origin(),
+    max_time,
+  )
+  lateness_is_a_breach(
+    batches_in(study, row),
+    study.config.bits_per_second[column],
+    study.config.limit,
+  )
+}
+
+pub proof fn times_over_add_up(study: Sizer, final: Final, row: Int, column: Int) {
+  require final.is_right(study), has_link(study, row, column)
+
+  spec whole = final.backlogs[row].links[column].breaches
+  claim all_days(study, final).sum(report => time_over_in(report, row, column))
+      + whole.drain_time_over
+    == whole.time_over
+
+  all_days_cover(study, final)
+  days_fit_study(all_days(study, final), final.end, study, row, column, study.config.limit)
+}
+
+// A faster link shows no more time over the limit in any day, in the drain, or in all.
+pub proof fn faster_is_over_no_longer(study: Sizer, final: Final, row: Int, fast: Int, slow: Int) {
+  require final.is_right(study), has_link(study, row, fast), has_link(study, row, slow)
+
+  spec speeds = study.config.bits_per_second
+  spec links = final.backlogs[row].links
+  spec limit = study.config.limit
+
+  require speeds[fast] >= speeds[slow]
+
+  claim links[fast].breaches.time_over <= links[slow].breaches.time_over
+  claim links[fast].breaches.drain_time_over <= links[slow].breaches.drain_time_over
+  claim every report in all_days(study, final) {
+    time_over_in(report, row, fast) <= time_over_in(report, row, slow)
+  } by {
+    day_fits_study(report, study, row, fast, limit)
+    day_fits_study(report, study, row, slow, limit)
+    faster_is_over_less(
+      batches_in(study, row),
+      speeds[fast],
+      speeds[slow],
+      limit,
+      report.start,
+      report.end,
+    )
+  }
+
+  batches = batches_in(study, row)
+  all_days_cover(study, final)
+  batches_keep_order(study.writes, study.config.intervals[row], study.config.origin())
+  days_fit_study([], study.config.start, study, row, fast, limit)
+  days_fit_study([], study.config.start, study, row, slow, limit)
+  faster_is_over_less(
+    batches,
+    speeds[fast],
+    speeds[slow],
+    limit,
+    study.config.start,
+    Int.max_value(),
+  )
+  faster_is_over_less(batches, speeds[fast], speeds[slow], limit, final.end, Int.max_value())
 }
 
 proof fn first_days_agree(a: Sizer, b: Sizer, count: Int) {

@@ -68,6 +68,8 @@ pub spec fn changed_bytes(writes: [Write], interval: Int, origin: Int) -> Int {
   batches_of(writes, interval, origin).sum(batch => batch.bytes)
 }
 
+pub spec fn are_in_time_order(writes: [Write]) -> Bool { writes.sorted((a, b) => a.time < b.time) }
+
 pub spec fn writes_before(writes: [Write], time: Int) -> [Write] {
   writes.filter(write => write.time < time)
 }
