@@ -9,8 +9,8 @@
 part proofs/estimate
 
 import ./changes { Batch }
-import ./lag { arrival_of, time_to_send }
-import ./limit { can_follow, last_cut, most_steps, too_slow, too_slow_divides, too_slow_only_rises }
+import ./lag { arrival_of }
+import ./limit { can_follow, last_cut, most_steps, too_slow, too_slow_divides }
 import ./link { byte_time }
 import ./units { AnyTime, ByteCount, LagLimit, Speed, Steps }
 import ./writes { SpecBatch }
@@ -55,7 +55,6 @@ pub spec fn Estimate.is_bound(self, slow: Int, batches: [SpecBatch]) -> Bool {
 }
 
 pub fn Estimate.new(overhead: Overhead, limit: LagLimit, step: Speed) -> Estimate {
-  proof too_slow_divides([], limit, step, 1)
   Estimate { overhead, limit, step }
 }
 
@@ -75,6 +74,8 @@ pub fn Estimate.slow_with(self, batch: Batch) -> Steps {
   loop {
     decreases @runs.size - first
     invariant @spans(batch, first, bytes, time) and max(@slow, alone) <= slow <= most_steps(@step)
+
+    // Any faster link clears the runs that have been passed.
     invariant every at in 0..first { @runs[at].slow <= slow }
     invariant if @overhead == 0 {
       slow <= too_slow(@history + [batch.to_spec()], @limit, @step)
@@ -143,7 +144,6 @@ fn push_run(edit runs: Deque<Run>, added: Run, step: Speed) {
   var run = added
   while runs.last() is some(last) and last.slow >= run.slow {
     decreases runs.size
-    invariant are_rising(runs.items(), step) and run.is_right(step)
     invariant bytes_of(runs.items()) + run.bytes == bytes_of((old runs).items()) + added.bytes
     invariant time_of(runs.items()) + run.time == time_of((old runs).items()) + added.time
     invariant every steps in 1..=most_steps(step) {

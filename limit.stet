@@ -1,6 +1,6 @@
 // What a limit on lag means, in terms of every batch since the study began. None of this runs.
 
-import ./lag { arrival_of, faster_is_no_worse }
+import ./lag { arrival_of }
 import ./writes { SpecBatch }
 
 // The lag is over the limit from just after `start` until `end`.
@@ -120,7 +120,6 @@ pub proof fn faster_is_within(batches: [SpecBatch], fast: Int, slow: Int, limit:
   claim arrival_of(batches, fast) <= arrival_of(batches, slow)
   claim if is_within(batches, slow, limit) { is_within(batches, fast, limit) }
 
-  faster_is_no_worse(batches, fast, slow, 0, 0)
   if batches.size > 0 {
     faster_is_within(batches[..batches.size - 1], fast, slow, limit)
   }
@@ -164,5 +163,4 @@ pub proof fn too_slow_only_rises(batches: [SpecBatch], batch: SpecBatch, limit: 
 
   slow = too_slow(batches, limit, step)
   too_slow_divides(batches, limit, step, slow)
-  too_slow_divides(batches + [batch], limit, step, slow)
 }

@@ -192,13 +192,7 @@ pub proof fn new_batch_is_ahead(
       and last.first_write == batch.first_write)
   claim link.follows(closed + [batch])
 
-  after = closed + [batch]
-  prove link.next <= closed.size
-  prove after[..link.next] == before[..link.next] and after[..closed.size] == closed
-  prove sent_by(after, link.speed, link.now) == sent_by(before, link.speed, link.now)
-  prove breaches_of(after, link.speed, link.tally.limit, link.now)
-    == breaches_of(before, link.speed, link.tally.limit, link.now)
-  prove link.waits_at(after, link.now)
+  prove link.waits_at(closed + [batch], link.now)
 }
 
 // Delivers the batches that arrive by `until`. The next report can't be earlier than that.

@@ -5,8 +5,7 @@ part proofs/limit_laws
 
 import ./config { Config }
 import ./lag {
-  are_in_order, arrival_of, backlog_shows, speed_is_kept, time_to_send, unsent_work_shows,
-  worst_lag,
+  are_in_order, arrival_of, backlog_shows, speed_is_kept, unsent_work_shows, worst_lag,
 }
 import ./limit {
   breaches_of, faster_is_within, is_within, most_steps, time_in, too_slow, too_slow_divides,
@@ -144,9 +143,6 @@ pub proof fn needed_speed_is_exact(
   batches = batches_in(first, first_row)
   too_slow_divides(batches, first.config.limit, step, speed / step)
   prove 1 <= speed / step <= most_steps(step) and speed / step * step == speed
-  prove first_final.backlogs[first_row].needed.is_right(batches, first.config.limit, step)
-  prove (speed / step > too_slow(batches, first.config.limit, step))
-    == (speed >= (too_slow(batches, first.config.limit, step) + 1) * step)
 }
 
 // A link has a breach just if it shows a lag over the limit.
@@ -177,7 +173,6 @@ pub proof fn times_over_add_up(study: Sizer, final: Final, row: Int, column: Int
       + whole.drain_time_over
     == whole.time_over
 
-  all_days_cover(study, final)
   days_fit_study(all_days(study, final), final.end, study, row, column, study.config.limit)
 }
 

@@ -22,9 +22,7 @@ pub fn recommend(backlogs: [Backlog]) -> Recommendation? {
   claim is_best(result, backlogs)
 
   var best: Recommendation? = none
-  for at, backlog in backlogs {
-    invariant is_best(best, backlogs[..at])
-
+  for backlog in backlogs {
     :speed(speed) = backlog.needed else continue
     if best is some(other)
         and (other.bits_per_second, other.interval) <= (speed, backlog.interval) {

@@ -193,7 +193,6 @@ fn Search.settle(edit self) {
   if @free_at is not none or @need() is not :speed(_) { return }
 
   slow = @bisect()
-  proof too_slow_divides(@history, @limit, @step, slow)
   proof too_slow_divides(@history, @limit, @step, slow + 1)
   if speed_above(slow, @step) is :speed(speed) and @replay(speed) is some(timely) {
     @bursts = @blame(slow * @step)
@@ -241,8 +240,8 @@ fn Search.replay(self, speed: Speed) -> Replay? {
   proof faster_is_within(@history[..@dropped()], speed, @speed(), @limit)
   var timely = Replay {}
   for at, batch in @kept {
+    // The replay agrees with a link that had sent the dropped batches too.
     invariant @has_sent(at, speed, timely.free_at)
-    invariant is_idle_at(@history, @dropped() + timely.last_idle, speed, @limit)
 
     proof one_more_is_sent(self, at, speed, timely.free_at)
     if timely.free_at <= batch.cut { timely.last_idle = at }

@@ -54,9 +54,6 @@ proof fn rounding_is_bracketed(batches: [SpecBatch], speed: Int) {
   if batches.last() is some(last) {
     earlier = batches[..batches.size - 1]
     rounding_is_bracketed(earlier, speed)
-    prove byte_time * last.bytes
-      <= time_to_send(last.bytes, speed) * speed
-      <= byte_time * last.bytes + speed
   }
 }
 
@@ -98,7 +95,6 @@ proof fn joining_changes_nothing(runs: [Run], run: Run, joined: Run, step: Int) 
   claim every steps in 1..=most_steps(step) {
     left_after(runs[..runs.size - 1], joined, steps * step) == left_after(runs, run, steps * step)
   } by {
-    prove last.is_right(step)
     excess_from(runs, runs.size, step, steps)
   }
 }
@@ -109,8 +105,6 @@ proof fn rising_run_adds(runs: [Run], run: Run, step: Int) {
   claim are_rising(runs + [run], step)
   claim every steps in 1..=most_steps(step) {
     excess_of(runs + [run], steps * step) == left_after(runs, run, steps * step)
-  } by {
-    excess_from(runs, runs.size, step, steps)
   }
 }
 
@@ -163,7 +157,6 @@ proof fn alone_is_needed(estimate: Estimate, batch: Batch, slow: Int) {
       <= too_slow(estimate.history + [batch.to_spec()], estimate.limit, estimate.step)
   }
 
-  too_slow_only_rises(estimate.history, batch.to_spec(), estimate.limit, estimate.step)
   if slow > estimate.slow {
     overrun_has_two_causes(estimate, batch, slow)
     overrun_decides(estimate, batch, slow)
@@ -225,6 +218,5 @@ proof fn runs_are_enough(
   }
 
   excess_from(estimate.runs.items(), first, estimate.step, slow + 1)
-  overrun_has_two_causes(estimate, batch, slow + 1)
   overrun_decides(estimate, batch, slow + 1)
 }

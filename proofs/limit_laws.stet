@@ -34,7 +34,6 @@ proof fn one_more_microsecond(batches: [SpecBatch], speed: Int, limit: Int, time
   if batches.size > 0 {
     one_more_microsecond(batches[..batches.size - 1], speed, limit, time)
     last_batch_adds(batches, speed, limit, time)
-    last_batch_adds(batches, speed, limit, time + 1)
   }
 }
 
@@ -63,6 +62,8 @@ proof fn faster_is_over_less(
 
   if from < until and limit != 0 {
     faster_is_over_less(batches, fast, slow, limit, from, until - 1)
+
+    // The last microsecond counts for the slow link if it does for the fast one.
     one_more_microsecond(batches, fast, limit, until - 1)
     one_more_microsecond(batches, slow, limit, until - 1)
     slower_is_over_too(batches, fast, slow, limit, until - 1)
@@ -80,8 +81,6 @@ proof fn time_over_needs_lag(batches: [SpecBatch], speed: Int, limit: Int, from:
 
   if batches.size > 0 {
     time_over_needs_lag(batches[..batches.size - 1], speed, limit, from, until)
-    last_batch_adds(batches, speed, limit, from)
-    last_batch_adds(batches, speed, limit, until)
   }
 }
 
@@ -96,9 +95,6 @@ proof fn lateness_is_a_breach(batches: [SpecBatch], speed: Int, limit: Int) {
   if batches.last() is some(last) {
     earlier = batches[..batches.size - 1]
     lateness_is_a_breach(earlier, speed, limit)
-    last_batch_adds(batches, speed, limit, Int.max_value())
-    prove if is_within(earlier, speed, limit) { arrival_of(earlier, speed) < Int.max_value() }
-    prove time_to_send(last.bytes, speed) >= 1
   }
 }
 
@@ -123,17 +119,11 @@ proof fn one_more_write(writes: [Write], interval: Int, origin: Int) {
   inside = earlier.filter(write => cut_after(write.time, interval, origin) == cut)
   outside = earlier.filter(write => cut_after(write.time, interval, origin) != cut)
   grown = inside + [writes[writes.size - 1]]
-  prove writes.filter(write => cut_after(write.time, interval, origin) == cut) == grown
-  prove writes.filter(write => cut_after(write.time, interval, origin) != cut) == outside
   prove after == batches_of(outside, interval, origin) + [batch_of(grown, cut)]
-  if inside.size == 0 {
-    prove outside == earlier
-  } else {
+  if inside.size > 0 {
     previous = earlier[earlier.size - 1].time
     prove inside[0].time <= previous and cut_after(inside[0].time, interval, origin) == cut
     same_interval(inside[0].time, previous, interval, origin)
-    prove before == batches_of(outside, interval, origin) + [batch_of(inside, cut)]
-    prove distinct_bytes(grown) >= distinct_bytes(inside)
   }
 }
 
@@ -259,7 +249,6 @@ proof fn lateness_shows(study: Sizer, final: Final, row: Int, column: Int, limit
   claim stays_within(study, final, row, column, limit)
     == is_within(batches_in(study, row), speed, limit)
 
-  all_days_cover(study, final)
   days_fit_study(all_days(study, final), final.end, study, row, column, limit)
   time_over_needs_lag(batches_in(study, row), speed, limit, final.end, Int.max_value())
   batches_come_from_writes(
