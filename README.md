@@ -1,6 +1,6 @@
 # Replication Link Sizer
 
-A library for Go programs that helps you choose a link fast enough to keep remote copies of your disks current. You push in the times, positions and lengths of writes, and never their contents. For each day, copying interval and link speed, it reports the bytes sent, the worst lag and the bursts responsible.
+A library for Go programs that helps you choose a link fast enough to keep remote copies of your disks current. You push in the times, positions and lengths of writes, and never their contents. For each day, copying interval and link speed, it reports the bytes sent, the worst lag and the bursts responsible. Given a limit on lag, it also says what speed to buy.
 
 At the end of each interval, the bytes that changed in it are queued as one batch, with overwrites merged. All disks share the link, which sends batches in order. **Lag** is the age of the oldest write whose batch hasn't wholly arrived, so it includes the wait for the interval to end.
 
@@ -23,6 +23,31 @@ Final flush at 2027-01-05 01:30:00
   1h0m0s    50      11.8 GB   31m36s     3h0m0s             60.0 GB in 10m0s from Jan 4 22:40:00
   1h0m0s    1000    100.0 MB  30m1s      1h0m12s            1.5 GB in 30m0s from Jan 4 09:00:00
 ```
+
+## Find the speed to buy
+Give a limit on lag, and the step in which speeds are sold if that isn't 1 Mbit/s, as in `-step 10`:
+
+```sh
+go run ./cmd/linksize -intervals 5m,1h -mbps 50,1000 -limit 2h -max-gap 24h < cmd/linksize/testdata/trace.csv
+```
+
+Each day then also shows its time over the limit, the breaches that began in it, and the speed needed so far. The output ends with this:
+
+```text
+Against the limit of 2h0m0s, over the whole study
+  interval  Mbit/s  time over  in the drain  breaches  longest
+  5m0s      50      35m0s      0s            1         35m0s from Jan 5 00:50:00
+  5m0s      1000    0s         0s            0         -
+  1h0m0s    50      1h0m0s     10m0s         1         1h0m0s from Jan 5 00:40:00
+  1h0m0s    1000    0s         0s            0         -
+  interval  needed     forced by
+  5m0s      64 Mbit/s  60.0 GB in 10m0s from Jan 4 22:40:00
+  1h0m0s    80 Mbit/s  60.0 GB in 10m0s from Jan 4 22:40:00
+
+To stay within 2h0m0s, buy 64 Mbit/s and copy every 5m0s.
+```
+
+A **breach** is an unbroken stretch of lag above the limit. The **needed speed** is the least multiple of the step with no breach, including the drain after the study's end, whichever speeds you list. The bursts that force it are those that first put a link one step slower over the limit. If a write waits out the limit before its interval ends, no speed will do for that interval. The command says so, and still exits with 0.
 
 ## Use it in an agent
 Build the library as above, and add its go/ folder to your module:
@@ -48,6 +73,11 @@ func main() {
 		Start:         start,
 		Intervals:     []time.Duration{15 * time.Minute},
 		BitsPerSecond: []int64{10e6, 100e6},
+		Limit:         30 * time.Minute,
+
+		// Keep this short. A wrong date within it is accepted, and every true write is then refused
+		// as out of order. While the disks are quiet, call Advance more often than this.
+		MaxGap: 2 * time.Hour,
 	})
 	if err != nil {
 		log.Fatal(err)
@@ -76,6 +106,9 @@ func main() {
 	for _, link := range final.Backlogs[0].Links {
 		fmt.Println(link.BitsPerSecond, "bit/s has", link.UnsentBytes, "unsent")
 	}
+	if best := final.Recommendation; best != nil {
+		fmt.Println("buy", best.BitsPerSecond, "bit/s and copy every", best.Interval)
+	}
 }
 ```
 
@@ -84,30 +117,38 @@ func main() {
 100000000 bit/s sent 9000000000 and lagged by 27m0s
 10000000 bit/s has 5625004096 unsent
 100000000 bit/s has 4096 unsent
+buy 80000000 bit/s and copy every 15m0s
 ```
 
-Writes must come in time order, across all disks. `go doc -all` in go/ describes every field and error, and NOTES.md has the finer rules.
+Writes must come in time order, across all disks. The example sets a short `MaxGap`, as `-max-gap` does for the command, because no default can tell a wrong date from a quiet spell. The default of 366 days would accept a write with next year's date, which ruins the study. `go doc -all` in go/ describes every field and error, and NOTES.md has the finer rules.
 
 With four intervals and six speeds, one core took in 150 million random writes at 5 to 8 million a second, depending on the machine. Memory grows with the separate ranges in each open interval, and with the batches that the slowest link hasn't delivered. An interval that's longer than a day has its ranges counted again at each midnight.
+
+With a limit, memory also grows with the batches since a link of the needed speed was last idle, and can reach a few times their 32 bytes each. Steady writes and a fine step can keep that link busy for the whole study. Time stays in proportion to the study's length while the needed speed rises, unless the step is as fine as a few bits a second. NOTES.md has that case.
 
 ## What's proved
 These hold for every sequence of calls to the Stet library. The claims are in linksizer.stet and proved.stet.
 
-- **Every field of every report follows from the config and the accepted writes,** as writes.stet (intervals and distinct bytes), lag.stet (lag, bytes sent and drain time) and blame.stet (bursts) define it. That covers each interval and speed, in each day and in the final flush.
+- **Every field of every report follows from the config and the accepted writes,** as writes.stet (intervals and distinct bytes), lag.stet (lag, bytes sent and drain time), blame.stet (bursts) and limit.stet (breaches and the needed speed) define it. That covers each interval and speed, in each day and in the final flush.
 - **An overwritten byte counts once.** A day's changed bytes count each byte of each disk once for each interval that writes it, on the day that the interval first sees it.
 - **Each day is reported once,** by the call that reaches its local midnight, with no gap or overlap. The flush reports the rest.
 - **A faster link never shows a worse lag** for the same interval, in any day's report or in the final flush.
 - **Unsent work carries across midnight.** In every day's report, carried plus changed bytes equal sent plus unsent bytes. Each day carries in exactly what the one before left, and the flush reports exactly what's left, even if it has no last day.
 - **No link beats its speed.** A day's sent bytes are at most what the speed allows in that time, rounded up to a byte.
 - **No link looks up to date with work unsent.** If it has any at midnight, that day shows a lag. If it has any at the flush, its backlog shows a lag and a drain time that isn't zero.
+- **The needed speed is exact.** Study the same writes and interval again, with any multiple of the step listed. If it's the flush's needed speed or more, no day or flush shows a lag over the limit. If it's less, or no speed would do, one does.
+- **A link has a breach exactly when it shows a lag over the limit,** in some day or in the flush.
+- **A faster link never shows more time over the limit** for the same interval, in any day, in the drain or in all.
+- **The days' times over the limit, and the drain's, add up** to the whole study's.
+- **The recommendation is the interval with the lowest needed speed,** the shorter in a tie, and there's none only if no interval has one.
 - **The split into calls doesn't matter.** Two studies with the same config that have taken the same writes, and reached the same time, give the same days and the same flush.
 - **A config, a push or an advance is accepted exactly when it's valid.** A refused call gives a true reason and changes nothing, and a refused push names its first bad write.
 - **Every call ends,** and none overflows, indexes out of range or panics.
 
 ## What's only tested
-- **That the definitions mean what NOTES.md says.** The proofs tie the code to writes.stet, lag.stet and blame.stet, and would share a mistake in them. So tests/model.tests compares whole studies with a slow model that steps through time, with several intervals at once, any offset from UTC, and numbers that have to be rounded. tests/rules.tests tries the rules on large numbers.
-- **The default limits,** and the constants in units.stet, such as the length of a day and the last year.
+- **That the definitions mean what NOTES.md says.** The proofs tie the code to writes.stet, lag.stet, blame.stet and limit.stet, and would share a mistake in them. So tests/model.tests compares whole studies with a slow model that steps through time, with several intervals at once, any offset from UTC, and numbers that have to be rounded. tests/rules.tests tries the rules on large numbers.
+- **The default limits and step,** and the constants in units.stet, such as the length of a day and the last year.
 - **All the Go code.** The proofs stop at the C interface. The Go tests cover the conversion of each field, the lock, callers that race, the freeing of memory, the command, and nine million writes. test/hosts.sh runs them.
-- **Memory and speed.** Tests check that overwrites, delivered batches and reports don't pile up, and that a long backlog or a large `MaxBursts` doesn't slow each write. The rate above was only measured by hand.
+- **Memory and speed.** Tests check that overwrites, delivered batches and reports don't pile up, and that a long backlog, a large `MaxBursts` or a rising needed speed doesn't slow each write. The rate above was only measured by hand.
 
 A study has no memory limit. If one of the library's allocations fails, the call returns `ErrStopped` and that study is lost, while others carry on. But a system that's out of memory may kill the agent before an allocation fails.
