@@ -69,11 +69,11 @@ spec fn Day.is_right_for(self, config: Config, earlier: [Write], seen: [Write]) 
 // The report is right for a flush of this study.
 pub spec fn Final.is_right(self, study: Sizer) -> Bool {
   config = study.config
-  writes = study.writes
-  is_empty = study.day_start == @end and every write in writes { write.time < @end }
+  writes = study.writes()
+  is_empty = study.day_start() == @end and every write in writes { write.time < @end }
   last_day_is_right = match @last_day {
     some(report) => not is_empty
-      and report.start == study.day_start
+      and report.start == study.day_start()
       and report.end == @end
       and report.is_right(config, writes)
     none => is_empty
@@ -107,7 +107,8 @@ spec fn Day.balances(self) -> Bool {
 spec fn Day.carried(self) -> [[Int]] { @comparisons.map(comparison => comparison.carried()) }
 spec fn Day.unsent(self) -> [[Int]] { @comparisons.map(comparison => comparison.unsent()) }
 spec fn Final.unsent(self) -> [[Int]] { @backlogs.map(backlog => backlog.unsent()) }
-spec fn Sizer.unsent(self) -> [[Int]] { @schedules.map(schedule => schedule.unsent()) }
+spec fn Ledger.unsent(self) -> [[Int]] { @schedules.map(schedule => schedule.unsent()) }
+spec fn Sizer.unsent(self) -> [[Int]] { @ledger.unsent() }
 
 // Each day carries in just what was unsent before it, and the last one leaves `after`.
 spec fn carries_over(before: [[Int]], days: [Day], after: [[Int]]) -> Bool {
@@ -121,21 +122,36 @@ pub type Reason = bad_time | out_of_order | gap_too_long | bad_range | too_many_
 pub data Refusal { index: Int, reason: Reason }
 
 pub unique type Sizer {
-  schedules: List<Schedule>,
+  ledger: Ledger,
   max_gap: Int,
   pub readonly now: Time,  // The latest time that the agent has given.
-  pub readonly day_start: Int,
-  midnight: Int,  // When the current day will end.
-  written_today: ByteCount = 0,
 
   // Every other count of bytes is at most this one, so none can overflow if it doesn't.
   written_ever: ByteCount = 0,
 
   pub readonly config: ProofOnly<Config>,
+}
+  claim @config == @ledger.config and @max_gap == @config.max_gap
+  claim @ledger.now == @now
+  claim @written_ever == @ledger.writes.sum(write => write.length)
 
-  // Every write that was accepted, except for those of no bytes.
-  pub readonly writes: ProofOnly<List<Write>> = proof_only([]),
-  pub readonly days: ProofOnly<List<Day>> = proof_only([]),  // Every day that a call has returned.
+// Every write that was accepted, except for those of no bytes.
+pub spec fn Sizer.writes(self) -> [Write] { @ledger.writes }
+
+// Every day that a call has returned, and the start of the next.
+pub spec fn Sizer.days(self) -> [Day] { @ledger.days }
+pub spec fn Sizer.day_start(self) -> Int { @ledger.day_start }
+
+// Counts writes in order of time, and reports each day as it ends.
+type Ledger {
+  schedules: List<Schedule>,
+  now: Time,  // It can take no write before this.
+  day_start: Int,
+  midnight: Int,  // When the current day will end.
+  written_today: ByteCount = 0,
+  config: ProofOnly<Config>,
+  writes: ProofOnly<List<Write>> = proof_only([]),
+  days: ProofOnly<List<Day>> = proof_only([]),
 }
   // The days so far are right, and so no later write could have changed them.
   claim every report in @days { report.is_right(@config, @writes) }
@@ -145,11 +161,11 @@ pub unique type Sizer {
   claim cover(@days, @config.start, @day_start)
   claim @config.is_valid() and are_in_time_order(@writes)
   claim @config.start <= @day_start <= @now < @midnight
-  claim @midnight == @config.midnight_after(@day_start) and @max_gap == @config.max_gap
+  claim @midnight == @config.midnight_after(@day_start)
   claim every write in @writes { @config.start <= write.time <= @now and write.length > 0 }
-  claim @written_ever == @writes.sum(write => write.length)
   claim @written_today
-    == @written_ever - writes_before(@writes, @day_start).sum(write => write.length)
+    == @writes.sum(write => write.length)
+      - writes_before(@writes, @day_start).sum(write => write.length)
   claim are_for(@schedules, @config, @writes)
   claim are_reported_to(@schedules, @day_start, writes_before(@writes, @day_start))
 
@@ -186,20 +202,21 @@ export fn Sizer.new(config: Config) -> Sizer fails BadConfig {
   claim if fails BadConfig(setting) { config.has_bad(setting) }
   claim if succeeds {
     result.config == config
-      and result.writes == []
-      and result.days == []
+      and result.writes() == []
+      and result.days() == []
       and result.now == config.start
   }
 
   config.check()
-  Sizer {
+  ledger = Ledger {
     schedules: schedules_for(config),
-    max_gap: config.max_gap,
     now: config.start,
     day_start: config.start,
     midnight: config.first_midnight() + day,
     config: proof_only(config),
   }
+
+  Sizer { ledger, max_gap: config.max_gap, now: config.start, config: proof_only(config) }
 }
 
 fn schedules_for(config: Config) -> List<Schedule> {
@@ -271,11 +288,13 @@ export fn Sizer.push(edit self, writes: [Write]) -> List<Day> fails Refusal {
   claim if fails Refusal(refusal) { (old self).first_refuses(writes, refusal.index) }
   claim if fails Refusal(refusal) { (old self).explains(writes, refusal) }
   claim if succeeds {
-    @writes == old @writes + writes.filter(write => write.length > 0)
+    @writes() == (old self).writes() + writes.filter(write => write.length > 0)
   }
 
   claim if succeeds { @now == (old self).time_before(writes, writes.size) }
-  claim if succeeds { @days == old @days + result and @config == old @config }
+  claim if succeeds {
+    @days() == (old self).days() + result and @config == old @config
+  }
 
   claim if succeeds {
     every report in result { report.faster_is_no_worse() and report.balances() }
@@ -288,9 +307,9 @@ export fn Sizer.push(edit self, writes: [Write]) -> List<Day> fails Refusal {
   var days = List<Day>()
   for at, write in writes {
     invariant @now == (old self).time_before(writes, at)
-    invariant @writes == old @writes + writes[..at].filter(each => each.length > 0)
+    invariant @writes() == (old self).writes() + writes[..at].filter(each => each.length > 0)
     invariant @written_ever == old @written_ever + writes[..at].sum(each => each.length)
-    invariant @days == old @days + days
+    invariant @days() == (old self).days() + days
     invariant carries_over((old self).unsent(), days, @unsent())
     invariant every report in days { report.faster_is_no_worse() and report.balances() }
 
@@ -298,9 +317,11 @@ export fn Sizer.push(edit self, writes: [Write]) -> List<Day> fails Refusal {
     prove @written_ever + write.length <= Int.max_value()
     spec earlier = days
     spec unsent = @unsent()
-    @move_to(write.time, edit days)
+    @now = write.time
+    @written_ever += write.length
+    @ledger.move_to(@now, edit days)
     proof carrying_goes_on((old self).unsent(), earlier, unsent, days[earlier.size..], @unsent())
-    if write.length > 0 { @record(write) }
+    if write.length > 0 { @ledger.record(write) }
   }
 
   days
@@ -312,8 +333,11 @@ export fn Sizer.advance(edit self, time: Int) -> List<Day> fails Reason {
   claim terminates
   claim succeeds == (0 <= time < max_time and old @now <= time <= old @now + old @config.max_gap)
   claim if fails Reason(reason) { explains_time(reason, time, old @now, old @config.max_gap) }
-  claim if succeeds { @now == time and @writes == old @writes }
-  claim if succeeds { @days == old @days + result and @config == old @config }
+  claim if succeeds { @now == time and @writes() == (old self).writes() }
+  claim if succeeds {
+    @days() == (old self).days() + result and @config == old @config
+  }
+
   claim if succeeds {
     every report in result { report.faster_is_no_worse() and report.balances() }
   }
@@ -323,7 +347,8 @@ export fn Sizer.advance(edit self, time: Int) -> List<Day> fails Reason {
 
   if time_fault(time, @now, @max_gap) is some(reason) { fail reason }
   var days = List<Day>()
-  @move_to(time, edit days)
+  @now = time
+  @ledger.move_to(time, edit days)
   days
 }
 
@@ -340,26 +365,7 @@ export fn Sizer.flush(take self) -> Final {
   claim if result.last_day is none { result.unsent() == (old self).unsent() }
   claim result.is_right(old self)
 
-  proof no_bytes_since(@writes, @day_start)
-  prove if @written_today == 0 { writes_before(@writes, @day_start) == @writes }
-  end = @now
-  var schedules = take @schedules
-  comparisons = compare(edit schedules, end)
-  last_day = Day { start: @day_start, end, written_bytes: @written_today, comparisons }
-  is_empty = last_day.start == end and last_day.written_bytes == 0
-  prove if is_empty {
-    every comparison in last_day.comparisons { comparison.changed_bytes == 0 }
-  }
-
-  prove if is_empty {
-    every comparison in last_day.comparisons { comparison.carried() == comparison.unsent() }
-  }
-
-  prove last_day.carried() == (old self).unsent()
-  prove if is_empty { last_day.carried() == last_day.unsent() }
-  backlogs = schedules.map(schedule => schedule.drain())
-  recommendation = recommend(backlogs)
-  Final { end, last_day: if is_empty { none } else { last_day }, backlogs, recommendation }
+  (take @ledger).finish()
 }
 
 fn Sizer.check(self, writes: [Write]) fails Refusal {
@@ -388,19 +394,18 @@ fn time_fault(time: Int, previous: Int, max_gap: Int) -> Reason? {
   if time - previous > max_gap { :gap_too_long } else { none }
 }
 
-fn Sizer.record(edit self, write: Write) {
+fn Ledger.record(edit self, write: Write) {
   proved require write.time == @now and write.length > 0 and write.has_valid_range()
-  proved require @written_ever + write.length <= Int.max_value()
+  proved require @writes.sum(each => each.length) + write.length <= Int.max_value()
   claim @writes == old @writes + [write] and @unsent() == (old self).unsent()
 
   extent = Extent { start: write.offset, end: write.offset + write.length }
   for edit schedule in @schedules { schedule.add(@now, write.disk, extent) }
   @written_today += write.length
-  @written_ever += write.length
   @writes = proof_only(@writes + [write])
 }
 
-fn Sizer.move_to(edit self, time: Time, edit days: List<Day>) {
+fn Ledger.move_to(edit self, time: Time, edit days: List<Day>) {
   proved require time >= @now
   claim @now == time and days.size >= (old days).size
   claim days == old days + days[(old days).size..] and @days == old @days + days[(old days).size..]
@@ -418,7 +423,7 @@ fn Sizer.move_to(edit self, time: Time, edit days: List<Day>) {
   @now = time
 }
 
-fn Sizer.end_day(edit self) -> Day {
+fn Ledger.end_day(edit self) -> Day {
   proved require @midnight < max_time
   claim result.faster_is_no_worse() and result.balances()
   claim result.carried() == (old self).unsent() and result.unsent() == @unsent()
@@ -434,6 +439,29 @@ fn Sizer.end_day(edit self) -> Day {
   @written_today = 0
   @days = proof_only(@days + [report])
   report
+}
+
+fn Ledger.finish(take self) -> Final {
+  proof no_bytes_since(@writes, @day_start)
+  prove if @written_today == 0 { writes_before(@writes, @day_start) == @writes }
+  end = @now
+  var schedules = take @schedules
+  comparisons = compare(edit schedules, end)
+  last_day = Day { start: @day_start, end, written_bytes: @written_today, comparisons }
+  is_empty = last_day.start == end and last_day.written_bytes == 0
+  prove if is_empty {
+    every comparison in last_day.comparisons { comparison.changed_bytes == 0 }
+  }
+
+  prove if is_empty {
+    every comparison in last_day.comparisons { comparison.carried() == comparison.unsent() }
+  }
+
+  prove last_day.carried() == (old self).unsent()
+  prove if is_empty { last_day.carried() == last_day.unsent() }
+  backlogs = schedules.map(schedule => schedule.drain())
+  recommendation = recommend(backlogs)
+  Final { end, last_day: if is_empty { none } else { last_day }, backlogs, recommendation }
 }
 
 // Reports on each interval, from its last report to `end`.

@@ -39,7 +39,7 @@ spec fn shows_unsent_work(report: Day) -> Bool {
 }
 
 pub proof fn no_day_looks_too_good(study: Sizer) {
-  claim every report in study.days { keeps_to_speeds(report) and shows_unsent_work(report) } by {
+  claim every report in study.days() { keeps_to_speeds(report) and shows_unsent_work(report) } by {
     day_is_honest(report, study)
   }
 }
@@ -55,8 +55,8 @@ pub proof fn no_flush_looks_too_good(study: Sizer, final: Final) {
         and if link.unsent_bytes > 0 { link.worst.lag > 0 and link.drain_time != 0 }
     }
   } by {
-    batches = batches_of(study.writes, backlog.interval, study.config.origin())
-    batches_come_from_writes(study.writes, backlog.interval, study.config.origin(), final.end + 1)
+    batches = batches_of(study.writes(), backlog.interval, study.config.origin())
+    batches_come_from_writes(study.writes(), backlog.interval, study.config.origin(), final.end + 1)
     backlog_shows(batches, link.bits_per_second, final.end)
   }
 
@@ -66,20 +66,20 @@ pub proof fn no_flush_looks_too_good(study: Sizer, final: Final) {
 // Two studies that have taken the same writes and reached the same time have given the same
 // reports, whatever calls brought them there.
 pub proof fn calls_are_irrelevant(a: Sizer, b: Sizer, final_a: Final, final_b: Final) {
-  require a.config == b.config, a.writes == b.writes, a.now == b.now
-  claim a.days == b.days
+  require a.config == b.config, a.writes() == b.writes(), a.now == b.now
+  claim a.days() == b.days()
   claim if final_a.is_right(a) and final_b.is_right(b) { final_a == final_b }
 
-  count = min(a.days.size, b.days.size)
+  count = min(a.days().size, b.days().size)
   first_days_agree(a, b, count)
-  prove a.days.size == b.days.size by {
-    prove if count < a.days.size { a.days[count].start == b.day_start }
-    prove if count < b.days.size { b.days[count].start == a.day_start }
+  prove a.days().size == b.days().size by {
+    prove if count < a.days().size { a.days()[count].start == b.day_start() }
+    prove if count < b.days().size { b.days()[count].start == a.day_start() }
   }
 
   if final_a.is_right(a) and final_b.is_right(b) {
     if final_a.last_day is some(day_a) and final_b.last_day is some(day_b) {
-      one_day_is_right(day_a, day_b, a.config, a.writes)
+      one_day_is_right(day_a, day_b, a.config, a.writes())
     }
 
     prove every at, backlog in final_a.backlogs {
@@ -94,7 +94,7 @@ spec fn has_link(study: Sizer, row: Int, column: Int) -> Bool {
 }
 
 spec fn all_days(study: Sizer, final: Final) -> [Day] {
-  if final.last_day is some(last) { study.days + [last] } else { study.days }
+  if final.last_day is some(last) { study.days() + [last] } else { study.days() }
 }
 
 spec fn lag_in(report: Day, row: Int, column: Int) -> Int {
@@ -128,7 +128,7 @@ pub proof fn needed_speed_is_exact(
 ) {
   require first_final.is_right(first), has_link(first, first_row, 0), first.config.limit > 0
   require second_final.is_right(second), has_link(second, row, column)
-  require first.writes == second.writes, first.config.origin() == second.config.origin()
+  require first.writes() == second.writes(), first.config.origin() == second.config.origin()
   require first.config.intervals[first_row] == second.config.intervals[row]
 
   spec speed = second.config.bits_per_second[column]
@@ -153,7 +153,7 @@ pub proof fn breaches_match_lags(study: Sizer, final: Final, row: Int, column: I
 
   lateness_shows(study, final, row, column, study.config.limit)
   batches_come_from_writes(
-    study.writes,
+    study.writes(),
     study.config.intervals[row],
     study.config.origin(),
     max_time,
@@ -205,7 +205,7 @@ pub proof fn faster_is_over_no_longer(study: Sizer, final: Final, row: Int, fast
 
   batches = batches_in(study, row)
   all_days_cover(study, final)
-  batches_keep_order(study.writes, study.config.intervals[row], study.config.origin())
+  batches_keep_order(study.writes(), study.config.intervals[row], study.config.origin())
   days_fit_study([], study.config.start, study, row, fast, limit)
   days_fit_study([], study.config.start, study, row, slow, limit)
   faster_is_over_less(
@@ -220,13 +220,15 @@ pub proof fn faster_is_over_no_longer(study: Sizer, final: Final, row: Int, fast
 }
 
 proof fn first_days_agree(a: Sizer, b: Sizer, count: Int) {
-  require a.config == b.config, a.writes == b.writes, 0 <= count <= min(a.days.size, b.days.size)
+  require a.config == b.config,
+    a.writes() == b.writes(),
+    0 <= count <= min(a.days().size, b.days().size)
   decreases count
-  claim a.days[..count] == b.days[..count]
+  claim a.days()[..count] == b.days()[..count]
 
   if count > 0 {
     first_days_agree(a, b, count - 1)
-    one_day_is_right(a.days[count - 1], b.days[count - 1], a.config, a.writes)
+    one_day_is_right(a.days()[count - 1], b.days()[count - 1], a.config, a.writes())
   }
 }
 
@@ -240,13 +242,13 @@ proof fn one_day_is_right(a: Day, b: Day, config: Config, writes: [Write]) {
 }
 
 proof fn day_is_honest(report: Day, study: Sizer) {
-  require report.is_right(study.config, study.writes), report.start <= report.end
+  require report.is_right(study.config, study.writes()), report.start <= report.end
 
   spec midnight = study.config.midnight_after(report.start)
   claim keeps_to_speeds(report)
   claim if report.end == midnight { shows_unsent_work(report) }
 
-  seen = writes_before(study.writes, midnight)
+  seen = writes_before(study.writes(), midnight)
   prove every comparison in report.comparisons {
     every link in comparison.links {
       link.sent_bytes >= 0

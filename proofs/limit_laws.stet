@@ -171,11 +171,11 @@ proof fn later_writes_come_later(
 
 // The batches of a whole study, for one of its intervals.
 spec fn batches_in(study: Sizer, row: Int) -> [SpecBatch] {
-  batches_of(study.writes, study.config.intervals.get(row) else 1, study.config.origin())
+  batches_of(study.writes(), study.config.intervals.get(row) else 1, study.config.origin())
 }
 
 spec fn is_one_of(report: Day, study: Sizer) -> Bool {
-  report.is_right(study.config, study.writes)
+  report.is_right(study.config, study.writes())
     and 0 <= report.start <= report.end <= study.config.midnight_after(report.start)
 }
 
@@ -193,9 +193,9 @@ proof fn day_fits_study(report: Day, study: Sizer, row: Int, column: Int, limit:
 
   (interval, origin) = (study.config.intervals[row], study.config.origin())
   midnight = study.config.midnight_after(report.start)
-  seen = batches_of(writes_before(study.writes, midnight), interval, origin)
-  later_writes_come_later(study.writes, interval, origin, speed, limit, report.start, midnight)
-  later_writes_come_later(study.writes, interval, origin, speed, limit, report.end, midnight)
+  seen = batches_of(writes_before(study.writes(), midnight), interval, origin)
+  later_writes_come_later(study.writes(), interval, origin, speed, limit, report.start, midnight)
+  later_writes_come_later(study.writes(), interval, origin, speed, limit, report.end, midnight)
   prove lag_in(report, row, column) == worst_lag(seen, speed, report.start, report.end)
   if limit >= 1 {
     time_over_needs_lag(seen, speed, limit, report.start, report.end)
@@ -222,9 +222,9 @@ proof fn days_fit_study(days: [Day], end: Int, study: Sizer, row: Int, column: I
     days_fit_study(days[..days.size - 1], last.start, study, row, column, limit)
     day_fits_study(last, study, row, column, limit)
   } else {
-    prove writes_before(study.writes, end) == []
+    prove writes_before(study.writes(), end) == []
     later_writes_come_later(
-      study.writes,
+      study.writes(),
       study.config.intervals[row],
       study.config.origin(),
       speed,
@@ -252,7 +252,7 @@ proof fn lateness_shows(study: Sizer, final: Final, row: Int, column: Int, limit
   days_fit_study(all_days(study, final), final.end, study, row, column, limit)
   time_over_needs_lag(batches_in(study, row), speed, limit, final.end, Int.max_value())
   batches_come_from_writes(
-    study.writes,
+    study.writes(),
     study.config.intervals[row],
     study.config.origin(),
     max_time,
