@@ -16,6 +16,8 @@ pub data Config {
 
   limit: Int = 0,            // The most lag that's allowed, or 0 for no limit.
   step: Int = default_step,  // Speeds are sold in multiples of this many bits per second.
+
+  grace: Int = 0,  // How much earlier than the latest time given a write or an advance may be.
 }
 
 export const default_max_bursts = 3
@@ -23,7 +25,16 @@ export const default_max_gap = 366 * day
 export const default_step = 1_000_000
 
 // The setting that's out of range.
-pub type BadConfig = start | utc_offset | intervals | speeds | max_bursts | max_gap | limit | step
+pub type BadConfig =
+  | start
+  | utc_offset
+  | intervals
+  | speeds
+  | max_bursts
+  | max_gap
+  | limit
+  | step
+  | grace
 
 pub spec fn Config.is_valid(self) -> Bool {
   0 <= @start < max_time
@@ -34,6 +45,7 @@ pub spec fn Config.is_valid(self) -> Bool {
     and @max_gap >= 1
     and 0 <= @limit <= max_time
     and @step >= 1
+    and @grace >= 0
     and (every interval in @intervals { 1 <= interval <= max_time })
     and every speed in @bits_per_second { speed >= 1 }
 }
@@ -49,6 +61,7 @@ pub spec fn Config.has_bad(self, setting: BadConfig) -> Bool {
     :max_gap => @max_gap < 1
     :limit => not 0 <= @limit <= max_time
     :step => @step < 1
+    :grace => @grace < 0
   }
 }
 
@@ -64,6 +77,7 @@ pub fn Config.check(self) fails BadConfig {
   if @max_gap < 1 { fail :max_gap }
   if LagLimit.of(@limit) is none { fail :limit }
   if Speed.of(@step) is none { fail :step }
+  if @grace < 0 { fail :grace }
 }
 
 // The local midnight that begins the first day.

@@ -16,6 +16,7 @@ test "each setting is checked" {
   expect Config { ..good(), max_gap: 0 }.check() fails :max_gap
   expect Config { ..good(), limit: each(-1, max_time + 1) }.check() fails :limit
   expect Config { ..good(), step: each(-1, 0) }.check() fails :step
+  expect Config { ..good(), grace: -1 }.check() fails :grace
 }
 
 expect good().first_midnight() == day

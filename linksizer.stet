@@ -10,9 +10,10 @@ import ./config { BadConfig, Config }
 import ./link { Terms }
 import ./recommendation { Recommendation, is_best, recommend }
 import ./schedule { Backlog, Comparison, Schedule }
-import ./units { BurstLimit, ByteCount, Interval, LagLimit, Speed, Time, day, max_time }
+import ./units { BurstLimit, ByteCount, Grace, Interval, LagLimit, Speed, Time, day, max_time }
+import ./waiting { Waiting }
 import ./writes {
-  Write, are_in_time_order, batches_of, changed_bytes, no_bytes_since, writes_before,
+  Write, are_in_time_order, batches_of, changed_bytes, in_time_order, no_bytes_since, writes_before,
 }
 
 // The report for one day, with a comparison for each interval, in the order of the config.
@@ -25,7 +26,8 @@ pub data Day {
 
 pub data Final {
   end: Int,
-  last_day: Day?,  // The unfinished day. It's none if it has had neither time nor writes.
+  days: List<Day>,  // The whole days that were still waiting for late writes.
+  last_day: Day?,   // The unfinished day. It's none if it has had neither time nor writes.
   backlogs: List<Backlog>,
   recommendation: Recommendation?,  // It's none if no interval has a needed speed.
 }
@@ -66,20 +68,30 @@ spec fn Day.is_right_for(self, config: Config, earlier: [Write], seen: [Write]) 
     }
 }
 
+pub spec fn Day.is_whole(self, config: Config) -> Bool {
+  config.start <= @start and @end == config.midnight_after(@start)
+}
+
 // The report is right for a flush of this study.
 pub spec fn Final.is_right(self, study: Sizer) -> Bool {
-  config = study.config
-  writes = study.writes()
-  is_empty = study.day_start() == @end and every write in writes { write.time < @end }
+  @end == study.now and @is_right_for(study.config, study.writes(), study.day_start())
+}
+
+// The same, for a study whose days before `from` have been reported.
+spec fn Final.is_right_for(self, config: Config, writes: [Write], from: Int) -> Bool {
+  day_start = @days.last()?.end else from
+  is_empty = day_start == @end and every write in writes { write.time < @end }
   last_day_is_right = match @last_day {
     some(report) => not is_empty
-      and report.start == study.day_start()
+      and report.start == day_start
       and report.end == @end
       and report.is_right(config, writes)
     none => is_empty
   }
 
-  @end == study.now
+  cover(@days, from, day_start)
+    and (every report in @days { report.is_whole(config) and report.is_right(config, writes) })
+    and from <= day_start <= @end < config.midnight_after(day_start)
     and last_day_is_right
     and is_best(@recommendation, @backlogs)
     and @backlogs.size == config.intervals.size
@@ -92,6 +104,10 @@ pub spec fn Final.is_right(self, study: Sizer) -> Bool {
         and backlog.needed.is_right(batches, config.limit, config.step)
         and backlog.needed.is_forced_by(backlog.forced_by, batches, terms, config.step)
     }
+}
+
+pub spec fn Final.all_days(self) -> [Day] {
+  if @last_day is some(last) { @days + [last] } else { @days }
 }
 
 // Within each of the day's comparisons, a faster link shows no worse a lag.
@@ -123,6 +139,8 @@ pub data Refusal { index: Int, reason: Reason }
 
 pub unique type Sizer {
   ledger: Ledger,
+  waiting: Waiting,  // The writes after the ledger's time.
+  grace: Grace,
   max_gap: Int,
   pub readonly now: Time,  // The latest time that the agent has given.
 
@@ -130,13 +148,27 @@ pub unique type Sizer {
   written_ever: ByteCount = 0,
 
   pub readonly config: ProofOnly<Config>,
+  pub readonly advanced_to: ProofOnly<Int>,  // The time of the last advance, or else the start.
 }
-  claim @config == @ledger.config and @max_gap == @config.max_gap
-  claim @ledger.now == @now
-  claim @written_ever == @ledger.writes.sum(write => write.length)
+  claim @config == @ledger.config and @max_gap == @config.max_gap and @grace == @config.grace
+  claim @config.start <= @advanced_to <= @now
+  claim @ledger.now == max(@advanced_to, @now - @grace)
+  claim are_between(@waiting.writes(), @ledger.now + 1, @now)
+  claim @written_ever == total_length(@ledger, @waiting)
 
-// Every write that was accepted, except for those of no bytes.
-pub spec fn Sizer.writes(self) -> [Write] { @ledger.writes }
+// The writes can be counted, and their times are in a range that includes both its ends.
+spec fn are_between(writes: [Write], first: Int, last: Int) -> Bool {
+  every write in writes {
+    first <= write.time <= last and write.length > 0 and write.has_valid_range()
+  }
+}
+
+spec fn total_length(ledger: Ledger, waiting: Waiting) -> Int {
+  ledger.writes.sum(write => write.length) + waiting.writes().sum(write => write.length)
+}
+
+// Every write that was accepted, except for those of no bytes, in order of time.
+pub spec fn Sizer.writes(self) -> [Write] { @ledger.writes + in_time_order(@waiting.writes()) }
 
 // Every day that a call has returned, and the start of the next.
 pub spec fn Sizer.days(self) -> [Day] { @ledger.days }
@@ -155,9 +187,7 @@ type Ledger {
 }
   // The days so far are right, and so no later write could have changed them.
   claim every report in @days { report.is_right(@config, @writes) }
-  claim every report in @days {
-    report.end == @config.midnight_after(report.start) and report.end <= @day_start
-  }
+  claim every report in @days { report.is_whole(@config) and report.end <= @day_start }
   claim cover(@days, @config.start, @day_start)
   claim @config.is_valid() and are_in_time_order(@writes)
   claim @config.start <= @day_start <= @now < @midnight
@@ -205,6 +235,7 @@ export fn Sizer.new(config: Config) -> Sizer fails BadConfig {
       and result.writes() == []
       and result.days() == []
       and result.now == config.start
+      and result.advanced_to == config.start
   }
 
   config.check()
@@ -216,7 +247,15 @@ export fn Sizer.new(config: Config) -> Sizer fails BadConfig {
     config: proof_only(config),
   }
 
-  Sizer { ledger, max_gap: config.max_gap, now: config.start, config: proof_only(config) }
+  Sizer {
+    ledger,
+    waiting: Waiting.new(),
+    grace: config.grace,
+    max_gap: config.max_gap,
+    now: config.start,
+    config: proof_only(config),
+    advanced_to: proof_only(config.start),
+  }
 }
 
 fn schedules_for(config: Config) -> List<Schedule> {
@@ -240,7 +279,7 @@ fn schedules_for(config: Config) -> List<Schedule> {
 
 spec fn Sizer.accepts(self, writes: [Write]) -> Bool {
   @written_ever + writes.sum(write => write.length) <= Int.max_value()
-    and every at in 0..writes.size { may_follow(writes[at], @time_before(writes, at), @max_gap) }
+    and every at in 0..writes.size { @may_follow(writes[at], @latest_before(writes, at)) }
 }
 
 spec fn Sizer.first_refuses(self, writes: [Write], at: Int) -> Bool {
@@ -251,47 +290,62 @@ spec fn Sizer.first_refuses(self, writes: [Write], at: Int) -> Bool {
 spec fn Sizer.explains(self, writes: [Write], refusal: Refusal) -> Bool {
   at = refusal.index
   write = writes.get(at) else return false
-  match refusal.reason {
+  @explains_time(refusal.reason, write.time, @latest_before(writes, at)) and match refusal.reason {
     :bad_range =>
       write.offset < 0 or write.length < 0 or write.offset + write.length > Int.max_value()
     :too_many_bytes => @written_ever + writes[..at + 1].sum(each => each.length) > Int.max_value()
-    else => explains_time(refusal.reason, write.time, @time_before(writes, at), @max_gap)
+    else => true
   }
 }
 
-spec fn explains_time(reason: Reason, time: Int, previous: Int, max_gap: Int) -> Bool {
-  match reason {
-    :bad_time => not 0 <= time < max_time
-    :out_of_order => time < previous
-    :gap_too_long => time > previous + max_gap
-    :bad_range | :too_many_bytes => false
+// A reason about time is given just when it's true. A bad time is refused for that alone.
+spec fn Sizer.explains_time(self, reason: Reason, time: Int, latest: Int) -> Bool {
+  is_time = 0 <= time < max_time
+  (reason is :bad_time) == (not is_time)
+    and (reason is :out_of_order) == (is_time and @is_out_of_order(time, latest))
+    and (reason is :gap_too_long) == (is_time and time > latest + @config.max_gap)
+}
+
+spec fn Sizer.is_out_of_order(self, time: Int, latest: Int) -> Bool {
+  time < latest - @config.grace or time < @config.start or time < @advanced_to
+}
+
+// The latest time given, counting the writes of a push that come before the one at `at`.
+spec fn Sizer.latest_before(self, writes: [Write], at: Int) -> Int {
+  decreases at
+  claim result >= @now
+
+  if 0 < at <= writes.size {
+    max(@latest_before(writes, at - 1), writes[at - 1].time)
+  } else {
+    @now
   }
 }
 
-spec fn Sizer.time_before(self, writes: [Write], at: Int) -> Int {
-  if 0 < at <= writes.size { writes[at - 1].time } else { @now }
+spec fn Sizer.accepts_time(self, time: Int, latest: Int) -> Bool {
+  0 <= time < max_time and not @is_out_of_order(time, latest) and time <= latest + @config.max_gap
 }
 
-spec fn may_follow(write: Write, previous: Int, max_gap: Int) -> Bool {
-  0 <= write.time < max_time
-    and previous <= write.time <= previous + max_gap
+spec fn Sizer.may_follow(self, write: Write, latest: Int) -> Bool {
+  @accepts_time(write.time, latest)
     and write.offset >= 0
     and write.length >= 0
     and write.offset + write.length <= Int.max_value()
 }
 
-// Takes writes in order of time, and returns the days that ended at or before the last of them. If
-// one is refused, none are taken.
+// Takes writes, each at most the grace before the latest time given, and returns the days in which
+// no more can fall. If one is refused, none are taken.
 export fn Sizer.push(edit self, writes: [Write]) -> List<Day> fails Refusal {
   claim terminates
   claim succeeds == (old self).accepts(writes)
   claim if fails Refusal(refusal) { (old self).first_refuses(writes, refusal.index) }
   claim if fails Refusal(refusal) { (old self).explains(writes, refusal) }
   claim if succeeds {
-    @writes() == (old self).writes() + writes.filter(write => write.length > 0)
+    is_permutation(@writes(), (old self).writes() + writes.filter(write => write.length > 0))
   }
 
-  claim if succeeds { @now == (old self).time_before(writes, writes.size) }
+  claim if succeeds { @now == (old self).latest_before(writes, writes.size) }
+  claim @advanced_to == old @advanced_to
   claim if succeeds {
     @days() == (old self).days() + result and @config == old @config
   }
@@ -306,8 +360,11 @@ export fn Sizer.push(edit self, writes: [Write]) -> List<Day> fails Refusal {
   @check(writes)
   var days = List<Day>()
   for at, write in writes {
-    invariant @now == (old self).time_before(writes, at)
-    invariant @writes() == (old self).writes() + writes[..at].filter(each => each.length > 0)
+    invariant @now == (old self).latest_before(writes, at)
+    invariant is_permutation(
+      @writes(),
+      (old self).writes() + writes[..at].filter(each => each.length > 0),
+    )
     invariant @written_ever == old @written_ever + writes[..at].sum(each => each.length)
     invariant @days() == (old self).days() + days
     invariant carries_over((old self).unsent(), days, @unsent())
@@ -317,23 +374,30 @@ export fn Sizer.push(edit self, writes: [Write]) -> List<Day> fails Refusal {
     prove @written_ever + write.length <= Int.max_value()
     spec earlier = days
     spec unsent = @unsent()
-    @now = write.time
-    @written_ever += write.length
-    @ledger.move_to(@now, edit days)
+    @accept(write, edit days)
     proof carrying_goes_on((old self).unsent(), earlier, unsent, days[earlier.size..], @unsent())
-    if write.length > 0 { @ledger.record(write) }
   }
 
   days
+}
+
+fn Sizer.accept(edit self, write: Write, edit days: List<Day>) {
+  @now = max(@now, write.time)
+  @written_ever += write.length
+  @ledger.catch_up(edit @waiting, max(@ledger.now, @now - @grace), edit days)
+  if write.length == 0 { return }
+  if write.time == @ledger.now { @ledger.record(write) } else { @waiting.add(write) }
 }
 
 // Says that every write before `time` has been pushed, and returns the days that ended by then. A
 // day is then reported on time even if the disks are quiet.
 export fn Sizer.advance(edit self, time: Int) -> List<Day> fails Reason {
   claim terminates
-  claim succeeds == (0 <= time < max_time and old @now <= time <= old @now + old @config.max_gap)
-  claim if fails Reason(reason) { explains_time(reason, time, old @now, old @config.max_gap) }
-  claim if succeeds { @now == time and @writes() == (old self).writes() }
+  claim succeeds == (old self).accepts_time(time, old @now)
+  claim if fails Reason(reason) { (old self).explains_time(reason, time, old @now) }
+  claim if fails Reason(reason) { reason is :bad_time | :out_of_order | :gap_too_long }
+  claim if succeeds { @now == max(old @now, time) and @advanced_to == time }
+  claim if succeeds { is_permutation(@writes(), (old self).writes()) }
   claim if succeeds {
     @days() == (old self).days() + result and @config == old @config
   }
@@ -345,10 +409,11 @@ export fn Sizer.advance(edit self, time: Int) -> List<Day> fails Reason {
   claim if succeeds { carries_over((old self).unsent(), result, @unsent()) }
   claim if fails { identical(self, old self) }
 
-  if time_fault(time, @now, @max_gap) is some(reason) { fail reason }
+  if @time_fault(time, @now) is some(reason) { fail reason }
   var days = List<Day>()
-  @now = time
-  @ledger.move_to(time, edit days)
+  @now = max(@now, time)
+  @advanced_to = proof_only(time)
+  @ledger.catch_up(edit @waiting, time, edit days)
   days
 }
 
@@ -356,16 +421,14 @@ export fn Sizer.advance(edit self, time: Int) -> List<Day> fails Reason {
 // unsent.
 export fn Sizer.flush(take self) -> Final {
   claim terminates
-  claim if result.last_day is some(report) { report.faster_is_no_worse() and report.balances() }
+  claim every report in result.all_days() { report.faster_is_no_worse() and report.balances() }
   claim every backlog in result.backlogs { backlog.faster_is_no_worse() }
-  claim if result.last_day is some(report) {
-    carries_over((old self).unsent(), [report], result.unsent())
-  }
-
-  claim if result.last_day is none { result.unsent() == (old self).unsent() }
+  claim carries_over((old self).unsent(), result.all_days(), result.unsent())
   claim result.is_right(old self)
 
-  (take @ledger).finish()
+  var ledger = take @ledger, waiting = take @waiting, days = List<Day>()
+  ledger.catch_up(edit waiting, @now, edit days)
+  ledger.finish(days)
 }
 
 fn Sizer.check(self, writes: [Write]) fails Refusal {
@@ -373,25 +436,35 @@ fn Sizer.check(self, writes: [Write]) fails Refusal {
   claim if fails Refusal(refusal) { @first_refuses(writes, refusal.index) }
   claim if fails Refusal(refusal) { @explains(writes, refusal) }
 
-  var previous = Int(@now), written = Int(@written_ever)
+  var latest = Int(@now), written = Int(@written_ever)
   for index, write in writes {
-    invariant previous == @time_before(writes, index)
+    invariant latest == @latest_before(writes, index)
     invariant written == @written_ever + writes[..index].sum(each => each.length)
-    invariant every at in 0..index { may_follow(writes[at], @time_before(writes, at), @max_gap) }
+    invariant every at in 0..index { @may_follow(writes[at], @latest_before(writes, at)) }
 
-    if time_fault(write.time, previous, @max_gap) is some(reason) { fail Refusal { index, reason } }
+    if @time_fault(write.time, latest) is some(reason) { fail Refusal { index, reason } }
     if not write.has_valid_range() { fail Refusal { index, reason: :bad_range } }
     written = written.checked_add(write.length) else fail Refusal { index, reason: :too_many_bytes }
-    previous = write.time
+    latest = max(latest, write.time)
   }
 }
 
-fn time_fault(time: Int, previous: Int, max_gap: Int) -> Reason? {
-  proved require previous >= 0
+fn Sizer.time_fault(self, time: Int, latest: Int) -> Reason? {
+  proved require latest >= @now
 
   if Time.of(time) is none { return :bad_time }
-  if time < previous { return :out_of_order }
-  if time - previous > max_gap { :gap_too_long } else { none }
+  if time < max(@ledger.now, latest - @grace) { return :out_of_order }
+  if time - latest > @max_gap { :gap_too_long } else { none }
+}
+
+// Moves on to `time`, counting each write that's waiting until then at its own time.
+fn Ledger.catch_up(edit self, edit waiting: Waiting, time: Time, edit days: List<Day>) {
+  while waiting.pop_by(time) is some(write) {
+    @move_to(write.time, edit days)
+    @record(write)
+  }
+
+  @move_to(time, edit days)
 }
 
 fn Ledger.record(edit self, write: Write) {
@@ -441,7 +514,8 @@ fn Ledger.end_day(edit self) -> Day {
   report
 }
 
-fn Ledger.finish(take self) -> Final {
+// `days` has those that the flush has just ended.
+fn Ledger.finish(take self, take days: List<Day>) -> Final {
   proof no_bytes_since(@writes, @day_start)
   prove if @written_today == 0 { writes_before(@writes, @day_start) == @writes }
   end = @now
@@ -461,7 +535,7 @@ fn Ledger.finish(take self) -> Final {
   prove if is_empty { last_day.carried() == last_day.unsent() }
   backlogs = schedules.map(schedule => schedule.drain())
   recommendation = recommend(backlogs)
-  Final { end, last_day: if is_empty { none } else { last_day }, backlogs, recommendation }
+  Final { end, days, last_day: if is_empty { none } else { last_day }, backlogs, recommendation }
 }
 
 // Reports on each interval, from its last report to `end`.

@@ -78,6 +78,49 @@ test "time can't go back, or jump further than the longest gap" {
   expect sizer.advance(25 * hour - 1) fails :out_of_order
 }
 
+test "a write or an advance may be late by the grace, and lateness doesn't add up" {
+  var sizer = Sizer.new(Config { ..hourly(), start: hour, grace: 2 * second })
+  _ = sizer.push([write_at(hour + second)])
+  expect sizer.push([write_at(hour - 1)]) fails Refusal { index: 0, reason: :out_of_order }
+  writes = [4, 3, 2, 1].map(n => write_at(2 * hour + n * second))
+  expect sizer.push(writes) fails Refusal { index: 3, reason: :out_of_order }
+  _ = sizer.push(writes[..3])
+  expect sizer.advance(2 * hour + 2 * second - 1) fails :out_of_order
+  _ = sizer.advance(2 * hour + 3 * second)
+  expect sizer.push([writes[2]]) fails Refusal { index: 0, reason: :out_of_order }
+  _ = sizer.push([writes[1]])
+  expect sizer.flush().end == 2 * hour + 4 * second
+}
+
+test "a day waits out the grace, or for an advance, and a late write counts in it" {
+  var sizer = Sizer.new(Config { ..hourly(), grace: minute })
+  expect sizer.push([write_at(day + minute - 1, 5), write_at(day - 1, 7)]).is_empty()
+  expect sizer.advance(day - 1).is_empty()
+  days = if each(true, false) {
+    sizer.advance(day)
+  } else {
+    sizer.push([write_at(day + minute, 0)])
+  }
+
+  expect days.map(it => (it.end, it.written_bytes)) == [(day, 7)]
+  final = sizer.flush()
+  expect final.days.is_empty() and final.last_day?.written_bytes == 5
+}
+
+test "the flush reports the days that were still waiting" {
+  var sizer = Sizer.new(Config { ..hourly(), grace: each(3 * day, Int.max_value()) })
+  expect sizer.push([write_at(3 * day, 0), write_at(2 * day, 5), write_at(0, 7)]).is_empty()
+  final = sizer.flush()
+  expect final.days.map(it => (it.end / day, it.written_bytes)) == [(1, 7), (2, 0), (3, 5)]
+  expect final.last_day is none and final.end == 3 * day
+}
+
+test "a write that's waiting counts toward the study's total bytes" {
+  var sizer = Sizer.new(Config { ..hourly(), grace: day })
+  _ = sizer.push([write_at(hour, Int.max_value())])
+  expect sizer.push([write_at(minute, 1)]) fails Refusal { index: 0, reason: :too_many_bytes }
+}
+
 test "the final flush reports the unfinished day, and what's unsent" {
   var sizer = Sizer.new(hourly())
   _ = sizer.push([write_at(22 * hour, 100_000), write_at(25 * hour + minute, 2000)])

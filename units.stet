@@ -20,6 +20,9 @@ pub type Interval = Int where 1 <= it <= max_time
 // The most lag that's allowed, in microseconds, or 0 for no limit.
 pub type LagLimit = Int where 0 <= it <= max_time
 
+// How late a write may be, in microseconds.
+pub type Grace = Int where it >= 0
+
 // Bits per second.
 pub type Speed = Int where it >= 1
 

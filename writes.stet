@@ -70,6 +70,16 @@ pub spec fn changed_bytes(writes: [Write], interval: Int, origin: Int) -> Int {
 
 pub spec fn are_in_time_order(writes: [Write]) -> Bool { writes.sorted((a, b) => a.time < b.time) }
 
+pub spec fn in_time_order(writes: [Write]) -> [Write] {
+  claim are_in_time_order(result) and is_permutation(result, writes)
+
+  last = writes.last() else return []
+  others = in_time_order(writes[..writes.size - 1])
+  others.filter(write => write.time <= last.time)
+    + [last]
+    + others.filter(write => write.time > last.time)
+}
+
 pub spec fn writes_before(writes: [Write], time: Int) -> [Write] {
   writes.filter(write => write.time < time)
 }

@@ -50,6 +50,7 @@ var configErrors = map[C.linksizer_BadConfig]error{
 	C.linksizer_BadConfig_max_gap:    badConfig("MaxGap must be zero, or at least a microsecond"),
 	C.linksizer_BadConfig_limit:      badConfig("Limit must be zero, or a positive number of whole microseconds"),
 	C.linksizer_BadConfig_step:       badConfig("Step can't be negative"),
+	C.linksizer_BadConfig_grace:      badConfig("Grace must be zero, or a positive number of whole microseconds"),
 }
 
 func badConfig(rule string) error { return fmt.Errorf("%w: %s", ErrConfig, rule) }

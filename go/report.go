@@ -63,6 +63,7 @@ type Burst struct {
 // Final is the report of the final flush.
 type Final struct {
 	End      time.Time
+	Days     []Day     // The whole days that were still waiting out Config.Grace. They come before LastDay.
 	LastDay  *Day      // The unfinished day, or nil if it has had neither time nor writes.
 	Backlogs []Backlog // One for each of Config.Intervals, in order.
 
@@ -109,6 +110,8 @@ type Breaches struct {
 // A zone converts the library's reports, giving their times in the study's own offset from UTC.
 type zone struct{ location *time.Location }
 
+func (z zone) days(list C.linksizer_DayList) []Day { return convert(list.data, list.size, z.day) }
+
 func (z zone) day(d C.linksizer_Day) Day {
 	return Day{z.time(d.start), z.time(d.end), int64(d.written_bytes), convert(d.comparisons.data, d.comparisons.size, z.comparison)}
 }
@@ -141,7 +144,7 @@ func (z zone) burst(b C.linksizer_Burst) Burst {
 }
 
 func (z zone) final(f C.linksizer_Final) Final {
-	final := Final{End: z.time(f.end), Backlogs: convert(f.backlogs.data, f.backlogs.size, z.backlog)}
+	final := Final{End: z.time(f.end), Days: z.days(f.days), Backlogs: convert(f.backlogs.data, f.backlogs.size, z.backlog)}
 	if f.last_day.is_some {
 		day := z.day(f.last_day.value)
 		final.LastDay = &day

@@ -45,6 +45,10 @@ type Config struct {
 
 	// Step is the unit in which speeds are sold, in bits per second. Zero means 1 Mbit/s.
 	Step int64
+
+	// Grace is how much earlier than the latest time given a write or an advance may be, in whole
+	// microseconds. Zero means none. Writes are held for this long, and so is each day's report.
+	Grace time.Duration
 }
 
 // A Write covers Length bytes from Offset. Disk is any number that the agent chooses.
@@ -53,8 +57,9 @@ type Write struct {
 	Disk, Offset, Length int64
 }
 
-// A Sizer runs one study. Goroutines may share it, but their writes must still be in time order.
-// End it with Flush or Close, since the garbage collector doesn't free its memory.
+// A Sizer runs one study. Goroutines may share it, but their writes must still be in time order,
+// to within Config.Grace. End it with Flush or Close, since the garbage collector doesn't free its
+// memory.
 type Sizer struct {
 	mutex  sync.Mutex
 	heap   *C.linksizer_Heap // This holds all of the library's memory, and is nil once closed.
@@ -74,6 +79,9 @@ func New(config Config) (*Sizer, error) {
 	if config.Limit%time.Microsecond != 0 {
 		return nil, configErrors[C.linksizer_BadConfig_limit]
 	}
+	if config.Grace%time.Microsecond != 0 {
+		return nil, configErrors[C.linksizer_BadConfig_grace]
+	}
 
 	var pinner runtime.Pinner
 	defer pinner.Unpin()
@@ -87,6 +95,7 @@ func New(config Config) (*Sizer, error) {
 		max_gap:         C.int64_t(config.MaxGap.Microseconds()),
 		limit:           C.int64_t(config.Limit.Microseconds()),
 		step:            cmp.Or(C.int64_t(config.Step), C.linksizer_default_step),
+		grace:           C.int64_t(config.Grace.Microseconds()),
 	}
 	if config.MaxGap == 0 {
 		input.max_gap = C.default_max_gap()
@@ -109,8 +118,9 @@ func New(config Config) (*Sizer, error) {
 	return s, nil
 }
 
-// Push takes writes in order of time, and returns the days that ended at or before the last of
-// them. If one is refused, none are taken, and the error is a *WriteError.
+// Push takes writes, each at most Config.Grace before the latest time given, and returns the days
+// that ended at least Config.Grace before that time. If one is refused, none are taken, and the
+// error is a *WriteError.
 func (s *Sizer) Push(writes ...Write) ([]Day, error) {
 	converted := make([]C.linksizer_Write, len(writes))
 	for i, w := range writes {
@@ -134,7 +144,8 @@ func (s *Sizer) Push(writes ...Write) ([]Day, error) {
 }
 
 // Advance says that every write before now has been pushed, and returns the days that ended by
-// then. Call it on a timer to get each day's report even if the disks are quiet.
+// then. Call it on a timer to get each day's report even if the disks are quiet. No write
+// before now is accepted afterward, even within Config.Grace.
 func (s *Sizer) Advance(now time.Time) ([]Day, error) {
 	s.mutex.Lock()
 	defer s.mutex.Unlock()
@@ -148,8 +159,8 @@ func (s *Sizer) Advance(now time.Time) ([]Day, error) {
 	return s.takeDays((*C.linksizer_DayList)(unsafe.Pointer(&result.anon0)))
 }
 
-// Flush ends the study at the latest time that was pushed or advanced to, reports what's still
-// unsent, and closes the Sizer.
+// Flush ends the study at the latest time that was pushed or advanced to, reports the days that
+// haven't been returned and what's still unsent, and closes the Sizer.
 func (s *Sizer) Flush() (Final, error) {
 	s.mutex.Lock()
 	defer s.mutex.Unlock()
@@ -203,7 +214,7 @@ func (s *Sizer) takeDays(list *C.linksizer_DayList) ([]Day, error) {
 	if list.capacity == 0 {
 		return nil, nil
 	}
-	days := convert(list.data, list.size, s.zone.day)
+	days := s.zone.days(*list)
 	return days, s.call(func() status { return C.linksizer_try_drop_DayList(s.heap, list) })
 }
 

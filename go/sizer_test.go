@@ -170,6 +170,9 @@ func TestBadConfigsAreRefused(t *testing.T) {
 		{func(c *Config) { c.Limit = -time.Nanosecond }, "Limit"},
 		{func(c *Config) { c.Step = -1 }, "Step"},
 		{func(c *Config) { c.Limit, c.Step = time.Hour, -1 }, "Step"},
+		{func(c *Config) { c.Grace = -time.Second }, "Grace"},
+		{func(c *Config) { c.Grace = 1500 * time.Nanosecond }, "Grace"},
+		{func(c *Config) { c.Grace = -time.Nanosecond }, "Grace"},
 	} {
 		config := hourly()
 		c.spoil(&config)
