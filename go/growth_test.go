@@ -190,3 +190,55 @@ func TestALimitHoldsNoMemoryWhileTheNeededLinkIsOftenIdle(t *testing.T) {
 		}
 	}
 }
+
+// Each of these gives how late the nth write is, with a grace of some number of writes.
+var lateness = map[string]func(n, grace int64) int64{
+	"in order":      func(n, grace int64) int64 { return 0 },
+	"one slow disk": func(n, grace int64) int64 { return n % 2 * grace },
+	"backwards":     func(n, grace int64) int64 { return n % (grace / 2) * 2 },
+	"scattered":     func(n, grace int64) int64 { return n * 1_000_003 % grace },
+}
+
+// pushLate pushes 10,000 writes a second, all in one call.
+func pushLate(late func(n, grace int64) int64, grace, count int64) *Sizer {
+	const pause = 100 * time.Microsecond
+	sizer := must(New(Config{
+		Start: start, Intervals: []time.Duration{time.Second}, BitsPerSecond: []int64{1e9}, Grace: time.Duration(grace) * pause,
+	}))
+	writes := make([]Write, count)
+	for n := range count {
+		writes[n] = Write{at(1).Add(time.Duration(n-late(n, grace)) * pause), 1, 0, 4096}
+	}
+	must(sizer.Push(writes...))
+	return sizer
+}
+
+func TestALongGraceIsAsQuickAsAShortOne(t *testing.T) {
+	for name, late := range lateness {
+		t.Run(name, func(t *testing.T) {
+			with := func(grace int64) func() { return func() { must(pushLate(late, grace, 300_000).Flush()) } }
+			expectAsQuick(t, with(50_000), with(500))
+		})
+	}
+}
+
+func TestMemoryFollowsTheWritesWithinTheGrace(t *testing.T) {
+	const grace, count = 5000, 300_000
+	without := pushLate(lateness["in order"], 0, count)
+	defer without.Close()
+	for name, late := range lateness {
+		// A write takes 32 bytes. The list may have just doubled, and the heap keeps what it outgrew.
+		with := pushLate(late, grace, count)
+		if with.heap.size > without.heap.size+4*32*grace {
+			t.Errorf("%s: it holds %d bytes, against %d", name, with.heap.size, without.heap.size)
+		}
+		with.Close()
+	}
+}
+
+func TestWithoutAGraceNoWriteIsHeld(t *testing.T) {
+	few, many := pushLate(lateness["in order"], 0, 30_000), pushLate(lateness["in order"], 0, 300_000)
+	defer few.Close()
+	defer many.Close()
+	expect(t, many.heap.size, few.heap.size)
+}
