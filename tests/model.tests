@@ -27,7 +27,14 @@ type UtcOffset = Int where -day < it < day
 type LimitTicks = Int where 0 <= it <= 300
 type Bit = Int where 0 <= it < 63
 
-data Step { pause: Small, is_long_pause: Bool, is_second_disk: Bool, block: Small, blocks: Small }
+data Step {
+  pause: Small,
+  is_long_pause: Bool,
+  is_second_disk: Bool,
+  block: Small,
+  blocks: Small,
+  delay: LimitTicks = 0,  // How long the write takes to reach the agent, if the grace is that long.
+}
 
 data Setup {
   scale: Scale,
@@ -37,6 +44,7 @@ data Setup {
   disk_bit: Bit,  // The two disks' numbers differ in just this bit.
   limit: LimitTicks,
   step_halvings: Small,
+  grace: LimitTicks = 0,
 }
 
 // The model's times are in ticks, from the start of the study. This converts one for the library.
@@ -47,7 +55,7 @@ fn Setup.since_midnight(self, at: Int) -> Int { at + day / @scale.tick - @to_mid
 
 fn Setup.day_number(self, at: Int) -> Int { @since_midnight(at) / (day / @scale.tick) }
 
-data Event { at: Int, disk: Int, block: Int, blocks: Int }
+data Event { at: Int, comes_at: Int, disk: Int, block: Int, blocks: Int }
 data Window { first: Int, last: Int, end: Int, bytes: Int }
 
 // What happened in one tick. `oldest` is the end of the oldest window that the copy lacked.
@@ -200,7 +208,8 @@ fn check_study(setup: Setup, steps: [Step]) {
   for step in steps {
     now += step.pause * if step.is_long_pause { 6 } else { 1 }
     disk = Int(step.is_second_disk) << setup.disk_bit
-    events.push(Event { at: now, disk, block: step.block, blocks: step.blocks })
+    comes_at = now + min(step.delay, setup.grace)
+    events.push(Event { at: now, comes_at, disk, block: step.block, blocks: step.blocks })
   }
 
   scale = setup.scale
@@ -212,17 +221,20 @@ fn check_study(setup: Setup, steps: [Step]) {
     max_bursts: 2,
     limit: setup.limit * scale.tick,
     step: setup.step(),
+    grace: setup.grace * scale.tick,
   })
 
-  var days = sizer.push(events.map(it => Write {
+  var days = sizer.push(events.sorted_by(it => it.comes_at).map(it => Write {
     time: setup.time(it.at),
     disk: it.disk,
     offset: it.block * scale.block_size,
     length: it.blocks * scale.block_size,
   }))
 
-  expect days.size == setup.day_number(now)
+  expect days.size == setup.day_number(max(now - setup.grace, 0))
   final = sizer.flush()
+  days.extend(final.days)
+  expect days.size == setup.day_number(now)
   if final.last_day is some(last) { days.push(last) }
 
   expect final.end == setup.time(now)
@@ -299,7 +311,7 @@ fn Model.check(self, events: [Event], days: [Day], final: Final, place: (Int, In
 }
 
 test "agrees with the model" (setup: Setup, steps: List<Step>) {
-  check_study(Setup { ..setup, scale: each(Scale.all) }, steps)
+  check_study(Setup { ..setup, scale: each(Scale.all), grace: each(0, setup.grace) }, steps)
 }
 
 test "agrees with the model when a study ends at midnight, with a write and a backlog" {
@@ -341,4 +353,6 @@ test "agrees with the model over a long, busy study" {
   }
 
   check_study(setup, steps)
+  late = steps.map(step => Step { ..step, delay: rng.below(200) })
+  check_study(Setup { ..setup, grace: rng.below(200) }, late)
 }

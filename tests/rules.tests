@@ -2,7 +2,7 @@
 
 import random
 import ../config { Config }
-import ../linksizer { Day, Final, Sizer }
+import ../linksizer { Day, Final, Reason, Refusal, Sizer }
 import ../writes { Write }
 import ../units { day, second }
 
@@ -46,6 +46,7 @@ fn Study.writes(self) -> List<Write> {
 
 fn finish(take sizer: Sizer, take days: List<Day>) -> (List<Day>, Final) {
   final = sizer.flush()
+  days.extend(final.days)
   if final.last_day is some(last) { days.push(last) }
   (days, final)
 }
@@ -107,6 +108,98 @@ test "reports don't depend on how the writes are split into calls" (study: Study
   }
 
   expect finish(sizer, days) == study.run()
+}
+
+// These count quarters of a day, so that times often tie, or fall on an edge or a midnight.
+type Quarters = Int where 0 <= it <= 6
+type Shift = Int where -7 <= it <= 7
+type Nudge = Int where -1 <= it <= 1
+
+const quarter = day / 4
+
+// A time that's near the latest one given.
+data Near { shift: Shift, nudge: Nudge }
+
+fn Near.time(self, latest: Int) -> Int { latest + @shift * quarter + @nudge }
+
+type Call = push(List<(Near, u8)>) | advance(Near)
+
+// Every time that the agent has given, and those of them that it advanced to.
+data Given { times: List<Int> = [], advances: List<Int> = [] }
+
+fn Given.latest(self, config: Config) -> Int { @times.max() else config.start }
+
+fn Given.fault(self, config: Config, time: Int) -> Reason? {
+  if time < config.start or @advances.any(it => time < it) { return :out_of_order }
+  if @times.any(it => it - time > config.grace) { return :out_of_order }
+  if time - @latest(config) > config.max_gap { :gap_too_long } else { none }
+}
+
+test "a call is refused just by the rules, and what's accepted counts as if it came in order" (
+  grace: Quarters,
+  interval: Length,
+  calls: List<Call>,
+) {
+  config = Config {
+    start: 9 * day + quarter,
+    intervals: [interval],
+    bits_per_second: [1],
+    max_gap: 6 * quarter,
+    limit: day,
+    step: 1,
+    grace: grace * quarter,
+  }
+
+  var sizer = Sizer.new(config), days = List<Day>(), given = Given {}, accepted = List<Write>()
+  for call in calls {
+    match call {
+      :advance(near) => {
+        time = near.time(given.latest(config))
+        if given.fault(config, time) is some(reason) {
+          expect sizer.advance(time) fails found and found == reason
+          continue
+        }
+
+        days.append(sizer.advance(time))
+        given.times.push(time)
+        given.advances.push(time)
+      }
+      :push(items) => {
+        var after = copy given, writes = List<Write>(), refusal: Refusal? = none
+        for index, (near, length) in items {
+          time = near.time(after.latest(config))
+          writes.push(Write { time, disk: 0, offset: index, length })
+          if refusal is none and after.fault(config, time) is some(reason) {
+            refusal = Refusal { index, reason }
+          }
+
+          if refusal is none { after.times.push(time) }
+        }
+
+        if refusal is some(expected) {
+          expect sizer.push(writes) fails found and found == expected
+          writes.truncate(expected.index)
+        }
+
+        days.append(sizer.push(writes))
+        accepted.append(writes)
+        given = after
+      }
+    }
+
+    // A day is reported just when its last microsecond can no longer be written to.
+    midnight = (10 + days.size) * day
+    expect given.fault(config, midnight - 1) != :out_of_order
+    if days.size > 0 {
+      expect given.fault(config, midnight - day - 1) == :out_of_order
+    }
+  }
+
+  var in_order = Sizer.new(Config { ..config, grace: 0, max_gap: Int.max_value() })
+  var expected_days = in_order.push(accepted.reversed().sorted_by(it => it.time))
+  expected_days.append(in_order.advance(given.latest(config)))
+  (all_days, final) = finish(sizer, days)
+  expect (all_days, Final { ..final, days: [] }) == finish(in_order, expected_days)
 }
 
 // The worst lag that any report shows for each link.
