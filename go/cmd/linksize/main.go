@@ -1,13 +1,12 @@
 // Linksize reads a trace of disk writes from standard input, and compares links for each day.
 //
-// Each line is "time,disk,offset,length", with the time in RFC 3339. The study starts at the first
-// write, and that time's offset from UTC decides when midnight is. Given a limit on lag, it also says
-// what speed to buy.
+// Each line is "time,disk,offset,length", with the time in RFC 3339. The study starts at the earliest
+// write, and the first line's offset from UTC decides when midnight is. Given a limit on lag, it also
+// says what speed to buy.
 package main
 
 import (
 	"bufio"
-	"encoding/csv"
 	"errors"
 	"flag"
 	"fmt"
@@ -15,7 +14,6 @@ import (
 	"math/big"
 	"os"
 	"regexp"
-	"strconv"
 	"strings"
 	"time"
 
@@ -34,11 +32,12 @@ func run(args []string, in io.Reader, out, errOut io.Writer) int {
 	flags.DurationVar(&config.MaxGap, "max-gap", 0, "the MaxGap between two writes (default 366 days)")
 	limit := flags.String("limit", "0", "the most lag that's allowed, such as 1h, or 0 for no limit")
 	step := flags.String("step", "1", "the step in which speeds are sold, in megabits per second")
+	grace := flags.String("grace", "0", "how much earlier than the latest write so far a write may be, such as 2s")
 	if flags.Parse(args) != nil {
 		return 2
 	}
 
-	var intervalsErr, speedsErr, limitErr, stepErr, argsErr error
+	var intervalsErr, speedsErr, limitErr, stepErr, graceErr, argsErr error
 	config.Intervals, intervalsErr = parseList(*intervals, time.ParseDuration)
 	config.BitsPerSecond, speedsErr = parseList(*speeds, parseMegabits)
 	if config.Limit, limitErr = parseExactDuration(*limit); limitErr != nil {
@@ -47,10 +46,13 @@ func run(args []string, in io.Reader, out, errOut io.Writer) int {
 	if config.Step, stepErr = parseMegabits(*step); stepErr != nil {
 		stepErr = fmt.Errorf("-step: %w", stepErr)
 	}
+	if config.Grace, graceErr = parseExactDuration(*grace); graceErr != nil {
+		graceErr = fmt.Errorf("-grace: %w", graceErr)
+	}
 	if flags.NArg() > 0 {
 		argsErr = errors.New("the trace is read from standard input, as in: linksize < trace.csv")
 	}
-	err := errors.Join(intervalsErr, speedsErr, limitErr, stepErr, argsErr)
+	err := errors.Join(intervalsErr, speedsErr, limitErr, stepErr, graceErr, argsErr)
 	if err == nil {
 		err = checkOptions(config)
 	}
@@ -77,30 +79,30 @@ func checkOptions(config linksizer.Config) error {
 }
 
 func study(config linksizer.Config, in io.Reader, out *bufio.Writer) error {
-	trace := csv.NewReader(in)
-	trace.FieldsPerRecord, trace.Comment, trace.ReuseRecord = 4, '#', true
-	write, err := readWrite(trace)
+	trace := newTrace(in)
+	first, err := trace.next()
 	if err == io.EOF {
 		return errors.New("the trace has no writes")
 	} else if err != nil {
 		return err
 	}
 
-	config.Start = write.Time
+	config.Start = trace.findStart(first.write.Time, config.Grace)
 	sizer, err := linksizer.New(config)
 	if err != nil {
-		return onLine(trace, fmt.Errorf("can't start at this time: %w", err))
+		return first.blame(fmt.Errorf("can't start at this time: %w", err))
 	}
 	defer sizer.Close()
+	approach(sizer, config.Start, first.write.Time)
 
 	report := printer{out, config.Limit, map[candidate]linksizer.Peak{}}
-	for ; err != io.EOF; write, err = readWrite(trace) {
+	for line := first; err != io.EOF; line, err = trace.next() {
 		if err != nil {
 			return err
 		}
-		days, err := sizer.Push(write)
+		days, err := sizer.Push(line.write)
 		if refused := (*linksizer.WriteError)(nil); errors.As(err, &refused) {
-			return onLine(trace, refused.Err)
+			return line.blame(refused.Err)
 		} else if err != nil {
 			return err
 		}
@@ -120,25 +122,15 @@ func study(config linksizer.Config, in io.Reader, out *bufio.Writer) error {
 	return out.Flush()
 }
 
-func readWrite(trace *csv.Reader) (write linksizer.Write, err error) {
-	fields, err := trace.Read()
-	if err != nil {
-		return write, err
+// approach moves a study from its start to the first line's time by writes of no bytes, so that this
+// line isn't taken for too long a jump. That's within the grace, so no day is reported. Any other
+// fault is left for the line itself.
+func approach(sizer *linksizer.Sizer, from, to time.Time) {
+	if _, err := sizer.Push(linksizer.Write{Time: to}); errors.Is(err, linksizer.ErrGapTooLong) {
+		middle := from.Add(to.Sub(from) / 2)
+		approach(sizer, from, middle)
+		approach(sizer, middle, to)
 	}
-	if write.Time, err = time.Parse(time.RFC3339, fields[0]); err != nil {
-		return write, onLine(trace, err)
-	}
-	for i, number := range []*int64{&write.Disk, &write.Offset, &write.Length} {
-		if *number, err = strconv.ParseInt(fields[i+1], 10, 64); err != nil {
-			return write, onLine(trace, fmt.Errorf("%q isn't a whole number that fits in 64 bits", fields[i+1]))
-		}
-	}
-	return write, nil
-}
-
-func onLine(trace *csv.Reader, err error) error {
-	line, _ := trace.FieldPos(0)
-	return fmt.Errorf("line %d: %w", line, err)
 }
 
 func parseList[T any](text string, parse func(string) (T, error)) ([]T, error) {

@@ -81,6 +81,10 @@ func TestMistakesAreExplained(t *testing.T) {
 		{"-limit 5", good, 2, "-limit"},
 		{"-step -1", good, 2, "Step"},
 		{"-limit 1h -step 0.0000001", good, 2, "-step"},
+		{"-grace -1s", good, 2, "Grace"},
+		{"-grace 1500ns", good, 2, "Grace"},
+		{"-grace .5ns", good, 2, "-grace"},
+		{"-grace 2", good, 2, "-grace"},
 		{"trace.csv", good, 2, "standard input"},
 	} {
 		var out, errOut strings.Builder
@@ -126,7 +130,7 @@ func TestABadOptionOrLineGetsTheBlame(t *testing.T) {
 		}
 	}
 	for _, args := range []string{"-mbps fast", "-mbps 0", "-intervals 5", "-intervals 0s", "-intervals 1ns", "-bursts -1", "-max-gap -1h",
-		"-limit -1s", "-limit 1500ns", "-step -1"} {
+		"-limit -1s", "-limit 1500ns", "-step -1", "-grace -1s", "-grace 1500ns"} {
 		for _, trace := range traces {
 			check(args, trace, 2, "")
 		}

@@ -58,6 +58,9 @@ func (p *printer) dayAgainstLimit(day linksizer.Day) {
 }
 
 func (p *printer) final(final linksizer.Final) {
+	for _, day := range final.Days {
+		p.day(day)
+	}
 	if final.LastDay != nil {
 		p.day(*final.LastDay)
 	}
