@@ -381,10 +381,15 @@ export fn Sizer.push(edit self, writes: [Write]) -> List<Day> fails Refusal {
   days
 }
 
-fn Sizer.accept(edit self, write: Write, edit days: List<Day>) {
+inline fn Sizer.accept(edit self, write: Write, edit days: List<Day>) {
   @now = max(@now, write.time)
   @written_ever += write.length
-  @ledger.catch_up(edit @waiting, max(@ledger.now, @now - @grace), edit days)
+  if @grace == 0 {
+    @ledger.move_to(@now, edit days)  // Nothing ever waits, and it's quicker not to look.
+  } else {
+    @ledger.catch_up(edit @waiting, max(@ledger.now, @now - @grace), edit days)
+  }
+
   if write.length == 0 { return }
   if write.time == @ledger.now { @ledger.record(write) } else { @waiting.add(write) }
 }
