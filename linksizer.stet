@@ -5,6 +5,8 @@
 // A panic would lose the study, so every index and sum has to be proved safe.
 must not panic
 
+part proofs/linksizer
+
 import ./byte_set { Extent }
 import ./config { BadConfig, Config }
 import ./link { Terms }
@@ -13,7 +15,8 @@ import ./schedule { Backlog, Comparison, Schedule }
 import ./units { BurstLimit, ByteCount, Grace, Interval, LagLimit, Speed, Time, day, max_time }
 import ./waiting { Waiting }
 import ./writes {
-  Write, are_in_time_order, batches_of, changed_bytes, in_time_order, no_bytes_since, writes_before,
+  Write, are_in_time_order, batches_of, changed_bytes, in_time_order, no_bytes_since,
+  ties_are_irrelevant, writes_before,
 }
 
 // The report for one day, with a comparison for each interval, in the order of the config.
@@ -74,12 +77,20 @@ pub spec fn Day.is_whole(self, config: Config) -> Bool {
 
 // The report is right for a flush of this study.
 pub spec fn Final.is_right(self, study: Sizer) -> Bool {
-  @end == study.now and @is_right_for(study.config, study.writes(), study.day_start())
+  day_start = @days.last()?.end else study.day_start()
+  @end == study.now
+    and cover(@days, study.day_start(), day_start)
+    and (every report in @days {
+      report.is_whole(study.config)
+        and report.end <= day_start
+        and report.is_right(study.config, study.writes())
+    })
+    and study.config.start <= day_start <= @end < study.config.midnight_after(day_start)
+    and @ends_right(study.config, study.writes(), day_start)
 }
 
-// The same, for a study whose days before `from` have been reported.
-spec fn Final.is_right_for(self, config: Config, writes: [Write], from: Int) -> Bool {
-  day_start = @days.last()?.end else from
+// What it says after its whole days, which run up to `day_start`, is right for these writes.
+pub spec fn Final.ends_right(self, config: Config, writes: [Write], day_start: Int) -> Bool {
   is_empty = day_start == @end and every write in writes { write.time < @end }
   last_day_is_right = match @last_day {
     some(report) => not is_empty
@@ -89,10 +100,7 @@ spec fn Final.is_right_for(self, config: Config, writes: [Write], from: Int) -> 
     none => is_empty
   }
 
-  cover(@days, from, day_start)
-    and (every report in @days { report.is_whole(config) and report.is_right(config, writes) })
-    and from <= day_start <= @end < config.midnight_after(day_start)
-    and last_day_is_right
+  last_day_is_right
     and is_best(@recommendation, @backlogs)
     and @backlogs.size == config.intervals.size
     and every at, backlog in @backlogs {
@@ -152,9 +160,12 @@ pub unique type Sizer {
 }
   claim @config == @ledger.config and @max_gap == @config.max_gap and @grace == @config.grace
   claim @config.start <= @advanced_to <= @now
-  claim @ledger.now == max(@advanced_to, @now - @grace)
+  claim @ledger.now == @settled()
   claim are_between(@waiting.writes(), @ledger.now + 1, @now)
-  claim @written_ever == total_length(@ledger, @waiting)
+  claim @written_ever == @ledger.writes_with(@waiting).sum(write => write.length)
+
+  // A day is reported as soon as no write can fall in it, and no sooner.
+  claim @day_start() <= @settled() < @config.midnight_after(@day_start())
 
 // The writes can be counted, and their times are in a range that includes both its ends.
 spec fn are_between(writes: [Write], first: Int, last: Int) -> Bool {
@@ -163,12 +174,23 @@ spec fn are_between(writes: [Write], first: Int, last: Int) -> Bool {
   }
 }
 
-spec fn total_length(ledger: Ledger, waiting: Waiting) -> Int {
-  ledger.writes.sum(write => write.length) + waiting.writes().sum(write => write.length)
-}
+spec fn Ledger.writes_with(self, waiting: Waiting) -> [Write] { @writes + waiting.writes() }
 
 // Every write that was accepted, except for those of no bytes, in order of time.
-pub spec fn Sizer.writes(self) -> [Write] { @ledger.writes + in_time_order(@waiting.writes()) }
+pub spec fn Sizer.writes(self) -> [Write] {
+  claim are_in_time_order(result)
+  claim every write in result { @config.start <= write.time <= @now and write.length > 0 }
+
+  // The days so far are right, and so no write that's waiting could have changed them.
+  claim every report in @days() { report.is_right(@config, result) } by {
+    later_writes_leave_day(report, @config, @ledger.writes, in_time_order(@waiting.writes()))
+  }
+
+  @ledger.writes + in_time_order(@waiting.writes())
+}
+
+// No write or advance can be earlier than this any more.
+pub spec fn Sizer.settled(self) -> Int { max(@advanced_to, @now - @config.grace) }
 
 // Every day that a call has returned, and the start of the next.
 pub spec fn Sizer.days(self) -> [Day] { @ledger.days }
@@ -362,8 +384,8 @@ export fn Sizer.push(edit self, writes: [Write]) -> List<Day> fails Refusal {
   for at, write in writes {
     invariant @now == (old self).latest_before(writes, at)
     invariant is_permutation(
-      @writes(),
-      (old self).writes() + writes[..at].filter(each => each.length > 0),
+      @ledger.writes_with(@waiting),
+      (old @ledger).writes_with(old @waiting) + writes[..at].filter(each => each.length > 0),
     )
     invariant @written_ever == old @written_ever + writes[..at].sum(each => each.length)
     invariant @days() == (old self).days() + days
@@ -372,16 +394,28 @@ export fn Sizer.push(edit self, writes: [Write]) -> List<Day> fails Refusal {
 
     prove writes[at + 1..].sum(each => each.length) >= 0
     prove @written_ever + write.length <= Int.max_value()
+    prove @may_follow(write, @now)
     spec earlier = days
     spec unsent = @unsent()
     @accept(write, edit days)
     proof carrying_goes_on((old self).unsent(), earlier, unsent, days[earlier.size..], @unsent())
   }
 
+  proof writes_are_all_there(old self)
+  proof writes_are_all_there(self)
+  prove writes[..writes.size] == writes
   days
 }
 
 inline fn Sizer.accept(edit self, write: Write, edit days: List<Day>) {
+  proved require @may_follow(write, @now) and @written_ever + write.length <= Int.max_value()
+  claim @now == max(old @now, write.time) and @written_ever == old @written_ever + write.length
+  claim @ledger.has_added(old @ledger, days, old days)
+  claim is_permutation(
+    @ledger.writes_with(@waiting),
+    (old @ledger).writes_with(old @waiting) + if write.length > 0 { [write] } else { [] },
+  )
+
   @now = max(@now, write.time)
   @written_ever += write.length
   if @grace == 0 {
@@ -390,6 +424,13 @@ inline fn Sizer.accept(edit self, write: Write, edit days: List<Day>) {
     @ledger.catch_up(edit @waiting, max(@ledger.now, @now - @grace), edit days)
   }
 
+  prove is_permutation(@ledger.writes_with(@waiting), (old @ledger).writes_with(old @waiting))
+  proof permutation_sum(
+    @ledger.writes_with(@waiting),
+    (old @ledger).writes_with(old @waiting),
+    each => each.length,
+  )
+  prove @waiting.writes().sum(each => each.length) >= 0
   if write.length == 0 { return }
   if write.time == @ledger.now { @ledger.record(write) } else { @waiting.add(write) }
 }
@@ -419,6 +460,8 @@ export fn Sizer.advance(edit self, time: Int) -> List<Day> fails Reason {
   @now = max(@now, time)
   @advanced_to = proof_only(time)
   @ledger.catch_up(edit @waiting, time, edit days)
+  proof writes_are_all_there(old self)
+  proof writes_are_all_there(self)
   days
 }
 
@@ -433,7 +476,23 @@ export fn Sizer.flush(take self) -> Final {
 
   var ledger = take @ledger, waiting = take @waiting, days = List<Day>()
   ledger.catch_up(edit waiting, @now, edit days)
-  ledger.finish(days)
+  spec settled = ledger
+  proof writes_are_all_there(old self)
+  prove waiting.writes() == []
+  prove is_permutation(settled.writes, (old self).writes())
+  final = Final { ..ledger.finish(), days }
+  proof same_end_for_both(
+    final,
+    old @config,
+    settled.writes,
+    (old self).writes(),
+    settled.day_start,
+  )
+  prove every report in final.days { report.is_right(old @config, (old self).writes()) } by {
+    same_day_for_both(report, old @config, settled.writes, (old self).writes())
+  }
+
+  final
 }
 
 fn Sizer.check(self, writes: [Write]) fails Refusal {
@@ -464,12 +523,42 @@ fn Sizer.time_fault(self, time: Int, latest: Int) -> Reason? {
 
 // Moves on to `time`, counting each write that's waiting until then at its own time.
 fn Ledger.catch_up(edit self, edit waiting: Waiting, time: Time, edit days: List<Day>) {
-  while waiting.pop_by(time) is some(write) {
+  proved require time >= @now and are_between(waiting.writes(), @now, max_time - 1)
+  proved require @writes_with(waiting).sum(write => write.length) <= Int.max_value()
+  claim @now == time and @has_added(old self, days, old days)
+  claim is_permutation(@writes_with(waiting), (old self).writes_with(old waiting))
+  claim every write in waiting.writes() { time < write.time and (old waiting).writes().has(write) }
+
+  loop {
+    invariant @now <= time and @has_added(old self, days, old days)
+    invariant is_permutation(@writes_with(waiting), (old self).writes_with(old waiting))
+    invariant @writes_with(waiting).sum(write => write.length) <= Int.max_value()
+    invariant are_between(waiting.writes(), @now, max_time - 1)
+    invariant every write in waiting.writes() { (old waiting).writes().has(write) }
+
+    decreases waiting.writes().size
+
+    spec held = waiting.writes()
+    write = waiting.pop_by(time) else break
+    proof permutation_sum(waiting.writes() + [write], held, each => each.length)
+    prove are_between(waiting.writes() + [write], @now, max_time - 1)
+    prove waiting.writes().sum(each => each.length) >= 0
+    spec before = self
+    spec earlier = days
     @move_to(write.time, edit days)
+    proof adding_goes_on(old self, before, self, old days, earlier, days)
+    spec moved = self
     @record(write)
+    prove @has_added(moved, days, days)
+    proof adding_goes_on(old self, moved, self, old days, days, days)
+    prove @writes == before.writes + [write]
+    prove is_permutation(@writes_with(waiting), before.writes + held)
   }
 
+  spec before = self
+  spec earlier = days
   @move_to(time, edit days)
+  proof adding_goes_on(old self, before, self, old days, earlier, days)
 }
 
 fn Ledger.record(edit self, write: Write) {
@@ -483,14 +572,20 @@ fn Ledger.record(edit self, write: Write) {
   @writes = proof_only(@writes + [write])
 }
 
+// The days that have ended since `before` were added to a list that had the `earlier` ones.
+spec fn Ledger.has_added(self, before: Ledger, days: [Day], earlier: [Day]) -> Bool {
+  if days.size < earlier.size { return false }
+  added = days[earlier.size..]
+  days == earlier + added
+    and @days == before.days + added
+    and @config == before.config
+    and carries_over(before.unsent(), added, @unsent())
+    and every report in added { report.faster_is_no_worse() and report.balances() }
+}
+
 fn Ledger.move_to(edit self, time: Time, edit days: List<Day>) {
   proved require time >= @now
-  claim @now == time and days.size >= (old days).size
-  claim days == old days + days[(old days).size..] and @days == old @days + days[(old days).size..]
-  claim carries_over((old self).unsent(), days[(old days).size..], @unsent())
-  claim every report in days[(old days).size..] {
-    report.faster_is_no_worse() and report.balances()
-  }
+  claim @now == time and @has_added(old self, days, old days) and @writes == old @writes
 
   while @midnight <= time {
     decreases time - @midnight
@@ -519,8 +614,16 @@ fn Ledger.end_day(edit self) -> Day {
   report
 }
 
-// `days` has those that the flush has just ended.
-fn Ledger.finish(take self, take days: List<Day>) -> Final {
+fn Ledger.finish(take self) -> Final {
+  claim if result.last_day is some(report) { report.faster_is_no_worse() and report.balances() }
+  claim every backlog in result.backlogs { backlog.faster_is_no_worse() }
+  claim if result.last_day is some(report) {
+    carries_over((old self).unsent(), [report], result.unsent())
+  }
+
+  claim if result.last_day is none { result.unsent() == (old self).unsent() }
+  claim result.end == old @now and result.ends_right(old @config, old @writes, old @day_start)
+
   proof no_bytes_since(@writes, @day_start)
   prove if @written_today == 0 { writes_before(@writes, @day_start) == @writes }
   end = @now
@@ -533,14 +636,28 @@ fn Ledger.finish(take self, take days: List<Day>) -> Final {
   }
 
   prove if is_empty {
-    every comparison in last_day.comparisons { comparison.carried() == comparison.unsent() }
+    every comparison in last_day.comparisons {
+      every link in comparison.links { link.sent_bytes == 0 }
+    }
+  }
+
+  prove every comparison in last_day.comparisons {
+    if is_empty { comparison.carried() == comparison.unsent() }
+  } by {
+    if is_empty { nothing_is_sent_in_no_time(comparison) }
   }
 
   prove last_day.carried() == (old self).unsent()
   prove if is_empty { last_day.carried() == last_day.unsent() }
   backlogs = schedules.map(schedule => schedule.drain())
   recommendation = recommend(backlogs)
-  Final { end, days, last_day: if is_empty { none } else { last_day }, backlogs, recommendation }
+  Final {
+    end,
+    days: [],
+    last_day: if is_empty { none } else { last_day },
+    backlogs,
+    recommendation,
+  }
 }
 
 // Reports on each interval, from its last report to `end`.
@@ -557,19 +674,4 @@ fn compare(edit schedules: List<Schedule>, end: Int) -> List<Comparison> {
   var comparisons = List<Comparison>()
   for edit schedule in schedules { comparisons.push(schedule.report(end)) }
   comparisons
-}
-
-proof fn carrying_goes_on(
-  before: [[Int]],
-  first: [Day],
-  between: [[Int]],
-  second: [Day],
-  after: [[Int]],
-) {
-  require carries_over(before, first, between), carries_over(between, second, after)
-  claim carries_over(before, first + second, after)
-
-  if second.last() is some(last) {
-    carrying_goes_on(before, first, between, second[..second.size - 1], last.carried())
-  }
 }

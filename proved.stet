@@ -10,7 +10,7 @@ import ./lag {
 import ./limit {
   breaches_of, faster_is_within, is_within, most_steps, time_in, too_slow, too_slow_divides,
 }
-import ./linksizer { Day, Final, Sizer, cover }
+import ./linksizer { Day, Final, Sizer, cover, same_day_for_both, same_end_for_both }
 import ./units { max_time }
 import ./writes {
   SpecBatch, Write, are_in_time_order, batch_of, batches_come_from_writes, batches_of, cut_after,
@@ -48,6 +48,9 @@ pub proof fn no_day_looks_too_good(study: Sizer) {
 pub proof fn no_flush_looks_too_good(study: Sizer, final: Final) {
   require final.is_right(study)
   claim if final.last_day is some(report) { keeps_to_speeds(report) }
+  claim every report in final.days { keeps_to_speeds(report) and shows_unsent_work(report) } by {
+    day_is_honest(report, study)
+  }
 
   claim every backlog in final.backlogs {
     every link in backlog.links {
@@ -63,29 +66,54 @@ pub proof fn no_flush_looks_too_good(study: Sizer, final: Final) {
   if final.last_day is some(report) { day_is_honest(report, study) }
 }
 
-// Two studies that have taken the same writes and reached the same time have given the same
-// reports, whatever calls brought them there.
+// Two studies have the same config, except perhaps for the grace. They've taken the same writes, in
+// any order, and reached the same time.
+spec fn are_alike(a: Sizer, b: Sizer) -> Bool {
+  b.config == Config { ..a.config, grace: b.config.grace }
+    and is_permutation(a.writes(), b.writes())
+    and a.now == b.now
+}
+
+// They give the same days and the same flush, whatever calls brought them there. So late writes
+// count just as they would in order, with no grace. Only the call that returns a day may differ.
+pub proof fn lateness_is_irrelevant(a: Sizer, b: Sizer, final_a: Final, final_b: Final) {
+  require are_alike(a, b), final_a.is_right(a), final_b.is_right(b)
+  claim a.days() + final_a.days == b.days() + final_b.days
+  claim final_a == Final { ..final_b, days: final_a.days }
+
+  (days_a, days_b) = (a.days() + final_a.days, b.days() + final_b.days)
+  end_a = final_a.days.last()?.end else a.day_start()
+  end_b = final_b.days.last()?.end else b.day_start()
+  prove are_days_of(days_a, a, end_a)
+  prove are_days_of(days_b, b, end_b)
+  same_days(days_a, days_b, a, b, end_a, end_b, a.now)
+  prove end_a == end_b
+  same_end_for_both(final_a, a.config, a.writes(), b.writes(), end_a)
+  end_ignores_grace(final_a, a.config, b.config, b.writes(), end_a)
+  one_end_is_right(final_a, final_b, b.config, b.writes(), end_a)
+}
+
+// If the same times are still open to writes, as they are with no grace, even that's the same.
 pub proof fn calls_are_irrelevant(a: Sizer, b: Sizer, final_a: Final, final_b: Final) {
-  require a.config == b.config, a.writes() == b.writes(), a.now == b.now
+  require are_alike(a, b), a.settled() == b.settled()
   claim a.days() == b.days()
   claim if final_a.is_right(a) and final_b.is_right(b) { final_a == final_b }
 
-  count = min(a.days().size, b.days().size)
-  first_days_agree(a, b, count)
-  prove a.days().size == b.days().size by {
-    prove if count < a.days().size { a.days()[count].start == b.day_start() }
-    prove if count < b.days().size { b.days()[count].start == a.day_start() }
-  }
-
+  same_days(a.days(), b.days(), a, b, a.day_start(), b.day_start(), a.settled())
   if final_a.is_right(a) and final_b.is_right(b) {
-    if final_a.last_day is some(day_a) and final_b.last_day is some(day_b) {
-      one_day_is_right(day_a, day_b, a.config, a.writes())
-    }
-
-    prove every at, backlog in final_a.backlogs {
-      every column, link in backlog.links { link == final_b.backlogs[at].links[column] }
-    }
+    lateness_is_irrelevant(a, b, final_a, final_b)
+    prove final_a.days == (a.days() + final_a.days)[a.days().size..]
+    prove final_b.days == (b.days() + final_b.days)[b.days().size..]
   }
+}
+
+// With no grace, nothing is held back: the flush has no whole day to report.
+pub proof fn no_grace_holds_no_day(study: Sizer, final: Final) {
+  require study.config.grace == 0
+  claim study.settled() == study.now
+  claim if final.is_right(study) { final.days == [] }
+
+  prove if final.is_right(study) and final.days.size > 0 { final.days[0].end > study.now }
 }
 
 // A row is one of the study's intervals, and a column is one of its speeds.
@@ -93,9 +121,7 @@ spec fn has_link(study: Sizer, row: Int, column: Int) -> Bool {
   0 <= row < study.config.intervals.size and 0 <= column < study.config.bits_per_second.size
 }
 
-spec fn all_days(study: Sizer, final: Final) -> [Day] {
-  if final.last_day is some(last) { study.days() + [last] } else { study.days() }
-}
+spec fn all_days(study: Sizer, final: Final) -> [Day] { study.days() + final.all_days() }
 
 spec fn lag_in(report: Day, row: Int, column: Int) -> Int {
   comparison = report.comparisons.get(row) else return 0
@@ -219,16 +245,83 @@ pub proof fn faster_is_over_no_longer(study: Sizer, final: Final, row: Int, fast
   faster_is_over_less(batches, speeds[fast], speeds[slow], limit, final.end, Int.max_value())
 }
 
-proof fn first_days_agree(a: Sizer, b: Sizer, count: Int) {
-  require a.config == b.config,
-    a.writes() == b.writes(),
-    0 <= count <= min(a.days().size, b.days().size)
+// These are a study's whole days, from its start to `end`.
+spec fn are_days_of(days: [Day], study: Sizer, end: Int) -> Bool {
+  cover(days, study.config.start, end) and every report in days {
+    report.is_whole(study.config)
+      and report.end <= end
+      and report.is_right(study.config, study.writes())
+  }
+}
+
+// Each list has the days that had ended by `time`.
+proof fn same_days(
+  days_a: [Day],
+  days_b: [Day],
+  a: Sizer,
+  b: Sizer,
+  end_a: Int,
+  end_b: Int,
+  time: Int,
+) {
+  require are_alike(a, b), are_days_of(days_a, a, end_a), are_days_of(days_b, b, end_b)
+  require end_a <= time < a.config.midnight_after(end_a)
+  require end_b <= time < b.config.midnight_after(end_b)
+  claim days_a == days_b
+
+  count = min(days_a.size, days_b.size)
+  first_days_agree(days_a, days_b, a, b, end_a, end_b, count)
+  prove days_a.size == days_b.size by {
+    prove if count < days_a.size { days_a[count].start == end_b }
+    prove if count < days_b.size { days_b[count].start == end_a }
+  }
+}
+
+proof fn first_days_agree(
+  days_a: [Day],
+  days_b: [Day],
+  a: Sizer,
+  b: Sizer,
+  end_a: Int,
+  end_b: Int,
+  count: Int,
+) {
+  require are_alike(a, b), are_days_of(days_a, a, end_a), are_days_of(days_b, b, end_b)
+  require 0 <= count <= min(days_a.size, days_b.size)
   decreases count
-  claim a.days()[..count] == b.days()[..count]
+  claim days_a[..count] == days_b[..count]
 
   if count > 0 {
-    first_days_agree(a, b, count - 1)
-    one_day_is_right(a.days()[count - 1], b.days()[count - 1], a.config, a.writes())
+    first_days_agree(days_a, days_b, a, b, end_a, end_b, count - 1)
+    same_day_for_both(days_a[count - 1], a.config, a.writes(), b.writes())
+    day_ignores_grace(days_a[count - 1], a.config, b.config, b.writes())
+    one_day_is_right(days_a[count - 1], days_b[count - 1], b.config, b.writes())
+  }
+}
+
+proof fn day_ignores_grace(report: Day, a: Config, b: Config, writes: [Write]) {
+  require b == Config { ..a, grace: b.grace }, report.is_right(a, writes)
+  claim report.is_right(b, writes)
+}
+
+proof fn end_ignores_grace(final: Final, a: Config, b: Config, writes: [Write], day_start: Int) {
+  require b == Config { ..a, grace: b.grace }, final.ends_right(a, writes, day_start)
+  claim final.ends_right(b, writes, day_start)
+
+  if final.last_day is some(report) { day_ignores_grace(report, a, b, writes) }
+}
+
+proof fn one_end_is_right(a: Final, b: Final, config: Config, writes: [Write], day_start: Int) {
+  require a.ends_right(config, writes, day_start), b.ends_right(config, writes, day_start)
+  require config.is_valid(), a.end == b.end
+  claim a == Final { ..b, days: a.days }
+
+  if a.last_day is some(day_a) and b.last_day is some(day_b) {
+    one_day_is_right(day_a, day_b, config, writes)
+  }
+
+  prove every at, backlog in a.backlogs {
+    every column, link in backlog.links { link == b.backlogs[at].links[column] }
   }
 }
 

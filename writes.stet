@@ -1,5 +1,7 @@
 // A write, and what some writes amount to. Only claims use the spec functions.
 
+part proofs/writes
+
 // `disk` is any number that the agent chooses. `offset` and `length` are in bytes.
 pub data Write { time: Int, disk: Int, offset: Int, length: Int }
 
