@@ -424,7 +424,6 @@ inline fn Sizer.accept(edit self, write: Write, edit days: List<Day>) {
     @ledger.catch_up(edit @waiting, max(@ledger.now, @now - @grace), edit days)
   }
 
-  prove is_permutation(@ledger.writes_with(@waiting), (old @ledger).writes_with(old @waiting))
   proof permutation_sum(
     @ledger.writes_with(@waiting),
     (old @ledger).writes_with(old @waiting),
@@ -530,35 +529,25 @@ fn Ledger.catch_up(edit self, edit waiting: Waiting, time: Time, edit days: List
   claim every write in waiting.writes() { time < write.time and (old waiting).writes().has(write) }
 
   loop {
-    invariant @now <= time and @has_added(old self, days, old days)
+    // Each write is either counted or still waiting.
     invariant is_permutation(@writes_with(waiting), (old self).writes_with(old waiting))
     invariant @writes_with(waiting).sum(write => write.length) <= Int.max_value()
-    invariant are_between(waiting.writes(), @now, max_time - 1)
-    invariant every write in waiting.writes() { (old waiting).writes().has(write) }
 
     decreases waiting.writes().size
 
     spec held = waiting.writes()
     write = waiting.pop_by(time) else break
-    proof permutation_sum(waiting.writes() + [write], held, each => each.length)
     prove are_between(waiting.writes() + [write], @now, max_time - 1)
     prove waiting.writes().sum(each => each.length) >= 0
     spec before = self
     spec earlier = days
     @move_to(write.time, edit days)
     proof adding_goes_on(old self, before, self, old days, earlier, days)
-    spec moved = self
     @record(write)
-    prove @has_added(moved, days, days)
-    proof adding_goes_on(old self, moved, self, old days, days, days)
-    prove @writes == before.writes + [write]
     prove is_permutation(@writes_with(waiting), before.writes + held)
   }
 
-  spec before = self
-  spec earlier = days
   @move_to(time, edit days)
-  proof adding_goes_on(old self, before, self, old days, earlier, days)
 }
 
 fn Ledger.record(edit self, write: Write) {

@@ -100,11 +100,7 @@ pub proof fn calls_are_irrelevant(a: Sizer, b: Sizer, final_a: Final, final_b: F
   claim if final_a.is_right(a) and final_b.is_right(b) { final_a == final_b }
 
   same_days(a.days(), b.days(), a, b, a.day_start(), b.day_start(), a.settled())
-  if final_a.is_right(a) and final_b.is_right(b) {
-    lateness_is_irrelevant(a, b, final_a, final_b)
-    prove final_a.days == (a.days() + final_a.days)[a.days().size..]
-    prove final_b.days == (b.days() + final_b.days)[b.days().size..]
-  }
+  if final_a.is_right(a) and final_b.is_right(b) { lateness_is_irrelevant(a, b, final_a, final_b) }
 }
 
 // With no grace, nothing is held back: the flush has no whole day to report.
@@ -271,6 +267,8 @@ proof fn same_days(
 
   count = min(days_a.size, days_b.size)
   first_days_agree(days_a, days_b, a, b, end_a, end_b, count)
+
+  // The longer list's next day would begin where the shorter ends, and so end after `time`.
   prove days_a.size == days_b.size by {
     prove if count < days_a.size { days_a[count].start == end_b }
     prove if count < days_b.size { days_b[count].start == end_a }
@@ -307,8 +305,6 @@ proof fn day_ignores_grace(report: Day, a: Config, b: Config, writes: [Write]) {
 proof fn end_ignores_grace(final: Final, a: Config, b: Config, writes: [Write], day_start: Int) {
   require b == Config { ..a, grace: b.grace }, final.ends_right(a, writes, day_start)
   claim final.ends_right(b, writes, day_start)
-
-  if final.last_day is some(report) { day_ignores_grace(report, a, b, writes) }
 }
 
 proof fn one_end_is_right(a: Final, b: Final, config: Config, writes: [Write], day_start: Int) {

@@ -32,7 +32,6 @@ pub fn Waiting.pop_by(edit self, time: Int) -> Write? {
     none => @writes() == (old self).writes() and every write in @writes() { time < write.time }
   }
 
-  proof heap_root_is_minimum(@heap.items(), is_earlier)
   first = try @heap.peek()
   if first.time <= time { @heap.pop(is_earlier) } else { none }
 }

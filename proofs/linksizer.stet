@@ -21,8 +21,6 @@ proof fn adding_goes_on(a: Ledger, b: Ledger, c: Ledger, at_a: [Day], at_b: [Day
   require b.has_added(a, at_b, at_a), c.has_added(b, at_c, at_b)
   claim c.has_added(a, at_c, at_a)
 
-  prove at_c[at_a.size..] == at_b[at_a.size..] + at_c[at_b.size..]
-
   carrying_goes_on(a.unsent(), at_b[at_a.size..], b.unsent(), at_c[at_b.size..], c.unsent())
 }
 
@@ -58,8 +56,6 @@ proof fn same_before(config: Config, a: [Write], b: [Write], time: Int) {
     ties_are_irrelevant(seen_a, seen_b, interval, config.origin())
   }
 
-  permutation_filter(a, b, write => write.time < time)
-  permutation_sum(seen_a, seen_b, write => write.length)
   prove are_in_time_order(seen_a)
   prove are_in_time_order(seen_b)
 }
@@ -84,7 +80,6 @@ pub proof fn same_end_for_both(
   require final.ends_right(config, a, day_start)
   claim final.ends_right(config, b, day_start)
 
-  permutation_has_same_items(a, b)
   if final.last_day is some(report) { same_day_for_both(report, config, a, b) }
   prove every interval in config.intervals {
     batches_of(a, interval, config.origin()) == batches_of(b, interval, config.origin())

@@ -28,9 +28,6 @@ pub proof fn ties_are_irrelevant(a: [Write], b: [Write], interval: Int, origin: 
 proof fn same_ends(a: [Write], b: [Write]) {
   require are_in_time_order(a), are_in_time_order(b), is_permutation(a, b)
   claim a.first()?.time == b.first()?.time and a.last()?.time == b.last()?.time
-
-  permutation_size(a, b)
-  permutation_has_same_items(a, b)
 }
 
 proof fn same_distinct_bytes(a: [Write], b: [Write]) {
@@ -38,13 +35,9 @@ proof fn same_distinct_bytes(a: [Write], b: [Write]) {
   decreases a.size
   claim distinct_bytes(a) == distinct_bytes(b)
 
-  permutation_size(a, b)
-  permutation_has_same_items(a, b)
   if a.last() is some(last) and b.find(last) is some(at) {
-    prove b == b[..at] + [last] + b[at + 1..]
     rest_a = a[..a.size - 1]
     rest_b = b[..at] + b[at + 1..]
-    prove is_permutation(rest_a, rest_b)
     may_come_last(b[..at], last, b[at + 1..])
     same_distinct_bytes(rest_a, rest_b)
     same_next_write(rest_a, rest_b, last)
@@ -68,8 +61,6 @@ proof fn same_next_write(a: [Write], b: [Write], write: Write) {
   require is_permutation(a, b), distinct_bytes(a) == distinct_bytes(b)
   claim distinct_bytes(a + [write]) == distinct_bytes(b + [write])
 
-  one_more_write(a, write)
-  one_more_write(b, write)
   same_unwritten(a, b, write.disk, write.offset, write.offset + write.length)
 }
 
@@ -78,11 +69,7 @@ proof fn same_unwritten(a: [Write], b: [Write], disk: Int, from: Int, until: Int
   decreases until - from
   claim unwritten(a, disk, from, until) == unwritten(b, disk, from, until)
 
-  if from < until {
-    permutation_has_same_items(a, b)
-    prove is_written(a, disk, until - 1) == is_written(b, disk, until - 1)
-    same_unwritten(a, b, disk, from, until - 1)
-  }
+  if from < until { same_unwritten(a, b, disk, from, until - 1) }
 }
 
 proof fn may_come_last(before: [Write], moved: Write, after: [Write]) {
@@ -92,7 +79,6 @@ proof fn may_come_last(before: [Write], moved: Write, after: [Write]) {
     between = after[..after.size - 1]
     may_come_last(before, moved, between)
     same_next_write(before + [moved] + between, before + between + [moved], last)
-    prove before + [moved] + after == before + [moved] + between + [last]
     prove before + after + [moved] == before + between + [last] + [moved]
     last_two_may_swap(before + between, moved, last)
   }
@@ -102,10 +88,12 @@ proof fn may_come_last(before: [Write], moved: Write, after: [Write]) {
 proof fn last_two_may_swap(earlier: [Write], a: Write, b: Write) {
   claim distinct_bytes(earlier + [a] + [b]) == distinct_bytes(earlier + [b] + [a])
 
+  // Each write adds the bytes that are new when it comes.
   one_more_write(earlier, a)
   one_more_write(earlier, b)
   one_more_write(earlier + [a], b)
   one_more_write(earlier + [b], a)
+
   overlap_is_lost(earlier, a, b.disk, b.offset, b.offset + b.length)
   overlap_is_lost(earlier, b, a.disk, a.offset, a.offset + a.length)
 }
