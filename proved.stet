@@ -14,7 +14,7 @@ import ./linksizer { Day, Final, Sizer, cover, same_day_for_both, same_end_for_b
 import ./units { max_time }
 import ./writes {
   SpecBatch, Write, are_in_time_order, batch_of, batches_come_from_writes, batches_of, cut_after,
-  distinct_bytes, same_interval, writes_before,
+  distinct_bytes, same_interval, ties_are_irrelevant, writes_before,
 }
 
 // No link beats its speed, or sends bytes that it doesn't have. The limit is rounded up, since a
@@ -150,7 +150,8 @@ pub proof fn needed_speed_is_exact(
 ) {
   require first_final.is_right(first), has_link(first, first_row, 0), first.config.limit > 0
   require second_final.is_right(second), has_link(second, row, column)
-  require first.writes() == second.writes(), first.config.origin() == second.config.origin()
+  require is_permutation(first.writes(), second.writes())
+  require first.config.origin() == second.config.origin()
   require first.config.intervals[first_row] == second.config.intervals[row]
 
   spec speed = second.config.bits_per_second[column]
@@ -162,6 +163,12 @@ pub proof fn needed_speed_is_exact(
     == (first_final.backlogs[first_row].needed is :speed(needed) and speed >= needed)
 
   lateness_shows(second, second_final, row, column, first.config.limit)
+  ties_are_irrelevant(
+    first.writes(),
+    second.writes(),
+    second.config.intervals[row],
+    second.config.origin(),
+  )
   batches = batches_in(first, first_row)
   too_slow_divides(batches, first.config.limit, step, speed / step)
   prove 1 <= speed / step <= most_steps(step) and speed / step * step == speed
