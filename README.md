@@ -49,6 +49,17 @@ To stay within 2h0m0s, buy 64 Mbit/s and copy every 5m0s.
 
 A **breach** is an unbroken stretch of lag above the limit. The **needed speed** is the least multiple of the step with no breach, including the drain after the study's end, whichever speeds you list. The bursts that force it are those that first put a link one step slower over the limit. If a write waits out the limit before its interval ends, no speed will do for that interval. The command says so, and still exits with 0.
 
+## When to set a grace
+Writes must come in time order, across all disks, unless you give a **grace**. Set one if yours can arrive slightly out of order, as they do when each disk has its own collector, and make it a little longer than the most that a collector falls behind. If your writes are already sorted, leave it at zero.
+
+```sh
+go run ./cmd/linksize -grace 2s < trace.csv
+```
+
+A write or an advance may then be up to that much earlier than the latest time given, though never before the start or a time that you've advanced to. A late write counts at its own time, so the reports are those of the sorted writes. The command starts its study at the earliest write.
+
+Don't make it longer than you need. Each write is held in memory for the grace, and each day's report waits that long after midnight, unless you advance to midnight first. The flush returns any days that were still waiting, in `Final.Days`. An advance closes all the time before it, so an agent that advances on a timer should pass the time less the grace. Its `Start` should be no later than any collector's first write.
+
 ## Use it in an agent
 Build the library as above, and add its go/ folder to your module:
 
@@ -99,7 +110,8 @@ func main() {
 		}
 	}
 
-	final, err := sizer.Flush() // final.LastDay has the unfinished day.
+	// final.LastDay has the unfinished day. With a Grace, final.Days may have whole ones before it.
+	final, err := sizer.Flush()
 	if err != nil {
 		log.Fatal(err)
 	}
@@ -120,18 +132,20 @@ func main() {
 buy 80000000 bit/s and copy every 15m0s
 ```
 
-Writes must come in time order, across all disks. The example sets a short `MaxGap`, as `-max-gap` does for the command, because no default can tell a wrong date from a quiet spell. The default of 366 days would accept a write with next year's date, which ruins the study. `go doc -all` in go/ describes every field and error, and NOTES.md has the finer rules.
+Writes must come in time order, to within `Grace`. The example sets a short `MaxGap`, as `-max-gap` does for the command, because no default can tell a wrong date from a quiet spell. The default of 366 days would accept a write with next year's date, which ruins the study. `go doc -all` in go/ describes every field and error, and NOTES.md has the finer rules.
 
 With four intervals and six speeds, one core took in 150 million random writes at 5 to 8 million a second, depending on the machine. Memory grows with the separate ranges in each open interval, and with the batches that the slowest link hasn't delivered. An interval that's longer than a day has its ranges counted again at each midnight.
 
 With a limit, memory also grows with the batches since a link of the needed speed was last idle, and can reach a few times their 32 bytes each. Steady writes and a fine step can keep that link busy for the whole study. Time stays in proportion to the study's length while the needed speed rises, unless the step is as fine as a few bits a second. NOTES.md has that case.
+
+With a grace, memory also grows with the writes within it, and can reach a few times their 32 bytes each. The command also keeps the lines that it reads while it looks for the earliest write, which are those of the first grace. For six million writes at 5,000 a second, it took 2.3 s when they were sorted, 2.6 s with a grace of 2 seconds, and 4.6 s with a minute. With a grace longer than that whole trace, it took 5.2 s and 1.4 GB.
 
 ## What's proved
 These hold for every sequence of calls to the Stet library. The claims are in linksizer.stet and proved.stet.
 
 - **Every field of every report follows from the config and the accepted writes,** as writes.stet (intervals and distinct bytes), lag.stet (lag, bytes sent and drain time), blame.stet (bursts) and limit.stet (breaches and the needed speed) define it. That covers each interval and speed, in each day and in the final flush.
 - **An overwritten byte counts once.** A day's changed bytes count each byte of each disk once for each interval that writes it, on the day that the interval first sees it.
-- **Each day is reported once,** by the call that reaches its local midnight, with no gap or overlap. The flush reports the rest.
+- **Each day is reported once,** by the first call after which no write can fall in it, with no gap or overlap. With no grace, that's the call that reaches its local midnight. The flush reports the rest.
 - **A faster link never shows a worse lag** for the same interval, in any day's report or in the final flush.
 - **Unsent work carries across midnight.** In every day's report, carried plus changed bytes equal sent plus unsent bytes. Each day carries in exactly what the one before left, and the flush reports exactly what's left, even if it has no last day.
 - **No link beats its speed.** A day's sent bytes are at most what the speed allows in that time, rounded up to a byte.
@@ -141,14 +155,15 @@ These hold for every sequence of calls to the Stet library. The claims are in li
 - **A faster link never shows more time over the limit** for the same interval, in any day, in the drain or in all.
 - **The days' times over the limit, and the drain's, add up** to the whole study's.
 - **The recommendation is the interval with the lowest needed speed,** the shorter in a tie, and there's none only if no interval has one.
-- **The split into calls doesn't matter.** Two studies with the same config that have taken the same writes, and reached the same time, give the same days and the same flush.
+- **Neither the split into calls nor lateness matters.** Two studies that have taken the same writes, in any order, and reached the same time, give the same days and the same flush. Their configs must be the same but for the grace, which only changes the call that returns a day.
+- **A write or an advance is refused as out of order exactly when** it's before the start, before a time that was advanced to, or more than the grace before the latest time given. A time outside the years 1970 to 9999 is refused for that instead, and a push is refused for its first bad write alone.
 - **A config, a push or an advance is accepted exactly when it's valid.** A refused call gives a true reason and changes nothing, and a refused push names its first bad write.
 - **Every call ends,** and none overflows, indexes out of range or panics.
 
 ## What's only tested
-- **That the definitions mean what NOTES.md says.** The proofs tie the code to writes.stet, lag.stet, blame.stet and limit.stet, and would share a mistake in them. So tests/model.tests compares whole studies with a slow model that steps through time, with several intervals at once, any offset from UTC, and numbers that have to be rounded. tests/rules.tests tries the rules on large numbers.
+- **That the definitions mean what NOTES.md says.** The proofs tie the code to writes.stet, lag.stet, blame.stet and limit.stet, and would share a mistake in them. So tests/model.tests compares whole studies with a slow model that steps through time, with several intervals at once, late writes, any offset from UTC, and numbers that have to be rounded. tests/rules.tests tries the rules on large numbers, and on random late calls.
 - **The default limits and step,** and the constants in units.stet, such as the length of a day and the last year.
-- **All the Go code.** The proofs stop at the C interface. The Go tests cover the conversion of each field, the lock, callers that race, the freeing of memory, the command, and nine million writes. test/hosts.sh runs them.
-- **Memory and speed.** Tests check that overwrites, delivered batches and reports don't pile up, and that a long backlog, a large `MaxBursts` or a rising needed speed doesn't slow each write. The rate above was only measured by hand.
+- **All the Go code.** The proofs stop at the C interface. The Go tests cover the conversion of each field, the lock, callers that race, the freeing of memory, the command and how it finds its start, and nine million writes. test/hosts.sh runs them.
+- **Memory and speed.** Tests check that overwrites, delivered batches, reports and writes older than the grace don't pile up, and that a long backlog, a large `MaxBursts`, a rising needed speed or a long grace doesn't slow each write much. The rates above were only measured by hand.
 
 A study has no memory limit. If one of the library's allocations fails, the call returns `ErrStopped` and that study is lost, while others carry on. But a system that's out of memory may kill the agent before an allocation fails.
