@@ -136,12 +136,12 @@ Writes must come in time order, to within `Grace`. The example sets a short `Max
 
 With four intervals and six speeds, one core took in 150 million random writes at 5 to 8 million a second, depending on the machine. Memory grows with the separate ranges in each open interval, and with the batches that the slowest link hasn't delivered. An interval that's longer than a day has its ranges counted again at each midnight.
 
-With a limit, memory also grows with the batches since a link of the needed speed was last idle, and can reach a few times their 32 bytes each. Steady writes and a fine step can keep that link busy for the whole study. Time stays in proportion to the study's length while the needed speed rises, unless the step is as fine as a few bits a second. NOTES.md has that case.
+With a limit, memory also grows with the batches since a link of the needed speed was last idle, and can reach a few times their 32 bytes each. Steady writes and a fine step can keep that link busy for the whole study. Time stays in proportion to the study's length while the needed speed rises, unless the step is near or below that speed divided by the interval's microseconds. That's 7 bit/s for 400 Mbit/s and a minute, but 10 kbit/s for 10 Gbit/s and a second. NOTES.md has that case.
 
 With a grace, memory also grows with the writes within it, and can reach a few times their 32 bytes each. The command also keeps the lines that it reads while it looks for the earliest write, which are those of the first grace. For six million writes at 5,000 a second, it took 2.3 s when they were sorted, 2.6 s with a grace of 2 seconds, and 4.6 s with a minute. With a grace longer than that whole trace, it took 5.2 s and 1.4 GB.
 
 ## What's proved
-These hold for every sequence of calls to the Stet library. The claims are in linksizer.stet and proved.stet.
+These hold for every sequence of calls to the Stet library. The Go package around it, and the command, are only tested. The claims are in linksizer.stet and proved.stet.
 
 - **Every field of every report follows from the config and the accepted writes,** as writes.stet (intervals and distinct bytes), lag.stet (lag, bytes sent and drain time), blame.stet (bursts) and limit.stet (breaches and the needed speed) define it. That covers each interval and speed, in each day and in the final flush.
 - **An overwritten byte counts once.** A day's changed bytes count each byte of each disk once for each interval that writes it, on the day that the interval first sees it.
@@ -150,14 +150,15 @@ These hold for every sequence of calls to the Stet library. The claims are in li
 - **Unsent work carries across midnight.** In every day's report, carried plus changed bytes equal sent plus unsent bytes. Each day carries in exactly what the one before left, and the flush reports exactly what's left, even if it has no last day.
 - **No link beats its speed.** A day's sent bytes are at most what the speed allows in that time, rounded up to a byte.
 - **No link looks up to date with work unsent.** If it has any at midnight, that day shows a lag. If it has any at the flush, its backlog shows a lag and a drain time that isn't zero.
-- **The needed speed is exact.** Study the same writes and interval again, with any multiple of the step listed. If it's the flush's needed speed or more, no day or flush shows a lag over the limit. If it's less, or no speed would do, one does.
+- **The needed speed is exact.** Study the same writes again, with the same interval, first day and offset from UTC, at any multiple of the step. At the flush's needed speed or more, no day or flush shows a lag over the limit. At less, or if no speed would do, one does. This says nothing of later writes: after a short study, the needed speed can be below the rate at which the disks keep changing.
 - **A link has a breach exactly when it shows a lag over the limit,** in some day or in the flush.
 - **A faster link never shows more time over the limit** for the same interval, in any day, in the drain or in all.
 - **The days' times over the limit, and the drain's, add up** to the whole study's.
 - **The recommendation is the interval with the lowest needed speed,** the shorter in a tie, and there's none only if no interval has one.
 - **Neither the split into calls nor lateness matters.** Two studies that have taken the same writes, in any order, and reached the same time, give the same days and the same flush. Their configs must be the same but for the grace, which only changes the call that returns a day.
-- **A write or an advance is refused as out of order exactly when** it's before the start, before a time that was advanced to, or more than the grace before the latest time given. A time outside the years 1970 to 9999 is refused for that instead, and a push is refused for its first bad write alone.
-- **A config, a push or an advance is accepted exactly when it's valid.** A refused call gives a true reason and changes nothing, and a refused push names its first bad write.
+- **A write or an advance is refused as out of order exactly when** it's before the start, before a time that was advanced to, or more than the grace before the latest time given. A time outside the years 1970 to 9999 is refused as a bad time instead.
+- **The only other refusals** are for a setting that's out of range, a jump of more than `MaxGap`, a negative offset or length, and a write's end or a study's total bytes that wouldn't fit in 63 bits. Those are always refused.
+- **A refused call changes nothing,** and gives a true reason. One bad write refuses its whole push, and the error names only the first bad one.
 - **Every call ends,** and none overflows, indexes out of range or panics.
 
 ## What's only tested
