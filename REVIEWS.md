@@ -26,3 +26,43 @@ These are corrected in the next commit.
 - It called the needed speed exact for "the same writes and interval". The claim also needs the same first midnight, and that matters. For 1,500 MB at 09:00 UTC, with `-intervals 1h -limit 65m`, it's 40 Mbit/s, but it's 6 if that time is written as `14:30:00+05:30`. It also didn't say that the proof covers no later writes, as in 1 above.
 - It said that time stays in proportion "unless the step is as fine as a few bits a second". In 5 above it doesn't at 1 kbit/s. NOTES.md has the right threshold, and the ticket accepts the cost.
 - "A push is refused for its first bad write alone" could be read as keeping the push's other writes. None are kept.
+
+## 2027-01-09, again, at a378044
+**One bug was found.** This review looked where the one above didn't: at how a caller's Go values cross into C, at other ways to build, and at the numbers that the command prints. It didn't check what README.md calls proved.
+
+### The bug
+**`New` panics on a valid config, if the speeds are a slice of an array in the caller's own struct.**
+
+```go
+var site = struct {
+	Name   string
+	Speeds [2]int64
+}{"london", [2]int64{10e6, 100e6}}
+
+func main() {
+	_, err := linksizer.New(linksizer.Config{
+		Start:         time.Date(2027, 1, 4, 0, 0, 0, 0, time.UTC),
+		Intervals:     []time.Duration{10 * time.Minute},
+		BitsPerSecond: site.Speeds[:],
+	})
+	fmt.Println(err)
+}
+```
+
+- **The right answer** is a study, and `<nil>`. Every setting is in range, and nothing in README.md or `go doc` limits where the slice may come from. A copy of the same two speeds is accepted.
+- **What it did:** the agent died with exit code 2 and `panic: runtime error: argument of cgo function has Go pointer to unpinned Go pointer`, at go/sizer.go:110. That was with Go 1.26.8 and no flags.
+- It also panics if the struct is a local variable that `json.Unmarshal` filled from `{"Name":"london","Speeds":[10000000,100000000]}`. It doesn't for a local struct literal, a global array by itself, or a field of type `[]int64`. The command isn't affected.
+
+### What else was tried
+- 2,000 random traces through `linksize -limit`, against a new model. The flush's printed unsent bytes, drain time, worst lag overall, time over, needed speed and recommendation all matched, with their rounding.
+- Calls from every depth of a growing goroutine stack, an empty push, changing the config's slices after `New`, and six callers racing to push, flush and close. No accepted byte was lost.
+- Builds with `-race`, `checkptr`, `cgocheck2`, `-buildmode=pie`, `-trimpath` and static linking, and from a folder with a space in its name.
+- Really running out of address space. That study got `ErrStopped`, and another carried on.
+- A full output device, closed input, a folder as input, gzip, UTF-16, CR alone, and the command piped into itself. Each exits with 1 and a message. The same trace twice is refused, or within a grace doubles only the bytes written. A trace across a change of the clocks prints the same under four values of `TZ`.
+- Time and memory, for disk numbers that differ only in their high bits, 60 intervals by 500 speeds, 240 days of steady writes with a limit, 200 days of backlog with 1,000 bursts named, and 150 million writes to a changing set of disks.
+
+### For the owner to decide
+These follow the rules as they're written. The six from the review above are still open.
+
+1. **One pause longer than `MaxGap` shuts out every later write.** With README's `MaxGap` of 2 hours, write at 09:00 and resume at 12:00, as after a suspended machine. A day of writes and advances, one of each a minute, were then all refused. Advancing through the pause in short steps revives the study, but README.md doesn't say so. An agent that only logs its errors would flush a study that ended at 09:00.
+2. **Overwrites do take memory when there are many disks.** 20,000 disks that each write one block, with intervals of 5m, 15m, 1h and 4h, peak at 16 MB. If each overwrites that block 1,000 times in the same five minutes, they peak at 1.5 GB, or about 18 kB for each disk and interval. README.md says that memory grows with the separate ranges, which are the same in both.
