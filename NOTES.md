@@ -15,6 +15,7 @@ None.
 9. The days' times over the limit, and the drain's, add up to the whole study's.
 10. A write or an advance is refused as out of order just when it's before the study's start, before a time that the agent has advanced to, or more than the grace before the latest time given.
 11. Without a grace, no write or day is held back, so a study spends no time or memory on late writes.
+12. No valid setting or write crashes an agent, wherever the agent keeps it.
 
 ## Other rules
 - Lag is the age of the oldest write that the remote copy lacks, which is what a disaster at that moment would lose. An interval's changes are sent when it ends, and count as copied only once all of them have arrived. So even an endless link lags by up to one interval.

@@ -69,12 +69,15 @@ type Sizer struct {
 
 // New begins a study.
 func New(config Config) (*Sizer, error) {
-	var intervals []int64
+	var intervals, speeds []C.int64_t
 	for _, interval := range config.Intervals {
 		if interval%time.Microsecond != 0 {
 			return nil, configErrors[C.linksizer_BadConfig_intervals]
 		}
-		intervals = append(intervals, interval.Microseconds())
+		intervals = append(intervals, C.int64_t(interval.Microseconds()))
+	}
+	for _, speed := range config.BitsPerSecond {
+		speeds = append(speeds, C.int64_t(speed))
 	}
 	if config.Limit%time.Microsecond != 0 {
 		return nil, configErrors[C.linksizer_BadConfig_limit]
@@ -90,7 +93,7 @@ func New(config Config) (*Sizer, error) {
 		start:           micros(config.Start),
 		utc_offset:      C.int64_t((time.Duration(offset) * time.Second).Microseconds()),
 		intervals:       lend(&pinner, intervals),
-		bits_per_second: lend(&pinner, config.BitsPerSecond),
+		bits_per_second: lend(&pinner, speeds),
 		max_bursts:      cmp.Or(C.int64_t(config.MaxBursts), C.linksizer_default_max_bursts),
 		max_gap:         C.int64_t(config.MaxGap.Microseconds()),
 		limit:           C.int64_t(config.Limit.Microseconds()),
@@ -218,13 +221,14 @@ func (s *Sizer) takeDays(list *C.linksizer_DayList) ([]Day, error) {
 	return days, s.call(func() status { return C.linksizer_try_drop_DayList(s.heap, list) })
 }
 
-// lend lets the library read numbers in place, until the pinner is released.
-func lend(pinner *runtime.Pinner, numbers []int64) C.linksizer_IntList {
+// lend lets the library read numbers in place, until the pinner is released. They're of a C type so
+// that they can't be a caller's own slice, which may lie beside pointers and so make cgo panic.
+func lend(pinner *runtime.Pinner, numbers []C.int64_t) C.linksizer_IntList {
 	if len(numbers) == 0 {
 		return C.linksizer_IntList{}
 	}
 	pinner.Pin(&numbers[0])
-	return C.linksizer_IntList{data: (*C.int64_t)(&numbers[0]), size: C.size_t(len(numbers))}
+	return C.linksizer_IntList{data: &numbers[0], size: C.size_t(len(numbers))}
 }
 
 // micros converts a time. One that would overflow, and so might pass for a valid time, becomes one
