@@ -1,6 +1,7 @@
 package linksizer
 
 import (
+	"bytes"
 	"os"
 	"os/exec"
 	"path/filepath"
@@ -42,5 +43,17 @@ func TestTheReadmesAgentBuildsFromAVendoredCopyAlone(t *testing.T) {
 
 	runGo(t, agent, "mod", "vendor")
 	check(t, os.RemoveAll(library))
+	expectWholeBuild(t, filepath.Join(agent, "vendor", "linksizer", "lib"))
 	expect(t, runGo(t, agent, "run", "-mod=vendor", "."), output)
+}
+
+// expectWholeBuild looks for every file of the library's build, whether or not this machine needs it.
+func expectWholeBuild(t *testing.T, folder string) {
+	t.Helper()
+	for _, file := range must(os.ReadDir("lib")) {
+		copied, err := os.ReadFile(filepath.Join(folder, file.Name()))
+		if err != nil || !bytes.Equal(copied, must(os.ReadFile(filepath.Join("lib", file.Name())))) {
+			t.Errorf("%s isn't vendored", file.Name())
+		}
+	}
 }
