@@ -67,6 +67,8 @@ Build the library as above, and add its go/ folder to your module:
 go mod edit -require linksizer@v0.0.0 -replace linksizer=PATH/TO/go
 ```
 
+If you use `go mod vendor`, it copies the built library too, so run it again after each new build.
+
 ```go
 package main
 

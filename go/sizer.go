@@ -12,7 +12,7 @@ import "C"
 
 import (
 	"cmp"
-	_ "embed"
+	"embed"
 	"fmt"
 	"math"
 	"runtime"
@@ -21,10 +21,11 @@ import (
 	"unsafe"
 )
 
-// Go's cache doesn't look at an archive in LDFLAGS. Embedding it makes a new build count as a change.
+// Go only knows of the files in lib/ that are embedded. So this makes a new build count as a change,
+// and has go mod vendor copy them. The linker leaves the unused copy out of the program.
 //
-//go:embed lib/liblinksizer.a
-var _ string
+//go:embed lib
+var _ embed.FS
 
 // Config says what to compare. Every speed is tried with every interval.
 type Config struct {
