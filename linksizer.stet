@@ -438,10 +438,23 @@ inline fn Sizer.accept(edit self, write: Write, edit days: List<Day>) {
 // day is then reported on time even if the disks are quiet.
 export fn Sizer.advance(edit self, time: Int) -> List<Day> fails Reason {
   claim terminates
-  claim succeeds == (old self).accepts_time(time, old @now)
+  claim succeeds == (0 <= time < max_time and time <= old @now + old @config.max_gap)
   claim if fails Reason(reason) { (old self).explains_time(reason, time, old @now) }
-  claim if fails Reason(reason) { reason is :bad_time | :out_of_order | :gap_too_long }
-  claim if succeeds { @now == max(old @now, time) and @advanced_to == time }
+  claim if fails Reason(reason) { reason is :bad_time | :gap_too_long }
+  claim if succeeds { @now == max(old @now, time) }
+  claim if succeeds {
+    if (old self).is_out_of_order(time, old @now) {
+      result == [] and identical(self, old self)
+    } else {
+      @advanced_to == time
+    }
+  }
+
+  // It never lets in a write that would have been refused as out of order.
+  claim every other: Int {
+    if (old self).is_out_of_order(other, old @now) { @is_out_of_order(other, @now) }
+  }
+
   claim if succeeds { is_permutation(@writes(), (old self).writes()) }
   claim if succeeds {
     @days() == (old self).days() + result and @config == old @config

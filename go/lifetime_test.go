@@ -107,7 +107,8 @@ func TestRacingCallersGetEachDayOnce(t *testing.T) {
 					ended, err = sizer.Push(Write{now, caller, 0, length})
 				}
 				if err != nil {
-					expect(t, errors.Is(err, ErrOutOfOrder), true) // Another caller got further ahead.
+					// Another caller got further ahead, which only refuses a write.
+					expect(t, length > 0 && errors.Is(err, ErrOutOfOrder), true)
 					continue
 				}
 				mutex.Lock()

@@ -155,14 +155,15 @@ test "a call is refused just by the rules, and what's accepted counts as if it c
     match call {
       :advance(near) => {
         time = near.time(given.latest(config))
-        if given.fault(config, time) is some(reason) {
-          expect sizer.advance(time) fails found and found == reason
-          continue
+        match given.fault(config, time) {
+          some(:out_of_order) => expect sizer.advance(time).is_empty()
+          some(reason) => expect sizer.advance(time) fails found and found == reason
+          none => {
+            days.append(sizer.advance(time))
+            given.times.push(time)
+            given.advances.push(time)
+          }
         }
-
-        days.append(sizer.advance(time))
-        given.times.push(time)
-        given.advances.push(time)
       }
       :push(items) => {
         var after = copy given, writes = List<Write>(), refusal: Refusal? = none
