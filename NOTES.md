@@ -13,9 +13,10 @@ None.
 7. The needed speed is exact. The same writes, studied with that speed listed, never show a lag over the limit. One step slower, they do.
 8. For the same interval, a faster link never shows more time over the limit.
 9. The days' times over the limit, and the drain's, add up to the whole study's.
-10. A write or an advance is refused as out of order just when it's before the study's start, before a time that the agent has advanced to, or more than the grace before the latest time given.
+10. A write is refused as out of order just when it's before the study's start, before a time that the agent has advanced to, or more than the grace before the latest time given.
 11. Without a grace, no write or day is held back, so a study spends no time or memory on late writes.
 12. No valid setting or write crashes an agent, wherever the agent keeps it.
+13. An advance is never refused as out of order, and never moves time back or lets in a write that would have been refused as out of order.
 
 ## Other rules
 - Lag is the age of the oldest write that the remote copy lacks, which is what a disaster at that moment would lose. An interval's changes are sent when it ends, and count as copied only once all of them have arrived. So even an endless link lags by up to one interval.
@@ -28,7 +29,7 @@ None.
 - A write at midnight belongs to the new day. A batch that arrives at midnight belongs to the old one.
 - Every day is reported, even one with no writes. Its worst lag is the worst reached during that day, so a backlog shows in each day that it lasts.
 - A batch's sending time is rounded up to a microsecond, so intervals of only a few microseconds make a link look slower than it is. A byte in flight at midnight counts on the day that it arrives.
-- A write of no bytes is accepted, and only moves time on.
+- A write of no bytes is accepted, and only moves time on. Unlike an advance, it can be refused as out of order.
 - The flush ends the study at the latest time given. An open interval still runs to its usual end, which the drain time and the last lag include.
 - Bursts are ranked by their excess over what the link can send, with the earlier first in a tie. A burst is only counted as far as the batch that had the worst lag. Where the link kept up, that batch alone is named, with no excess. A link that catches up just as an interval ends counts as idle.
 - Times are kept to the microsecond, and any nanoseconds are dropped.

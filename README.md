@@ -56,9 +56,9 @@ Writes must come in time order, across all disks, unless you give a **grace**. S
 go run ./cmd/linksize -grace 2s < trace.csv
 ```
 
-A write or an advance may then be up to that much earlier than the latest time given, though never before the start or a time that you've advanced to. A late write counts at its own time, so the reports are those of the sorted writes. The command starts its study at the earliest write.
+A write may then be up to that much earlier than the latest time given, though never before the start or a time that you've advanced to. A late write counts at its own time, so the reports are those of the sorted writes. The command starts its study at the earliest write.
 
-Don't make it longer than you need. Each write is held in memory for the grace, and each day's report waits that long after midnight, unless you advance to midnight first. The flush returns any days that were still waiting, in `Final.Days`. An advance closes all the time before it, so an agent that advances on a timer should pass the time less the grace. Its `Start` should be no later than any collector's first write.
+Don't make it longer than you need. Each write is held in memory for the grace, and each day's report waits that long after midnight, unless you advance to midnight first. The flush returns any days that were still waiting, in `Final.Days`. An advance closes all the time before it, so an agent that advances on a timer should pass the time less the grace. An advance that comes too late, to a time at which a write would be out of order, is accepted, returns no days and changes nothing. The agent's `Start` should be no later than any collector's first write.
 
 ## Use it in an agent
 Build the library as above, and add its go/ folder to your module:
@@ -158,8 +158,9 @@ These hold for every sequence of calls to the Stet library. The Go package aroun
 - **The days' times over the limit, and the drain's, add up** to the whole study's.
 - **The recommendation is the interval with the lowest needed speed,** the shorter in a tie, and there's none only if no interval has one.
 - **Neither the split into calls nor lateness matters.** Two studies that have taken the same writes, in any order, and reached the same time, give the same days and the same flush. Their configs must be the same but for the grace, which only changes the call that returns a day.
-- **A write or an advance is refused as out of order exactly when** it's before the start, before a time that was advanced to, or more than the grace before the latest time given. A time outside the years 1970 to 9999 is refused as a bad time instead.
-- **The only other refusals** are for a setting that's out of range, a jump of more than `MaxGap`, a negative offset or length, and a write's end or a study's total bytes that wouldn't fit in 63 bits. Those are always refused.
+- **A write is refused as out of order exactly when** it's before the start, before a time that was advanced to, or more than the grace before the latest time given. A time outside the years 1970 to 9999 is refused as a bad time instead.
+- **An advance is never refused as out of order.** It never moves time back, or lets in a write that would have been refused as out of order. If a write at its time would be, it returns no days and changes nothing.
+- **The only other refusals** are for a setting or a time that's out of range, a jump of more than `MaxGap`, a negative offset or length, and a write's end or a study's total bytes that wouldn't fit in 63 bits. Those are always refused.
 - **A refused call changes nothing,** and gives a true reason. One bad write refuses its whole push, and the error names only the first bad one.
 - **Every call ends,** and none overflows, indexes out of range or panics.
 

@@ -17,7 +17,7 @@ pub data Config {
   limit: Int = 0,            // The most lag that's allowed, or 0 for no limit.
   step: Int = default_step,  // Speeds are sold in multiples of this many bits per second.
 
-  grace: Int = 0,  // How much earlier than the latest time given a write or an advance may be.
+  grace: Int = 0,  // How much earlier than the latest time given a write may be.
 }
 
 export const default_max_bursts = 3

@@ -156,7 +156,7 @@ pub unique type Sizer {
   written_ever: ByteCount = 0,
 
   pub readonly config: ProofOnly<Config>,
-  pub readonly advanced_to: ProofOnly<Int>,  // The time of the last advance, or else the start.
+  pub readonly advanced_to: ProofOnly<Int>,  // The last advance that counted, or else the start.
 }
   claim @config == @ledger.config and @max_gap == @config.max_gap and @grace == @config.grace
   claim @config.start <= @advanced_to <= @now
@@ -189,7 +189,7 @@ pub spec fn Sizer.writes(self) -> [Write] {
   @ledger.writes + in_time_order(@waiting.writes())
 }
 
-// No write or advance can be earlier than this any more.
+// No write can be earlier than this any more.
 pub spec fn Sizer.settled(self) -> Int { max(@advanced_to, @now - @config.grace) }
 
 // Every day that a call has returned, and the start of the next.
@@ -435,7 +435,8 @@ inline fn Sizer.accept(edit self, write: Write, edit days: List<Day>) {
 }
 
 // Says that every write before `time` has been pushed, and returns the days that ended by then. A
-// day is then reported on time even if the disks are quiet.
+// day is then reported on time even if the disks are quiet. If no write could be that early any
+// more, this says nothing new, and changes nothing.
 export fn Sizer.advance(edit self, time: Int) -> List<Day> fails Reason {
   claim terminates
   claim succeeds == (0 <= time < max_time and time <= old @now + old @config.max_gap)
@@ -467,7 +468,12 @@ export fn Sizer.advance(edit self, time: Int) -> List<Day> fails Reason {
   claim if succeeds { carries_over((old self).unsent(), result, @unsent()) }
   claim if fails { identical(self, old self) }
 
-  if @time_fault(time, @now) is some(reason) { fail reason }
+  match @time_fault(time, @now) {
+    some(:out_of_order) => return []
+    some(reason) => fail reason
+    none => {}
+  }
+
   var days = List<Day>()
   @now = max(@now, time)
   @advanced_to = proof_only(time)

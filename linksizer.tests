@@ -75,17 +75,19 @@ test "time can't go back, or jump further than the longest gap" {
   expect sizer.push([write_at(hour - 1)]) fails Refusal { index: 0, reason: :out_of_order }
   expect sizer.advance(25 * hour + 1) fails :gap_too_long
   expect sizer.advance(25 * hour).size == 1
-  expect sizer.advance(25 * hour - 1) fails :out_of_order
+  expect sizer.advance(25 * hour - 1).is_empty() and sizer.now == 25 * hour
 }
 
-test "a write or an advance may be late by the grace, and lateness doesn't add up" {
+test "a write may be late by the grace, and lateness doesn't add up" {
   var sizer = Sizer.new(Config { ..hourly(), start: hour, grace: 2 * second })
   _ = sizer.push([write_at(hour + second)])
   expect sizer.push([write_at(hour - 1)]) fails Refusal { index: 0, reason: :out_of_order }
   writes = [4, 3, 2, 1].map(n => write_at(2 * hour + n * second))
   expect sizer.push(writes) fails Refusal { index: 3, reason: :out_of_order }
   _ = sizer.push(writes[..3])
-  expect sizer.advance(2 * hour + 2 * second - 1) fails :out_of_order
+  too_late = 2 * hour + 2 * second - 1
+  expect sizer.advance(too_late).is_empty()
+  expect sizer.push([write_at(too_late)]) fails Refusal { index: 0, reason: :out_of_order }
   _ = sizer.advance(2 * hour + 3 * second)
   expect sizer.push([writes[2]]) fails Refusal { index: 0, reason: :out_of_order }
   _ = sizer.push([writes[1]])

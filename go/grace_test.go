@@ -56,8 +56,7 @@ func TestNoGraceReachesBeforeTheStartOrAnAdvance(t *testing.T) {
 	must(sizer.Push(write(after(10*second), megabyte)))
 	must(sizer.Advance(after(9 * second)))
 	expectRefusal(t, sizer, 0, ErrOutOfOrder, write(after(8*second+second/2), megabyte))
-	_, err := sizer.Advance(after(8*second + second/2))
-	expect(t, err, ErrOutOfOrder)
+	expectIdleAdvance(t, sizer, after(8*second+second/2))
 	must(sizer.Push(write(after(9*second), megabyte)))
 	final := must(sizer.Flush())
 	expect(t, final.End, after(10*second))

@@ -47,7 +47,7 @@ type Config struct {
 	// Step is the unit in which speeds are sold, in bits per second. Zero means 1 Mbit/s.
 	Step int64
 
-	// Grace is how much earlier than the latest time given a write or an advance may be, in whole
+	// Grace is how much earlier than the latest time given a write may be, in whole
 	// microseconds. Zero means none. Writes are held for this long, and so is each day's report.
 	Grace time.Duration
 }
@@ -149,7 +149,8 @@ func (s *Sizer) Push(writes ...Write) ([]Day, error) {
 
 // Advance says that every write before now has been pushed, and returns the days that ended by
 // then. Call it on a timer to get each day's report even if the disks are quiet. No write
-// before now is accepted afterward, even within Config.Grace.
+// before now is accepted afterward, even within Config.Grace. It's never refused as out of order:
+// if a write at now would be, it returns no days and changes nothing.
 func (s *Sizer) Advance(now time.Time) ([]Day, error) {
 	s.mutex.Lock()
 	defer s.mutex.Unlock()

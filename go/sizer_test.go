@@ -146,8 +146,7 @@ func TestRefusedWritesChangeNothing(t *testing.T) {
 		expect[error](t, err, &WriteError{1, c.want})
 		expect(t, errors.Is(err, c.want), true)
 	}
-	_, err := sizer.Advance(at(-1))
-	expect(t, err, ErrOutOfOrder)
+	expectIdleAdvance(t, sizer, at(-1))
 	expect(t, must(sizer.Flush()), Final{End: start, Backlogs: []Backlog{{time.Hour, []Leftover{{BitsPerSecond: 8}}, Need{}, nil}}})
 }
 
