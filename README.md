@@ -136,7 +136,7 @@ buy 80000000 bit/s and copy every 15m0s
 
 Writes must come in time order, to within `Grace`. The example sets a short `MaxGap`, as `-max-gap` does for the command, because no default can tell a wrong date from a quiet spell. The default of 366 days would accept a write with next year's date, which ruins the study. `go doc -all` in go/ describes every field and error, and NOTES.md has the finer rules.
 
-With four intervals and six speeds, one core took in 150 million random writes at 5 to 8 million a second, depending on the machine. Memory grows with the separate ranges in each open interval, and with the batches that the slowest link hasn't delivered. An interval that's longer than a day has its ranges counted again at each midnight.
+With four intervals and six speeds, one core took in 150 million random writes at 5 to 8 million a second, depending on the machine. Memory grows with the separate ranges in each open interval, and with the batches that the slowest link hasn't delivered. Overwrites can make a range take a few times its 16 bytes, however many of them or disks there are. An interval that's longer than a day has its ranges counted again at each midnight.
 
 With a limit, memory also grows with the batches since a link of the needed speed was last idle, and can reach a few times their 32 bytes each. Steady writes and a fine step can keep that link busy for the whole study. Time stays in proportion to the study's length while the needed speed rises, unless the step is near or below that speed divided by the interval's microseconds. That's 7 bit/s for 400 Mbit/s and a minute, but 10 kbit/s for 10 Gbit/s and a second. NOTES.md has that case.
 

@@ -5,8 +5,8 @@ pub type Offset = Int where it >= 0
 // The bytes from `start` up to, but not including, `end`.
 pub data Extent { start: Offset, end: Offset } where start < end
 
-// Merging fewer extents than this would cost more time than their memory is worth.
-const min_merge_size = 1024
+// Every disk may hold this many extents in every open interval, so it has to be small.
+const min_merge_size = 8
 
 // New extents are only appended, and are merged whenever the list has doubled. So an addition takes
 // constant time on average, and memory follows the distinct extents and not the writes.
@@ -57,32 +57,41 @@ fn merged(take extents: List<Extent>) -> List<Extent> {
   claim every byte: Int { covers(result, byte) == covers(old extents, byte) }
 
   extents.sort_by_int(extent => extent.start)
-  joined(extents)
+  join(edit extents)
+  extents
 }
 
-// Joins the extents that overlap or touch.
-fn joined(extents: [Extent]) -> List<Extent> {
+// Joins the extents that overlap or touch. It works in place, since short lists are merged often.
+fn join(edit extents: List<Extent>) {
   proved require extents.sorted((a, b) => a.start < b.start)
-  claim are_apart(result)
-  claim every byte: Int { covers(result, byte) == covers(extents, byte) }
+  claim are_apart(extents)
+  claim every byte: Int { covers(extents, byte) == covers(old extents, byte) }
 
-  var apart = List<Extent>()
-  for at, extent in extents {
-    // `apart` covers just the bytes that were seen so far.
-    invariant every byte: Int { covers(apart, byte) == covers(extents[..at], byte) }
+  var kept = 0
+  for at in 0..extents.size {
+    invariant 0 <= kept <= at and extents.size == (old extents).size
+    invariant extents[at..] == (old extents)[at..]
 
-    // It covers each of them once.
-    invariant are_apart(apart)
-    invariant if apart.last() is some(last) { at > 0 and last.start <= extents[at - 1].start }
+    // The kept extents cover just the bytes that were seen so far.
+    invariant every byte: Int {
+      covers(extents[..kept], byte) == covers((old extents)[..at], byte)
+    }
 
-    if apart.last() is some(last) and extent.start <= last.end {
-      apart[apart.size - 1] = Extent { start: last.start, end: max(last.end, extent.end) }
+    // They cover each of them once.
+    invariant are_apart(extents[..kept])
+    invariant if kept > 0 { extents[kept - 1].start <= (old extents)[at - 1].start }
+
+    extent = extents[at]
+    if kept > 0 and extent.start <= extents[kept - 1].end {
+      last = extents[kept - 1]
+      extents[kept - 1] = Extent { start: last.start, end: max(last.end, extent.end) }
     } else {
-      apart.push(extent)
+      extents[kept] = extent
+      kept += 1
     }
   }
 
-  apart
+  extents.truncate(kept)
 }
 
 spec fn covers(extents: [Extent], byte: Int) -> Bool {
