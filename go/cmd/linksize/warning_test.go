@@ -2,6 +2,10 @@ package main
 
 import (
 	"fmt"
+	"math/rand/v2"
+	"regexp"
+	"slices"
+	"strconv"
 	"strings"
 	"testing"
 	"time"
@@ -49,4 +53,55 @@ func TestTheWarningSaysIfNoSpeedWillKeepUp(t *testing.T) {
 	expectEnding(t, "-intervals 1s -limit 11s", []string{lineAt(0, 1, 0, 5e18)},
 		"Warning: the disks changed faster than 4000000000000 Mbit/s. If that goes on, no speed will keep up.",
 		"To stay within 11s, buy 4000000000000 Mbit/s and copy every 1s.")
+}
+
+// Random traces of whole megabytes and seconds, with overwrites, late lines, midnights and many ties.
+func TestItWarnsJustWhenTheRecommendedLinkIsTooSlowForTheStudy(t *testing.T) {
+	type write struct{ second, disk, block int64 }
+	const megabits = 8 * 450 // Each write is one block of this size.
+	advice := regexp.MustCompile(`buy (\d+) Mbit/s and copy every (.*)\.\n$`)
+	random := rand.New(rand.NewPCG(1, 2))
+	seen := map[bool]int{}
+	for range 2000 {
+		var writes []write
+		var lines []string
+		var seconds []int64
+		from, spread := random.Int64N(2)*(14*3600+50*60), 1+random.Int64N(60)
+		for range 1 + random.IntN(30) {
+			w := write{from + 60*random.Int64N(spread), random.Int64N(2), random.Int64N(6)}
+			writes, seconds = append(writes, w), append(seconds, w.second)
+			lines = append(lines, lineAt(time.Duration(w.second)*time.Second, w.disk, w.block*450e6, 450e6))
+		}
+		step := 1 + random.Int64N(4)
+		args := fmt.Sprintf("-grace 1h -intervals 10m,1m,30m -limit %dm -step %d", 2+random.IntN(60), step)
+		code, text := runLines(args, lines...)
+		found := advice.FindStringSubmatch(text)
+		if code != 0 || found == nil {
+			t.Fatalf("%s, with %q: exit %d, with:\n%s", args, lines, code, text)
+		}
+		speed, _ := strconv.ParseInt(found[1], 10, 64)
+		duration, _ := time.ParseDuration(found[2])
+		interval := int64(duration / time.Second)
+
+		changed := map[write]bool{}
+		for _, w := range writes {
+			changed[write{w.second / interval, w.disk, w.block}] = true
+		}
+		length := max(slices.Max(seconds)-slices.Min(seconds), interval)
+		keepUp := speed
+		for keepUp*length < int64(len(changed))*megabits {
+			keepUp += step
+		}
+		want := "\n\n"
+		if keepUp > speed {
+			want += fmt.Sprintf("Warning: the disks changed faster than %d Mbit/s. If that goes on, keeping up takes %d Mbit/s.\n", speed, keepUp)
+		}
+		if !strings.Contains(text, want+"To stay within") {
+			t.Fatalf("%s, with %q: want %q, with:\n%s", args, lines, want, text)
+		}
+		seen[keepUp > speed]++
+	}
+	if min(seen[true], seen[false]) < 200 {
+		t.Errorf("too few of one kind: %v", seen)
+	}
 }
