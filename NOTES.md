@@ -46,6 +46,7 @@ None.
 - The flush names the bursts that force the needed speed: those responsible for the lag of the first batch that would arrive over the limit on a link one step slower. If one step is enough, it names none.
 - If no multiple of the step that fits in 63 bits would do, that interval has no speed and no bursts. That isn't an error.
 - The recommendation is the interval with the lowest needed speed, the shorter in a tie, or none if no interval has one.
+- The flush gives each interval's keep-up speed: the least positive multiple of the step that sends its changed bytes, for the whole study, within the study's length. That runs from the start to the end, and counts as one interval if it's shorter. If no multiple that fits in 63 bits would do, there's none. It doesn't depend on whether the interval has a needed speed, and has no bearing on the recommendation.
 - Memory may also grow with the batches since a link of the needed speed was last idle, but not with the whole study. Time stays in proportion to the study's length, also when the needed speed keeps rising, unless the step is very fine.
 - The needed speed stays exact, even where a very fine step costs more time. If a microsecond for each batch changes that speed, a day on which it rises goes over all the batches since its link was idle. That takes a step near or below the speed divided by the interval's microseconds, which is 7 bit/s for 400 Mbit/s and a minute.
 - linksize prints speeds exactly, and rounds times over the limit as it does lags. It ends with the recommendation, and exits with 0 whether or not the limit can be met.

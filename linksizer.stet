@@ -9,6 +9,7 @@ part proofs/linksizer
 
 import ./byte_set { Extent }
 import ./config { BadConfig, Config }
+import ./keep_up { keeps_up }
 import ./link { Terms }
 import ./recommendation { Recommendation, is_best, recommend }
 import ./schedule { Backlog, Comparison, Schedule }
@@ -111,6 +112,13 @@ pub spec fn Final.ends_right(self, config: Config, writes: [Write], day_start: I
         and backlog.is_right(config.bits_per_second, terms, batches, @end)
         and backlog.needed.is_right(batches, config.limit, config.step)
         and backlog.needed.is_forced_by(backlog.forced_by, batches, terms, config.step)
+        and keeps_up(
+          backlog.keep_up,
+          changed_bytes(writes, interval, config.origin()),
+          max(@end - config.start, interval),
+          config.limit,
+          config.step,
+        )
     }
 }
 
@@ -199,6 +207,7 @@ pub spec fn Sizer.day_start(self) -> Int { @ledger.day_start }
 // Counts writes in order of time, and reports each day as it ends.
 type Ledger {
   schedules: List<Schedule>,
+  start: Time,
   now: Time,  // It can take no write before this.
   day_start: Int,
   midnight: Int,  // When the current day will end.
@@ -212,7 +221,7 @@ type Ledger {
   claim every report in @days { report.is_whole(@config) and report.end <= @day_start }
   claim cover(@days, @config.start, @day_start)
   claim @config.is_valid() and are_in_time_order(@writes)
-  claim @config.start <= @day_start <= @now < @midnight
+  claim @config.start == @start <= @day_start <= @now < @midnight
   claim @midnight == @config.midnight_after(@day_start)
   claim every write in @writes { @config.start <= write.time <= @now and write.length > 0 }
   claim @written_today
@@ -263,6 +272,7 @@ export fn Sizer.new(config: Config) -> Sizer fails BadConfig {
   config.check()
   ledger = Ledger {
     schedules: schedules_for(config),
+    start: config.start,
     now: config.start,
     day_start: config.start,
     midnight: config.first_midnight() + day,
@@ -657,7 +667,7 @@ fn Ledger.finish(take self) -> Final {
 
   prove last_day.carried() == (old self).unsent()
   prove if is_empty { last_day.carried() == last_day.unsent() }
-  backlogs = schedules.map(schedule => schedule.drain())
+  backlogs = schedules.map(schedule => schedule.drain(end - @start))
   recommendation = recommend(backlogs)
   Final {
     end,

@@ -4,6 +4,7 @@
 part proofs/limit_laws
 
 import ./config { Config }
+import ./keep_up { keep_up_divides, one_need_keeps_up }
 import ./lag {
   are_in_order, arrival_of, backlog_shows, speed_is_kept, unsent_work_shows, worst_lag,
 }
@@ -11,10 +12,11 @@ import ./limit {
   breaches_of, faster_is_within, is_within, most_steps, time_in, too_slow, too_slow_divides,
 }
 import ./linksizer { Day, Final, Sizer, cover, same_day_for_both, same_end_for_both }
+import ./recommendation { Recommendation }
 import ./units { max_time }
 import ./writes {
-  SpecBatch, Write, are_in_time_order, batch_of, batches_come_from_writes, batches_of, cut_after,
-  distinct_bytes, same_interval, ties_are_irrelevant, writes_before,
+  SpecBatch, Write, are_in_time_order, batch_of, batches_come_from_writes, batches_of,
+  changed_bytes, cut_after, distinct_bytes, same_interval, ties_are_irrelevant, writes_before,
 }
 
 // No link beats its speed, or sends bytes that it doesn't have. The limit is rounded up, since a
@@ -174,6 +176,23 @@ pub proof fn needed_speed_is_exact(
   prove 1 <= speed / step <= most_steps(step) and speed / step * step == speed
 }
 
+// The recommended link is too slow to send the study's changed bytes within the study's length just
+// if its interval has a higher keep-up speed, or none.
+pub proof fn too_slow_a_link_shows(study: Sizer, final: Final, best: Recommendation, row: Int) {
+  require final.is_right(study), final.recommendation == best
+  require has_link(study, row, 0), study.config.intervals[row] == best.interval
+
+  spec bytes = changed_bytes(study.writes(), best.interval, study.config.origin())
+  spec length = max(study.now - study.config.start, best.interval)
+  spec keep_up = final.backlogs[row].keep_up
+  claim (best.bits_per_second * length < 8_000_000 * bytes)
+    == (keep_up is :impossible or (keep_up is :speed(speed) and best.bits_per_second < speed))
+
+  keep_up_divides(
+    keep_up, bytes, length, study.config.limit, study.config.step, best.bits_per_second,
+  )
+}
+
 // A link has a breach just if it shows a lag over the limit.
 pub proof fn breaches_match_lags(study: Sizer, final: Final, row: Int, column: Int) {
   require final.is_right(study), has_link(study, row, column), study.config.limit > 0
@@ -321,6 +340,17 @@ proof fn one_end_is_right(a: Final, b: Final, config: Config, writes: [Write], d
 
   if a.last_day is some(day_a) and b.last_day is some(day_b) {
     one_day_is_right(day_a, day_b, config, writes)
+  }
+
+  prove every at, backlog in a.backlogs { backlog.keep_up == b.backlogs[at].keep_up } by {
+    one_need_keeps_up(
+      backlog.keep_up,
+      b.backlogs[at].keep_up,
+      changed_bytes(writes, backlog.interval, config.origin()),
+      max(a.end - config.start, backlog.interval),
+      config.limit,
+      config.step,
+    )
   }
 
   prove every at, backlog in a.backlogs {

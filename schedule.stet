@@ -3,6 +3,7 @@
 import ./bursts { Burst }
 import ./byte_set { Extent }
 import ./changes { Batch, Changes }
+import ./keep_up { keep_up_speed, keeps_up }
 import ./lag { are_in_order, worst_lag }
 import ./limit { can_follow }
 import ./link { Leftover, Link, LinkReport, Terms, new_batch_is_ahead }
@@ -21,9 +22,15 @@ pub data Comparison {
   needed: Need,  // This is as if nothing were written after the period.
 }
 
-// What each link still had to do at the final flush, for one interval, and the speed that the whole
-// study needs.
-pub data Backlog { interval: Int, links: List<Leftover>, needed: Need, forced_by: List<Burst> }
+// What each link still had to do at the final flush, for one interval, and the speeds that the
+// whole study needs.
+pub data Backlog {
+  interval: Int,
+  links: List<Leftover>,
+  needed: Need,
+  forced_by: List<Burst>,
+  keep_up: Need,  // This sends all the changed bytes within the study's length.
+}
 
 pub spec fn Comparison.faster_is_no_worse(self) -> Bool {
   every a in @links {
@@ -347,16 +354,24 @@ fn Schedule.open_batch(self) -> Batch? {
 }
 
 // Returns what's unsent at the last report. An open interval still runs to its usual end, since
-// cutting it short would make its lag look better than it would be.
-pub fn Schedule.drain(self) -> Backlog {
+// cutting it short would make its lag look better than it would be. `length` is the study's.
+pub fn Schedule.drain(self, length: Int) -> Backlog {
   proved require @is_reported()
   claim result.faster_is_no_worse() and result.unsent() == @unsent()
   claim result.interval == @interval
     and result.is_right(@speeds(), @terms(), @batches(), @reported_at)
   claim result.needed.is_right(@batches(), @search.limit, @search.step)
   claim result.needed.is_forced_by(result.forced_by, @batches(), @terms(), @search.step)
+  claim keeps_up(
+    result.keep_up,
+    @batches().sum(batch => batch.bytes),
+    max(length, @interval),
+    @search.limit,
+    @search.step,
+  )
 
   links = @links.map(link => link.drain(@queue))
   (needed, forced_by) = @search.finish(@open_batch())
-  Backlog { interval: @interval, links, needed, forced_by }
+  keep_up = keep_up_speed(@queue.total_bytes, max(length, @interval), @search.limit, @search.step)
+  Backlog { interval: @interval, links, needed, forced_by, keep_up }
 }

@@ -16,9 +16,10 @@ import ./link { Terms, capacity, send_time }
 import ./units { AnyTime, BurstLimit, Interval, LagLimit, Speed, Steps }
 import ./writes { SpecBatch }
 
-// The least multiple of the step with no breach. It's impossible if no such speed fits in an Int.
+// The least multiple of the step that will do. It's impossible if no such speed fits in an Int.
 pub type Need = no_limit | impossible | speed(Int)
 
+// The needed speed is the least with no breach.
 pub spec fn Need.is_right(self, batches: [SpecBatch], limit: Int, step: Int) -> Bool {
   slow = too_slow(batches, limit, step)
   match self {

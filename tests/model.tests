@@ -203,6 +203,19 @@ fn Setup.check_need(self, need: Need, windows: [Window], interval: Int) -> List<
   @bursts(pileup, interval, speed - @step())
 }
 
+// Checks a keep-up speed, for a study of some ticks.
+fn Setup.check_keep_up(self, need: Need, windows: [Window], ticks: Int) {
+  if @limit == 0 {
+    expect need is :no_limit
+    return
+  }
+
+  :speed(speed) = need else panic("some speed would do")
+  bytes = windows.sum(it => it.bytes)
+  expect speed > 0 and speed % @step() == 0 and @bytes_in(ticks, speed) >= bytes
+  expect speed == @step() or @bytes_in(ticks, speed - @step()) < bytes
+}
+
 fn check_study(setup: Setup, steps: [Step]) {
   var events = List<Event>(), now = 0
   for step in steps {
@@ -256,6 +269,7 @@ fn check_study(setup: Setup, steps: [Step]) {
     backlog = final.backlogs[row]
     expect backlog.forced_by
       == setup.check_need(backlog.needed, setup.windows(events, interval), interval)
+    setup.check_keep_up(backlog.keep_up, setup.windows(events, interval), max(now, interval))
     for column, speed in scale.speeds {
       samples = setup.replay(setup.windows(events, interval), speed)
       Model { setup, interval, speed, samples }.check(events, days, final, (row, column))

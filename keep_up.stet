@@ -1,0 +1,60 @@
+// Finds the speed that keeps up with a study's average rate of change.
+
+import ./limit { most_steps }
+import ./link { byte_time }
+import ./search { Need }
+import ./units { ByteCount, LagLimit, Speed }
+
+// A link of this speed can send the bytes within `length` microseconds.
+pub spec fn can_send(speed: Int, bytes: Int, length: Int) -> Bool {
+  speed * length >= 8_000_000 * bytes
+}
+
+// The need is the least positive multiple of the step that can send the bytes in that time.
+pub spec fn keeps_up(need: Need, bytes: Int, length: Int, limit: Int, step: Int) -> Bool {
+  match need {
+    :no_limit => limit == 0
+    :impossible => limit != 0 and not can_send(most_steps(step) * step, bytes, length)
+    :speed(speed) => limit != 0
+      and 1 <= step <= speed
+      and speed % step == 0
+      and can_send(speed, bytes, length)
+      and (speed == step or not can_send(speed - step, bytes, length))
+  }
+}
+
+pub fn keep_up_speed(bytes: ByteCount, length: Int, limit: LagLimit, step: Speed) -> Need {
+  proved require length >= 1
+  claim keeps_up(result, bytes, length, limit, step)
+
+  if limit == 0 { return :no_limit }
+  per_step = i128(length) * step
+  steps = max((i128(bytes) * byte_time + per_step - 1) / per_step, 1)
+  if steps > Int.max_value() / step { :impossible } else { :speed(Int(steps) * step) }
+}
+
+// The multiples of the step that can send the bytes in time are just those from the need on.
+pub proof fn keep_up_divides(
+  need: Need,
+  bytes: Int,
+  length: Int,
+  limit: Int,
+  step: Int,
+  speed: Int,
+) {
+  require keeps_up(need, bytes, length, limit, step), limit != 0, length >= 1
+  require 1 <= step <= speed <= Int.max_value(), speed % step == 0
+  claim can_send(speed, bytes, length) == (need is :speed(least) and speed >= least)
+
+  prove speed <= most_steps(step) * step
+  prove if need is :speed(least) and speed < least { speed <= least - step }
+}
+
+pub proof fn one_need_keeps_up(a: Need, b: Need, bytes: Int, length: Int, limit: Int, step: Int) {
+  require keeps_up(a, bytes, length, limit, step), keeps_up(b, bytes, length, limit, step)
+  require length >= 1
+  claim a == b
+
+  if a is :speed(speed) { keep_up_divides(b, bytes, length, limit, step, speed) }
+  if b is :speed(speed) { keep_up_divides(a, bytes, length, limit, step, speed) }
+}
