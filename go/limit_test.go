@@ -162,3 +162,27 @@ func TestAHopelessLinkIsOverTheLimitForever(t *testing.T) {
 	_, final := study(config, start, write(start, math.MaxInt64))
 	expectBreaches(t, final, Breaches{Forever, Forever, 1, Forever, at(2)})
 }
+
+func TestTheKeepUpSpeedIsTheAverageOverTheStudysLength(t *testing.T) {
+	var writes []Write
+	for n := range int64(120) {
+		writes = append(writes, Write{clock(9, time.Duration(n)), 1, n * 750e6, 750e6})
+	}
+	config := Config{Start: clock(9, 0), Intervals: []time.Duration{5 * minute}, BitsPerSecond: []int64{8e6}, Limit: 2 * time.Hour}
+	for end, keepUp := range map[time.Time]int64{clock(11, 0): 100e6, clock(33, 0): 9e6} {
+		_, final := study(config, end, writes...)
+		expect(t, final.Backlogs[0].KeepUp, Need{BitsPerSecond: keepUp})
+		expect(t, final.Backlogs[0].Needed, Need{BitsPerSecond: 53e6})
+	}
+
+	_, final := study(config, config.Start)
+	expect(t, final.Backlogs[0].KeepUp, Need{BitsPerSecond: 1e6})
+}
+
+func TestAnIntervalMayHaveOnlyOneOfItsTwoSpeeds(t *testing.T) {
+	config := Config{Start: start, Intervals: []time.Duration{second, 20 * second}, BitsPerSecond: []int64{8e6}, Limit: 11 * second}
+	_, final := study(config, start, write(start, 5e18))
+	short, long := final.Backlogs[0], final.Backlogs[1]
+	expect(t, []Need{short.Needed, short.KeepUp}, []Need{{4e18, false}, {0, true}})
+	expect(t, []Need{long.Needed, long.KeepUp}, []Need{{0, true}, {2e18, false}})
+}

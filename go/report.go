@@ -27,8 +27,9 @@ type Comparison struct {
 	Needed       Need   // The speed needed so far, as if nothing were written from the day's end on.
 }
 
-// A Need is the least multiple of Config.Step at which one interval's lag is never over
-// Config.Limit, including the drain. It's zero if there's no limit.
+// A Need is the least positive multiple of Config.Step that will do for one interval. For a needed
+// speed, that means that the lag is never over Config.Limit, including the drain. A Need is zero if
+// there's no limit.
 type Need struct {
 	BitsPerSecond int64
 	Impossible    bool // No speed that fits in an int64 would do, so BitsPerSecond is zero.
@@ -71,7 +72,8 @@ type Final struct {
 	Recommendation *Recommendation
 }
 
-// A Recommendation is the interval with the lowest needed speed, the shorter in a tie.
+// A Recommendation is the interval with the lowest needed speed, the shorter in a tie. Compare it with
+// that interval's Backlog.KeepUp before you buy.
 type Recommendation struct {
 	Interval      time.Duration
 	BitsPerSecond int64
@@ -86,6 +88,11 @@ type Backlog struct {
 	// ForcedBy has the bursts responsible for the first batch that would arrive over the limit on a
 	// link one step slower. There are none if one step is enough, or if no speed is.
 	ForcedBy []Burst
+
+	// KeepUp is the speed that sends the whole study's changed bytes within its length, which counts
+	// as one interval if it's shorter. If the disks go on as they did, a slower link falls ever
+	// further behind, even if it's as fast as Needed.
+	KeepUp Need
 }
 
 // A Leftover is one link's unsent work, and how sending it would go if nothing more were written.
@@ -157,7 +164,7 @@ func (z zone) final(f C.linksizer_Final) Final {
 
 func (z zone) backlog(b C.linksizer_Backlog) Backlog {
 	return Backlog{duration(b.interval), convert(b.links.data, b.links.size, z.leftover),
-		need(b.needed), convert(b.forced_by.data, b.forced_by.size, z.burst)}
+		need(b.needed), convert(b.forced_by.data, b.forced_by.size, z.burst), need(b.keep_up)}
 }
 
 func (z zone) leftover(l C.linksizer_Leftover) Leftover {

@@ -47,7 +47,7 @@ func TestEveryFieldOfTheReportsReachesGo(t *testing.T) {
 		LastDay: &Day{at(24), at(26), 0, []Comparison{
 			{time.Hour, 0, []Link{{8, 10800, 7200, 3600, Peak{4 * time.Hour, at(26), bursts}, 0, 0}}, Need{}},
 		}},
-		Backlogs: []Backlog{{time.Hour, []Leftover{{8, 3600, time.Hour, Peak{5 * time.Hour, at(27), bursts}, Breaches{}}}, Need{}, nil}},
+		Backlogs: []Backlog{{time.Hour, []Leftover{{8, 3600, time.Hour, Peak{5 * time.Hour, at(27), bursts}, Breaches{}}}, Need{}, nil, Need{}}},
 	})
 }
 
@@ -67,7 +67,7 @@ func TestTimesKeepTheirMicroseconds(t *testing.T) {
 		LastDay: &Day{config.Start, end, 10, []Comparison{
 			{7 * us, 10, []Link{{8e6, 0, 4, 6, Peak{8 * us, end, bursts}, 0, 0}}, Need{}},
 		}},
-		Backlogs: []Backlog{{7 * us, []Leftover{{8e6, 6, 6 * us, Peak{14 * us, start.Add(17 * us), bursts}, Breaches{}}}, Need{}, nil}},
+		Backlogs: []Backlog{{7 * us, []Leftover{{8e6, 6, 6 * us, Peak{14 * us, start.Add(17 * us), bursts}, Breaches{}}}, Need{}, nil, Need{}}},
 	})
 }
 
@@ -147,7 +147,7 @@ func TestRefusedWritesChangeNothing(t *testing.T) {
 		expect(t, errors.Is(err, c.want), true)
 	}
 	expectIdleAdvance(t, sizer, at(-1))
-	expect(t, must(sizer.Flush()), Final{End: start, Backlogs: []Backlog{{time.Hour, []Leftover{{BitsPerSecond: 8}}, Need{}, nil}}})
+	expect(t, must(sizer.Flush()), Final{End: start, Backlogs: []Backlog{{time.Hour, []Leftover{{BitsPerSecond: 8}}, Need{}, nil, Need{}}}})
 }
 
 func TestBadConfigsAreRefused(t *testing.T) {
