@@ -17,6 +17,7 @@ None.
 11. Without a grace, no write or day is held back, so a study spends no time or memory on late writes.
 12. No valid setting or write crashes an agent, wherever the agent keeps it.
 13. An advance is never refused as out of order, and never moves time back or lets in a write that would have been refused as out of order.
+14. The command warns exactly when the link that it recommends is too slow to send the study's changed bytes within the study's length.
 
 ## Other rules
 - Lag is the age of the oldest write that the remote copy lacks, which is what a disaster at that moment would lose. An interval's changes are sent when it ends, and count as copied only once all of them have arrived. So even an endless link lags by up to one interval.
@@ -49,7 +50,8 @@ None.
 - The flush gives each interval's keep-up speed: the least positive multiple of the step that sends its changed bytes, for the whole study, within the study's length. That runs from the start to the end, and counts as one interval if it's shorter. If no multiple that fits in 63 bits would do, there's none. It doesn't depend on whether the interval has a needed speed, and has no bearing on the recommendation.
 - Memory may also grow with the batches since a link of the needed speed was last idle, but not with the whole study. Time stays in proportion to the study's length, also when the needed speed keeps rising, unless the step is very fine.
 - The needed speed stays exact, even where a very fine step costs more time. If a microsecond for each batch changes that speed, a day on which it rises goes over all the batches since its link was idle. That takes a step near or below the speed divided by the interval's microseconds, which is 7 bit/s for 400 Mbit/s and a minute.
-- linksize prints speeds exactly, and rounds times over the limit as it does lags. It ends with the recommendation, and exits with 0 whether or not the limit can be met.
+- linksize prints speeds exactly, and rounds times over the limit as it does lags. It ends with the recommendation, and exits with 0 whether or not the limit can be met, or the link can keep up.
+- If the recommended interval has no keep-up speed, the warning ends with "no speed will keep up". With no recommendation, there's no warning.
 
 ### With a grace
 - The grace is in whole microseconds, and zero means none. A negative or fractional one is refused.

@@ -49,6 +49,15 @@ To stay within 2h0m0s, buy 64 Mbit/s and copy every 5m0s.
 
 A **breach** is an unbroken stretch of lag above the limit. The **needed speed** is the least multiple of the step with no breach, including the drain after the study's end, whichever speeds you list. The bursts that force it are those that first put a link one step slower over the limit. If a write waits out the limit before its interval ends, no speed will do for that interval. The command says so, and still exits with 0.
 
+The needed speed assumes that nothing is written after the study, so it may be too slow ever to keep up. So the flush also gives each interval's **keep-up speed**, in `Backlog.KeepUp`. That's the least multiple of the step that sends the whole study's changed bytes within the study's length, which counts as one interval if it's shorter. If the recommended speed is below its interval's keep-up speed, or that interval has none, the command warns you, and still exits with 0:
+
+```text
+Warning: the disks changed faster than 53 Mbit/s. If that goes on, keeping up takes 101 Mbit/s.
+To stay within 2h0m0s, buy 53 Mbit/s and copy every 5m0s.
+```
+
+The keep-up speed is only the study's average, so a study should cover a whole cycle of the site's work, such as a week with its backups.
+
 ## When to set a grace
 Writes must come in time order, across all disks, unless you give a **grace**. Set one if yours can arrive slightly out of order, as they do when each disk has its own collector, and make it a little longer than the most that a collector falls behind. If your writes are already sorted, leave it at zero.
 
@@ -145,7 +154,7 @@ With a grace, memory also grows with the writes within it, and can reach a few t
 ## What's proved
 These hold for every sequence of calls to the Stet library. The Go package around it, and the command, are only tested. The claims are in linksizer.stet and proved.stet.
 
-- **Every field of every report follows from the config and the accepted writes,** as writes.stet (intervals and distinct bytes), lag.stet (lag, bytes sent and drain time), blame.stet (bursts) and limit.stet (breaches and the needed speed) define it. That covers each interval and speed, in each day and in the final flush.
+- **Every field of every report follows from the config and the accepted writes,** as writes.stet (intervals and distinct bytes), lag.stet (lag, bytes sent and drain time), blame.stet (bursts), limit.stet (breaches and the needed speed) and keep_up.stet (the keep-up speed) define it. That covers each interval and speed, in each day and in the final flush.
 - **An overwritten byte counts once.** A day's changed bytes count each byte of each disk once for each interval that writes it, on the day that the interval first sees it.
 - **Each day is reported once,** by the first call after which no write can fall in it, with no gap or overlap. With no grace, that's the call that reaches its local midnight. The flush reports the rest.
 - **A faster link never shows a worse lag** for the same interval, in any day's report or in the final flush.
@@ -153,6 +162,7 @@ These hold for every sequence of calls to the Stet library. The Go package aroun
 - **No link beats its speed.** A day's sent bytes are at most what the speed allows in that time, rounded up to a byte.
 - **No link looks up to date with work unsent.** If it has any at midnight, that day shows a lag. If it has any at the flush, its backlog shows a lag and a drain time that isn't zero.
 - **The needed speed is exact.** Study the same writes again, with the same interval, first day and offset from UTC, at any multiple of the step. At the flush's needed speed or more, no day or flush shows a lag over the limit. At less, or if no speed would do, one does. This says nothing of later writes: after a short study, the needed speed can be below the rate at which the disks keep changing.
+- **The keep-up speed shows a link that's too slow.** It's the least positive multiple of the step that sends the interval's changed bytes within the study's length. The recommended speed is below it, or there's none, exactly when that link couldn't send them in that time. Printing the warning is only tested.
 - **A link has a breach exactly when it shows a lag over the limit,** in some day or in the flush.
 - **A faster link never shows more time over the limit** for the same interval, in any day, in the drain or in all.
 - **The days' times over the limit, and the drain's, add up** to the whole study's.
@@ -165,9 +175,9 @@ These hold for every sequence of calls to the Stet library. The Go package aroun
 - **Every call ends,** and none overflows, indexes out of range or panics.
 
 ## What's only tested
-- **That the definitions mean what NOTES.md says.** The proofs tie the code to writes.stet, lag.stet, blame.stet and limit.stet, and would share a mistake in them. So tests/model.tests compares whole studies with a slow model that steps through time, with several intervals at once, late writes, any offset from UTC, and numbers that have to be rounded. tests/rules.tests tries the rules on large numbers, and on random late calls.
+- **That the definitions mean what NOTES.md says.** The proofs tie the code to writes.stet, lag.stet, blame.stet, limit.stet and keep_up.stet, and would share a mistake in them. So tests/model.tests compares whole studies with a slow model that steps through time, with several intervals at once, late writes, any offset from UTC, and numbers that have to be rounded. tests/rules.tests tries the rules on large numbers, and on random late calls.
 - **The default limits and step,** and the constants in units.stet, such as the length of a day and the last year.
-- **All the Go code.** The proofs stop at the C interface. The Go tests cover the conversion of each field, the lock, callers that race, the freeing of memory, the command and how it finds its start, and nine million writes. test/hosts.sh runs them.
+- **All the Go code.** The proofs stop at the C interface. The Go tests cover the conversion of each field, the lock, callers that race, the places where an agent may keep its settings and writes, the freeing of memory, the command with its warning and how it finds its start, the example above from a vendored copy, and nine million writes. test/hosts.sh runs them.
 - **Memory and speed.** Tests check that overwrites, delivered batches, reports and writes older than the grace don't pile up, and that a long backlog, a large `MaxBursts`, a rising needed speed or a long grace doesn't slow each write much. The rates above were only measured by hand.
 
 A study has no memory limit. If one of the library's allocations fails, the call returns `ErrStopped` and that study is lost, while others carry on. But a system that's out of memory may kill the agent before an allocation fails.

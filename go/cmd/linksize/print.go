@@ -3,6 +3,7 @@ package main
 import (
 	"bufio"
 	"fmt"
+	"slices"
 	"strconv"
 	"strings"
 	"text/tabwriter"
@@ -93,10 +94,22 @@ func (p *printer) finalAgainstLimit(final linksizer.Final) {
 	p.table(breaches)
 	p.table(needs)
 
+	fmt.Fprintln(p.out)
 	if best := final.Recommendation; best != nil {
-		fmt.Fprintf(p.out, "\nTo stay within %v, buy %s Mbit/s and copy every %v.\n", p.limit, exactMegabits(best.BitsPerSecond), best.Interval)
+		at := slices.IndexFunc(final.Backlogs, func(b linksizer.Backlog) bool { return b.Interval == best.Interval })
+		p.warnIfTooSlow(best.BitsPerSecond, final.Backlogs[at].KeepUp)
+		fmt.Fprintf(p.out, "To stay within %v, buy %s Mbit/s and copy every %v.\n", p.limit, exactMegabits(best.BitsPerSecond), best.Interval)
 	} else {
-		fmt.Fprintf(p.out, "\nNo speed will stay within %v with any of these intervals.\n", p.limit)
+		fmt.Fprintf(p.out, "No speed will stay within %v with any of these intervals.\n", p.limit)
+	}
+}
+
+func (p *printer) warnIfTooSlow(bitsPerSecond int64, keepUp linksizer.Need) {
+	const warning = "Warning: the disks changed faster than %s Mbit/s. If that goes on, %s.\n"
+	if keepUp.Impossible {
+		fmt.Fprintf(p.out, warning, exactMegabits(bitsPerSecond), "no speed will keep up")
+	} else if bitsPerSecond < keepUp.BitsPerSecond {
+		fmt.Fprintf(p.out, warning, exactMegabits(bitsPerSecond), "keeping up takes "+need(keepUp))
 	}
 }
 
