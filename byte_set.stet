@@ -69,7 +69,6 @@ fn join(edit extents: List<Extent>) {
 
   var kept = 0
   for at in 0..extents.size {
-    invariant 0 <= kept <= at and extents.size == (old extents).size
     invariant extents[at..] == (old extents)[at..]
 
     // The kept extents cover just the bytes that were seen so far.

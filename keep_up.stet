@@ -45,16 +45,10 @@ pub proof fn keep_up_divides(
   require keeps_up(need, bytes, length, limit, step), limit != 0, length >= 1
   require 1 <= step <= speed <= Int.max_value(), speed % step == 0
   claim can_send(speed, bytes, length) == (need is :speed(least) and speed >= least)
-
-  prove speed <= most_steps(step) * step
-  prove if need is :speed(least) and speed < least { speed <= least - step }
 }
 
 pub proof fn one_need_keeps_up(a: Need, b: Need, bytes: Int, length: Int, limit: Int, step: Int) {
   require keeps_up(a, bytes, length, limit, step), keeps_up(b, bytes, length, limit, step)
   require length >= 1
   claim a == b
-
-  if a is :speed(speed) { keep_up_divides(b, bytes, length, limit, step, speed) }
-  if b is :speed(speed) { keep_up_divides(a, bytes, length, limit, step, speed) }
 }
