@@ -147,9 +147,9 @@ Writes must come in time order, to within `Grace`. The example sets a short `Max
 
 With four intervals and six speeds, one core took in 150 million random writes at 5 to 8 million a second, depending on the machine. Memory grows with the separate ranges in each open interval, and with the batches that the slowest link hasn't delivered. Overwrites can make a range take a few times its 16 bytes, however many of them or disks there are. An interval that's longer than a day has its ranges counted again at each midnight.
 
-With a limit, memory also grows with the batches since a link of the needed speed was last idle, and can reach a few times their 32 bytes each. Steady writes and a fine step can keep that link busy for the whole study. Time stays in proportion to the study's length while the needed speed rises, unless the step is near or below that speed divided by the interval's microseconds. That's 7 bit/s for 400 Mbit/s and a minute, but 10 kbit/s for 10 Gbit/s and a second. NOTES.md has that case.
+With a limit, memory also grows with the batches since a link of the needed speed was last idle, and can reach a few times their 32 bytes each. Steady writes and a fine step can keep that link busy for the whole study. Time stays in proportion to the study's length while the needed speed rises, unless the step is near or below that speed divided by the interval's microseconds. That's 7 bit/s for 400 Mbit/s and a minute, but 10 kbit/s for 10 Gbit/s and a second. With so fine a step, each day on which the speed rises may go over all the batches since that link was idle.
 
-With a grace, memory also grows with the writes within it, and can reach a few times their 32 bytes each. The command also keeps the lines that it reads while it looks for the earliest write, which are those of the first grace. For six million writes at 5,000 a second, it took 2.3 s when they were sorted, 2.6 s with a grace of 2 seconds, and 4.6 s with a minute. With a grace longer than that whole trace, it took 5.2 s and 1.4 GB.
+With a grace, memory also grows with the writes within it, and can reach a few times their 32 bytes each. Thousands of writes a second stay quick to study, in whatever order they come. The command also keeps the lines that it reads while it looks for the earliest write, which are those of the first grace. For six million writes at 5,000 a second, it took 2.3 s when they were sorted, 2.6 s with a grace of 2 seconds, and 4.6 s with a minute. With a grace longer than that whole trace, it took 5.2 s and 1.4 GB.
 
 ## What's proved
 These hold for every sequence of calls to the Stet library. The Go package around it, and the command, are only tested. The claims are in linksizer.stet and proved.stet.
