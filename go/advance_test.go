@@ -5,13 +5,6 @@ import (
 	"time"
 )
 
-func expectIdleAdvance(t *testing.T, sizer *Sizer, to time.Time) {
-	t.Helper()
-	days, err := sizer.Advance(to)
-	expect(t, days, nil)
-	expect(t, err, nil)
-}
-
 func TestAnAdvanceThatComesTooLateIsAccepted(t *testing.T) {
 	sizer := must(New(graceful(after(0))))
 	expectIdleAdvance(t, sizer, after(-second))

@@ -6,22 +6,6 @@ import (
 	"time"
 )
 
-const second, megabyte = time.Second, 1_000_000
-
-// graceful copies every 10 minutes at 8 Mbit/s, and takes writes up to 2 seconds late.
-func graceful(start time.Time) Config {
-	return Config{Start: start, Intervals: []time.Duration{10 * minute}, BitsPerSecond: []int64{8e6}, Grace: 2 * second}
-}
-
-// after gives a time after 09:05:00.
-func after(d time.Duration) time.Time { return clock(9, 5).Add(d) }
-
-func expectRefusal(t *testing.T, sizer *Sizer, index int, reason error, writes ...Write) {
-	t.Helper()
-	_, err := sizer.Push(writes...)
-	expect[error](t, err, &WriteError{index, reason})
-}
-
 func TestAWriteMayBeLateByJustTheGrace(t *testing.T) {
 	first := Write{after(2 * second), 1, 0, 60 * megabyte}
 	days, _ := study(graceful(start), clock(12, 0), first, Write{after(0), 2, 0, 60 * megabyte})

@@ -6,47 +6,9 @@ import (
 	"time"
 )
 
-const minute = time.Minute
-
-// clock gives a time on the first day. Its hours run on into the later ones.
-func clock(hour, minutes time.Duration) time.Time { return start.Add(hour*time.Hour + minutes*minute) }
-
-// limited copies every 10 minutes, with a limit of 30, over links of some megabits a second.
-func limited(megabits ...int64) Config {
-	config := Config{Start: start, Intervals: []time.Duration{10 * minute}, Limit: 30 * minute}
-	for _, speed := range megabits {
-		config.BitsPerSecond = append(config.BitsPerSecond, speed*1e6)
-	}
-	return config
-}
-
-func write(when time.Time, length int64) Write { return Write{when, 1, 0, length} }
-
-// study returns all the days, including the unfinished one, and the flush.
-func study(config Config, end time.Time, writes ...Write) ([]Day, Final) {
-	sizer := must(New(config))
-	days := must(sizer.Push(writes...))
-	days = append(days, must(sizer.Advance(end))...)
-	final := must(sizer.Flush())
-	if final.LastDay != nil {
-		days = append(days, *final.LastDay)
-	}
-	return days, final
-}
-
 type dayOver struct {
 	time  time.Duration
 	begun int64
-}
-
-// expectBreaches checks the first interval's links at the flush.
-func expectBreaches(t *testing.T, final Final, want ...Breaches) {
-	t.Helper()
-	var got []Breaches
-	for _, link := range final.Backlogs[0].Links {
-		got = append(got, link.Breaches)
-	}
-	expect(t, got, want)
 }
 
 // expectDaysOver checks the first link of the first interval.

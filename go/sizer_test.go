@@ -3,35 +3,11 @@ package linksizer
 import (
 	"errors"
 	"math"
-	"reflect"
 	"strings"
 	"sync"
 	"testing"
 	"time"
 )
-
-var start = time.Date(2027, 1, 4, 0, 0, 0, 0, time.FixedZone("CET", 3600))
-
-func at(hours float64) time.Time { return start.Add(time.Duration(hours * float64(time.Hour))) }
-
-// hourly copies every hour, over a link that sends a byte a second.
-func hourly() Config {
-	return Config{Start: start, Intervals: []time.Duration{time.Hour}, BitsPerSecond: []int64{8}}
-}
-
-func must[T any](value T, err error) T {
-	if err != nil {
-		panic(err)
-	}
-	return value
-}
-
-func expect[T any](t *testing.T, got, want T) {
-	t.Helper()
-	if !reflect.DeepEqual(got, want) {
-		t.Errorf("\n got %+v\nwant %+v", got, want)
-	}
-}
 
 func TestEveryFieldOfTheReportsReachesGo(t *testing.T) {
 	sizer := must(New(hourly()))
