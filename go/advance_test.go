@@ -6,30 +6,29 @@ import (
 )
 
 func TestAnAdvanceThatComesTooLateIsAccepted(t *testing.T) {
-	sizer := must(New(graceful(after(0))))
-	expectIdleAdvance(t, sizer, after(-second))
-	must(sizer.Push(Write{after(10 * second), 1, 0, megabyte}))
-	expectIdleAdvance(t, sizer, after(7*second))
-	expectRefusal(t, sizer, 0, ErrOutOfOrder, Write{after(7*second + second/2), 2, 0, megabyte})
-	must(sizer.Push(Write{after(8 * second), 3, 0, megabyte}))
-	expectIdleAdvance(t, sizer, after(9*second))
-	expectIdleAdvance(t, sizer, after(8*second+second/2))
-	expectRefusal(t, sizer, 0, ErrOutOfOrder, Write{after(8*second + second/2), 4, 0, megabyte})
+	sizer := must(New(copyEvery(10*minute, 8e6).withStart(at("09:05")).withGrace(2 * second)))
+	expectIdleAdvance(t, sizer, at("09:04:59"))
+	must(sizer.Push(Write{at("09:05:10"), 1, 0, megabyte}))
+	expectIdleAdvance(t, sizer, at("09:05:07"))
+	expectRefusal(t, sizer, 0, ErrOutOfOrder, Write{at("09:05:07.5"), 2, 0, megabyte})
+	must(sizer.Push(Write{at("09:05:08"), 3, 0, megabyte}))
+	expectIdleAdvance(t, sizer, at("09:05:09"))
+	expectIdleAdvance(t, sizer, at("09:05:08.5"))
+	expectRefusal(t, sizer, 0, ErrOutOfOrder, Write{at("09:05:08.5"), 4, 0, megabyte})
 	_, err := sizer.Advance(time.Date(1969, 12, 31, 0, 0, 0, 0, time.UTC))
 	expect(t, err, ErrBadTime)
 	final := must(sizer.Flush())
-	expect(t, []any{final.End, final.LastDay.WrittenBytes}, []any{after(10 * second), int64(2 * megabyte)})
+	expect(t, []any{final.End, final.LastDay.WrittenBytes}, []any{at("09:05:10"), int64(2 * megabyte)})
 }
 
 func TestALateAdvanceChangesNothingWithNoGrace(t *testing.T) {
-	config := limited(8)
-	config.Start = clock(23, 0)
+	config := copyEvery(10*minute, 8e6).withLimit(30 * minute).withStart(at("23:00"))
 	sizer := must(New(config))
-	expect(t, len(must(sizer.Push(write(clock(24, 1), megabyte)))), 1)
-	expectIdleAdvance(t, sizer, clock(23, 59))
-	expectRefusal(t, sizer, 0, ErrOutOfOrder, write(clock(24, 0).Add(30*second), megabyte))
+	expect(t, len(must(sizer.Push(write(at("24:01"), megabyte)))), 1)
+	expectIdleAdvance(t, sizer, at("23:59"))
+	expectRefusal(t, sizer, 0, ErrOutOfOrder, write(at("24:00:30"), megabyte))
 	final := must(sizer.Flush())
-	expect(t, final.End, clock(24, 1))
-	_, want := study(config, clock(24, 1), write(clock(24, 1), megabyte))
+	expect(t, final.End, at("24:01"))
+	_, want := study(config, at("24:01"), write(at("24:01"), megabyte))
 	expect(t, final, want)
 }

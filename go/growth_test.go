@@ -13,12 +13,12 @@ func TestNamingEveryBurstIsAsQuickAsNamingThree(t *testing.T) {
 	var writes []Write
 	random := rand.New(rand.NewPCG(1, 2))
 	for n := range 86_400 {
-		writes = append(writes, Write{start.Add(time.Duration(n) * time.Second), 1, 0, 1 + random.Int64N(3e6)})
+		writes = append(writes, Write{start.Add(time.Duration(n) * second), 1, 0, 1 + random.Int64N(3e6)})
 	}
 	naming := func(maxBursts int) func() {
 		return func() {
 			sizer := must(New(Config{
-				Start: start, Intervals: []time.Duration{time.Second}, BitsPerSecond: []int64{10e6}, MaxBursts: maxBursts,
+				Start: start, Intervals: []time.Duration{second}, BitsPerSecond: []int64{10e6}, MaxBursts: maxBursts,
 			}))
 			must(sizer.Push(writes...))
 			must(sizer.Flush())
@@ -66,12 +66,12 @@ func TestALongStudyIsAsQuickAsManyShortOnes(t *testing.T) {
 		for _, c := range []struct {
 			interval  time.Duration
 			maxBursts int
-		}{{time.Second, 1}, {time.Second, 10_000}, {time.Second, math.MaxInt}, {6 * time.Hour, 3}} {
+		}{{second, 1}, {second, 10_000}, {second, math.MaxInt}, {6 * hour, 3}} {
 			t.Run(fmt.Sprint(name, c), func(t *testing.T) {
-				study := func(count int64) { must(pushTraffic(length, count, c.interval, c.maxBursts).Flush()) }
-				expectAsQuick(t, func() { study(many * short) }, func() {
+				runFor := func(count int64) { must(pushTraffic(length, count, c.interval, c.maxBursts).Flush()) }
+				expectAsQuick(t, func() { runFor(many * short) }, func() {
 					for range many {
-						study(short)
+						runFor(short)
 					}
 				})
 			})
@@ -109,7 +109,7 @@ func longestBacklog(length func(int64) int64, count int64, interval time.Duratio
 func TestMemoryFollowsTheBacklog(t *testing.T) {
 	const count = 50_000
 	for name, length := range traffic {
-		for _, interval := range []time.Duration{time.Microsecond, time.Millisecond, time.Second, time.Minute} {
+		for _, interval := range []time.Duration{time.Microsecond, time.Millisecond, second, minute} {
 			sizer := pushTraffic(length, count, interval, 3)
 			most := longestBacklog(length, count, interval)
 
@@ -122,12 +122,8 @@ func TestMemoryFollowsTheBacklog(t *testing.T) {
 	}
 }
 
-// limitedTo lists only a link that always keeps up, so that any growth comes from the needed speed.
-func limitedTo(intervals, interval time.Duration, step int64) Config {
-	return Config{
-		Start: start, Intervals: []time.Duration{interval}, BitsPerSecond: []int64{math.MaxInt64}, Limit: intervals * interval, Step: step,
-	}
-}
+// A link of this speed always keeps up, so where it's the only one, any growth comes from the needed speed.
+const fastest = math.MaxInt64
 
 // With a long limit and a fine step, all of these raise the needed speed again and again, and a link
 // of that speed is seldom or never idle.
@@ -140,12 +136,13 @@ var risingTraffic = map[string]func(n int64) int64{
 func TestALongStudyIsAsQuickWhileTheNeededSpeedRises(t *testing.T) {
 	const short, many = 1000, 32
 	for name, length := range risingTraffic {
-		for _, interval := range []time.Duration{time.Second, 6 * time.Hour, 7 * time.Hour} {
+		for _, interval := range []time.Duration{second, 6 * hour, 7 * hour} {
 			t.Run(fmt.Sprint(name, interval), func(t *testing.T) {
-				study := func(count int64) { must(pushInto(limitedTo(1000, interval, 1), length, count).Flush()) }
-				expectAsQuick(t, func() { study(many * short) }, func() {
+				config := copyEvery(interval, fastest).withLimit(1000 * interval).withStep(1)
+				runFor := func(count int64) { must(pushInto(config, length, count).Flush()) }
+				expectAsQuick(t, func() { runFor(many * short) }, func() {
 					for range many {
-						study(short)
+						runFor(short)
 					}
 				})
 			})
@@ -156,13 +153,12 @@ func TestALongStudyIsAsQuickWhileTheNeededSpeedRises(t *testing.T) {
 func TestALimitHoldsNoMemoryWhileTheNeededLinkIsOftenIdle(t *testing.T) {
 	for _, name := range []string{"light", "equal bursts", "growing bursts", "fading bursts", "random"} {
 		for _, config := range []Config{
-			limitedTo(2, time.Millisecond, 1), limitedTo(2, time.Hour, 1),
-			limitedTo(1000, time.Second, 1e9), // One step is ample.
-			limitedTo(1, time.Second, 1),      // No speed will do.
+			copyEvery(time.Millisecond, fastest).withLimit(2 * time.Millisecond).withStep(1),
+			copyEvery(hour, fastest).withLimit(2 * hour).withStep(1),
+			copyEvery(second, fastest).withLimit(1000 * second).withStep(1e9), // One step is ample.
+			copyEvery(second, fastest).withLimit(second).withStep(1),          // No speed will do.
 		} {
-			unlimited := config
-			unlimited.Limit = 0
-			with, without := pushInto(config, traffic[name], 50_000), pushInto(unlimited, traffic[name], 50_000)
+			with, without := pushInto(config, traffic[name], 50_000), pushInto(config.withLimit(0), traffic[name], 50_000)
 			if with.heap.size > without.heap.size+2000 {
 				t.Errorf("%s, with %+v: it holds %d bytes, against %d", name, config, with.heap.size, without.heap.size)
 			}
@@ -183,12 +179,10 @@ var lateness = map[string]func(n, grace int64) int64{
 // pushLate pushes 10,000 writes a second, all in one call.
 func pushLate(late func(n, grace int64) int64, grace, count int64) *Sizer {
 	const pause = 100 * time.Microsecond
-	sizer := must(New(Config{
-		Start: start, Intervals: []time.Duration{time.Second}, BitsPerSecond: []int64{1e9}, Grace: time.Duration(grace) * pause,
-	}))
-	writes := make([]Write, count)
+	sizer := must(New(copyEvery(second, 1e9).withGrace(time.Duration(grace) * pause)))
+	from, writes := at("01:00"), make([]Write, count)
 	for n := range count {
-		writes[n] = Write{at(1).Add(time.Duration(n-late(n, grace)) * pause), 1, 0, 4096}
+		writes[n] = Write{from.Add(time.Duration(n-late(n, grace)) * pause), 1, 0, 4096}
 	}
 	must(sizer.Push(writes...))
 	return sizer

@@ -4,43 +4,39 @@ package linksizer
 
 import (
 	"reflect"
+	"strings"
 	"testing"
 	"time"
 )
 
-const minute = time.Minute
+const second, minute, hour = time.Second, time.Minute, time.Hour
 
-const second, megabyte = time.Second, 1_000_000
+const megabyte = 1_000_000
 
+// start is the midnight that begins the first day.
 var start = time.Date(2027, 1, 4, 0, 0, 0, 0, time.FixedZone("CET", 3600))
 
-func at(hours float64) time.Time { return start.Add(time.Duration(hours * float64(time.Hour))) }
-
-// clock gives a time on the first day. Its hours run on into the later ones.
-func clock(hour, minutes time.Duration) time.Time { return start.Add(hour*time.Hour + minutes*minute) }
-
-// after gives a time after 09:05:00.
-func after(d time.Duration) time.Time { return clock(9, 5).Add(d) }
-
-// hourly copies every hour, over a link that sends a byte a second.
-func hourly() Config {
-	return Config{Start: start, Intervals: []time.Duration{time.Hour}, BitsPerSecond: []int64{8}}
-}
-
-// limited copies every 10 minutes, with a limit of 30, over links of some megabits a second.
-func limited(megabits ...int64) Config {
-	config := Config{Start: start, Intervals: []time.Duration{10 * minute}, Limit: 30 * minute}
-	for _, speed := range megabits {
-		config.BitsPerSecond = append(config.BitsPerSecond, speed*1e6)
+// at gives a time such as "09:05" or "09:05:02.5" on the first day. Its hours run on into the later
+// days, so "33:00" is 09:00 on the second.
+func at(clock string) time.Time {
+	when := start
+	for i, number := range strings.Split(clock, ":") {
+		when = when.Add(must(time.ParseDuration(number + "hms"[i:i+1])))
 	}
-	return config
+	return when
 }
 
-// graceful copies every 10 minutes at 8 Mbit/s, and takes writes up to 2 seconds late.
-func graceful(start time.Time) Config {
-	return Config{Start: start, Intervals: []time.Duration{10 * minute}, BitsPerSecond: []int64{8e6}, Grace: 2 * second}
+// copyEvery gives a config that begins at start, with one interval, and no limit or grace.
+func copyEvery(interval time.Duration, bitsPerSecond ...int64) Config {
+	return Config{Start: start, Intervals: []time.Duration{interval}, BitsPerSecond: bitsPerSecond}
 }
 
+func (c Config) withStart(when time.Time) Config      { c.Start = when; return c }
+func (c Config) withLimit(limit time.Duration) Config { c.Limit = limit; return c }
+func (c Config) withStep(bitsPerSecond int64) Config  { c.Step = bitsPerSecond; return c }
+func (c Config) withGrace(grace time.Duration) Config { c.Grace = grace; return c }
+
+// write gives a write at offset 0 of disk 1.
 func write(when time.Time, length int64) Write { return Write{when, 1, 0, length} }
 
 // study returns all the days, including the unfinished one, and the flush.

@@ -10,13 +10,13 @@ import (
 
 // Each of these makes a call that has to allocate, in a study that has one write at the start.
 var calls = map[string]func(*Sizer) error{
-	"Push":    func(s *Sizer) error { _, err := s.Push(Write{at(48), 0, 0, 1}); return err },
-	"Advance": func(s *Sizer) error { _, err := s.Advance(at(48)); return err },
+	"Push":    func(s *Sizer) error { _, err := s.Push(Write{at("48:00"), 0, 0, 1}); return err },
+	"Advance": func(s *Sizer) error { _, err := s.Advance(at("48:00")); return err },
 	"Flush":   func(s *Sizer) error { _, err := s.Flush(); return err },
 }
 
 func started() *Sizer {
-	sizer := must(New(hourly()))
+	sizer := must(New(copyEvery(hour, 8)))
 	must(sizer.Push(Write{start, 0, 0, 1}))
 	return sizer
 }
@@ -54,10 +54,10 @@ func TestRunningOutOfMemoryLosesOnlyThatStudy(t *testing.T) {
 func TestALongStudyHoldsNoMoreMemoryThanAShortOne(t *testing.T) {
 	sizer := started()
 	defer sizer.Close()
-	runDays := func(from, to float64) {
+	runDays := func(from, to int) {
 		for day := from; day < to; day += 2 {
-			expect(t, len(must(sizer.Push(Write{at(24 * day), 0, 0, 100}))), 1)
-			expect(t, len(must(sizer.Advance(at(24*(day+1))))), 1)
+			expect(t, len(must(sizer.Push(Write{start.AddDate(0, 0, day), 0, 0, 100}))), 1)
+			expect(t, len(must(sizer.Advance(start.AddDate(0, 0, day+1)))), 1)
 		}
 	}
 	runDays(1, 11)
@@ -89,7 +89,7 @@ func TestEachCallWaitsForTheLock(t *testing.T) {
 // This is an agent whose timers call Advance while its other goroutines push.
 func TestRacingCallersGetEachDayOnce(t *testing.T) {
 	const days = 2000
-	sizer := must(New(hourly()))
+	sizer := must(New(copyEvery(hour, 8)))
 	var mutex sync.Mutex
 	var reported, accepted, written [days + 1]int64
 	var callers sync.WaitGroup
@@ -100,7 +100,7 @@ func TestRacingCallersGetEachDayOnce(t *testing.T) {
 			for day := range days + 1 {
 				var ended []Day
 				var err error
-				now, length := at(24*float64(day)), caller%2
+				now, length := start.AddDate(0, 0, day), caller%2
 				if length == 0 {
 					ended, err = sizer.Advance(now)
 				} else {
@@ -114,7 +114,7 @@ func TestRacingCallersGetEachDayOnce(t *testing.T) {
 				mutex.Lock()
 				accepted[day] += length
 				for _, report := range ended {
-					number := report.Start.Sub(start) / (24 * time.Hour)
+					number := report.Start.Sub(start) / (24 * hour)
 					reported[number]++
 					written[number] = report.WrittenBytes
 				}

@@ -37,64 +37,66 @@ func expectNeeds(t *testing.T, days []Day, final Final, megabits []int64, forced
 }
 
 func TestALagEqualToTheLimitIsWithinIt(t *testing.T) {
-	first, second := write(clock(9, 0), 3e9), write(clock(9, 5), 3e9)
-	days, final := study(limited(8, 20), clock(12, 0), first, second)
-	expectBreaches(t, final, Breaches{30 * minute, 0, 1, 30 * minute, clock(9, 30)}, Breaches{})
+	first, overwrite := write(at("09:00"), 3e9), write(at("09:05"), 3e9)
+	days, final := study(copyEvery(10*minute, 8e6, 20e6).withLimit(30*minute), at("12:00"), first, overwrite)
+	expectBreaches(t, final, Breaches{30 * minute, 0, 1, 30 * minute, at("09:30")}, Breaches{})
 	expect(t, days[0].Comparisons[0].Links[1].Worst.Lag, 30*minute)
-	burst := Burst{clock(9, 0), clock(9, 5), 3e9, 1_575_000_000}
+	burst := Burst{at("09:00"), at("09:05"), 3e9, 1_575_000_000}
 	expectNeeds(t, days, final, []int64{20}, burst)
 
-	config := limited(8)
-	days, final = study(config, clock(12, 0), first, second)
+	config := copyEvery(10*minute, 8e6).withLimit(30 * minute)
+	days, final = study(config, at("12:00"), first, overwrite)
 	expectNeeds(t, days, final, []int64{20}, burst)
 
-	config.Step = 50e6
-	days, final = study(config, clock(12, 0), first, second)
+	days, final = study(config.withStep(50e6), at("12:00"), first, overwrite)
 	expectNeeds(t, days, final, []int64{50})
 
-	second.Length++
-	days, final = study(limited(20), clock(12, 0), first, second)
-	expectBreaches(t, final, Breaches{time.Microsecond, 0, 1, time.Microsecond, clock(9, 30)})
-	expectNeeds(t, days, final, []int64{21}, Burst{clock(9, 0), clock(9, 5), 3e9 + 1, 1.5e9 + 1})
+	overwrite.Length++
+	days, final = study(copyEvery(10*minute, 20e6).withLimit(30*minute), at("12:00"), first, overwrite)
+	expectBreaches(t, final, Breaches{time.Microsecond, 0, 1, time.Microsecond, at("09:30")})
+	expectNeeds(t, days, final, []int64{21}, Burst{at("09:00"), at("09:05"), 3e9 + 1, 1.5e9 + 1})
 }
 
 func TestBreachesThatTouchAreOne(t *testing.T) {
-	days, final := study(limited(20, 24, 30), clock(12, 0), write(clock(9, 0), 3e9), write(clock(9, 10), 3e9), write(clock(9, 20), 3e9))
+	config := copyEvery(10*minute, 20e6, 24e6, 30e6).withLimit(30 * minute)
+	days, final := study(config, at("12:00"), write(at("09:00"), 3e9), write(at("09:10"), 3e9), write(at("09:20"), 3e9))
 	expectBreaches(t, final,
-		Breaches{30 * minute, 0, 1, 30 * minute, clock(9, 40)},
-		Breaches{13*minute + 20*time.Second, 0, 2, 10 * minute, clock(9, 50)},
+		Breaches{30 * minute, 0, 1, 30 * minute, at("09:40")},
+		Breaches{13*minute + 20*second, 0, 2, 10 * minute, at("09:50")},
 		Breaches{})
-	expectNeeds(t, days, final, []int64{30}, Burst{clock(9, 0), clock(9, 20), 9e9, 2_475_000_000})
+	expectNeeds(t, days, final, []int64{30}, Burst{at("09:00"), at("09:20"), 9e9, 2_475_000_000})
 }
 
 func TestABreachIsSplitAtMidnightAndRunsOnInTheDrain(t *testing.T) {
-	days, final := study(limited(8), clock(24, 5), write(clock(23, 20), 3e9))
+	config := copyEvery(10*minute, 8e6).withLimit(30 * minute)
+	days, final := study(config, at("24:05"), write(at("23:20"), 3e9))
 	expectDaysOver(t, days, dayOver{10 * minute, 1}, dayOver{5 * minute, 0})
-	expectBreaches(t, final, Breaches{30 * minute, 15 * minute, 1, 30 * minute, clock(23, 50)})
-	expectNeeds(t, days, final, []int64{20, 20}, Burst{clock(23, 20), clock(23, 20), 3e9, 1_575_000_000})
+	expectBreaches(t, final, Breaches{30 * minute, 15 * minute, 1, 30 * minute, at("23:50")})
+	expectNeeds(t, days, final, []int64{20, 20}, Burst{at("23:20"), at("23:20"), 3e9, 1_575_000_000})
 
-	days, final = study(limited(8), clock(24, 5), write(clock(23, 30), 3e9))
+	days, final = study(config, at("24:05"), write(at("23:30"), 3e9))
 	expectDaysOver(t, days, dayOver{0, 0}, dayOver{5 * minute, 1})
-	expectBreaches(t, final, Breaches{30 * minute, 25 * minute, 1, 30 * minute, clock(24, 0)})
-	expectNeeds(t, days, final, []int64{20, 20}, Burst{clock(23, 30), clock(23, 30), 3e9, 1_575_000_000})
+	expectBreaches(t, final, Breaches{30 * minute, 25 * minute, 1, 30 * minute, at("24:00")})
+	expectNeeds(t, days, final, []int64{20, 20}, Burst{at("23:30"), at("23:30"), 3e9, 1_575_000_000})
 }
 
 func TestThreeDaysWithATie(t *testing.T) {
-	days, final := study(limited(8), clock(60, 0), write(clock(9, 0), 3e9), write(clock(33, 0), 6e9), write(clock(57, 0), 6e9))
+	config := copyEvery(10*minute, 8e6).withLimit(30 * minute)
+	days, final := study(config, at("60:00"), write(at("09:00"), 3e9), write(at("33:00"), 6e9), write(at("57:00"), 6e9))
 	expectDaysOver(t, days, dayOver{30 * minute, 1}, dayOver{80 * minute, 1}, dayOver{80 * minute, 1})
-	expectBreaches(t, final, Breaches{190 * minute, 0, 3, 80 * minute, clock(33, 30)})
-	expectNeeds(t, days, final, []int64{20, 40, 40}, Burst{clock(33, 0), clock(33, 0), 6e9, 3_075_000_000})
+	expectBreaches(t, final, Breaches{190 * minute, 0, 3, 80 * minute, at("33:30")})
+	expectNeeds(t, days, final, []int64{20, 40, 40}, Burst{at("33:00"), at("33:00"), 6e9, 3_075_000_000})
 }
 
 func TestOverwritesDecideTheInterval(t *testing.T) {
 	var writes []Write
 	for n := range time.Duration(12) {
-		writes = append(writes, write(clock(9, 5*n), 3e9))
+		writes = append(writes, write(at("09:00").Add(5*n*minute), 3e9))
 	}
-	config := limited(8)
+	config := copyEvery(10*minute, 8e6).withLimit(30 * minute)
 	check := func(want *Recommendation, needs ...Need) {
 		t.Helper()
-		days, final := study(config, clock(9, 55), writes...)
+		days, final := study(config, at("09:55"), writes...)
 		for i, need := range needs {
 			expect(t, days[0].Comparisons[i].Needed, need)
 			expect(t, final.Backlogs[i].Needed, need)
@@ -112,26 +114,24 @@ func TestOverwritesDecideTheInterval(t *testing.T) {
 }
 
 func TestNothingWritten(t *testing.T) {
-	days, final := study(limited(8), clock(12, 0))
+	days, final := study(copyEvery(10*minute, 8e6).withLimit(30*minute), at("12:00"))
 	expectDaysOver(t, days, dayOver{})
 	expectBreaches(t, final, Breaches{})
 	expectNeeds(t, days, final, []int64{1})
 }
 
 func TestAHopelessLinkIsOverTheLimitForever(t *testing.T) {
-	config := hourly()
-	config.Limit = 2 * time.Hour
-	_, final := study(config, start, write(start, math.MaxInt64))
-	expectBreaches(t, final, Breaches{Forever, Forever, 1, Forever, at(2)})
+	_, final := study(copyEvery(hour, 8).withLimit(2*hour), start, write(start, math.MaxInt64))
+	expectBreaches(t, final, Breaches{Forever, Forever, 1, Forever, at("02:00")})
 }
 
 func TestTheKeepUpSpeedIsTheAverageOverTheStudysLength(t *testing.T) {
 	var writes []Write
 	for n := range int64(120) {
-		writes = append(writes, Write{clock(9, time.Duration(n)), 1, n * 750e6, 750e6})
+		writes = append(writes, Write{at("09:00").Add(time.Duration(n) * minute), 1, n * 750e6, 750e6})
 	}
-	config := Config{Start: clock(9, 0), Intervals: []time.Duration{5 * minute}, BitsPerSecond: []int64{8e6}, Limit: 2 * time.Hour}
-	for end, keepUp := range map[time.Time]int64{clock(11, 0): 100e6, clock(33, 0): 9e6} {
+	config := copyEvery(5*minute, 8e6).withStart(at("09:00")).withLimit(2 * hour)
+	for end, keepUp := range map[time.Time]int64{at("11:00"): 100e6, at("33:00"): 9e6} {
 		_, final := study(config, end, writes...)
 		expect(t, final.Backlogs[0].KeepUp, Need{BitsPerSecond: keepUp})
 		expect(t, final.Backlogs[0].Needed, Need{BitsPerSecond: 53e6})

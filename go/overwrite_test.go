@@ -8,13 +8,14 @@ import (
 
 func TestManyDisksThatOverwriteOneBlockTakeLittleMemory(t *testing.T) {
 	sizer := must(New(Config{
-		Start: clock(9, 0), Intervals: []time.Duration{5 * minute, 15 * minute, time.Hour, 4 * time.Hour}, BitsPerSecond: []int64{1e9},
+		Start: at("09:00"), Intervals: []time.Duration{5 * minute, 15 * minute, hour, 4 * hour}, BitsPerSecond: []int64{1e9},
 	}))
 	writes := make([]Write, 20_000)
 	most := 0
 	for n := range time.Duration(1000) {
+		when := at("09:00").Add(n * 300 * time.Millisecond)
 		for disk := range writes {
-			writes[disk] = Write{clock(9, 0).Add(n * 300 * time.Millisecond), int64(disk), 0, 4096}
+			writes[disk] = Write{when, int64(disk), 0, 4096}
 		}
 		must(sizer.Push(writes...))
 		most = max(most, int(sizer.heap.size))
@@ -43,7 +44,7 @@ var overwrites = map[string]func(n, blocks int64) (int64, int64){
 
 // pushOverwrites has each disk write its blocks once, and then make some more writes.
 func pushOverwrites(overwrite func(n, blocks int64) (int64, int64), disks, blocks, count int64) *Sizer {
-	sizer := must(New(hourly()))
+	sizer := must(New(copyEvery(hour, 8)))
 	var writes []Write
 	for n := range blocks + count {
 		offset, length := n*8192, int64(4096)

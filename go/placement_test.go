@@ -19,11 +19,11 @@ func TestSpeedsMayLieInTheAgentsOwnSettings(t *testing.T) {
 	var fromJSON settings
 	expect(t, json.Unmarshal([]byte(`{"Name":"london","Speeds":[10000000,100000000]}`), &fromJSON), nil)
 
-	config := limited(10, 100)
-	wantDays, wantFinal := study(config, clock(30, 0), write(clock(23, 0), 9e9))
+	config := copyEvery(10*minute, 10e6, 100e6).withLimit(30 * minute)
+	wantDays, wantFinal := study(config, at("30:00"), write(at("23:00"), 9e9))
 	for _, site := range []*settings{&london, &fromJSON} {
 		config.BitsPerSecond = site.Speeds[:]
-		days, final := study(config, clock(30, 0), write(clock(23, 0), 9e9))
+		days, final := study(config, at("30:00"), write(at("23:00"), 9e9))
 		expect(t, days, wantDays)
 		expect(t, final, wantFinal)
 	}
@@ -63,16 +63,16 @@ var places = map[string]func() *inputs{
 // The library neither minds where its inputs are, nor changes them, nor looks at them after the call.
 func TestReportsDoNotDependOnWhereTheAgentKeepsItsInputs(t *testing.T) {
 	given := inputs{
-		[2]time.Duration{10 * minute, time.Hour},
+		[2]time.Duration{10 * minute, hour},
 		[2]int64{10e6, 100e6},
-		[2]Write{write(clock(23, 0), 9e9), write(clock(25, 0), 5e9)},
+		[2]Write{write(at("23:00"), 9e9), write(at("25:00"), 5e9)},
 	}
 	for name, place := range places {
 		for from := range 2 {
 			t.Run(fmt.Sprint(name, " from ", from), func(t *testing.T) {
-				config := limited()
+				config := Config{Start: start, Limit: 30 * minute}
 				config.Intervals, config.BitsPerSecond = slices.Clone(given.intervals[from:]), slices.Clone(given.speeds[from:])
-				wantDays, wantFinal := study(config, clock(25, 0), slices.Clone(given.writes[from:])...)
+				wantDays, wantFinal := study(config, at("25:00"), slices.Clone(given.writes[from:])...)
 
 				kept := place()
 				*kept = given

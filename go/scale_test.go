@@ -14,7 +14,7 @@ func TestABusyDataCenter(t *testing.T) {
 	const days, disks, blocks, blockSize = 3, 16, 1 << 20, 4096
 	config := Config{
 		Start:         start,
-		Intervals:     []time.Duration{time.Second, 5 * time.Minute, time.Hour, 24 * time.Hour},
+		Intervals:     []time.Duration{second, 5 * minute, hour, 24 * hour},
 		BitsPerSecond: []int64{1e3, 1e6, 2e6, 1e7, 1e8, 1e9}, // The first never catches up.
 	}
 	sizer := must(New(config))
@@ -29,13 +29,13 @@ func TestABusyDataCenter(t *testing.T) {
 	random := rand.New(rand.NewPCG(1, 2))
 	total := days * *writesPerDay
 	for n := range total {
-		elapsed := time.Duration(n) * (24 * time.Hour / time.Duration(*writesPerDay))
+		elapsed := time.Duration(n) * (24 * hour / time.Duration(*writesPerDay))
 		disk, block := random.Int64N(disks), random.Int64N(1<<random.IntN(21))
 		writes = append(writes, Write{start.Add(elapsed), disk, block * blockSize, blockSize})
 		for i, interval := range config.Intervals {
 			if last, window := &lastWindow[i][disk*blocks+block], int32(elapsed/interval)+1; *last != window {
 				*last = window
-				changed[elapsed/(24*time.Hour)][i] += blockSize
+				changed[elapsed/(24*hour)][i] += blockSize
 			}
 		}
 		if len(writes) == 10_000 || n == total-1 {

@@ -10,20 +10,20 @@ import (
 )
 
 func TestEveryFieldOfTheReportsReachesGo(t *testing.T) {
-	sizer := must(New(hourly()))
+	sizer := must(New(copyEvery(hour, 8)))
 	expect(t, must(sizer.Push()), nil)
-	expect(t, must(sizer.Push(Write{at(22), 1, 0, 7200}, Write{at(22.5), 1, 3600, 7200}, Write{at(22.5), 2, 0, 3600})), nil)
-	bursts := []Burst{{at(22), at(22.5), 14400, 10800}}
+	expect(t, must(sizer.Push(Write{at("22:00"), 1, 0, 7200}, Write{at("22:30"), 1, 3600, 7200}, Write{at("22:30"), 2, 0, 3600})), nil)
+	bursts := []Burst{{at("22:00"), at("22:30"), 14400, 10800}}
 
-	expect(t, must(sizer.Advance(at(26))), []Day{{start, at(24), 18000, []Comparison{
-		{time.Hour, 14400, []Link{{8, 0, 3600, 10800, Peak{2 * time.Hour, at(24), bursts}, 0, 0}}, Need{}},
+	expect(t, must(sizer.Advance(at("26:00"))), []Day{{start, at("24:00"), 18000, []Comparison{
+		{hour, 14400, []Link{{8, 0, 3600, 10800, Peak{2 * hour, at("24:00"), bursts}, 0, 0}}, Need{}},
 	}}})
 	expect(t, must(sizer.Flush()), Final{
-		End: at(26),
-		LastDay: &Day{at(24), at(26), 0, []Comparison{
-			{time.Hour, 0, []Link{{8, 10800, 7200, 3600, Peak{4 * time.Hour, at(26), bursts}, 0, 0}}, Need{}},
+		End: at("26:00"),
+		LastDay: &Day{at("24:00"), at("26:00"), 0, []Comparison{
+			{hour, 0, []Link{{8, 10800, 7200, 3600, Peak{4 * hour, at("26:00"), bursts}, 0, 0}}, Need{}},
 		}},
-		Backlogs: []Backlog{{time.Hour, []Leftover{{8, 3600, time.Hour, Peak{5 * time.Hour, at(27), bursts}, Breaches{}}}, Need{}, nil, Need{}}},
+		Backlogs: []Backlog{{hour, []Leftover{{8, 3600, hour, Peak{5 * hour, at("27:00"), bursts}, Breaches{}}}, Need{}, nil, Need{}}},
 	})
 }
 
@@ -48,9 +48,8 @@ func TestTimesKeepTheirMicroseconds(t *testing.T) {
 }
 
 func TestADayEndsAtMidnightWestOfUTC(t *testing.T) {
-	config := hourly()
-	config.Start = time.Date(2027, 1, 4, 22, 0, 0, 0, time.FixedZone("NST", -12600))
-	sizer := must(New(config))
+	evening := time.Date(2027, 1, 4, 22, 0, 0, 0, time.FixedZone("NST", -12600))
+	sizer := must(New(copyEvery(hour, 8).withStart(evening)))
 	defer sizer.Close()
 	midnight := time.Date(2027, 1, 5, 3, 30, 0, 0, time.UTC)
 	expect(t, must(sizer.Advance(midnight.Add(-time.Microsecond))), nil)
@@ -61,9 +60,7 @@ func TestADayEndsAtMidnightWestOfUTC(t *testing.T) {
 func TestTimesRunFrom1970To9999(t *testing.T) {
 	first, last := time.Unix(0, 0).UTC(), time.Date(9999, 12, 31, 23, 59, 59, 999_999_000, time.UTC)
 	for edge, beyond := range map[time.Time]time.Duration{first: -time.Microsecond, last: time.Microsecond} {
-		config := hourly()
-		config.Start = edge
-		sizer := must(New(config))
+		sizer := must(New(copyEvery(hour, 8).withStart(edge)))
 		_, err := sizer.Advance(edge.Add(beyond))
 		expect(t, err, ErrBadTime)
 		must(sizer.Push(Write{edge, 0, 0, 1}))
@@ -72,7 +69,7 @@ func TestTimesRunFrom1970To9999(t *testing.T) {
 }
 
 func TestEveryBitOfADiskAndAnOffsetCounts(t *testing.T) {
-	sizer := must(New(hourly()))
+	sizer := must(New(copyEvery(hour, 8)))
 	must(sizer.Push(Write{start, 0, 0, 1}, Write{start, math.MinInt64, 0, 1}))
 	for bit := range 63 {
 		must(sizer.Push(Write{start, 1 << bit, 0, 1}, Write{start, 0, 1 << bit, 1}))
@@ -83,11 +80,11 @@ func TestEveryBitOfADiskAndAnOffsetCounts(t *testing.T) {
 func TestMaxBurstsLimitsTheBurstsNamed(t *testing.T) {
 	all := []int64{50_000, 40_000, 30_000, 20_000, 10_000}
 	for maxBursts, want := range map[int][]int64{0: all[:3], 1: all[:1], 4: all[:4], math.MaxInt: all} {
-		config := hourly()
+		config := copyEvery(hour, 8)
 		config.MaxBursts = maxBursts
 		sizer := must(New(config))
 		for i := range int64(5) {
-			must(sizer.Push(Write{at(2 * float64(i)), 0, 0, 10_000 * (i + 1)}))
+			must(sizer.Push(Write{start.Add(time.Duration(i) * 2 * hour), 0, 0, 10_000 * (i + 1)}))
 		}
 		var got []int64
 		for _, burst := range must(sizer.Flush()).Backlogs[0].Links[0].Worst.Bursts {
@@ -98,15 +95,15 @@ func TestMaxBurstsLimitsTheBurstsNamed(t *testing.T) {
 }
 
 func TestMaxGapIs366DaysByDefault(t *testing.T) {
-	sizer := must(New(hourly()))
+	sizer := must(New(copyEvery(hour, 8)))
 	defer sizer.Close()
-	_, err := sizer.Advance(at(366 * 24).Add(time.Microsecond))
+	_, err := sizer.Advance(start.AddDate(0, 0, 366).Add(time.Microsecond))
 	expect(t, err, ErrGapTooLong)
-	expect(t, len(must(sizer.Advance(at(366*24)))), 366)
+	expect(t, len(must(sizer.Advance(start.AddDate(0, 0, 366)))), 366)
 }
 
 func TestRefusedWritesChangeNothing(t *testing.T) {
-	sizer := must(New(hourly()))
+	sizer := must(New(copyEvery(hour, 8)))
 	for _, c := range []struct {
 		write Write
 		want  error
@@ -115,15 +112,15 @@ func TestRefusedWritesChangeNothing(t *testing.T) {
 		{Write{Time: time.Unix(start.Unix()+7200+1<<58, 0)}, ErrBadTime}, // Its microseconds wrap to a valid time.
 		{Write{Time: start}, ErrOutOfOrder},
 		{Write{Time: start.AddDate(2, 0, 0)}, ErrGapTooLong},
-		{Write{Time: at(1), Offset: -1}, ErrBadRange},
-		{Write{Time: at(1), Length: math.MaxInt64}, ErrTooManyBytes},
+		{Write{Time: at("01:00"), Offset: -1}, ErrBadRange},
+		{Write{Time: at("01:00"), Length: math.MaxInt64}, ErrTooManyBytes},
 	} {
-		_, err := sizer.Push(Write{Time: at(1), Length: 1}, c.write)
+		_, err := sizer.Push(Write{Time: at("01:00"), Length: 1}, c.write)
 		expect[error](t, err, &WriteError{1, c.want})
 		expect(t, errors.Is(err, c.want), true)
 	}
-	expectIdleAdvance(t, sizer, at(-1))
-	expect(t, must(sizer.Flush()), Final{End: start, Backlogs: []Backlog{{time.Hour, []Leftover{{BitsPerSecond: 8}}, Need{}, nil, Need{}}}})
+	expectIdleAdvance(t, sizer, start.Add(-hour))
+	expect(t, must(sizer.Flush()), Final{End: start, Backlogs: []Backlog{{hour, []Leftover{{BitsPerSecond: 8}}, Need{}, nil, Need{}}}})
 }
 
 func TestBadConfigsAreRefused(t *testing.T) {
@@ -140,16 +137,16 @@ func TestBadConfigsAreRefused(t *testing.T) {
 		{func(c *Config) { c.MaxBursts = -1 }, "MaxBursts"},
 		{func(c *Config) { c.MaxGap = -1 }, "MaxGap"},
 		{func(c *Config) { c.MaxGap = 999 * time.Nanosecond }, "MaxGap"},
-		{func(c *Config) { c.Limit = -time.Second }, "Limit"},
+		{func(c *Config) { c.Limit = -second }, "Limit"},
 		{func(c *Config) { c.Limit = 1500 * time.Nanosecond }, "Limit"},
 		{func(c *Config) { c.Limit = -time.Nanosecond }, "Limit"},
 		{func(c *Config) { c.Step = -1 }, "Step"},
-		{func(c *Config) { c.Limit, c.Step = time.Hour, -1 }, "Step"},
-		{func(c *Config) { c.Grace = -time.Second }, "Grace"},
+		{func(c *Config) { c.Limit, c.Step = hour, -1 }, "Step"},
+		{func(c *Config) { c.Grace = -second }, "Grace"},
 		{func(c *Config) { c.Grace = 1500 * time.Nanosecond }, "Grace"},
 		{func(c *Config) { c.Grace = -time.Nanosecond }, "Grace"},
 	} {
-		config := hourly()
+		config := copyEvery(hour, 8)
 		c.spoil(&config)
 		if _, err := New(config); !errors.Is(err, ErrConfig) || !strings.Contains(err.Error(), c.message) {
 			t.Errorf("config %d: %v", i, err)
@@ -159,7 +156,7 @@ func TestBadConfigsAreRefused(t *testing.T) {
 
 func TestAHopelessLinkTakesForever(t *testing.T) {
 	for _, length := range []int64{1 << 40, math.MaxInt64} {
-		sizer := must(New(hourly()))
+		sizer := must(New(copyEvery(hour, 8)))
 		must(sizer.Push(Write{Time: start, Length: length}))
 		link := must(sizer.Flush()).Backlogs[0].Links[0]
 		expect(t, []any{link.UnsentBytes, link.DrainTime, link.Worst.Lag}, []any{length, Forever, Forever})
@@ -167,7 +164,7 @@ func TestAHopelessLinkTakesForever(t *testing.T) {
 }
 
 func TestAFlushRacingWithPushesLosesNoAcceptedWrite(t *testing.T) {
-	sizer := must(New(hourly()))
+	sizer := must(New(copyEvery(hour, 8)))
 	accepted := make([]int64, 8)
 	var running, done sync.WaitGroup
 	for disk := range accepted {
