@@ -12,7 +12,11 @@ func TestAWriteMayBeLateByJustTheGrace(t *testing.T) {
 	days, _ := study(config, at("12:00"), first, Write{at("09:05"), 2, 0, 60 * megabyte})
 	comparison := days[0].Comparisons[0]
 	expect(t, []int64{comparison.ChangedBytes, comparison.Links[0].SentBytes}, []int64{120 * megabyte, 120 * megabyte})
-	expect(t, comparison.Links[0].Worst, Peak{7 * minute, at("09:12"), []Burst{{at("09:05"), at("09:05:02"), 120 * megabyte, 0}}})
+	expect(t, comparison.Links[0].Worst, Peak{
+		Lag:    7 * minute,
+		At:     at("09:12"),
+		Bursts: []Burst{{FirstWrite: at("09:05"), LastWrite: at("09:05:02"), Bytes: 120 * megabyte}},
+	})
 
 	sizer := must(New(config))
 	must(sizer.Push(first))
@@ -62,7 +66,7 @@ func TestAJumpIsMeasuredFromTheLatestTime(t *testing.T) {
 func TestALateWriteCountsAgainstTheLimit(t *testing.T) {
 	config := copyEvery(10*minute, 8e6).withGrace(2 * second).withLimit(30 * minute)
 	_, final := study(config, at("12:00"), Write{at("09:05:02"), 1, 0, 1500 * megabyte}, Write{at("09:05"), 2, 0, 1500 * megabyte})
-	expectBreaches(t, final, Breaches{25 * minute, 0, 1, 25 * minute, at("09:35")})
+	expectBreaches(t, final, Breaches{TimeOver: 25 * minute, Count: 1, Longest: 25 * minute, LongestStart: at("09:35")})
 	expect(t, final.Backlogs[0].Needed, Need{BitsPerSecond: 16e6})
 }
 

@@ -68,7 +68,7 @@ func expect[T any](t *testing.T, got, want T) {
 func expectRefusal(t *testing.T, sizer *Sizer, index int, reason error, writes ...Write) {
 	t.Helper()
 	_, err := sizer.Push(writes...)
-	expect[error](t, err, &WriteError{index, reason})
+	expect[error](t, err, &WriteError{Index: index, Err: reason})
 }
 
 func expectIdleAdvance(t *testing.T, sizer *Sizer, to time.Time) {

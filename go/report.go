@@ -120,11 +120,21 @@ type zone struct{ location *time.Location }
 func (z zone) days(list C.linksizer_DayList) []Day { return convert(list.data, list.size, z.day) }
 
 func (z zone) day(d C.linksizer_Day) Day {
-	return Day{z.time(d.start), z.time(d.end), int64(d.written_bytes), convert(d.comparisons.data, d.comparisons.size, z.comparison)}
+	return Day{
+		Start:        z.time(d.start),
+		End:          z.time(d.end),
+		WrittenBytes: int64(d.written_bytes),
+		Comparisons:  convert(d.comparisons.data, d.comparisons.size, z.comparison),
+	}
 }
 
 func (z zone) comparison(c C.linksizer_Comparison) Comparison {
-	return Comparison{duration(c.interval), int64(c.changed_bytes), convert(c.links.data, c.links.size, z.link), need(c.needed)}
+	return Comparison{
+		Interval:     duration(c.interval),
+		ChangedBytes: int64(c.changed_bytes),
+		Links:        convert(c.links.data, c.links.size, z.link),
+		Needed:       need(c.needed),
+	}
 }
 
 func need(n C.linksizer_Need) Need {
@@ -135,19 +145,35 @@ func need(n C.linksizer_Need) Need {
 }
 
 func (z zone) link(l C.linksizer_LinkReport) Link {
-	return Link{int64(l.bits_per_second), int64(l.carried_bytes), int64(l.sent_bytes), int64(l.unsent_bytes), z.peak(l.worst),
-		duration(l.time_over), int64(l.breaches_begun)}
+	return Link{
+		BitsPerSecond: int64(l.bits_per_second),
+		CarriedBytes:  int64(l.carried_bytes),
+		SentBytes:     int64(l.sent_bytes),
+		UnsentBytes:   int64(l.unsent_bytes),
+		Worst:         z.peak(l.worst),
+		TimeOver:      duration(l.time_over),
+		BreachesBegun: int64(l.breaches_begun),
+	}
 }
 
 func (z zone) peak(p C.linksizer_Peak) Peak {
 	if p.lag == 0 {
 		return Peak{}
 	}
-	return Peak{duration(p.lag), z.time(p.at), convert(p.bursts.data, p.bursts.size, z.burst)}
+	return Peak{
+		Lag:    duration(p.lag),
+		At:     z.time(p.at),
+		Bursts: convert(p.bursts.data, p.bursts.size, z.burst),
+	}
 }
 
 func (z zone) burst(b C.linksizer_Burst) Burst {
-	return Burst{z.time(b.first_write), z.time(b.last_write), int64(b.bytes), int64(b.excess_bytes)}
+	return Burst{
+		FirstWrite:  z.time(b.first_write),
+		LastWrite:   z.time(b.last_write),
+		Bytes:       int64(b.bytes),
+		ExcessBytes: int64(b.excess_bytes),
+	}
 }
 
 func (z zone) final(f C.linksizer_Final) Final {
@@ -157,14 +183,22 @@ func (z zone) final(f C.linksizer_Final) Final {
 		final.LastDay = &day
 	}
 	if best := f.recommendation; best.is_some {
-		final.Recommendation = &Recommendation{duration(best.value.interval), int64(best.value.bits_per_second)}
+		final.Recommendation = &Recommendation{
+			Interval:      duration(best.value.interval),
+			BitsPerSecond: int64(best.value.bits_per_second),
+		}
 	}
 	return final
 }
 
 func (z zone) backlog(b C.linksizer_Backlog) Backlog {
-	return Backlog{duration(b.interval), convert(b.links.data, b.links.size, z.leftover),
-		need(b.needed), convert(b.forced_by.data, b.forced_by.size, z.burst), need(b.keep_up)}
+	return Backlog{
+		Interval: duration(b.interval),
+		Links:    convert(b.links.data, b.links.size, z.leftover),
+		Needed:   need(b.needed),
+		ForcedBy: convert(b.forced_by.data, b.forced_by.size, z.burst),
+		KeepUp:   need(b.keep_up),
+	}
 }
 
 func (z zone) leftover(l C.linksizer_Leftover) Leftover {
@@ -172,15 +206,26 @@ func (z zone) leftover(l C.linksizer_Leftover) Leftover {
 	if l.drain_time.is_some {
 		drainTime = duration(l.drain_time.value)
 	}
-	return Leftover{int64(l.bits_per_second), int64(l.unsent_bytes), drainTime, z.peak(l.worst), z.breaches(l.breaches)}
+	return Leftover{
+		BitsPerSecond: int64(l.bits_per_second),
+		UnsentBytes:   int64(l.unsent_bytes),
+		DrainTime:     drainTime,
+		Worst:         z.peak(l.worst),
+		Breaches:      z.breaches(l.breaches),
+	}
 }
 
 func (z zone) breaches(b C.linksizer_Breaches) Breaches {
 	if b.count == 0 {
 		return Breaches{}
 	}
-	return Breaches{duration(b.time_over), duration(b.drain_time_over), int64(b.count),
-		duration(b.longest.end - b.longest.start), z.time(b.longest.start)}
+	return Breaches{
+		TimeOver:      duration(b.time_over),
+		DrainTimeOver: duration(b.drain_time_over),
+		Count:         int64(b.count),
+		Longest:       duration(b.longest.end - b.longest.start),
+		LongestStart:  z.time(b.longest.start),
+	}
 }
 
 func (z zone) time(micros C.int64_t) time.Time { return time.UnixMicro(int64(micros)).In(z.location) }

@@ -13,17 +13,28 @@ func TestEveryFieldOfTheReportsReachesGo(t *testing.T) {
 	sizer := must(New(copyEvery(hour, 8)))
 	expect(t, must(sizer.Push()), nil)
 	expect(t, must(sizer.Push(Write{at("22:00"), 1, 0, 7200}, Write{at("22:30"), 1, 3600, 7200}, Write{at("22:30"), 2, 0, 3600})), nil)
-	bursts := []Burst{{at("22:00"), at("22:30"), 14400, 10800}}
+	bursts := []Burst{{FirstWrite: at("22:00"), LastWrite: at("22:30"), Bytes: 14400, ExcessBytes: 10800}}
 
-	expect(t, must(sizer.Advance(at("26:00"))), []Day{{start, at("24:00"), 18000, []Comparison{
-		{hour, 14400, []Link{{8, 0, 3600, 10800, Peak{2 * hour, at("24:00"), bursts}, 0, 0}}, Need{}},
-	}}})
+	expect(t, must(sizer.Advance(at("26:00"))), []Day{{
+		Start: start, End: at("24:00"), WrittenBytes: 18000,
+		Comparisons: []Comparison{{Interval: hour, ChangedBytes: 14400, Links: []Link{{
+			BitsPerSecond: 8, SentBytes: 3600, UnsentBytes: 10800,
+			Worst: Peak{Lag: 2 * hour, At: at("24:00"), Bursts: bursts},
+		}}}},
+	}})
 	expect(t, must(sizer.Flush()), Final{
 		End: at("26:00"),
-		LastDay: &Day{at("24:00"), at("26:00"), 0, []Comparison{
-			{hour, 0, []Link{{8, 10800, 7200, 3600, Peak{4 * hour, at("26:00"), bursts}, 0, 0}}, Need{}},
-		}},
-		Backlogs: []Backlog{{hour, []Leftover{{8, 3600, hour, Peak{5 * hour, at("27:00"), bursts}, Breaches{}}}, Need{}, nil, Need{}}},
+		LastDay: &Day{
+			Start: at("24:00"), End: at("26:00"),
+			Comparisons: []Comparison{{Interval: hour, Links: []Link{{
+				BitsPerSecond: 8, CarriedBytes: 10800, SentBytes: 7200, UnsentBytes: 3600,
+				Worst: Peak{Lag: 4 * hour, At: at("26:00"), Bursts: bursts},
+			}}}},
+		},
+		Backlogs: []Backlog{{Interval: hour, Links: []Leftover{{
+			BitsPerSecond: 8, UnsentBytes: 3600, DrainTime: hour,
+			Worst: Peak{Lag: 5 * hour, At: at("27:00"), Bursts: bursts},
+		}}}},
 	})
 }
 
@@ -37,13 +48,20 @@ func TestTimesKeepTheirMicroseconds(t *testing.T) {
 	expect(t, err, ErrGapTooLong)
 	must(sizer.Advance(end))
 
-	bursts := []Burst{{first, last, 10, 3}}
+	bursts := []Burst{{FirstWrite: first, LastWrite: last, Bytes: 10, ExcessBytes: 3}}
 	expect(t, must(sizer.Flush()), Final{
 		End: end,
-		LastDay: &Day{config.Start, end, 10, []Comparison{
-			{7 * us, 10, []Link{{8e6, 0, 4, 6, Peak{8 * us, end, bursts}, 0, 0}}, Need{}},
-		}},
-		Backlogs: []Backlog{{7 * us, []Leftover{{8e6, 6, 6 * us, Peak{14 * us, start.Add(17 * us), bursts}, Breaches{}}}, Need{}, nil, Need{}}},
+		LastDay: &Day{
+			Start: config.Start, End: end, WrittenBytes: 10,
+			Comparisons: []Comparison{{Interval: 7 * us, ChangedBytes: 10, Links: []Link{{
+				BitsPerSecond: 8e6, SentBytes: 4, UnsentBytes: 6,
+				Worst: Peak{Lag: 8 * us, At: end, Bursts: bursts},
+			}}}},
+		},
+		Backlogs: []Backlog{{Interval: 7 * us, Links: []Leftover{{
+			BitsPerSecond: 8e6, UnsentBytes: 6, DrainTime: 6 * us,
+			Worst: Peak{Lag: 14 * us, At: start.Add(17 * us), Bursts: bursts},
+		}}}},
 	})
 }
 
@@ -116,11 +134,11 @@ func TestRefusedWritesChangeNothing(t *testing.T) {
 		{Write{Time: at("01:00"), Length: math.MaxInt64}, ErrTooManyBytes},
 	} {
 		_, err := sizer.Push(Write{Time: at("01:00"), Length: 1}, c.write)
-		expect[error](t, err, &WriteError{1, c.want})
+		expect[error](t, err, &WriteError{Index: 1, Err: c.want})
 		expect(t, errors.Is(err, c.want), true)
 	}
 	expectIdleAdvance(t, sizer, start.Add(-hour))
-	expect(t, must(sizer.Flush()), Final{End: start, Backlogs: []Backlog{{hour, []Leftover{{BitsPerSecond: 8}}, Need{}, nil, Need{}}}})
+	expect(t, must(sizer.Flush()), Final{End: start, Backlogs: []Backlog{{Interval: hour, Links: []Leftover{{BitsPerSecond: 8}}}}})
 }
 
 func TestBadConfigsAreRefused(t *testing.T) {
