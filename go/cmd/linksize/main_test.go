@@ -18,19 +18,17 @@ func TestTheSampleTrace(t *testing.T) {
 
 func expectReport(t *testing.T, args, name string) {
 	t.Helper()
-	trace, err := os.Open("testdata/trace.csv")
+	trace, err := os.ReadFile("testdata/trace.csv")
 	if err != nil {
 		t.Fatal(err)
 	}
-	defer trace.Close()
 	want, err := os.ReadFile("testdata/" + name)
 	if err != nil {
 		t.Fatal(err)
 	}
 
-	var out strings.Builder
-	if code := run(strings.Fields(args), trace, &out, &out); code != 0 || out.String() != string(want) {
-		t.Errorf("%s: exit %d, with:\n%s", args, code, &out)
+	if got := runLines(args, string(trace)); got != (result{out: string(want)}) {
+		t.Errorf("%s: %v", args, got)
 	}
 }
 
@@ -46,11 +44,9 @@ func TestALimitEndsWithARecommendation(t *testing.T) {
 		{"-intervals 1s -limit 9s -step 0.000001 -mbps " + most, "9223372036854775807", "1s " + most + " 0s 0s 0 -",
 			"To stay within 9s, buy " + most + " Mbit/s and copy every 1s."},
 	} {
-		var out strings.Builder
-		code := run(strings.Fields(c.args), strings.NewReader("2027-01-04T09:00:00Z,1,0,"+c.length), &out, &out)
-		text := regexp.MustCompile(` +`).ReplaceAllString(out.String(), " ")
-		if code != 0 || !strings.Contains(text, "\n "+c.row+"\n") || !strings.HasSuffix(text, "\n"+c.sentence+"\n") {
-			t.Errorf("%s: exit %d, with:\n%s", c.args, code, &out)
+		got := runLines(c.args, "2027-01-04T09:00:00Z,1,0,"+c.length)
+		if got.code != 0 || !strings.Contains(got.text(), "\n "+c.row+"\n") || !strings.HasSuffix(got.text(), "\n"+c.sentence+"\n") {
+			t.Errorf("%s: %v", c.args, got)
 		}
 	}
 }
@@ -87,23 +83,19 @@ func TestMistakesAreExplained(t *testing.T) {
 		{"-grace 2", good, 2, "-grace"},
 		{"trace.csv", good, 2, "standard input"},
 	} {
-		var out, errOut strings.Builder
-		code := run(strings.Fields(c.args), strings.NewReader(c.trace), &out, &errOut)
-		if code != c.code || out.Len() > 0 || !strings.Contains(errOut.String(), c.message) {
-			t.Errorf("%+v: exit %d, with %q and %q", c, code, &out, &errOut)
+		if got := runLines(c.args, c.trace); got.code != c.code || got.out != "" || !strings.Contains(got.errOut, c.message) {
+			t.Errorf("%+v: %v", c, got)
 		}
 	}
 }
 
 func TestABadLineLeavesOnlyTheDaysThatHadEnded(t *testing.T) {
 	const good = "2027-01-04T09:00:00Z,1,0,10\n2027-01-05T09:00:00Z,1,0,10\n"
-	var whole, cut, errOut strings.Builder
-	run(nil, strings.NewReader(good), &whole, &errOut)
-	firstDay, _, _ := strings.Cut(whole.String(), "\n\n")
+	firstDay, _, _ := strings.Cut(runLines("", good).out, "\n\n")
 
-	code := run(nil, strings.NewReader(good+"2027-01-06T09:00:00Z,1,0,-1\n"), &cut, &errOut)
-	if code != 1 || !strings.HasPrefix(firstDay, "2027-01-04 09:00:00 to") || cut.String() != firstDay+"\n\n" {
-		t.Errorf("exit %d, with %q and %q", code, &cut, &errOut)
+	got := runLines("", good+"2027-01-06T09:00:00Z,1,0,-1\n")
+	if got.code != 1 || !strings.HasPrefix(firstDay, "2027-01-04 09:00:00 to") || got.out != firstDay+"\n\n" {
+		t.Error(got)
 	}
 }
 
@@ -111,10 +103,9 @@ func TestABadLineLeavesOnlyTheDaysThatHadEnded(t *testing.T) {
 func TestABadOptionOrLineGetsTheBlame(t *testing.T) {
 	const good = "2027-01-04T09:00:00Z,1,0,10\n"
 	check := func(args, trace string, want int, line string) {
-		var out, errOut strings.Builder
-		code := run(strings.Fields(args), strings.NewReader(trace), &out, &errOut)
-		if code != want || out.Len() > 0 || regexp.MustCompile(`line \d+`).FindString(errOut.String()) != line {
-			t.Errorf("%q, with %q: exit %d, with %q and %q", args, trace, code, &out, &errOut)
+		got := runLines(args, trace)
+		if got.code != want || got.out != "" || regexp.MustCompile(`line \d+`).FindString(got.errOut) != line {
+			t.Errorf("%q, with %q: %v", args, trace, got)
 		}
 	}
 
