@@ -32,3 +32,23 @@ func TestALateAdvanceChangesNothingWithNoGrace(t *testing.T) {
 	_, want := study(config, at("24:01"), write(at("24:01"), megabyte))
 	expect(t, final, want)
 }
+
+func TestALongPauseIsCrossedByAdvancingInSteps(t *testing.T) {
+	config := copyEvery(10*minute, 8e6).withStart(at("09:00"))
+	config.MaxGap = 2 * hour
+	sizer := must(New(config))
+	must(sizer.Push(write(at("09:00"), 60*megabyte)))
+	resumed := write(at("12:00"), 60*megabyte)
+	expectRefusal(t, sizer, 0, ErrGapTooLong, resumed)
+	_, err := sizer.Advance(at("12:00"))
+	expect(t, err, ErrGapTooLong)
+
+	must(sizer.Advance(at("11:00")))
+	must(sizer.Push(resumed))
+	final := must(sizer.Flush())
+	link := final.Backlogs[0].Links[0]
+	expect(t, final.End, at("12:00"))
+	expect(t, final.LastDay.WrittenBytes, 120*megabyte)
+	expect(t, link.UnsentBytes, 60*megabyte)
+	expect(t, link.DrainTime, 11*minute)
+}

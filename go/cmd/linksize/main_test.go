@@ -1,6 +1,7 @@
 package main
 
 import (
+	"errors"
 	"fmt"
 	"math"
 	"os"
@@ -86,6 +87,35 @@ func TestMistakesAreExplained(t *testing.T) {
 		if got := runLines(c.args, c.trace); got.code != c.code || got.out != "" || !strings.Contains(got.errOut, c.message) {
 			t.Errorf("%+v: %v", c, got)
 		}
+	}
+}
+
+func TestEachBadOptionGetsALine(t *testing.T) {
+	want := result{code: 2, errOut: `linksize: "fast" isn't a speed in megabits per second
+-limit: time: missing unit in duration "5"
+-grace: time: missing unit in duration "2"
+`}
+	if got := runLines("-mbps fast -limit 5 -grace 2", traceLine("04T09:00:00Z", 1, 0, 10)); got != want {
+		t.Error(got)
+	}
+}
+
+type fullDisk struct{}
+
+func (fullDisk) Write([]byte) (int, error) { return 0, errors.New("the disk is full") }
+
+func TestOutputThatCannotBeWrittenIsAnError(t *testing.T) {
+	var errOut strings.Builder
+	code := run(nil, strings.NewReader(traceLine("04T09:00:00Z", 1, 0, 10)), fullDisk{}, &errOut)
+	if code != 1 || errOut.String() != "linksize: the disk is full\n" {
+		t.Errorf("exit %d, with %q", code, &errOut)
+	}
+}
+
+func TestATraceThatIsCutInsideItsLastNumberIsReadAsWhole(t *testing.T) {
+	got := runLines("", "2027-01-04T09:05:00Z,1,0,60")
+	if got.code != 0 || !strings.Contains(got.out, ": 60 B written\n") {
+		t.Error(got)
 	}
 }
 
