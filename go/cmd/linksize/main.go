@@ -8,13 +8,9 @@ package main
 import (
 	"bufio"
 	"errors"
-	"flag"
 	"fmt"
 	"io"
-	"math/big"
 	"os"
-	"regexp"
-	"strings"
 	"time"
 
 	"linksizer"
@@ -23,59 +19,20 @@ import (
 func main() { os.Exit(run(os.Args[1:], os.Stdin, os.Stdout, os.Stderr)) }
 
 func run(args []string, in io.Reader, out, errOut io.Writer) int {
-	var config linksizer.Config
-	flags := flag.NewFlagSet("linksize", flag.ContinueOnError)
-	flags.SetOutput(errOut)
-	intervals := flags.String("intervals", "5m,1h", "the copying intervals to compare")
-	speeds := flags.String("mbps", "10,100,1000", "the link speeds to compare, in megabits per second")
-	flags.IntVar(&config.MaxBursts, "bursts", 0, "the most bursts to name for one lag (default 3)")
-	flags.DurationVar(&config.MaxGap, "max-gap", 0, "the MaxGap between two writes (default 366 days)")
-	limit := flags.String("limit", "0", "the most lag that's allowed, such as 1h, or 0 for no limit")
-	step := flags.String("step", "1", "the step in which speeds are sold, in megabits per second")
-	grace := flags.String("grace", "0", "how much earlier than the latest write so far a write may be, such as 2s")
-	if flags.Parse(args) != nil {
+	given, err := readOptions(args, errOut)
+	if err != nil {
 		return 2
 	}
-
-	var intervalsErr, speedsErr, limitErr, stepErr, graceErr, argsErr error
-	config.Intervals, intervalsErr = parseList(*intervals, time.ParseDuration)
-	config.BitsPerSecond, speedsErr = parseList(*speeds, parseMegabits)
-	if config.Limit, limitErr = parseExactDuration(*limit); limitErr != nil {
-		limitErr = fmt.Errorf("-limit: %w", limitErr)
-	}
-	if config.Step, stepErr = parseMegabits(*step); stepErr != nil {
-		stepErr = fmt.Errorf("-step: %w", stepErr)
-	}
-	if config.Grace, graceErr = parseExactDuration(*grace); graceErr != nil {
-		graceErr = fmt.Errorf("-grace: %w", graceErr)
-	}
-	if flags.NArg() > 0 {
-		argsErr = errors.New("the trace is read from standard input, as in: linksize < trace.csv")
-	}
-	err := errors.Join(intervalsErr, speedsErr, limitErr, stepErr, graceErr, argsErr)
-	if err == nil {
-		err = checkOptions(config)
-	}
+	config, err := given.config()
 	if err != nil {
 		fmt.Fprintln(errOut, "linksize:", err)
 		return 2
 	}
-
 	if err := study(config, in, bufio.NewWriter(out)); err != nil {
 		fmt.Fprintln(errOut, "linksize:", err)
 		return 1
 	}
 	return 0
-}
-
-// checkOptions tries all of a config but its start, which will come from the trace.
-func checkOptions(config linksizer.Config) error {
-	config.Start = time.Unix(0, 0).UTC()
-	sizer, err := linksizer.New(config)
-	if err == nil {
-		sizer.Close()
-	}
-	return err
 }
 
 func study(config linksizer.Config, in io.Reader, out *bufio.Writer) error {
@@ -131,48 +88,4 @@ func approach(sizer *linksizer.Sizer, from, to time.Time) {
 		approach(sizer, from, middle)
 		approach(sizer, middle, to)
 	}
-}
-
-func parseList[T any](text string, parse func(string) (T, error)) ([]T, error) {
-	var items []T
-	for _, word := range strings.Split(text, ",") {
-		item, err := parse(word)
-		if err != nil {
-			return nil, err
-		}
-		items = append(items, item)
-	}
-	return items, nil
-}
-
-// parseExactDuration refuses what time.ParseDuration would round, so that 0.5ns isn't taken for 0.
-func parseExactDuration(text string) (time.Duration, error) {
-	if _, err := time.ParseDuration(text); err != nil {
-		return 0, err
-	}
-	exact := new(big.Rat)
-	for _, term := range regexp.MustCompile(`([\d.]+)([^\d.]+)`).FindAllStringSubmatch(text, -1) {
-		number, _ := new(big.Rat).SetString(term[1])
-		unit, _ := time.ParseDuration("1" + term[2])
-		exact.Add(exact, number.Mul(number, big.NewRat(int64(unit), 1)))
-	}
-	if strings.HasPrefix(text, "-") {
-		exact.Neg(exact)
-	}
-	if !exact.IsInt() || !exact.Num().IsInt64() {
-		return 0, fmt.Errorf("%q isn't a whole number of microseconds", text)
-	}
-	return time.Duration(exact.Num().Int64()), nil
-}
-
-// parseMegabits returns bits, exactly.
-func parseMegabits(text string) (int64, error) {
-	bits, ok := new(big.Rat).SetString(text)
-	if ok {
-		bits.Mul(bits, big.NewRat(1e6, 1))
-	}
-	if !ok || !bits.IsInt() || !bits.Num().IsInt64() {
-		return 0, fmt.Errorf("%q isn't a speed in megabits per second", text)
-	}
-	return bits.Num().Int64(), nil
 }
