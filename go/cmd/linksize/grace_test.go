@@ -42,6 +42,8 @@ func TestALateTraceIsReportedAsTheSortedOneIs(t *testing.T) {
 			"04T09:05:02.000000999Z 04T09:05:00Z", "04T09:05:00Z 04T09:05:02Z"},
 		"the first line is no jump": {"-grace 2s -max-gap 300ms",
 			"04T09:05:02Z 04T09:05:00Z 04T09:05:02.3Z", "04T09:05:00Z 04T09:05:02Z 04T09:05:02.3Z"},
+		"even if -max-gap has nanoseconds": {"-grace 2s -max-gap 1999ns",
+			"04T09:05:00.001Z 04T09:05:00Z", "04T09:05:00Z 04T09:05:00.001Z"},
 		"even by default": {"-grace 20000h",
 			"04T00:00:00Z 2025-06-01T00:00:00Z", "2025-06-01T00:00:00Z 04T00:00:00Z"},
 	} {
@@ -71,6 +73,13 @@ func TestReadingAheadStillBlamesTheFirstBadLine(t *testing.T) {
 		if got := runLines("-grace 2s -max-gap 1s", c.lines...); got.code != 1 || !strings.HasPrefix(got.text(), "linksize: "+c.message) {
 			t.Errorf("%q: %v", c.lines, got)
 		}
+	}
+}
+
+func TestAFirstLineThatIsOutOfRangeIsRefusedHoweverManyStepsAwayItIs(t *testing.T) {
+	got := runLines("-grace 48h -max-gap 1us", oneWriteEach("9999-12-31T23:00:00-01:00 9999-12-31T00:00:00Z")...)
+	if got.code != 1 || !strings.HasPrefix(got.text(), "linksize: line 1: the time isn't in the years") {
+		t.Error(got)
 	}
 }
 

@@ -11,7 +11,6 @@ import (
 	"fmt"
 	"io"
 	"os"
-	"time"
 
 	"linksizer"
 )
@@ -37,24 +36,18 @@ func run(args []string, in io.Reader, out, errOut io.Writer) int {
 
 func study(config linksizer.Config, in io.Reader, out *bufio.Writer) error {
 	trace := newTrace(in)
-	first, err := trace.next()
-	if err == io.EOF {
-		return errors.New("the trace has no writes")
-	} else if err != nil {
+	sizer, err := startStudy(config, trace)
+	if err != nil {
 		return err
 	}
-
-	config.Start = trace.findStart(first.write.Time, config.Grace)
-	sizer, err := linksizer.New(config)
-	if err != nil {
-		return first.blame(fmt.Errorf("can't start at this time: %w", err))
-	}
 	defer sizer.Close()
-	approach(sizer, config.Start, first.write.Time)
 
-	report := printer{out, config.Limit, map[candidate]linksizer.Peak{}}
-	for line := first; err != io.EOF; line, err = trace.next() {
-		if err != nil {
+	report := printer{out: out, limit: config.Limit, worst: map[candidate]linksizer.Peak{}}
+	for {
+		line, err := trace.next()
+		if err == io.EOF {
+			break
+		} else if err != nil {
 			return err
 		}
 		days, err := sizer.Push(line.write)
@@ -77,15 +70,4 @@ func study(config linksizer.Config, in io.Reader, out *bufio.Writer) error {
 	}
 	report.final(final)
 	return out.Flush()
-}
-
-// approach moves a study from its start to the first line's time by writes of no bytes, so that this
-// line isn't taken for too long a jump. That's within the grace, so no day is reported. Any other
-// fault is left for the line itself.
-func approach(sizer *linksizer.Sizer, from, to time.Time) {
-	if _, err := sizer.Push(linksizer.Write{Time: to}); errors.Is(err, linksizer.ErrGapTooLong) {
-		middle := from.Add(to.Sub(from) / 2)
-		approach(sizer, from, middle)
-		approach(sizer, middle, to)
-	}
 }

@@ -18,11 +18,11 @@ type line struct {
 
 func (l line) blame(err error) error { return fmt.Errorf("line %d: %w", l.number, err) }
 
-// A trace gives its lines in turn, including those that findStart has looked at.
+// A trace gives its lines in turn, including those that peek has read.
 type trace struct {
 	reader *csv.Reader
 	ahead  []line
-	err    error // What findStart met after those lines.
+	err    error // What peek met after those lines.
 }
 
 func newTrace(in io.Reader) *trace {
@@ -44,27 +44,18 @@ func (t *trace) next() (line, error) {
 	return t.read()
 }
 
-// findStart returns the time of the earliest write, at the first one's offset from UTC. It reads
-// ahead only while the grace would allow an earlier one.
-func (t *trace) findStart(first time.Time, grace time.Duration) time.Time {
-	earliest := first.Truncate(time.Microsecond)
-	for cutoff := earliest.Add(-grace); cutoff.Before(earliest); {
+// peek returns the line that's n after the next one, and leaves them all for next.
+func (t *trace) peek(n int) (line, error) {
+	for len(t.ahead) <= n {
+		if t.err != nil {
+			return line{}, t.err
+		}
 		var l line
-		if l, t.err = t.read(); t.err != nil {
-			break
-		}
-		t.ahead = append(t.ahead, l)
-
-		// A time before the cutoff or before 1970 is no start. Its line is refused in its turn.
-		when := l.write.Time.Truncate(time.Microsecond)
-		if when.Before(earliest) && !when.Before(cutoff) && when.Unix() >= 0 {
-			earliest = when
-		}
-		if later := when.Add(-grace); later.After(cutoff) {
-			cutoff = later
+		if l, t.err = t.read(); t.err == nil {
+			t.ahead = append(t.ahead, l)
 		}
 	}
-	return earliest.In(time.FixedZone(first.Zone()))
+	return t.ahead[n], nil
 }
 
 func (t *trace) read() (l line, err error) {
