@@ -1,12 +1,15 @@
 // What follows for a caller from the claims of linksizer.stet, which say that each report is right.
-// These rules are worded without lag.stet and writes.stet, so they check those definitions too.
+// SPEC.md's three rules come first. Each holds of every study, since any study can be flushed.
+//
+// No rule here is worded with lag.stet, blame.stet, limit.stet or keep_up.stet, so these check
+// those definitions too. A rule about which bytes changed does rely on writes.stet.
 
-part proofs/limit_laws
+part proofs/limit_laws, proofs/spec_rules
 
 import ./config { Config }
 import ./keep_up { keep_up_divides, one_need_keeps_up }
 import ./lag {
-  are_in_order, arrival_of, backlog_shows, speed_is_kept, unsent_work_shows, worst_lag,
+  are_in_order, arrival_of, backlog_shows, sent_by, speed_is_kept, unsent_work_shows, worst_lag,
 }
 import ./limit {
   breaches_of, faster_is_within, is_within, most_steps, time_in, too_slow, too_slow_divides,
@@ -16,8 +19,87 @@ import ./recommendation { Recommendation }
 import ./units { max_time }
 import ./writes {
   SpecBatch, Write, are_in_time_order, batch_of, batches_come_from_writes, batches_of,
-  changed_bytes, cut_after, distinct_bytes, same_interval, ties_are_irrelevant, writes_before,
+  changed_bytes, cut_after, distinct_bytes, is_written, same_interval, ties_are_irrelevant,
+  writes_before,
 }
+
+// Rule 1. A byte that's overwritten many times within one copying interval is counted exactly once.
+pub proof fn an_overwritten_byte_counts_once(study: Sizer, final: Final, row: Int) {
+  require final.is_right(study), has_link(study, row, 0)
+
+  spec interval = study.config.intervals[row]
+  spec origin = study.config.origin()
+  claim every report in all_days(study, final) {
+    earlier = writes_before(study.writes(), report.start)
+    seen = writes_before(study.writes(), study.config.midnight_after(report.start))
+    report.comparisons[row].changed_bytes
+      == counted_once(seen, interval, origin) - counted_once(earlier, interval, origin)
+  } by {
+    day_counts_once(report, study, row)
+  }
+
+  all_days_cover(study, final)
+}
+
+// Each write adds just those of its bytes that no earlier write in its interval touched.
+spec fn counted_once(writes: [Write], interval: Int, origin: Int) -> Int {
+  last = writes.last() else return 0
+  earlier = writes[..writes.size - 1]
+  cut = cut_after(last.time, interval, origin)
+  inside = earlier.filter(write => cut_after(write.time, interval, origin) == cut)
+  bytes = range_list(last.offset, last.offset + last.length)
+  counted_once(earlier, interval, origin)
+    + bytes.count(byte => not is_written(inside, last.disk, byte))
+}
+
+// Rule 2. For the same interval, a faster link never shows a worse lag.
+pub proof fn a_faster_link_lags_no_more(study: Sizer, final: Final) {
+  require final.is_right(study)
+  claim every report in all_days(study, final) {
+    every comparison in report.comparisons { comparison.faster_is_no_worse() }
+  } by {
+    day_favors_faster(report, study.config, study.writes())
+  }
+
+  claim every backlog in final.backlogs { backlog.faster_is_no_worse() }
+
+  all_days_cover(study, final)
+}
+
+// Rule 3. Unsent work carries across midnight, and is reported at the final flush.
+pub proof fn unsent_work_carries_over(study: Sizer, final: Final, row: Int, column: Int) {
+  require final.is_right(study), has_link(study, row, column)
+
+  spec days = all_days(study, final)
+  claim every at, report in days {
+    comparison = report.comparisons[row]
+    link = comparison.links[column]
+    link.carried_bytes == unsent_after(days[..at], row, column)
+      and link.carried_bytes + comparison.changed_bytes == link.sent_bytes + link.unsent_bytes
+  } by {
+    days_leave_unsent(days[..at], report.start, study, row, column)
+    day_carries(report, study, row, column)
+  }
+
+  claim final.backlogs[row].links[column].unsent_bytes == unsent_after(days, row, column)
+
+  all_days_cover(study, final)
+  flush_has_unsent(study, final, row, column)
+}
+
+// What the last of some days says that a link left unsent. It's 0 before the first day.
+spec fn unsent_after(days: [Day], row: Int, column: Int) -> Int {
+  report = days.last() else return 0
+  comparison = report.comparisons.get(row) else return 0
+  comparison.links.get(column)?.unsent_bytes else 0
+}
+
+// A row is one of the study's intervals, and a column is one of its speeds.
+spec fn has_link(study: Sizer, row: Int, column: Int) -> Bool {
+  0 <= row < study.config.intervals.size and 0 <= column < study.config.bits_per_second.size
+}
+
+spec fn all_days(study: Sizer, final: Final) -> [Day] { study.days() + final.all_days() }
 
 // No link beats its speed, or sends bytes that it doesn't have. The limit is rounded up, since a
 // byte in flight at midnight counts on the day that it arrives.
@@ -113,13 +195,6 @@ pub proof fn no_grace_holds_no_day(study: Sizer, final: Final) {
 
   prove if final.is_right(study) and final.days.size > 0 { final.days[0].end > study.now }
 }
-
-// A row is one of the study's intervals, and a column is one of its speeds.
-spec fn has_link(study: Sizer, row: Int, column: Int) -> Bool {
-  0 <= row < study.config.intervals.size and 0 <= column < study.config.bits_per_second.size
-}
-
-spec fn all_days(study: Sizer, final: Final) -> [Day] { study.days() + final.all_days() }
 
 spec fn lag_in(report: Day, row: Int, column: Int) -> Int {
   comparison = report.comparisons.get(row) else return 0
