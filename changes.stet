@@ -18,6 +18,7 @@ pub type Changes {
   disks: Map<Int, ByteSet>,
   pub readonly writes: ProofOnly<List<Write>> = proof_only([]),
 }
+  // Each disk has marked the bytes that its own writes touched, and no others.
   claim every disk: Int, byte: Int {
     (@disks.get(disk) is some(set) and set.has(byte)) == is_written(@writes, disk, byte)
   }
@@ -26,23 +27,12 @@ pub type Changes {
 
 pub fn Changes.new(first_write: Time, cut: AnyTime) -> Changes {
   claim result.first_write == first_write and result.cut == cut
-  claim every disk: Int, byte: Int { not result.has(disk, byte) }
   claim result.writes == []
 
   Changes { first_write, cut, last_write: first_write, disks: Map() }
 }
 
-pub spec fn Changes.has(self, disk: Int, byte: Int) -> Bool {
-  @disks.get(disk) is some(set) and set.has(byte)
-}
-
 pub fn Changes.add(edit self, time: Time, disk: Int, extent: Extent) {
-  // A write marks its own bytes on its own disk, and no others.
-  claim every other: Int, byte: Int {
-    @has(other, byte)
-      == ((old self).has(other, byte) or (other == disk and extent.start <= byte < extent.end))
-  }
-
   spec write = Write { time, disk, offset: extent.start, length: extent.end - extent.start }
   claim @writes == old @writes + [write]
 

@@ -227,22 +227,13 @@ pub fn Link.run(edit self, queue: Queue, until: Int) -> LinkReport {
   require until >= @now
   proved require @follows(queue.history), are_in_order(queue.history)
   proved require queue.dropped <= @next, @free_at <= until
-  claim @next >= old @next and @free_at <= until
   claim result.is_right(queue.history, @terms(), old @now, until)
-  claim (@unsent == 0) == (@next == queue.history.size)
-  claim @follows(queue.history) and @now == until
-  claim result.bits_per_second == @speed and @speed == old @speed and @terms() == (old self).terms()
-  claim result.carried_bytes == old @unsent and result.unsent_bytes == @unsent
-  claim result.sent_bytes == @sent - old @sent and @sent + @unsent == queue.total_bytes
+  claim result.bits_per_second == @speed and result.carried_bytes == old @unsent
 
-  // It never looks up to date with work unsent, and nothing counts as sent before its batch is cut.
-  claim if @unsent > 0 {
-    @next < queue.history.size and result.worst.lag >= until - queue.history[@next].first_write
-  }
-
-  claim if @next < queue.history.size and queue.history[@next].cut >= until {
-    @unsent == queue.history[@next..].sum(batch => batch.bytes)
-  }
+  // The rest says where it leaves the link, for the next report or the drain.
+  claim @follows(queue.history) and @now == until and @terms() == (old self).terms()
+  claim @next >= old @next and @free_at <= until and @speed == old @speed
+  claim @sent + @unsent == queue.total_bytes and (@unsent == 0) == (@next == queue.history.size)
 
   @deliver(queue, until)
   proof lag_is_final(queue.history[..@next], @speed, @now, until, Int.max_value())

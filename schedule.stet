@@ -186,11 +186,6 @@ pub spec fn Schedule.is_reported(self) -> Bool {
 // Each link's unsent bytes at the last report.
 pub spec fn Schedule.unsent(self) -> [Int] { @links.map(link => Int(link.unsent)) }
 
-// Whether the interval that's open at `time` has changed a byte.
-spec fn Schedule.has(self, time: Int, disk: Int, byte: Int) -> Bool {
-  @open is some(changes) and time < changes.cut and changes.has(disk, byte)
-}
-
 // Adds a write, which can't be earlier than the last write or report.
 pub fn Schedule.add(edit self, time: Time, disk: Int, extent: Extent) {
   require time >= @reported_at
@@ -201,13 +196,6 @@ pub fn Schedule.add(edit self, time: Time, disk: Int, extent: Extent) {
       + [Write { time, disk, offset: extent.start, length: extent.end - extent.start }]
   claim @unsent() == (old self).unsent() and @speeds() == (old self).speeds()
   claim @terms() == (old self).terms() and @search.step == old @search.step
-
-  // The write joins the open interval's bytes, unless that interval has ended.
-  claim every other: Int, byte: Int {
-    @has(time, other, byte)
-      == ((old self).has(time, other, byte)
-        or (other == disk and extent.start <= byte < extent.end))
-  }
 
   if edit @open is some(changes) {
     if time < changes.cut {
