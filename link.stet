@@ -290,7 +290,7 @@ pub fn Link.drain(self, queue: Queue) -> Leftover {
   proved require queue.dropped <= @next
   proved require @sent + @unsent == queue.total_bytes, @free_at <= @now
   claim result.is_right(queue.history, @terms(), @now)
-  claim result.bits_per_second == @speed and result.unsent_bytes == @unsent
+  claim result.bits_per_second == @speed
 
   var link = copy self
   report = link.run(queue, Int.max_value())

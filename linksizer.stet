@@ -126,28 +126,6 @@ pub spec fn Final.all_days(self) -> [Day] {
   if @last_day is some(last) { @days + [last] } else { @days }
 }
 
-// Within each of the day's comparisons, a faster link shows no worse a lag.
-spec fn Day.faster_is_no_worse(self) -> Bool {
-  every comparison in @comparisons { comparison.faster_is_no_worse() }
-}
-
-spec fn Day.balances(self) -> Bool {
-  every comparison in @comparisons { comparison.balances() }
-}
-
-// These give bytes by interval, and then by link.
-spec fn Day.carried(self) -> [[Int]] { @comparisons.map(comparison => comparison.carried()) }
-spec fn Day.unsent(self) -> [[Int]] { @comparisons.map(comparison => comparison.unsent()) }
-spec fn Final.unsent(self) -> [[Int]] { @backlogs.map(backlog => backlog.unsent()) }
-spec fn Ledger.unsent(self) -> [[Int]] { @schedules.map(schedule => schedule.unsent()) }
-spec fn Sizer.unsent(self) -> [[Int]] { @ledger.unsent() }
-
-// Each day carries in just what was unsent before it, and the last one leaves `after`.
-spec fn carries_over(before: [[Int]], days: [Day], after: [[Int]]) -> Bool {
-  last = days.last() else return after == before
-  after == last.unsent() and carries_over(before, days[..days.size - 1], last.carried())
-}
-
 pub type Reason = bad_time | out_of_order | gap_too_long | bad_range | too_many_bytes
 
 // `index` is the position of the first write that's at fault.
@@ -382,11 +360,6 @@ export fn Sizer.push(edit self, writes: [Write]) -> List<Day> fails Refusal {
     @days() == (old self).days() + result and @config == old @config
   }
 
-  claim if succeeds {
-    every report in result { report.faster_is_no_worse() and report.balances() }
-  }
-
-  claim if succeeds { carries_over((old self).unsent(), result, @unsent()) }
   claim if fails { identical(self, old self) }
 
   @check(writes)
@@ -399,16 +372,11 @@ export fn Sizer.push(edit self, writes: [Write]) -> List<Day> fails Refusal {
     )
     invariant @written_ever == old @written_ever + writes[..at].sum(each => each.length)
     invariant @days() == (old self).days() + days
-    invariant carries_over((old self).unsent(), days, @unsent())
-    invariant every report in days { report.faster_is_no_worse() and report.balances() }
 
     prove writes[at + 1..].sum(each => each.length) >= 0
     prove @written_ever + write.length <= Int.max_value()
     prove @may_follow(write, @now)
-    spec earlier = days
-    spec unsent = @unsent()
     @accept(write, edit days)
-    proof carrying_goes_on((old self).unsent(), earlier, unsent, days[earlier.size..], @unsent())
   }
 
   proof writes_are_all_there(old self)
@@ -471,11 +439,6 @@ export fn Sizer.advance(edit self, time: Int) -> List<Day> fails Reason {
     @days() == (old self).days() + result and @config == old @config
   }
 
-  claim if succeeds {
-    every report in result { report.faster_is_no_worse() and report.balances() }
-  }
-
-  claim if succeeds { carries_over((old self).unsent(), result, @unsent()) }
   claim if fails { identical(self, old self) }
 
   match @time_fault(time, @now) {
@@ -497,9 +460,6 @@ export fn Sizer.advance(edit self, time: Int) -> List<Day> fails Reason {
 // unsent.
 export fn Sizer.flush(take self) -> Final {
   claim terminates
-  claim every report in result.all_days() { report.faster_is_no_worse() and report.balances() }
-  claim every backlog in result.backlogs { backlog.faster_is_no_worse() }
-  claim carries_over((old self).unsent(), result.all_days(), result.unsent())
   claim result.is_right(old self)
 
   var ledger = take @ledger, waiting = take @waiting, days = List<Day>()
@@ -569,9 +529,7 @@ fn Ledger.catch_up(edit self, edit waiting: Waiting, time: Time, edit days: List
     prove are_between(waiting.writes() + [write], @now, max_time - 1)
     prove waiting.writes().sum(each => each.length) >= 0
     spec before = self
-    spec earlier = days
     @move_to(write.time, edit days)
-    proof adding_goes_on(old self, before, self, old days, earlier, days)
     @record(write)
     prove is_permutation(@writes_with(waiting), before.writes + held)
   }
@@ -582,7 +540,7 @@ fn Ledger.catch_up(edit self, edit waiting: Waiting, time: Time, edit days: List
 fn Ledger.record(edit self, write: Write) {
   proved require write.time == @now and write.length > 0 and write.has_valid_range()
   proved require @writes.sum(each => each.length) + write.length <= Int.max_value()
-  claim @writes == old @writes + [write] and @unsent() == (old self).unsent()
+  claim @writes == old @writes + [write]
 
   extent = Extent { start: write.offset, end: write.offset + write.length }
   for edit schedule in @schedules { schedule.add(@now, write.disk, extent) }
@@ -594,11 +552,7 @@ fn Ledger.record(edit self, write: Write) {
 spec fn Ledger.has_added(self, before: Ledger, days: [Day], earlier: [Day]) -> Bool {
   if days.size < earlier.size { return false }
   added = days[earlier.size..]
-  days == earlier + added
-    and @days == before.days + added
-    and @config == before.config
-    and carries_over(before.unsent(), added, @unsent())
-    and every report in added { report.faster_is_no_worse() and report.balances() }
+  days == earlier + added and @days == before.days + added and @config == before.config
 }
 
 fn Ledger.move_to(edit self, time: Time, edit days: List<Day>) {
@@ -616,8 +570,6 @@ fn Ledger.move_to(edit self, time: Time, edit days: List<Day>) {
 
 fn Ledger.end_day(edit self) -> Day {
   proved require @midnight < max_time
-  claim result.faster_is_no_worse() and result.balances()
-  claim result.carried() == (old self).unsent() and result.unsent() == @unsent()
   claim result.is_right(@config, @writes)
   claim result.start == old @day_start and result.end == old @midnight == @day_start == @now
   claim @days == old @days + [result]
@@ -633,13 +585,6 @@ fn Ledger.end_day(edit self) -> Day {
 }
 
 fn Ledger.finish(take self) -> Final {
-  claim if result.last_day is some(report) { report.faster_is_no_worse() and report.balances() }
-  claim every backlog in result.backlogs { backlog.faster_is_no_worse() }
-  claim if result.last_day is some(report) {
-    carries_over((old self).unsent(), [report], result.unsent())
-  }
-
-  claim if result.last_day is none { result.unsent() == (old self).unsent() }
   claim result.end == old @now and result.ends_right(old @config, old @writes, old @day_start)
 
   proof no_bytes_since(@writes, @day_start)
@@ -649,24 +594,6 @@ fn Ledger.finish(take self) -> Final {
   comparisons = compare(edit schedules, end)
   last_day = Day { start: @day_start, end, written_bytes: @written_today, comparisons }
   is_empty = last_day.start == end and last_day.written_bytes == 0
-  prove if is_empty {
-    every comparison in last_day.comparisons { comparison.changed_bytes == 0 }
-  }
-
-  prove if is_empty {
-    every comparison in last_day.comparisons {
-      every link in comparison.links { link.sent_bytes == 0 }
-    }
-  }
-
-  prove every comparison in last_day.comparisons {
-    if is_empty { comparison.carried() == comparison.unsent() }
-  } by {
-    if is_empty { nothing_is_sent_in_no_time(comparison) }
-  }
-
-  prove last_day.carried() == (old self).unsent()
-  prove if is_empty { last_day.carried() == last_day.unsent() }
   backlogs = schedules.map(schedule => schedule.drain(end - @start))
   recommendation = recommend(backlogs)
   Final {

@@ -53,15 +53,18 @@ spec fn counted_once(writes: [Write], interval: Int, origin: Int) -> Int {
 }
 
 // Rule 2. For the same interval, a faster link never shows a worse lag.
-pub proof fn a_faster_link_lags_no_more(study: Sizer, final: Final) {
-  require final.is_right(study)
+pub proof fn faster_lags_no_more(study: Sizer, final: Final, row: Int, fast: Int, slow: Int) {
+  require final.is_right(study), has_link(study, row, fast), has_link(study, row, slow)
+  require study.config.bits_per_second[fast] >= study.config.bits_per_second[slow]
   claim every report in all_days(study, final) {
-    every comparison in report.comparisons { comparison.faster_is_no_worse() }
+    links = report.comparisons[row].links
+    links[fast].worst.lag <= links[slow].worst.lag
   } by {
-    day_favors_faster(report, study.config, study.writes())
+    day_favors_faster(report, study, row, fast, slow)
   }
 
-  claim every backlog in final.backlogs { backlog.faster_is_no_worse() }
+  spec leftovers = final.backlogs[row].links
+  claim leftovers[fast].worst.lag <= leftovers[slow].worst.lag
 
   all_days_cover(study, final)
 }

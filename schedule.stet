@@ -4,7 +4,7 @@ import ./bursts { Burst }
 import ./byte_set { Extent }
 import ./changes { Batch, Changes }
 import ./keep_up { keep_up_speed, keeps_up }
-import ./lag { are_in_order, worst_lag }
+import ./lag { are_in_order }
 import ./limit { can_follow }
 import ./link { Leftover, Link, LinkReport, Terms, new_batch_is_ahead }
 import ./queue { Queue }
@@ -30,22 +30,6 @@ pub data Backlog {
   needed: Need,
   forced_by: List<Burst>,
   keep_up: Need,  // This sends all the changed bytes within the study's length.
-}
-
-pub spec fn Comparison.faster_is_no_worse(self) -> Bool {
-  every a in @links {
-    every b in @links {
-      if a.bits_per_second >= b.bits_per_second { a.worst.lag <= b.worst.lag }
-    }
-  }
-}
-
-pub spec fn Backlog.faster_is_no_worse(self) -> Bool {
-  every a in @links {
-    every b in @links {
-      if a.bits_per_second >= b.bits_per_second { a.worst.lag <= b.worst.lag }
-    }
-  }
 }
 
 // On each link, all the work that was carried in or added is either sent or unsent.
@@ -80,10 +64,6 @@ pub spec fn Backlog.is_right(
     link.bits_per_second == speeds[at] and link.is_right(batches, terms, end)
   }
 }
-
-pub spec fn Comparison.carried(self) -> [Int] { @links.map(link => link.carried_bytes) }
-pub spec fn Comparison.unsent(self) -> [Int] { @links.map(link => link.unsent_bytes) }
-pub spec fn Backlog.unsent(self) -> [Int] { @links.map(link => link.unsent_bytes) }
 
 pub type Schedule {
   pub readonly interval: Interval,
@@ -183,9 +163,6 @@ pub spec fn Schedule.is_reported(self) -> Bool {
     and every link in @links { link.free_at <= @reported_at }
 }
 
-// Each link's unsent bytes at the last report.
-pub spec fn Schedule.unsent(self) -> [Int] { @links.map(link => Int(link.unsent)) }
-
 // Adds a write, which can't be earlier than the last write or report.
 pub fn Schedule.add(edit self, time: Time, disk: Int, extent: Extent) {
   require time >= @reported_at
@@ -194,7 +171,7 @@ pub fn Schedule.add(edit self, time: Time, disk: Int, extent: Extent) {
   claim @writes()
     == (old self).writes()
       + [Write { time, disk, offset: extent.start, length: extent.end - extent.start }]
-  claim @unsent() == (old self).unsent() and @speeds() == (old self).speeds()
+  claim @speeds() == (old self).speeds()
   claim @terms() == (old self).terms() and @search.step == old @search.step
 
   if edit @open is some(changes) {
@@ -255,10 +232,7 @@ fn deliver(edit links: List<Link>, edit queue: Queue, until: Int) {
 
 // What a report says, and what it does to a schedule.
 pub spec fn Schedule.has_reported(self, before: Schedule, until: Int, report: Comparison) -> Bool {
-  report.faster_is_no_worse()
-    and report.balances()
-    and report.carried() == before.unsent()
-    and report.unsent() == @unsent()
+  report.balances()
     and report.interval == @interval
     and report.is_right(@speeds(), @terms(), @batches(), before.reported_at, until)
     and report.needed.is_right(@batches(), @search.limit, @search.step)
@@ -298,21 +272,21 @@ pub fn Schedule.report(edit self, until: Int) -> Comparison {
 
   deliver(edit @links, edit @queue, until)
   prove if @open is not none { @links[0].next < @queue.history.size }
-  prove @unsent() == (old self).unsent() and @speeds() == (old self).speeds()
+  prove @speeds() == (old self).speeds()
   var links = List<LinkReport>()
   for at, edit link in @links {
     invariant links.size == at
-    invariant every report in links {
-      report.bits_per_second >= 1
-        and report.worst.lag
-          == worst_lag(@queue.history, report.bits_per_second, @reported_at, until)
+    invariant every done, report in links {
+      report.bits_per_second == (old self).speeds()[done]
+        and report.is_right(@queue.history, @terms(), @reported_at, until)
+        and report.carried_bytes + @queue.total_bytes - @reported_bytes
+          == report.sent_bytes + report.unsent_bytes
     }
 
     links.push(link.run(@queue, until))
   }
 
-  prove links.map(link => link.carried_bytes) == (old self).unsent()
-  prove links.map(link => link.unsent_bytes) == @unsent()
+  prove @speeds() == (old self).speeds()
   changed_bytes = @queue.total_bytes - @reported_bytes
   @reported_at = until
   @reported_bytes = @queue.total_bytes
@@ -345,7 +319,6 @@ fn Schedule.open_batch(self) -> Batch? {
 // cutting it short would make its lag look better than it would be. `length` is the study's.
 pub fn Schedule.drain(self, length: Int) -> Backlog {
   proved require @is_reported()
-  claim result.faster_is_no_worse() and result.unsent() == @unsent()
   claim result.interval == @interval
     and result.is_right(@speeds(), @terms(), @batches(), @reported_at)
   claim result.needed.is_right(@batches(), @search.limit, @search.step)

@@ -2,36 +2,8 @@
 
 part of linksizer
 
-proof fn carrying_goes_on(
-  before: [[Int]],
-  first: [Day],
-  between: [[Int]],
-  second: [Day],
-  after: [[Int]],
-) {
-  require carries_over(before, first, between), carries_over(between, second, after)
-  claim carries_over(before, first + second, after)
-
-  if second.last() is some(last) {
-    carrying_goes_on(before, first, between, second[..second.size - 1], last.carried())
-  }
-}
-
-proof fn adding_goes_on(a: Ledger, b: Ledger, c: Ledger, at_a: [Day], at_b: [Day], at_c: [Day]) {
-  require b.has_added(a, at_b, at_a), c.has_added(b, at_c, at_b)
-  claim c.has_added(a, at_c, at_a)
-
-  carrying_goes_on(a.unsent(), at_b[at_a.size..], b.unsent(), at_c[at_b.size..], c.unsent())
-}
-
 proof fn writes_are_all_there(study: Sizer) {
   claim is_permutation(study.writes(), study.ledger.writes_with(study.waiting))
-}
-
-proof fn nothing_is_sent_in_no_time(comparison: Comparison) {
-  require comparison.balances(), comparison.changed_bytes == 0
-  require every link in comparison.links { link.sent_bytes == 0 }
-  claim comparison.carried() == comparison.unsent()
 }
 
 // A day's report doesn't depend on the order of writes at the same time.

@@ -40,9 +40,12 @@ proof fn day_counts_once(report: Day, study: Sizer, row: Int) {
   batches_count_once(seen, interval, origin)
 }
 
-proof fn day_favors_faster(report: Day, config: Config, writes: [Write]) {
-  require config.is_valid(), report.is_right(config, writes)
-  claim every comparison in report.comparisons { comparison.faster_is_no_worse() }
+proof fn day_favors_faster(report: Day, study: Sizer, row: Int, fast: Int, slow: Int) {
+  require is_one_of(report, study), has_link(study, row, fast), has_link(study, row, slow)
+  require study.config.bits_per_second[fast] >= study.config.bits_per_second[slow]
+
+  spec links = report.comparisons[row].links
+  claim links[fast].worst.lag <= links[slow].worst.lag
 }
 
 // What a link has sent by `until` doesn't depend on the writes from `midnight` on.
