@@ -12,7 +12,8 @@ import ./lag {
 }
 import ./limit { breaches_are_final, breaches_of, later_batches_add_no_breach, longest_of, time_in }
 import ./queue { BatchNumber, Queue }
-import ./units { AnyTime, BurstLimit, ByteCount, Interval, LagLimit, Speed, Time, second }
+import ./terms { Terms }
+import ./units { AnyTime, ByteCount, Speed, Time, second }
 import ./writes { SpecBatch }
 
 // How a link did over one period, which is usually a day.
@@ -50,9 +51,6 @@ pub data Breaches {
   count: Int,
   longest: Breach,  // The earlier in a tie. Its times are 0 if there's no breach.
 }
-
-// The settings that all of an interval's links share.
-pub spec data Terms { interval: Int, max_bursts: Int, limit: Int }
 
 // The peak is what lag.stet and blame.stet say of these batches, between two times.
 pub spec fn Peak.is_right(
@@ -112,6 +110,7 @@ spec fn Breaches.is_right(self, batches: [SpecBatch], speed: Int, limit: Int, en
 }
 
 pub type Link {
+  pub readonly terms: ProofOnly<Terms>,
   pub readonly speed: Speed,
   pub readonly next: BatchNumber = 0,  // The first batch that hasn't wholly arrived.
   pub readonly free_at: AnyTime = 0,   // When the batch before that one arrived.
@@ -130,6 +129,8 @@ pub type Link {
   pub readonly unsent: ByteCount = 0,
   reported: Tally,
 }
+  claim @pileup.interval == @terms.interval and @pileup.max_bursts == @terms.max_bursts
+  claim @tally.limit == @terms.limit
   claim @pileup.capacity == bytes_in(@pileup.interval, @speed)
   claim @pileup.latest_bytes() <= @delivered
   claim @tally.latest.end <= @free_at
@@ -137,19 +138,15 @@ pub type Link {
 // Sending a byte takes this many microseconds at one bit per second.
 pub const byte_time = 8 * second
 
-pub fn Link.new(
-  speed: Speed,
-  interval: Interval,
-  max_bursts: BurstLimit,
-  start: Time = 0,
-  limit: LagLimit = 0,
-) -> Link {
-  pileup = Pileup.new(interval, capacity(interval, speed), max_bursts)
-  Link { speed, pileup, tally: Tally.new(limit), now: start, reported: Tally.new(limit) }
-}
-
-pub spec fn Link.terms(self) -> Terms {
-  Terms { interval: @pileup.interval, max_bursts: @pileup.max_bursts, limit: @tally.limit }
+pub fn Link.new(terms: Terms, speed: Speed, start: Time) -> Link {
+  Link {
+    terms: proof_only(terms),
+    speed,
+    pileup: Pileup.new(terms.interval, capacity(terms.interval, speed), terms.max_bursts),
+    tally: Tally.new(terms.limit),
+    now: start,
+    reported: Tally.new(terms.limit),
+  }
 }
 
 // The link has delivered all the batches that arrive by its last report, and perhaps some more.
@@ -199,7 +196,7 @@ pub proof fn new_batch_is_ahead(
 pub fn Link.deliver(edit self, queue: Queue, until: Int) {
   proved require @follows(queue.history), queue.dropped <= @next, @free_at <= until
   claim @follows(queue.history) and @waits_at(queue.history, until)
-  claim @next >= old @next and @free_at <= until and @terms() == (old self).terms()
+  claim @next >= old @next and @free_at <= until
 
   while @next < queue.end() {
     invariant @follows(queue.history) and @next >= old @next and @free_at <= until
@@ -227,12 +224,12 @@ pub fn Link.run(edit self, queue: Queue, until: Int) -> LinkReport {
   require until >= @now
   proved require @follows(queue.history), are_in_order(queue.history)
   proved require queue.dropped <= @next, @free_at <= until
-  claim result.is_right(queue.history, @terms(), old @now, until)
+  claim result.is_right(queue.history, @terms, old @now, until)
   claim result.bits_per_second == @speed and result.carried_bytes == old @unsent
 
   // The rest says where it leaves the link, for the next report or the drain.
-  claim @follows(queue.history) and @now == until and @terms() == (old self).terms()
-  claim @next >= old @next and @free_at <= until and @speed == old @speed
+  claim @follows(queue.history) and @now == until
+  claim @next >= old @next and @free_at <= until
   claim @sent + @unsent == queue.total_bytes and (@unsent == 0) == (@next == queue.history.size)
 
   @deliver(queue, until)
@@ -289,7 +286,7 @@ pub fn Link.drain(self, queue: Queue) -> Leftover {
   proved require @follows(queue.history), are_in_order(queue.history)
   proved require queue.dropped <= @next
   proved require @sent + @unsent == queue.total_bytes, @free_at <= @now
-  claim result.is_right(queue.history, @terms(), @now)
+  claim result.is_right(queue.history, @terms, @now)
   claim result.bits_per_second == @speed
 
   var link = copy self

@@ -1,5 +1,7 @@
+fn terms_for(interval: Int) -> Terms { Terms { interval, max_bursts: 3, limit: 0, step: 1 } }
+
 // It sends a byte a second, and its interval is 10 seconds.
-fn slow_link() -> Link { Link.new(8, 10 * second, 3) }
+fn slow_link() -> Link { Link.new(terms_for(10 * second), 8, start: 0) }
 
 // Each batch is its first write and its cut in seconds, and its bytes.
 fn queue_of(batches: [(Int, Int, Int)]) -> Queue {
@@ -76,7 +78,7 @@ test "a burst is still blamed in the next period, and only once" {
 }
 
 test "the largest batch fits at any speed" {
-  var link = Link.new(each(1, Int.max_value()), second, 3)
+  var link = Link.new(terms_for(second), each(1, Int.max_value()), start: 0)
   report = link.run(queue_of([(0, 1, Int.max_value())]), Int.max_value())
   expect report.sent_bytes + report.unsent_bytes == Int.max_value()
 }

@@ -10,10 +10,10 @@ part proofs/linksizer
 import ./byte_set { Extent }
 import ./config { BadConfig, Config }
 import ./keep_up { keeps_up }
-import ./link { Terms }
 import ./recommendation { Recommendation, is_best, recommend }
 import ./schedule { Backlog, Comparison, Schedule }
-import ./units { BurstLimit, ByteCount, Grace, Interval, LagLimit, Speed, Time, day, max_time }
+import ./terms { Terms }
+import ./units { ByteCount, Grace, Speed, Time, day, max_time }
 import ./waiting { Waiting }
 import ./writes {
   Write, are_in_time_order, batches_of, changed_bytes, in_time_order, no_bytes_since,
@@ -49,25 +49,24 @@ pub spec fn Day.is_right(self, config: Config, writes: [Write]) -> Bool {
 // `earlier` has the writes before the day, and `seen` has those and the day's own.
 spec fn Day.is_right_for(self, config: Config, earlier: [Write], seen: [Write]) -> Bool {
   origin = config.origin()
-  @written_bytes == seen.sum(write => write.length) - earlier.sum(write => write.length)
+  config.is_valid()
+    and @written_bytes == seen.sum(write => write.length) - earlier.sum(write => write.length)
     and @comparisons.size == config.intervals.size
     and every at, comparison in @comparisons {
       interval = config.intervals[at]
+      terms = Terms {
+        interval,
+        max_bursts: config.max_bursts,
+        limit: config.limit,
+        step: config.step,
+      }
+
+      batches = batches_of(seen, interval, origin)
       comparison.interval == interval
         and comparison.changed_bytes
           == changed_bytes(seen, interval, origin) - changed_bytes(earlier, interval, origin)
-        and comparison.is_right(
-          config.bits_per_second,
-          Terms { interval, max_bursts: config.max_bursts, limit: config.limit },
-          batches_of(seen, interval, origin),
-          @start,
-          @end,
-        )
-        and comparison.needed.is_right(
-          batches_of(seen, interval, origin),
-          config.limit,
-          config.step,
-        )
+        and comparison.is_right(config.bits_per_second, terms, batches, @start, @end)
+        and comparison.needed.is_right(batches, terms)
         and comparison.balances()
     }
 }
@@ -101,17 +100,24 @@ pub spec fn Final.ends_right(self, config: Config, writes: [Write], day_start: I
     none => is_empty
   }
 
-  last_day_is_right
+  config.is_valid()
+    and last_day_is_right
     and is_best(@recommendation, @backlogs)
     and @backlogs.size == config.intervals.size
     and every at, backlog in @backlogs {
       interval = config.intervals[at]
-      terms = Terms { interval, max_bursts: config.max_bursts, limit: config.limit }
+      terms = Terms {
+        interval,
+        max_bursts: config.max_bursts,
+        limit: config.limit,
+        step: config.step,
+      }
+
       batches = batches_of(writes, interval, config.origin())
       backlog.interval == interval
         and backlog.is_right(config.bits_per_second, terms, batches, @end)
-        and backlog.needed.is_right(batches, config.limit, config.step)
-        and backlog.needed.is_forced_by(backlog.forced_by, batches, terms, config.step)
+        and backlog.needed.is_right(batches, terms)
+        and backlog.needed.is_forced_by(backlog.forced_by, batches, terms)
         and keeps_up(
           backlog.keep_up,
           changed_bytes(writes, interval, config.origin()),
@@ -218,10 +224,10 @@ pub spec fn cover(days: [Day], from: Int, until: Int) -> Bool {
 // There's a schedule for each interval, with a link for each speed, and it has had these writes.
 spec fn are_for(schedules: [Schedule], config: Config, writes: [Write]) -> Bool {
   schedules.size == config.intervals.size and every at, schedule in schedules {
-    schedule.interval == config.intervals[at]
-      and schedule.search.max_bursts == config.max_bursts
-      and schedule.search.limit == config.limit
-      and schedule.search.step == config.step
+    schedule.terms.interval == config.intervals[at]
+      and schedule.terms.max_bursts == config.max_bursts
+      and schedule.terms.limit == config.limit
+      and schedule.terms.step == config.step
       and schedule.origin == config.origin()
       and schedule.speeds() == config.bits_per_second
       and schedule.writes() == writes
@@ -231,7 +237,7 @@ spec fn are_for(schedules: [Schedule], config: Config, writes: [Write]) -> Bool 
 spec fn are_reported_to(schedules: [Schedule], time: Int, writes: [Write]) -> Bool {
   every schedule in schedules {
     schedule.reported_at == time
-      and schedule.reported_bytes == changed_bytes(writes, schedule.interval, schedule.origin)
+      and schedule.reported_bytes == changed_bytes(writes, schedule.terms.interval, schedule.origin)
   }
 }
 
@@ -274,17 +280,16 @@ fn schedules_for(config: Config) -> List<Schedule> {
 
   origin = config.first_midnight()
   speeds = config.bits_per_second.map(speed => Speed(speed))
-  config.intervals.map(
-    n => Schedule.new(
-      Interval(n),
-      origin,
-      speeds,
-      BurstLimit(config.max_bursts),
-      config.start,
-      LagLimit(config.limit),
-      Speed(config.step),
-    )
-  )
+  config.intervals.map(interval => {
+    terms = Terms {
+      interval,
+      max_bursts: config.max_bursts,
+      limit: config.limit,
+      step: config.step,
+    }
+
+    Schedule.new(terms, speeds, origin, config.start)
+  })
 }
 
 spec fn Sizer.accepts(self, writes: [Write]) -> Bool {

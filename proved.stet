@@ -402,12 +402,12 @@ proof fn first_days_agree(
 }
 
 proof fn day_ignores_grace(report: Day, a: Config, b: Config, writes: [Write]) {
-  require b == Config { ..a, grace: b.grace }, report.is_right(a, writes)
+  require b.is_valid(), b == Config { ..a, grace: b.grace }, report.is_right(a, writes)
   claim report.is_right(b, writes)
 }
 
 proof fn end_ignores_grace(final: Final, a: Config, b: Config, writes: [Write], day_start: Int) {
-  require b == Config { ..a, grace: b.grace }, final.ends_right(a, writes, day_start)
+  require b.is_valid(), b == Config { ..a, grace: b.grace }, final.ends_right(a, writes, day_start)
   claim final.ends_right(b, writes, day_start)
 }
 

@@ -6,10 +6,11 @@ import ./changes { Batch, Changes }
 import ./keep_up { keep_up_speed, keeps_up }
 import ./lag { are_in_order }
 import ./limit { can_follow }
-import ./link { Leftover, Link, LinkReport, Terms, new_batch_is_ahead }
+import ./link { Leftover, Link, LinkReport, new_batch_is_ahead }
 import ./queue { Queue }
 import ./search { Need, Search }
-import ./units { BurstLimit, Interval, LagLimit, Speed, Time, max_time }
+import ./terms { Terms }
+import ./units { Speed, Time, max_time }
 import ./writes {
   SpecBatch, Write, batches_of, cut_after, merging_adds_nothing, one_more_batch, same_interval,
 }
@@ -66,17 +67,17 @@ pub spec fn Backlog.is_right(
 }
 
 pub type Schedule {
-  pub readonly interval: Interval,
+  pub readonly terms: Terms,
   pub readonly origin: Int,  // Each interval begins a whole number of intervals after this.
   open: Changes? = none,
   queue: Queue,
   pub readonly reported_at: Int,
   pub readonly reported_bytes: Int = 0,  // The queue's total at that time.
   links: List<Link>,
-  pub readonly search: Search,
+  search: Search,
   closed: ProofOnly<List<Write>> = proof_only([]),  // The writes before the open interval's.
 }
-  claim @links.size > 0 and every link in @links { link.terms() == @terms() }
+  claim @links.size > 0 and every link in @links { link.terms == @terms }
   claim every link in @links { link.now == @reported_at and link.follows(@queue.history) }
   claim every link in @links { link.sent + link.unsent == @reported_bytes }
   claim every link in @links { link.free_at <= max(@reported_at, @open?.first_write else 0) }
@@ -88,12 +89,15 @@ pub type Schedule {
     none => every batch in @queue.history { batch.first_write <= @reported_at }
   }
   claim match @open {
-    some(changes) => fill_interval(changes, @interval, @origin)
-      and every write in @closed { cut_after(write.time, @interval, @origin) < changes.cut }
-    none => every write in @closed { cut_after(write.time, @interval, @origin) <= @reported_at }
+    some(changes) => fill_interval(changes, @terms.interval, @origin) and every write in @closed {
+      cut_after(write.time, @terms.interval, @origin) < changes.cut
+    }
+    none => every write in @closed {
+      cut_after(write.time, @terms.interval, @origin) <= @reported_at
+    }
   }
-  claim are_queued(batches_of(@closed, @interval, @origin), @open, @queue, @reported_at)
-  claim @search.interval == @interval and @search.history == batches_of(@closed, @interval, @origin)
+  claim are_queued(batches_of(@closed, @terms.interval, @origin), @open, @queue, @reported_at)
+  claim @search.terms == @terms and @search.history == batches_of(@closed, @terms.interval, @origin)
   claim every link in @links { @queue.dropped <= link.next }
   claim -max_time < @origin < max_time
   claim every write in @writes() { write.length >= 1 }
@@ -123,35 +127,24 @@ pub spec fn Schedule.writes(self) -> [Write] {
   if @open is some(changes) { @closed + changes.writes } else { @closed }
 }
 
-pub fn Schedule.new(
-  interval: Interval,
-  origin: Int,
-  speeds: [Speed],
-  max_bursts: BurstLimit,
-  start: Time = 0,
-  limit: LagLimit = 0,
-  step: Speed = 1,
-) -> Schedule {
+pub fn Schedule.new(terms: Terms, speeds: [Speed], origin: Int, start: Time) -> Schedule {
   proved require speeds.size > 0, -max_time < origin < max_time
   claim result.speeds() == speeds.map(speed => Int(speed)) and result.writes() == []
-  claim result.terms() == Terms { interval, max_bursts, limit } and result.search.step == step
-  claim result.origin == origin and result.reported_at == start and result.reported_bytes == 0
+  claim result.terms == terms and result.origin == origin
+  claim result.reported_at == start and result.reported_bytes == 0
 
-  links = speeds.map(speed => Link.new(speed, interval, max_bursts, start, limit))
   Schedule {
-    interval,
+    terms,
     origin,
     queue: Queue.new(),
     reported_at: start,
-    links,
-    search: Search.new(interval, max_bursts, limit, step),
+    links: speeds.map(speed => Link.new(terms, speed, start)),
+    search: Search.new(terms),
   }
 }
 
-pub spec fn Schedule.batches(self) -> [SpecBatch] { batches_of(@writes(), @interval, @origin) }
-
-pub spec fn Schedule.terms(self) -> Terms {
-  Terms { interval: @interval, max_bursts: @search.max_bursts, limit: @search.limit }
+pub spec fn Schedule.batches(self) -> [SpecBatch] {
+  batches_of(@writes(), @terms.interval, @origin)
 }
 
 pub spec fn Schedule.speeds(self) -> [Int] { @links.map(link => Int(link.speed)) }
@@ -172,18 +165,17 @@ pub fn Schedule.add(edit self, time: Time, disk: Int, extent: Extent) {
     == (old self).writes()
       + [Write { time, disk, offset: extent.start, length: extent.end - extent.start }]
   claim @speeds() == (old self).speeds()
-  claim @terms() == (old self).terms() and @search.step == old @search.step
 
   if edit @open is some(changes) {
     if time < changes.cut {
-      proof same_interval(changes.writes[0].time, time, @interval, @origin)
+      proof same_interval(changes.writes[0].time, time, @terms.interval, @origin)
       changes.add(time, disk, extent)
       return
     }
 
-    proof one_more_batch(@closed, changes.writes, changes.cut, @interval, @origin)
-    proof merging_adds_nothing(@closed + changes.writes, @interval, @origin)
-    proof merging_adds_nothing(@closed, @interval, @origin)
+    proof one_more_batch(@closed, changes.writes, changes.cut, @terms.interval, @origin)
+    proof merging_adds_nothing(@closed + changes.writes, @terms.interval, @origin)
+    proof merging_adds_nothing(@closed, @terms.interval, @origin)
     batch = changes.batch()
     prove every link in @links { link.follows(@search.history + [batch.to_spec()]) } by {
       new_batch_is_ahead(link, @queue.history, @search.history, batch.to_spec())
@@ -197,7 +189,8 @@ pub fn Schedule.add(edit self, time: Time, disk: Int, extent: Extent) {
     deliver(edit @links, edit @queue, time)
   }
 
-  var changes = Changes.new(time, time + @interval - (time - @origin).floor_mod(@interval))
+  var changes =
+    Changes.new(time, time + @terms.interval - (time - @origin).floor_mod(@terms.interval))
   changes.add(time, disk, extent)
   @open = changes
 }
@@ -215,7 +208,7 @@ fn deliver(edit links: List<Link>, edit queue: Queue, until: Int) {
       and queue.dropped <= link.next
       and link.free_at <= until
       and link.speed == before.speed
-      and link.terms() == before.terms()
+      and link.terms == before.terms
       and link.now == before.now
       and link.sent == before.sent
       and link.unsent == before.unsent
@@ -233,15 +226,14 @@ fn deliver(edit links: List<Link>, edit queue: Queue, until: Int) {
 // What a report says, and what it does to a schedule.
 pub spec fn Schedule.has_reported(self, before: Schedule, until: Int, report: Comparison) -> Bool {
   report.balances()
-    and report.interval == @interval
-    and report.is_right(@speeds(), @terms(), @batches(), before.reported_at, until)
-    and report.needed.is_right(@batches(), @search.limit, @search.step)
+    and report.interval == @terms.interval
+    and report.is_right(@speeds(), @terms, @batches(), before.reported_at, until)
+    and report.needed.is_right(@batches(), @terms)
     and report.changed_bytes == @reported_bytes - before.reported_bytes
     and @reported_bytes == @batches().sum(batch => batch.bytes)
     and @reported_at == until
     and @is_reported()
-    and @terms() == before.terms()
-    and @search.step == before.search.step
+    and @terms == before.terms
     and @origin == before.origin
     and @speeds() == before.speeds()
     and @writes() == before.writes()
@@ -254,9 +246,9 @@ pub fn Schedule.report(edit self, until: Int) -> Comparison {
   claim @has_reported(old self, until, result)
 
   if @open is some(changes) {
-    proof one_more_batch(@closed, changes.writes, changes.cut, @interval, @origin)
-    proof merging_adds_nothing(@closed + changes.writes, @interval, @origin)
-    proof merging_adds_nothing(@closed, @interval, @origin)
+    proof one_more_batch(@closed, changes.writes, changes.cut, @terms.interval, @origin)
+    proof merging_adds_nothing(@closed + changes.writes, @terms.interval, @origin)
+    proof merging_adds_nothing(@closed, @terms.interval, @origin)
     batch = changes.batch()
     prove every link in @links { link.follows(@search.history + [batch.to_spec()]) } by {
       new_batch_is_ahead(link, @queue.history, @search.history, batch.to_spec())
@@ -278,7 +270,7 @@ pub fn Schedule.report(edit self, until: Int) -> Comparison {
     invariant links.size == at
     invariant every done, report in links {
       report.bits_per_second == (old self).speeds()[done]
-        and report.is_right(@queue.history, @terms(), @reported_at, until)
+        and report.is_right(@queue.history, @terms, @reported_at, until)
         and report.carried_bytes + @queue.total_bytes - @reported_bytes
           == report.sent_bytes + report.unsent_bytes
     }
@@ -290,13 +282,12 @@ pub fn Schedule.report(edit self, until: Int) -> Comparison {
   changed_bytes = @queue.total_bytes - @reported_bytes
   @reported_at = until
   @reported_bytes = @queue.total_bytes
-  Comparison { interval: @interval, changed_bytes, links, needed: @need_so_far() }
+  Comparison { interval: @terms.interval, changed_bytes, links, needed: @need_so_far() }
 }
 
 fn Schedule.need_so_far(edit self) -> Need {
   proved require @queue.history == @batches()
-  claim result.is_right(@batches(), @search.limit, @search.step)
-  claim @terms() == (old self).terms() and @search.step == old @search.step
+  claim result.is_right(@batches(), @terms)
 
   open = @open_batch()
   @search.need_so_far(open)
@@ -309,7 +300,7 @@ fn Schedule.open_batch(self) -> Batch? {
   claim if result is some(batch) { can_follow(@search.history, batch.to_spec()) }
 
   if @open is some(changes) {
-    proof one_more_batch(@closed, changes.writes, changes.cut, @interval, @origin)
+    proof one_more_batch(@closed, changes.writes, changes.cut, @terms.interval, @origin)
   }
 
   if @open is none { none } else { @queue.batch(@queue.end() - 1) }
@@ -319,20 +310,21 @@ fn Schedule.open_batch(self) -> Batch? {
 // cutting it short would make its lag look better than it would be. `length` is the study's.
 pub fn Schedule.drain(self, length: Int) -> Backlog {
   proved require @is_reported()
-  claim result.interval == @interval
-    and result.is_right(@speeds(), @terms(), @batches(), @reported_at)
-  claim result.needed.is_right(@batches(), @search.limit, @search.step)
-  claim result.needed.is_forced_by(result.forced_by, @batches(), @terms(), @search.step)
+  claim result.interval == @terms.interval
+    and result.is_right(@speeds(), @terms, @batches(), @reported_at)
+  claim result.needed.is_right(@batches(), @terms)
+  claim result.needed.is_forced_by(result.forced_by, @batches(), @terms)
   claim keeps_up(
     result.keep_up,
     @batches().sum(batch => batch.bytes),
-    max(length, @interval),
-    @search.limit,
-    @search.step,
+    max(length, @terms.interval),
+    @terms.limit,
+    @terms.step,
   )
 
   links = @links.map(link => link.drain(@queue))
   (needed, forced_by) = @search.finish(@open_batch())
-  keep_up = keep_up_speed(@queue.total_bytes, max(length, @interval), @search.limit, @search.step)
-  Backlog { interval: @interval, links, needed, forced_by, keep_up }
+  keep_up =
+    keep_up_speed(@queue.total_bytes, max(length, @terms.interval), @terms.limit, @terms.step)
+  Backlog { interval: @terms.interval, links, needed, forced_by, keep_up }
 }

@@ -1,7 +1,10 @@
 import ./units { second }
 
 // Its intervals are 10 seconds, and its links send 1 and 100 bytes a second.
-fn schedule_from(origin: Int) -> Schedule { Schedule.new(10 * second, origin, [8, 800], 3) }
+fn schedule_from(origin: Int) -> Schedule {
+  terms = Terms { interval: 10 * second, max_bursts: 3, limit: 0, step: 1 }
+  Schedule.new(terms, [8, 800], origin, start: 0)
+}
 
 fn Schedule.write(edit self, time: Time, start: Int, end: Int) {
   @add(time, 0, Extent { start, end })

@@ -12,15 +12,17 @@ import ./limit {
   can_follow, faster_is_within, is_within, lateness_stays, most_steps, too_slow, too_slow_divides,
   too_slow_only_rises, up_to_late,
 }
-import ./link { Terms, capacity, send_time }
-import ./units { AnyTime, BurstLimit, Interval, LagLimit, Speed, Steps }
+import ./link { capacity, send_time }
+import ./terms { Terms }
+import ./units { AnyTime, LagLimit, Speed, Steps }
 import ./writes { SpecBatch }
 
 // The least multiple of the step that will do. It's impossible if no such speed fits in an Int.
 pub type Need = no_limit | impossible | speed(Int)
 
 // The needed speed is the least with no breach.
-pub spec fn Need.is_right(self, batches: [SpecBatch], limit: Int, step: Int) -> Bool {
+pub spec fn Need.is_right(self, batches: [SpecBatch], terms: Terms) -> Bool {
+  (limit, step) = (terms.limit, terms.step)
   slow = too_slow(batches, limit, step)
   match self {
     :no_limit => limit == 0
@@ -30,14 +32,12 @@ pub spec fn Need.is_right(self, batches: [SpecBatch], limit: Int, step: Int) -> 
 }
 
 // The bursts are those that make a link one step slower late for the first time.
-pub spec fn Need.is_forced_by(
-  self,
-  bursts: [Burst],
-  batches: [SpecBatch],
-  terms: Terms,
-  step: Int,
-) -> Bool {
-  if self is :speed(speed) { explain(bursts, batches, terms, speed - step) } else { bursts == [] }
+pub spec fn Need.is_forced_by(self, bursts: [Burst], batches: [SpecBatch], terms: Terms) -> Bool {
+  if self is :speed(speed) {
+    explain(bursts, batches, terms, speed - terms.step)
+  } else {
+    bursts == []
+  }
 }
 
 spec fn explain(bursts: [Burst], batches: [SpecBatch], terms: Terms, speed: Int) -> Bool {
@@ -46,10 +46,7 @@ spec fn explain(bursts: [Burst], batches: [SpecBatch], terms: Terms, speed: Int)
 }
 
 pub type Search {
-  pub readonly interval: Interval,
-  pub readonly max_bursts: BurstLimit,
-  pub readonly limit: LagLimit,
-  pub readonly step: Speed,
+  pub readonly terms: Terms,
   slow: Steps = 0,           // This many steps are too slow. The link on trial has one more.
   bursts: List<Burst> = [],  // What made that slower link late.
   kept: List<Batch> = [],    // The batches since the link on trial was last seen to be idle.
@@ -64,32 +61,28 @@ pub type Search {
 
   pub readonly history: ProofOnly<List<SpecBatch>> = proof_only([]),
 }
-  claim @slow <= too_slow(@history, @limit, @step)
+  claim @slow <= too_slow(@history, @terms.limit, @terms.step)
   claim @history.sum(batch => batch.bytes) <= Int.max_value()
   claim every batch in @history { batch.bytes >= 1 }
-  claim @low.overhead == 0 and @low.limit == @limit and @low.step == @step
-  claim @high.overhead == 1 and @high.limit == @limit and @high.step == @step
+  claim @low.overhead == 0 and @low.limit == @terms.limit and @low.step == @terms.step
+  claim @high.overhead == 1 and @high.limit == @terms.limit and @high.step == @terms.step
   claim @kept.size <= @history.size
   claim if not @is_running() { @bursts == [] }
-  claim if @is_running() { explain(@bursts, @history, @terms(), @slow * @step) }
+  claim if @is_running() { explain(@bursts, @history, @terms, @slow * @terms.step) }
   claim if @is_running() { @low.history == @history and @high.history == @history }
   claim if @is_running() {
     every at, batch in @kept { batch.to_spec() == @history[@dropped() + at] }
   }
   claim if @is_running() {
-    @history == [] or is_idle_at(@history, @dropped(), @speed(), @limit)
+    @history == [] or is_idle_at(@history, @dropped(), @speed(), @terms.limit)
   }
   claim if @is_running() {
-    (@free_at is not none) == is_within(@history, @speed(), @limit)
+    (@free_at is not none) == is_within(@history, @speed(), @terms.limit)
       and if @free_at is some(time) { time == arrival_of(@history, @speed()) }
   }
 
-pub spec fn Search.terms(self) -> Terms {
-  Terms { interval: @interval, max_bursts: @max_bursts, limit: @limit }
-}
-
-spec fn Search.is_running(self) -> Bool { @limit != 0 and @slow < most_steps(@step) }
-spec fn Search.speed(self) -> Int { (@slow + 1) * @step }
+spec fn Search.is_running(self) -> Bool { @terms.limit != 0 and @slow < most_steps(@terms.step) }
+spec fn Search.speed(self) -> Int { (@slow + 1) * @terms.step }
 spec fn Search.dropped(self) -> Int { @history.size - @kept.size }
 
 // One of the batches finds the link idle, and none before it was late.
@@ -104,14 +97,10 @@ pub spec fn Search.with_open(self, open: Batch?) -> [SpecBatch] {
   if open is some(batch) { @history + [batch.to_spec()] } else { @history }
 }
 
-pub fn Search.new(
-  interval: Interval,
-  max_bursts: BurstLimit,
-  limit: LagLimit,
-  step: Speed,
-) -> Search {
-  (low, high) = (Estimate.new(0, limit, step), Estimate.new(1, limit, step))
-  Search { interval, max_bursts, limit, step, low, high }
+pub fn Search.new(terms: Terms) -> Search {
+  low = Estimate.new(0, terms.limit, terms.step)
+  high = Estimate.new(1, terms.limit, terms.step)
+  Search { terms, low, high }
 }
 
 // Adds the batch of an interval that has ended.
@@ -119,8 +108,8 @@ pub fn Search.add(edit self, batch: Batch) {
   proved require can_follow(@history, batch.to_spec())
   claim @history == old @history + [batch.to_spec()]
 
-  proof too_slow_only_rises(@history, batch.to_spec(), @limit, @step)
-  proof too_slow_divides(@history, @limit, @step, @slow)
+  proof too_slow_only_rises(@history, batch.to_spec(), @terms.limit, @terms.step)
+  proof too_slow_divides(@history, @terms.limit, @terms.step, @slow)
   need = @need()
   @history = proof_only(@history + [batch.to_spec()])
   :speed(speed) = need else return
@@ -128,7 +117,7 @@ pub fn Search.add(edit self, batch: Batch) {
   @high.add(batch)
   if @free_at is some(free_at) {
     if free_at <= batch.cut { @kept.clear() }
-    @free_at = timely_arrival(batch, free_at, speed, @limit)
+    @free_at = timely_arrival(batch, free_at, speed, @terms.limit)
     @settle_size = 2 * (@kept.size + 1)
   }
 
@@ -140,10 +129,10 @@ pub fn Search.add(edit self, batch: Batch) {
 // grow, so it's counted but not kept.
 pub fn Search.need_so_far(edit self, open: Batch?) -> Need {
   proved require if open is some(batch) { can_follow(@history, batch.to_spec()) }
-  claim result.is_right(@with_open(open), @limit, @step) and @history == old @history
+  claim result.is_right(@with_open(open), @terms) and @history == old @history
 
   if open is some(batch) {
-    proof too_slow_only_rises(@history, batch.to_spec(), @limit, @step)
+    proof too_slow_only_rises(@history, batch.to_spec(), @terms.limit, @terms.step)
   }
 
   if @need() is not :speed(_) { return @need() }
@@ -152,12 +141,12 @@ pub fn Search.need_so_far(edit self, open: Batch?) -> Need {
     none => (@low.slow, @high.slow)
   }
 
-  if low == high { return speed_above(low, @step) }
+  if low == high { return speed_above(low, @terms.step) }
 
   @settle()
-  proof too_slow_divides(@with_open(open), @limit, @step, @slow + 1)
+  proof too_slow_divides(@with_open(open), @terms.limit, @terms.step, @slow + 1)
   if open is some(batch) and @need() is :speed(speed) and @free_at is some(free_at) {
-    if timely_arrival(batch, free_at, speed, @limit) is none { return @finish(open).0 }
+    if timely_arrival(batch, free_at, speed, @terms.limit) is none { return @finish(open).0 }
   }
 
   @need()
@@ -166,8 +155,8 @@ pub fn Search.need_so_far(edit self, open: Batch?) -> Need {
 // The same, with the bursts that force that speed.
 pub fn Search.finish(self, open: Batch?) -> (Need, List<Burst>) {
   proved require if open is some(batch) { can_follow(@history, batch.to_spec()) }
-  claim result.0.is_right(@with_open(open), @limit, @step)
-  claim result.0.is_forced_by(result.1, @with_open(open), @terms(), @step)
+  claim result.0.is_right(@with_open(open), @terms)
+  claim result.0.is_forced_by(result.1, @with_open(open), @terms)
 
   var search = copy self
   if open is some(batch) { search.add(batch) }
@@ -177,7 +166,7 @@ pub fn Search.finish(self, open: Batch?) -> (Need, List<Burst>) {
 
 // The speed on trial, which is the needed one unless a batch is late.
 fn Search.need(self) -> Need {
-  if @limit == 0 { :no_limit } else { speed_above(@slow, @step) }
+  if @terms.limit == 0 { :no_limit } else { speed_above(@slow, @terms.step) }
 }
 
 fn speed_above(slow: Steps, step: Speed) -> Need {
@@ -187,16 +176,16 @@ fn speed_above(slow: Steps, step: Speed) -> Need {
 // If a batch is late, raises the speed on trial to the least at which none is.
 fn Search.settle(edit self) {
   claim @history == old @history
-  claim if @limit != 0 { @slow == too_slow(@history, @limit, @step) }
+  claim if @terms.limit != 0 { @slow == too_slow(@history, @terms.limit, @terms.step) }
   claim if @is_running() { @free_at is not none }
 
-  proof too_slow_divides(@history, @limit, @step, @slow + 1)
+  proof too_slow_divides(@history, @terms.limit, @terms.step, @slow + 1)
   if @free_at is not none or @need() is not :speed(_) { return }
 
   slow = @bisect()
-  proof too_slow_divides(@history, @limit, @step, slow + 1)
-  if speed_above(slow, @step) is :speed(speed) and @replay(speed) is some(timely) {
-    @bursts = @blame(slow * @step)
+  proof too_slow_divides(@history, @terms.limit, @terms.step, slow + 1)
+  if speed_above(slow, @terms.step) is :speed(speed) and @replay(speed) is some(timely) {
+    @bursts = @blame(slow * @terms.step)
     @kept.remove_range(0, timely.last_idle)
     @free_at = timely.free_at
   } else {
@@ -210,17 +199,21 @@ fn Search.settle(edit self) {
 // Returns the most steps that are too slow, once the link on trial is.
 fn Search.bisect(self) -> Steps {
   proved require @is_running(), @free_at is none
-  claim result == too_slow(@history, @limit, @step) and result > @slow
+  claim result == too_slow(@history, @terms.limit, @terms.step) and result > @slow
 
-  proof too_slow_divides(@history, @limit, @step, @slow + 1)
+  proof too_slow_divides(@history, @terms.limit, @terms.step, @slow + 1)
   var slow = max(@slow + 1, @low.slow), most = Int(@high.slow)
   while slow < most {
     decreases most - slow
-    invariant @slow < slow <= too_slow(@history, @limit, @step) <= most <= most_steps(@step)
+    invariant @slow
+      < slow
+      <= too_slow(@history, @terms.limit, @terms.step)
+      <= most
+      <= most_steps(@terms.step)
 
     middle = most - (most - slow) / 2
-    proof too_slow_divides(@history, @limit, @step, middle)
-    if @replay(middle * @step) is none { slow = middle } else { most = middle - 1 }
+    proof too_slow_divides(@history, @terms.limit, @terms.step, middle)
+    if @replay(middle * @terms.step) is none { slow = middle } else { most = middle - 1 }
   }
 
   slow
@@ -232,13 +225,13 @@ data Replay { free_at: AnyTime = 0, last_idle: Size = 0 }
 // Sends the kept batches over a faster link. Returns none if one is late.
 fn Search.replay(self, speed: Speed) -> Replay? {
   proved require @is_running(), @free_at is none, speed >= @speed()
-  claim (result is not none) == is_within(@history, speed, @limit)
+  claim (result is not none) == is_within(@history, speed, @terms.limit)
   claim if result is some(timely) {
     timely.free_at == arrival_of(@history, speed)
-      and is_idle_at(@history, @dropped() + timely.last_idle, speed, @limit)
+      and is_idle_at(@history, @dropped() + timely.last_idle, speed, @terms.limit)
   }
 
-  proof faster_is_within(@history[..@dropped()], speed, @speed(), @limit)
+  proof faster_is_within(@history[..@dropped()], speed, @speed(), @terms.limit)
   var timely = Replay {}
   for at, batch in @kept {
     // The replay agrees with a link that had sent the dropped batches too.
@@ -246,7 +239,7 @@ fn Search.replay(self, speed: Speed) -> Replay? {
 
     proof one_more_is_sent(self, at, speed, timely.free_at)
     if timely.free_at <= batch.cut { timely.last_idle = at }
-    timely.free_at = try timely_arrival(batch, timely.free_at, speed, @limit)
+    timely.free_at = try timely_arrival(batch, timely.free_at, speed, @terms.limit)
   }
 
   timely
@@ -254,20 +247,22 @@ fn Search.replay(self, speed: Speed) -> Replay? {
 
 // Returns the bursts behind the first batch that's late at this speed.
 fn Search.blame(self, speed: Speed) -> List<Burst> {
-  proved require @is_running(), speed >= @speed(), not is_within(@history, speed, @limit)
-  claim explain(result, @history, @terms(), speed)
+  proved require @is_running(), speed >= @speed(), not is_within(@history, speed, @terms.limit)
+  claim explain(result, @history, @terms, speed)
 
-  proof faster_is_within(@history[..@dropped()], speed, @speed(), @limit)
-  var pileup = Pileup.new(@interval, capacity(@interval, speed), @max_bursts), free_at = 0
+  proof faster_is_within(@history[..@dropped()], speed, @speed(), @terms.limit)
+  var pileup = Pileup.new(@terms.interval, capacity(@terms.interval, speed), @terms.max_bursts)
+  var free_at = 0
   for at, batch in @kept {
     invariant @has_sent(at, speed, free_at)
     invariant pileup.latest_bytes() <= @history[..@dropped() + at].sum(each => each.bytes)
-    invariant at == 0 or pileup.all == bursts_behind(@history[..@dropped() + at], speed, @interval)
+    invariant at == 0
+      or pileup.all == bursts_behind(@history[..@dropped() + at], speed, @terms.interval)
 
     proof one_more_is_sent(self, at, speed, free_at)
     pileup.add(batch, free_at > batch.cut)
-    prove pileup.all == bursts_behind(@history[..@dropped() + at + 1], speed, @interval)
-    free_at = timely_arrival(batch, free_at, speed, @limit) else break
+    prove pileup.all == bursts_behind(@history[..@dropped() + at + 1], speed, @terms.interval)
+    free_at = timely_arrival(batch, free_at, speed, @terms.limit) else break
   }
 
   pileup.mark()
@@ -283,9 +278,9 @@ fn timely_arrival(batch: Batch, free_at: Int, speed: Speed, limit: LagLimit) -> 
 // A replay has sent the first few kept batches, all of them in time.
 spec fn Search.has_sent(self, count: Int, speed: Int, free_at: Int) -> Bool {
   0 <= count <= @kept.size
-    and is_within(@history[..@dropped() + count], speed, @limit)
+    and is_within(@history[..@dropped() + count], speed, @terms.limit)
     and if count == 0 {
-      free_at == 0 and is_idle_at(@history, @dropped(), speed, @limit)
+      free_at == 0 and is_idle_at(@history, @dropped(), speed, @terms.limit)
     } else {
       free_at == arrival_of(@history[..@dropped() + count], speed)
     }
@@ -301,13 +296,14 @@ proof fn one_more_is_sent(search: Search, at: Int, speed: Int, free_at: Int) {
   claim after == before + [batch.to_spec()] and arrival == arrival_of(after, speed)
   claim after.sum(each => each.bytes) <= Int.max_value()
   claim (free_at > batch.cut) == (arrival_of(before, speed) > batch.cut)
-  claim is_within(after, speed, search.limit) == (arrival <= batch.first_write + search.limit)
-  claim if arrival > batch.first_write + search.limit {
-    not is_within(search.history, speed, search.limit)
-      and up_to_late(search.history, speed, search.limit) == after
+  claim is_within(after, speed, search.terms.limit)
+    == (arrival <= batch.first_write + search.terms.limit)
+  claim if arrival > batch.first_write + search.terms.limit {
+    not is_within(search.history, speed, search.terms.limit)
+      and up_to_late(search.history, speed, search.terms.limit) == after
   }
 
-  if arrival > batch.first_write + search.limit {
-    lateness_stays(search.history, after.size, speed, search.limit)
+  if arrival > batch.first_write + search.terms.limit {
+    lateness_stays(search.history, after.size, speed, search.terms.limit)
   }
 }

@@ -1,7 +1,7 @@
 import ./units { max_time, second }
 
-// Its interval is 10 seconds and its limit 30, and a step is a byte a second.
-fn new_search() -> Search { Search.new(10 * second, 3, 30 * second, 8) }
+// A step is a byte a second.
+const usual = Terms { interval: 10 * second, max_bursts: 3, limit: 30 * second, step: 8 }
 
 // The batch of the nth interval, written as that begins.
 fn nth(n: Int, bytes: Int) -> Batch {
@@ -10,7 +10,7 @@ fn nth(n: Int, bytes: Int) -> Batch {
 }
 
 test "a backlog needs more speed than any of its batches" {
-  var search = new_search()
+  var search = Search.new(usual)
 
   // 72 would just do for all three, if each sending time weren't rounded up.
   for n, speed in [48, 64, 80] {
@@ -20,7 +20,7 @@ test "a backlog needs more speed than any of its batches" {
 }
 
 test "an open interval counts, and may still grow" {
-  var search = new_search()
+  var search = Search.new(usual)
   expect search.need_so_far(nth(0, 100)) == :speed(40)
   search.add(nth(0, 100))
   expect search.need_so_far(nth(5, 101)) == :speed(48)
@@ -28,7 +28,7 @@ test "an open interval counts, and may still grow" {
 }
 
 test "the bursts named are those since the slower link was idle" {
-  var search = new_search()
+  var search = Search.new(usual)
   for n, bytes in [55, 1, 80, 30, 115] { search.add(nth(n, bytes)) }
   (need, bursts) = search.finish(none)
   expect need == :speed(48)
@@ -45,13 +45,13 @@ test "a speed is impossible only if no multiple of the step fits in an Int" {
   )
 
   // There are 8 seconds in which to send, so it takes a bit a second for each byte.
-  (found, bursts) = Search.new(10 * second, 3, 18 * second, step).finish(nth(0, bytes))
+  (found, bursts) = Search.new(Terms { ..usual, limit: 18 * second, step }).finish(nth(0, bytes))
   expect found == need
   expect bursts.is_empty() == (need is :impossible or step == max)
 }
 
 test "no later batch makes an impossible limit possible, and none is kept" {
-  var search = Search.new(10 * second, 3, 10 * second, 8)
+  var search = Search.new(Terms { ..usual, limit: 10 * second })
   search.add(Batch { ..nth(0, 100), first_write: 5 * second })
   expect search.need_so_far(none) == :speed(160)
   for n in 1..9 { search.add(nth(n, 1)) }
@@ -59,4 +59,5 @@ test "no later batch makes an impossible limit possible, and none is kept" {
   expect search.bursts.is_empty() and search.kept.is_empty()
 }
 
-expect Search.new(second, 3, max_time, 1).finish(nth(0, 1)).0 == :speed(1)
+expect Search.new(Terms { ..usual, interval: second, limit: max_time, step: 1 }).finish(nth(0, 1)).0
+  == :speed(1)
