@@ -219,18 +219,26 @@ pub fn Link.deliver(edit self, queue: Queue, until: Int) {
   }
 }
 
+// The report is right, and the link is ready for the next one or for the drain.
+pub spec fn Link.has_run(self, before: Link, queue: Queue, until: Int, report: LinkReport) -> Bool {
+  report.is_right(queue.history, @terms, before.now, until)
+    and report.bits_per_second == @speed
+    and report.carried_bytes == before.unsent
+    and @follows(queue.history)
+    and @free_at <= until == @now
+    and @next >= before.next
+    and @sent + @unsent == queue.total_bytes
+    and (@unsent == 0) == (@next == queue.history.size)
+    and @speed == before.speed
+    and @terms == before.terms
+}
+
 // Runs the link from its last report to `until`.
 pub fn Link.run(edit self, queue: Queue, until: Int) -> LinkReport {
   require until >= @now
   proved require @follows(queue.history), are_in_order(queue.history)
   proved require queue.dropped <= @next, @free_at <= until
-  claim result.is_right(queue.history, @terms, old @now, until)
-  claim result.bits_per_second == @speed and result.carried_bytes == old @unsent
-
-  // The rest says where it leaves the link, for the next report or the drain.
-  claim @follows(queue.history) and @now == until
-  claim @next >= old @next and @free_at <= until
-  claim @sent + @unsent == queue.total_bytes and (@unsent == 0) == (@next == queue.history.size)
+  claim @has_run(old self, queue, until, result)
 
   @deliver(queue, until)
   proof lag_is_final(queue.history[..@next], @speed, @now, until, Int.max_value())

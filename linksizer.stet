@@ -212,6 +212,7 @@ type Ledger {
     == @writes.sum(write => write.length)
       - writes_before(@writes, @day_start).sum(write => write.length)
   claim are_for(@schedules, @config, @writes)
+  claim every schedule in @schedules { schedule.now <= @now }
   claim are_reported_to(@schedules, @day_start, writes_before(@writes, @day_start))
 
 // The days run from one time to another, with no gap or overlap.
@@ -277,6 +278,7 @@ export fn Sizer.new(config: Config) -> Sizer fails BadConfig {
 fn schedules_for(config: Config) -> List<Schedule> {
   proved require config.is_valid()
   claim are_for(result, config, []) and are_reported_to(result, config.start, [])
+  claim every schedule in result { schedule.now == config.start }
 
   origin = config.first_midnight()
   speeds = config.bits_per_second.map(speed => Speed(speed))
@@ -612,10 +614,7 @@ fn Ledger.finish(take self) -> Final {
 
 // Reports on each interval, from its last report to `end`.
 fn compare(edit schedules: List<Schedule>, end: Int) -> List<Comparison> {
-  proved require every schedule in schedules {
-    schedule.reported_at <= end and every write in schedule.writes() { write.time <= end }
-  }
-
+  proved require every schedule in schedules { schedule.now <= end }
   claim result.size == schedules.size == (old schedules).size
   claim every at, comparison in result {
     schedules[at].has_reported((old schedules)[at], end, comparison)

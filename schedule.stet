@@ -75,26 +75,24 @@ pub type Schedule {
   pub readonly reported_bytes: Int = 0,  // The queue's total at that time.
   links: List<Link>,
   search: Search,
+  pub readonly now: ProofOnly<Int>,                 // The time of the last write or report.
   closed: ProofOnly<List<Write>> = proof_only([]),  // The writes before the open interval's.
 }
   claim @links.size > 0 and every link in @links { link.terms == @terms }
   claim every link in @links { link.now == @reported_at and link.follows(@queue.history) }
   claim every link in @links { link.sent + link.unsent == @reported_bytes }
-  claim every link in @links { link.free_at <= max(@reported_at, @open?.first_write else 0) }
+  claim 0 <= @reported_at <= @now and every link in @links { link.free_at <= @now }
   claim are_in_order(@queue.history)
   claim match @open {
-    some(changes) => @reported_at < changes.cut
-      and changes.first_write < changes.cut
+    some(changes) => changes.first_write <= @now < changes.cut
       and every batch in @queue.history { batch.first_write <= changes.first_write }
-    none => every batch in @queue.history { batch.first_write <= @reported_at }
+    none => every batch in @queue.history { batch.first_write <= @now }
   }
   claim match @open {
     some(changes) => fill_interval(changes, @terms.interval, @origin) and every write in @closed {
       cut_after(write.time, @terms.interval, @origin) < changes.cut
     }
-    none => every write in @closed {
-      cut_after(write.time, @terms.interval, @origin) <= @reported_at
-    }
+    none => every write in @closed { cut_after(write.time, @terms.interval, @origin) <= @now }
   }
   claim are_queued(batches_of(@closed, @terms.interval, @origin), @open, @queue, @reported_at)
   claim @search.terms == @terms and @search.history == batches_of(@closed, @terms.interval, @origin)
@@ -131,7 +129,7 @@ pub fn Schedule.new(terms: Terms, speeds: [Speed], origin: Int, start: Time) -> 
   proved require speeds.size > 0, -max_time < origin < max_time
   claim result.speeds() == speeds.map(speed => Int(speed)) and result.writes() == []
   claim result.terms == terms and result.origin == origin
-  claim result.reported_at == start and result.reported_bytes == 0
+  claim result.now == result.reported_at == start and result.reported_bytes == 0
 
   Schedule {
     terms,
@@ -140,6 +138,7 @@ pub fn Schedule.new(terms: Terms, speeds: [Speed], origin: Int, start: Time) -> 
     reported_at: start,
     links: speeds.map(speed => Link.new(terms, speed, start)),
     search: Search.new(terms),
+    now: proof_only(start),
   }
 }
 
@@ -158,21 +157,37 @@ pub spec fn Schedule.is_reported(self) -> Bool {
 
 // Adds a write, which can't be earlier than the last write or report.
 pub fn Schedule.add(edit self, time: Time, disk: Int, extent: Extent) {
-  require time >= @reported_at
-  proved require every write in @writes() { write.time <= time }
+  proved require time >= @now
   proved require @writes().sum(write => write.length) + extent.end - extent.start <= Int.max_value()
   claim @writes()
     == (old self).writes()
       + [Write { time, disk, offset: extent.start, length: extent.end - extent.start }]
-  claim @speeds() == (old self).speeds()
+  claim @now == time and @speeds() == (old self).speeds()
 
-  if edit @open is some(changes) {
-    if time < changes.cut {
-      proof same_interval(changes.writes[0].time, time, @terms.interval, @origin)
-      changes.add(time, disk, extent)
-      return
-    }
+  if edit @open is some(changes) and time < changes.cut {
+    proof same_interval(changes.writes[0].time, time, @terms.interval, @origin)
+    changes.add(time, disk, extent)
+    @now = proof_only(time)
+    return
+  }
 
+  // A day can have millions of batches, so those that have arrived don't wait for its report.
+  @move_to(time)
+  cut = time + @terms.interval - (time - @origin).floor_mod(@terms.interval)
+  var changes = Changes.new(time, cut)
+  changes.add(time, disk, extent)
+  @open = changes
+}
+
+// Queues the open interval's batch as far as it has got, closes that interval if it has ended by
+// `time`, and delivers the batches that have arrived by then.
+fn Schedule.move_to(edit self, time: Int) {
+  proved require time >= @now
+  claim @now == time and @queue.history == @batches()
+  claim (@open is not none) == (old @open is some(changes) and time < changes.cut)
+  claim @writes() == (old self).writes() and @speeds() == (old self).speeds()
+
+  if @open is some(changes) {
     proof one_more_batch(@closed, changes.writes, changes.cut, @terms.interval, @origin)
     proof merging_adds_nothing(@closed + changes.writes, @terms.interval, @origin)
     proof merging_adds_nothing(@closed, @terms.interval, @origin)
@@ -182,17 +197,16 @@ pub fn Schedule.add(edit self, time: Time, disk: Int, extent: Extent) {
     }
 
     @queue.put(batch)
-    @search.add(batch)
-    @closed = proof_only(@closed + changes.writes)
-
-    // A day can have millions of batches, so those that have arrived don't wait for its report.
-    deliver(edit @links, edit @queue, time)
+    if changes.cut <= time {
+      @search.add(batch)
+      @closed = proof_only(@closed + changes.writes)
+      @open = none
+    }
   }
 
-  var changes =
-    Changes.new(time, time + @terms.interval - (time - @origin).floor_mod(@terms.interval))
-  changes.add(time, disk, extent)
-  @open = changes
+  deliver(edit @links, edit @queue, time)
+  prove if @open is not none { @links[0].next < @queue.history.size }
+  @now = proof_only(time)
 }
 
 // Has each link deliver the batches that arrive by `until`, and frees those that none still needs.
@@ -231,7 +245,7 @@ pub spec fn Schedule.has_reported(self, before: Schedule, until: Int, report: Co
     and report.needed.is_right(@batches(), @terms)
     and report.changed_bytes == @reported_bytes - before.reported_bytes
     and @reported_bytes == @batches().sum(batch => batch.bytes)
-    and @reported_at == until
+    and @now == @reported_at == until
     and @is_reported()
     and @terms == before.terms
     and @origin == before.origin
@@ -241,48 +255,33 @@ pub spec fn Schedule.has_reported(self, before: Schedule, until: Int, report: Co
 
 // Reports on the time from the last report to `until`, which can't be earlier than the last write.
 pub fn Schedule.report(edit self, until: Int) -> Comparison {
-  require until >= @reported_at
-  proved require every write in @writes() { write.time <= until }
+  proved require until >= @now
   claim @has_reported(old self, until, result)
 
-  if @open is some(changes) {
-    proof one_more_batch(@closed, changes.writes, changes.cut, @terms.interval, @origin)
-    proof merging_adds_nothing(@closed + changes.writes, @terms.interval, @origin)
-    proof merging_adds_nothing(@closed, @terms.interval, @origin)
-    batch = changes.batch()
-    prove every link in @links { link.follows(@search.history + [batch.to_spec()]) } by {
-      new_batch_is_ahead(link, @queue.history, @search.history, batch.to_spec())
-    }
-
-    @queue.put(batch)
-    if changes.cut <= until {
-      @search.add(batch)
-      @closed = proof_only(@closed + changes.writes)
-      @open = none
-    }
-  }
-
-  deliver(edit @links, edit @queue, until)
-  prove if @open is not none { @links[0].next < @queue.history.size }
-  prove @speeds() == (old self).speeds()
-  var links = List<LinkReport>()
-  for at, edit link in @links {
-    invariant links.size == at
-    invariant every done, report in links {
-      report.bits_per_second == (old self).speeds()[done]
-        and report.is_right(@queue.history, @terms, @reported_at, until)
-        and report.carried_bytes + @queue.total_bytes - @reported_bytes
-          == report.sent_bytes + report.unsent_bytes
-    }
-
-    links.push(link.run(@queue, until))
-  }
-
+  @move_to(until)
+  links = run(edit @links, @queue, until)
   prove @speeds() == (old self).speeds()
   changed_bytes = @queue.total_bytes - @reported_bytes
   @reported_at = until
   @reported_bytes = @queue.total_bytes
   Comparison { interval: @terms.interval, changed_bytes, links, needed: @need_so_far() }
+}
+
+// Runs each link from its last report to `until`.
+fn run(edit links: List<Link>, queue: Queue, until: Int) -> List<LinkReport> {
+  proved require are_in_order(queue.history) and every link in links {
+    link.follows(queue.history)
+      and queue.dropped <= link.next
+      and link.free_at <= until
+      and link.now <= until
+  }
+
+  claim result.size == links.size == (old links).size
+  claim every at, link in links { link.has_run((old links)[at], queue, until, result[at]) }
+
+  var reports = List<LinkReport>()
+  for edit link in links { reports.push(link.run(queue, until)) }
+  reports
 }
 
 fn Schedule.need_so_far(edit self) -> Need {
