@@ -1,9 +1,7 @@
-// Finds the speed that keeps up with a study's average rate of change.
+// What it means to keep up with a study's average rate of change. None of this runs.
 
 import ./limit { most_steps }
-import ./link { byte_time }
-import ./search { Need }
-import ./units { ByteCount, LagLimit, Speed }
+import ./need { Need }
 
 // A link of this speed can send the bytes within `length` microseconds.
 pub spec fn can_send(speed: Int, bytes: Int, length: Int) -> Bool {
@@ -11,7 +9,7 @@ pub spec fn can_send(speed: Int, bytes: Int, length: Int) -> Bool {
 }
 
 // The need is the least positive multiple of the step that can send the bytes in that time.
-pub spec fn keeps_up(need: Need, bytes: Int, length: Int, limit: Int, step: Int) -> Bool {
+pub spec fn is_keep_up_speed(need: Need, bytes: Int, length: Int, limit: Int, step: Int) -> Bool {
   match need {
     :no_limit => limit == 0
     :impossible => limit != 0 and not can_send(most_steps(step) * step, bytes, length)
@@ -23,16 +21,6 @@ pub spec fn keeps_up(need: Need, bytes: Int, length: Int, limit: Int, step: Int)
   }
 }
 
-pub fn keep_up_speed(bytes: ByteCount, length: Int, limit: LagLimit, step: Speed) -> Need {
-  proved require length >= 1
-  claim keeps_up(result, bytes, length, limit, step)
-
-  if limit == 0 { return :no_limit }
-  per_step = i128(length) * step
-  steps = max((i128(bytes) * byte_time + per_step - 1) / per_step, 1)
-  if steps > Int.max_value() / step { :impossible } else { :speed(Int(steps) * step) }
-}
-
 // The multiples of the step that can send the bytes in time are just those from the need on.
 pub proof fn keep_up_divides(
   need: Need,
@@ -42,13 +30,14 @@ pub proof fn keep_up_divides(
   step: Int,
   speed: Int,
 ) {
-  require keeps_up(need, bytes, length, limit, step), limit != 0, length >= 1
+  require is_keep_up_speed(need, bytes, length, limit, step), limit != 0, length >= 1
   require 1 <= step <= speed <= Int.max_value(), speed % step == 0
   claim can_send(speed, bytes, length) == (need is :speed(least) and speed >= least)
 }
 
 pub proof fn one_need_keeps_up(a: Need, b: Need, bytes: Int, length: Int, limit: Int, step: Int) {
-  require keeps_up(a, bytes, length, limit, step), keeps_up(b, bytes, length, limit, step)
+  require is_keep_up_speed(a, bytes, length, limit, step),
+    is_keep_up_speed(b, bytes, length, limit, step)
   require length >= 1
   claim a == b
 }

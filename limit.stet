@@ -1,6 +1,8 @@
 // What a limit on lag means, in terms of every batch since the study began. None of this runs.
 
 import ./lag { arrival_of }
+import ./need { Need }
+import ./terms { Terms }
 import ./writes { SpecBatch }
 
 // The lag is over the limit from just after `start` until `end`.
@@ -61,6 +63,17 @@ pub spec fn up_to_late(batches: [SpecBatch], speed: Int, limit: Int) -> [SpecBat
   if batches.size == 0 { return [] }
   earlier = batches[..batches.size - 1]
   if is_within(earlier, speed, limit) { batches } else { up_to_late(earlier, speed, limit) }
+}
+
+// The needed speed is the least with no breach.
+pub spec fn is_needed_speed(need: Need, batches: [SpecBatch], terms: Terms) -> Bool {
+  (limit, step) = (terms.limit, terms.step)
+  slow = too_slow(batches, limit, step)
+  match need {
+    :no_limit => limit == 0
+    :impossible => limit != 0 and slow == most_steps(step)
+    :speed(speed) => limit != 0 and slow < most_steps(step) and speed == (slow + 1) * step
+  }
 }
 
 // The most steps of speed that are too slow, or 0 if none are.

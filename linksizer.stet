@@ -9,9 +9,11 @@ part proofs/linksizer
 
 import ./byte_set { Extent }
 import ./config { BadConfig, Config }
-import ./keep_up { keeps_up }
+import ./keep_up { is_keep_up_speed }
+import ./limit { is_needed_speed }
 import ./recommendation { Recommendation, is_best, recommend }
 import ./schedule { Backlog, Comparison, Schedule }
+import ./search { are_forcing }
 import ./terms { Terms }
 import ./units { ByteCount, Grace, Speed, Time, day, max_time }
 import ./waiting { Waiting }
@@ -66,7 +68,7 @@ spec fn Day.is_right_for(self, config: Config, earlier: [Write], seen: [Write]) 
         and comparison.changed_bytes
           == changed_bytes(seen, interval, origin) - changed_bytes(earlier, interval, origin)
         and comparison.is_right(config.bits_per_second, terms, batches, @start, @end)
-        and comparison.needed.is_right(batches, terms)
+        and is_needed_speed(comparison.needed, batches, terms)
         and comparison.balances()
     }
 }
@@ -116,9 +118,9 @@ pub spec fn Final.ends_right(self, config: Config, writes: [Write], day_start: I
       batches = batches_of(writes, interval, config.origin())
       backlog.interval == interval
         and backlog.is_right(config.bits_per_second, terms, batches, @end)
-        and backlog.needed.is_right(batches, terms)
-        and backlog.needed.is_forced_by(backlog.forced_by, batches, terms)
-        and keeps_up(
+        and is_needed_speed(backlog.needed, batches, terms)
+        and are_forcing(backlog.forced_by, backlog.needed, batches, terms)
+        and is_keep_up_speed(
           backlog.keep_up,
           changed_bytes(writes, interval, config.origin()),
           max(@end - config.start, interval),

@@ -1,14 +1,16 @@
 // One candidate copying interval, with a link for each candidate speed.
 
+import ./average { keep_up_speed }
 import ./bursts { Burst }
 import ./byte_set { Extent }
 import ./changes { Batch, Changes }
-import ./keep_up { keep_up_speed, keeps_up }
+import ./keep_up { is_keep_up_speed }
 import ./lag { are_in_order }
-import ./limit { can_follow }
+import ./limit { can_follow, is_needed_speed }
 import ./link { Leftover, Link, LinkReport, new_batch_is_ahead }
+import ./need { Need }
 import ./queue { Queue }
-import ./search { Need, Search }
+import ./search { Search, are_forcing }
 import ./terms { Terms }
 import ./units { Speed, Time, max_time }
 import ./writes {
@@ -242,7 +244,7 @@ pub spec fn Schedule.has_reported(self, before: Schedule, until: Int, report: Co
   report.balances()
     and report.interval == @terms.interval
     and report.is_right(@speeds(), @terms, @batches(), before.reported_at, until)
-    and report.needed.is_right(@batches(), @terms)
+    and is_needed_speed(report.needed, @batches(), @terms)
     and report.changed_bytes == @reported_bytes - before.reported_bytes
     and @reported_bytes == @batches().sum(batch => batch.bytes)
     and @now == @reported_at == until
@@ -286,7 +288,7 @@ fn run(edit links: List<Link>, queue: Queue, until: Int) -> List<LinkReport> {
 
 fn Schedule.need_so_far(edit self) -> Need {
   proved require @queue.history == @batches()
-  claim result.is_right(@batches(), @terms)
+  claim is_needed_speed(result, @batches(), @terms)
 
   open = @open_batch()
   @search.need_so_far(open)
@@ -311,9 +313,9 @@ pub fn Schedule.drain(self, length: Int) -> Backlog {
   proved require @is_reported()
   claim result.interval == @terms.interval
     and result.is_right(@speeds(), @terms, @batches(), @reported_at)
-  claim result.needed.is_right(@batches(), @terms)
-  claim result.needed.is_forced_by(result.forced_by, @batches(), @terms)
-  claim keeps_up(
+  claim is_needed_speed(result.needed, @batches(), @terms)
+  claim are_forcing(result.forced_by, result.needed, @batches(), @terms)
+  claim is_keep_up_speed(
     result.keep_up,
     @batches().sum(batch => batch.bytes),
     max(length, @terms.interval),

@@ -9,35 +9,19 @@ import ./changes { Batch }
 import ./estimate { Estimate }
 import ./lag { arrival_of, time_to_send }
 import ./limit {
-  can_follow, faster_is_within, is_within, lateness_stays, most_steps, too_slow, too_slow_divides,
-  too_slow_only_rises, up_to_late,
+  can_follow, faster_is_within, is_needed_speed, is_within, lateness_stays, most_steps, too_slow,
+  too_slow_divides, too_slow_only_rises, up_to_late,
 }
 import ./link { capacity, send_time }
+import ./need { Need }
 import ./terms { Terms }
 import ./units { AnyTime, LagLimit, Speed, Steps }
 import ./writes { SpecBatch }
 
-// The least multiple of the step that will do. It's impossible if no such speed fits in an Int.
-pub type Need = no_limit | impossible | speed(Int)
-
-// The needed speed is the least with no breach.
-pub spec fn Need.is_right(self, batches: [SpecBatch], terms: Terms) -> Bool {
-  (limit, step) = (terms.limit, terms.step)
-  slow = too_slow(batches, limit, step)
-  match self {
-    :no_limit => limit == 0
-    :impossible => limit != 0 and slow == most_steps(step)
-    :speed(speed) => limit != 0 and slow < most_steps(step) and speed == (slow + 1) * step
-  }
-}
-
-// The bursts are those that make a link one step slower late for the first time.
-pub spec fn Need.is_forced_by(self, bursts: [Burst], batches: [SpecBatch], terms: Terms) -> Bool {
-  if self is :speed(speed) {
-    explain(bursts, batches, terms, speed - terms.step)
-  } else {
-    bursts == []
-  }
+// The bursts force the needed speed. They're those that first make a link one step slower late.
+pub spec fn are_forcing(bursts: [Burst], needed: Need, batches: [SpecBatch], terms: Terms) -> Bool {
+  :speed(speed) = needed else return bursts == []
+  explain(bursts, batches, terms, speed - terms.step)
 }
 
 spec fn explain(bursts: [Burst], batches: [SpecBatch], terms: Terms, speed: Int) -> Bool {
@@ -129,7 +113,7 @@ pub fn Search.add(edit self, batch: Batch) {
 // grow, so it's counted but not kept.
 pub fn Search.need_so_far(edit self, open: Batch?) -> Need {
   proved require if open is some(batch) { can_follow(@history, batch.to_spec()) }
-  claim result.is_right(@with_open(open), @terms) and @history == old @history
+  claim is_needed_speed(result, @with_open(open), @terms) and @history == old @history
 
   if open is some(batch) {
     proof too_slow_only_rises(@history, batch.to_spec(), @terms.limit, @terms.step)
@@ -155,8 +139,8 @@ pub fn Search.need_so_far(edit self, open: Batch?) -> Need {
 // The same, with the bursts that force that speed.
 pub fn Search.finish(self, open: Batch?) -> (Need, List<Burst>) {
   proved require if open is some(batch) { can_follow(@history, batch.to_spec()) }
-  claim result.0.is_right(@with_open(open), @terms)
-  claim result.0.is_forced_by(result.1, @with_open(open), @terms)
+  claim is_needed_speed(result.0, @with_open(open), @terms)
+  claim are_forcing(result.1, result.0, @with_open(open), @terms)
 
   var search = copy self
   if open is some(batch) { search.add(batch) }

@@ -7,7 +7,7 @@ import ../bursts { Burst }
 import ../config { Config }
 import ../link { Breaches, Leftover, LinkReport, Peak }
 import ../linksizer { Day, Final, Sizer }
-import ../search { Need }
+import ../need { Need }
 import ../writes { Write }
 
 const day = 86_400_000_000
