@@ -385,7 +385,7 @@ export fn Sizer.push(edit self, writes: [Write]) -> List<Day> fails Refusal {
     prove writes[at + 1..].sum(each => each.length) >= 0
     prove @written_ever + write.length <= Int.max_value()
     prove @may_follow(write, @now)
-    @accept(write, edit days)
+    @add_write(write, edit days)
   }
 
   proof writes_are_all_there(old self)
@@ -394,7 +394,8 @@ export fn Sizer.push(edit self, writes: [Write]) -> List<Day> fails Refusal {
   days
 }
 
-inline fn Sizer.accept(edit self, write: Write, edit days: List<Day>) {
+// Adds one write of a push that has been checked.
+inline fn Sizer.add_write(edit self, write: Write, edit days: List<Day>) {
   proved require @may_follow(write, @now) and @written_ever + write.length <= Int.max_value()
   claim @now == max(old @now, write.time) and @written_ever == old @written_ever + write.length
   claim @ledger.has_added(old @ledger, days, old days)

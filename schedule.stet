@@ -230,13 +230,13 @@ fn deliver(edit links: List<Link>, edit queue: Queue, until: Int) {
       and link.unsent == before.unsent
   }
 
-  var needed = queue.end()
+  var first_undelivered = queue.end()
   for edit link in links {
     link.deliver(queue, until)
-    needed = min(needed, link.next)
+    first_undelivered = min(first_undelivered, link.next)
   }
 
-  queue.drop_before(needed)
+  queue.drop_before(first_undelivered)
 }
 
 // What a report says, and what it does to a schedule.

@@ -99,7 +99,7 @@ proof fn lateness_is_a_breach(batches: [SpecBatch], speed: Int, limit: Int) {
 }
 
 // A write either begins a batch, or adds to the last one.
-proof fn one_more_write(writes: [Write], interval: Int, origin: Int) {
+proof fn last_write_begins_or_grows_a_batch(writes: [Write], interval: Int, origin: Int) {
   require writes.size > 0, are_in_time_order(writes), interval >= 1
 
   spec time = writes[writes.size - 1].time
@@ -135,7 +135,7 @@ proof fn batches_keep_order(writes: [Write], interval: Int, origin: Int) {
     earlier = writes[..writes.size - 1]
     batches_keep_order(earlier, interval, origin)
     batches_come_from_writes(earlier, interval, origin, last.time + 1)
-    one_more_write(writes, interval, origin)
+    last_write_begins_or_grows_a_batch(writes, interval, origin)
   }
 }
 
@@ -159,7 +159,7 @@ proof fn later_writes_come_later(
   if writes.last() is some(last) and last.time >= midnight {
     earlier = writes[..writes.size - 1]
     later_writes_come_later(earlier, interval, origin, speed, limit, until, midnight)
-    one_more_write(writes, interval, origin)
+    last_write_begins_or_grows_a_batch(writes, interval, origin)
     before = batches_of(earlier, interval, origin)
     prove writes_before(writes, midnight) == writes_before(earlier, midnight)
     prove breaches_of(before, speed, limit, until) == breaches_of(all, speed, limit, until)

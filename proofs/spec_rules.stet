@@ -64,7 +64,7 @@ proof fn later_writes_are_unsent(
   if writes.last() is some(last) and last.time >= midnight {
     earlier = writes[..writes.size - 1]
     later_writes_are_unsent(earlier, interval, origin, speed, until, midnight)
-    one_more_write(writes, interval, origin)
+    last_write_begins_or_grows_a_batch(writes, interval, origin)
     prove writes_before(writes, midnight) == writes_before(earlier, midnight)
     prove sent_by(batches_of(earlier, interval, origin), speed, until)
       == sent_by(batches_of(writes, interval, origin), speed, until)

@@ -53,7 +53,7 @@ spec fn new_bytes(earlier: [Write], write: Write) -> Int {
   unwritten(earlier, write.disk, write.offset, write.offset + write.length)
 }
 
-proof fn one_more_write(earlier: [Write], write: Write) {
+proof fn write_adds_its_new_bytes(earlier: [Write], write: Write) {
   claim distinct_bytes(earlier + [write]) == distinct_bytes(earlier) + new_bytes(earlier, write)
 }
 
@@ -89,10 +89,10 @@ proof fn last_two_may_swap(earlier: [Write], a: Write, b: Write) {
   claim distinct_bytes(earlier + [a] + [b]) == distinct_bytes(earlier + [b] + [a])
 
   // Each write adds the bytes that are new when it comes.
-  one_more_write(earlier, a)
-  one_more_write(earlier, b)
-  one_more_write(earlier + [a], b)
-  one_more_write(earlier + [b], a)
+  write_adds_its_new_bytes(earlier, a)
+  write_adds_its_new_bytes(earlier, b)
+  write_adds_its_new_bytes(earlier + [a], b)
+  write_adds_its_new_bytes(earlier + [b], a)
 
   overlap_is_lost(earlier, a, b.disk, b.offset, b.offset + b.length)
   overlap_is_lost(earlier, b, a.disk, a.offset, a.offset + a.length)
