@@ -14,8 +14,9 @@ import ./lag {
 import ./limit {
   breaches_of, faster_is_within, is_within, most_steps, time_in, too_slow, too_slow_divides,
 }
-import ./linksizer { Day, Final, Sizer, cover, same_day_for_both, same_end_for_both }
+import ./linksizer { Sizer, is_flush_of }
 import ./recommendation { Recommendation }
+import ./reports { Day, Final, cover, same_day_for_both, same_end_for_both }
 import ./units { max_time }
 import ./writes {
   SpecBatch, Write, are_in_time_order, batch_of, batches_come_from_writes, batches_of,
@@ -25,7 +26,7 @@ import ./writes {
 
 // Rule 1. A byte that's overwritten many times within one copying interval is counted exactly once.
 pub proof fn an_overwritten_byte_counts_once(study: Sizer, final: Final, row: Int) {
-  require final.is_right(study), has_link(study, row, 0)
+  require is_flush_of(final, study), has_link(study, row, 0)
 
   spec interval = study.config.intervals[row]
   spec origin = study.config.origin()
@@ -54,7 +55,7 @@ spec fn counted_once(writes: [Write], interval: Int, origin: Int) -> Int {
 
 // Rule 2. For the same interval, a faster link never shows a worse lag.
 pub proof fn faster_lags_no_more(study: Sizer, final: Final, row: Int, fast: Int, slow: Int) {
-  require final.is_right(study), has_link(study, row, fast), has_link(study, row, slow)
+  require is_flush_of(final, study), has_link(study, row, fast), has_link(study, row, slow)
   require study.config.bits_per_second[fast] >= study.config.bits_per_second[slow]
   claim every report in all_days(study, final) {
     links = report.comparisons[row].links
@@ -71,7 +72,7 @@ pub proof fn faster_lags_no_more(study: Sizer, final: Final, row: Int, fast: Int
 
 // Rule 3. Unsent work carries across midnight, and is reported at the final flush.
 pub proof fn unsent_work_carries_over(study: Sizer, final: Final, row: Int, column: Int) {
-  require final.is_right(study), has_link(study, row, column)
+  require is_flush_of(final, study), has_link(study, row, column)
 
   spec days = all_days(study, final)
   claim every at, report in days {
@@ -133,7 +134,7 @@ pub proof fn no_day_looks_too_good(study: Sizer) {
 
 // The last day may end with a write that has no age yet. Its lag shows in the backlog.
 pub proof fn no_flush_looks_too_good(study: Sizer, final: Final) {
-  require final.is_right(study)
+  require is_flush_of(final, study)
   claim if final.last_day is some(report) { keeps_to_speeds(report) }
   claim every report in final.days { keeps_to_speeds(report) and shows_unsent_work(report) } by {
     day_is_honest(report, study)
@@ -164,7 +165,7 @@ spec fn are_alike(a: Sizer, b: Sizer) -> Bool {
 // They give the same days and the same flush, whatever calls brought them there. So late writes
 // count just as they would in order, with no grace. Only the call that returns a day may differ.
 pub proof fn lateness_is_irrelevant(a: Sizer, b: Sizer, final_a: Final, final_b: Final) {
-  require are_alike(a, b), final_a.is_right(a), final_b.is_right(b)
+  require are_alike(a, b), is_flush_of(final_a, a), is_flush_of(final_b, b)
   claim a.days() + final_a.days == b.days() + final_b.days
   claim final_a == Final { ..final_b, days: final_a.days }
 
@@ -184,19 +185,21 @@ pub proof fn lateness_is_irrelevant(a: Sizer, b: Sizer, final_a: Final, final_b:
 pub proof fn calls_are_irrelevant(a: Sizer, b: Sizer, final_a: Final, final_b: Final) {
   require are_alike(a, b), a.settled() == b.settled()
   claim a.days() == b.days()
-  claim if final_a.is_right(a) and final_b.is_right(b) { final_a == final_b }
+  claim if is_flush_of(final_a, a) and is_flush_of(final_b, b) { final_a == final_b }
 
   same_days(a.days(), b.days(), a, b, a.day_start(), b.day_start(), a.settled())
-  if final_a.is_right(a) and final_b.is_right(b) { lateness_is_irrelevant(a, b, final_a, final_b) }
+  if is_flush_of(final_a, a) and is_flush_of(final_b, b) {
+    lateness_is_irrelevant(a, b, final_a, final_b)
+  }
 }
 
 // With no grace, nothing is held back: the flush has no whole day to report.
 pub proof fn no_grace_holds_no_day(study: Sizer, final: Final) {
   require study.config.grace == 0
   claim study.settled() == study.now
-  claim if final.is_right(study) { final.days == [] }
+  claim if is_flush_of(final, study) { final.days == [] }
 
-  prove if final.is_right(study) and final.days.size > 0 { final.days[0].end > study.now }
+  prove if is_flush_of(final, study) and final.days.size > 0 { final.days[0].end > study.now }
 }
 
 spec fn lag_in(report: Day, row: Int, column: Int) -> Int {
@@ -228,8 +231,8 @@ pub proof fn needed_speed_is_exact(
   row: Int,
   column: Int,
 ) {
-  require first_final.is_right(first), has_link(first, first_row, 0), first.config.limit > 0
-  require second_final.is_right(second), has_link(second, row, column)
+  require is_flush_of(first_final, first), has_link(first, first_row, 0), first.config.limit > 0
+  require is_flush_of(second_final, second), has_link(second, row, column)
   require is_permutation(first.writes(), second.writes())
   require first.config.origin() == second.config.origin()
   require first.config.intervals[first_row] == second.config.intervals[row]
@@ -257,7 +260,7 @@ pub proof fn needed_speed_is_exact(
 // The recommended link is too slow to send the study's changed bytes within the study's length just
 // if its interval has a higher keep-up speed, or none.
 pub proof fn too_slow_a_link_shows(study: Sizer, final: Final, best: Recommendation, row: Int) {
-  require final.is_right(study), final.recommendation == best
+  require is_flush_of(final, study), final.recommendation == best
   require has_link(study, row, 0), study.config.intervals[row] == best.interval
 
   spec bytes = changed_bytes(study.writes(), best.interval, study.config.origin())
@@ -273,7 +276,7 @@ pub proof fn too_slow_a_link_shows(study: Sizer, final: Final, best: Recommendat
 
 // A link has a breach just if it shows a lag over the limit.
 pub proof fn breaches_match_lags(study: Sizer, final: Final, row: Int, column: Int) {
-  require final.is_right(study), has_link(study, row, column), study.config.limit > 0
+  require is_flush_of(final, study), has_link(study, row, column), study.config.limit > 0
   claim (final.backlogs[row].links[column].breaches.count == 0)
     == stays_within(study, final, row, column, study.config.limit)
 
@@ -292,7 +295,7 @@ pub proof fn breaches_match_lags(study: Sizer, final: Final, row: Int, column: I
 }
 
 pub proof fn times_over_add_up(study: Sizer, final: Final, row: Int, column: Int) {
-  require final.is_right(study), has_link(study, row, column)
+  require is_flush_of(final, study), has_link(study, row, column)
 
   spec whole = final.backlogs[row].links[column].breaches
   claim all_days(study, final).sum(report => time_over_in(report, row, column))
@@ -304,7 +307,7 @@ pub proof fn times_over_add_up(study: Sizer, final: Final, row: Int, column: Int
 
 // A faster link shows no more time over the limit in any day, in the drain, or in all.
 pub proof fn faster_is_over_no_longer(study: Sizer, final: Final, row: Int, fast: Int, slow: Int) {
-  require final.is_right(study), has_link(study, row, fast), has_link(study, row, slow)
+  require is_flush_of(final, study), has_link(study, row, fast), has_link(study, row, slow)
 
   spec speeds = study.config.bits_per_second
   spec links = final.backlogs[row].links

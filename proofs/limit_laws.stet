@@ -236,14 +236,14 @@ proof fn days_fit_study(days: [Day], end: Int, study: Sizer, row: Int, column: I
 }
 
 proof fn all_days_cover(study: Sizer, final: Final) {
-  require final.is_right(study)
+  require is_flush_of(final, study)
   claim cover(all_days(study, final), study.config.start, final.end)
   claim every report in all_days(study, final) { is_one_of(report, study) }
 }
 
 // The reports show a lag over a limit just if a batch arrives over it.
 proof fn lateness_shows(study: Sizer, final: Final, row: Int, column: Int, limit: Int) {
-  require final.is_right(study), has_link(study, row, column), 1 <= limit <= max_time
+  require is_flush_of(final, study), has_link(study, row, column), 1 <= limit <= max_time
 
   spec speed = study.config.bits_per_second[column]
   claim stays_within(study, final, row, column, limit)

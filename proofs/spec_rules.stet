@@ -123,7 +123,7 @@ proof fn days_leave_unsent(days: [Day], end: Int, study: Sizer, row: Int, column
 }
 
 proof fn flush_has_unsent(study: Sizer, final: Final, row: Int, column: Int) {
-  require final.is_right(study), has_link(study, row, column)
+  require is_flush_of(final, study), has_link(study, row, column)
   claim final.backlogs[row].links[column].unsent_bytes
     == unsent_after(all_days(study, final), row, column)
 

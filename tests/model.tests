@@ -6,8 +6,9 @@ import ../breaches { Breach }
 import ../bursts { Burst }
 import ../config { Config }
 import ../link { Breaches, Leftover, LinkReport, Peak }
-import ../linksizer { Day, Final, Sizer }
+import ../linksizer { Sizer }
 import ../need { Need }
+import ../reports { Day, Final }
 import ../writes { Write }
 
 const day = 86_400_000_000

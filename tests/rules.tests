@@ -2,7 +2,8 @@
 
 import random
 import ../config { Config }
-import ../linksizer { Day, Final, Reason, Refusal, Sizer }
+import ../linksizer { Reason, Refusal, Sizer }
+import ../reports { Day, Final }
 import ../writes { Write }
 import ../units { day, second }
 
