@@ -7,17 +7,12 @@ must not panic
 
 part proofs/linksizer
 
-import ./byte_set { Extent }
 import ./config { BadConfig, Config }
-import ./recommendation { recommend }
-import ./reports { Day, Final, cover, later_writes_leave_day, same_day_for_both, same_end_for_both }
-import ./schedule { Comparison, Schedule }
-import ./terms { Terms }
-import ./units { ByteCount, Grace, Speed, Time, day, max_time }
+import ./ledger { Ledger, are_between }
+import ./reports { Day, Final, later_writes_leave_day, same_day_for_both, same_end_for_both }
+import ./units { ByteCount, Grace, Time, max_time }
 import ./waiting { Waiting }
-import ./writes {
-  Write, are_in_time_order, changed_bytes, in_time_order, no_bytes_since, writes_before,
-}
+import ./writes { Write, are_in_time_order, in_time_order }
 
 pub type Reason = bad_time | out_of_order | gap_too_long | bad_range | too_many_bytes
 
@@ -46,15 +41,6 @@ pub unique type Sizer {
   // A day is reported as soon as no write can fall in it, and no sooner.
   claim @day_start() <= @settled() < @config.midnight_after(@day_start())
 
-// The writes can be counted, and their times are in a range that includes both its ends.
-spec fn are_between(writes: [Write], first: Int, last: Int) -> Bool {
-  every write in writes {
-    first <= write.time <= last and write.length > 0 and write.has_valid_range()
-  }
-}
-
-spec fn Ledger.writes_with(self, waiting: Waiting) -> [Write] { @writes + waiting.writes() }
-
 // Every write that was accepted, except for those of no bytes, in order of time.
 pub spec fn Sizer.writes(self) -> [Write] {
   claim are_in_time_order(result)
@@ -79,53 +65,6 @@ pub spec fn is_flush_of(final: Final, study: Sizer) -> Bool {
   final.is_right(study.config, study.writes(), study.day_start(), study.now)
 }
 
-// Counts writes in order of time, and reports each day as it ends.
-type Ledger {
-  schedules: List<Schedule>,
-  start: Time,
-  now: Time,  // It can take no write before this.
-  day_start: Int,
-  midnight: Int,  // When the current day will end.
-  written_today: ByteCount = 0,
-  config: ProofOnly<Config>,
-  writes: ProofOnly<List<Write>> = proof_only([]),
-  days: ProofOnly<List<Day>> = proof_only([]),
-}
-  // The days so far are right, and so no later write could have changed them.
-  claim every report in @days { report.is_right(@config, @writes) }
-  claim every report in @days { report.is_whole(@config) and report.end <= @day_start }
-  claim cover(@days, @config.start, @day_start)
-  claim @config.is_valid() and are_in_time_order(@writes)
-  claim @config.start == @start <= @day_start <= @now < @midnight
-  claim @midnight == @config.midnight_after(@day_start)
-  claim every write in @writes { @config.start <= write.time <= @now and write.length > 0 }
-  claim @written_today
-    == @writes.sum(write => write.length)
-      - writes_before(@writes, @day_start).sum(write => write.length)
-  claim are_for(@schedules, @config, @writes)
-  claim every schedule in @schedules { schedule.now <= @now }
-  claim are_reported_to(@schedules, @day_start, writes_before(@writes, @day_start))
-
-// There's a schedule for each interval, with a link for each speed, and it has had these writes.
-spec fn are_for(schedules: [Schedule], config: Config, writes: [Write]) -> Bool {
-  schedules.size == config.intervals.size and every at, schedule in schedules {
-    schedule.terms.interval == config.intervals[at]
-      and schedule.terms.max_bursts == config.max_bursts
-      and schedule.terms.limit == config.limit
-      and schedule.terms.step == config.step
-      and schedule.origin == config.origin()
-      and schedule.speeds() == config.bits_per_second
-      and schedule.writes() == writes
-  }
-}
-
-spec fn are_reported_to(schedules: [Schedule], time: Int, writes: [Write]) -> Bool {
-  every schedule in schedules {
-    schedule.reported_at == time
-      and schedule.reported_bytes == changed_bytes(writes, schedule.terms.interval, schedule.origin)
-  }
-}
-
 export fn Sizer.new(config: Config) -> Sizer fails BadConfig {
   claim terminates
   claim succeeds == config.is_valid()
@@ -139,17 +78,8 @@ export fn Sizer.new(config: Config) -> Sizer fails BadConfig {
   }
 
   config.check()
-  ledger = Ledger {
-    schedules: schedules_for(config),
-    start: config.start,
-    now: config.start,
-    day_start: config.start,
-    midnight: config.first_midnight() + day,
-    config: proof_only(config),
-  }
-
   Sizer {
-    ledger,
+    ledger: Ledger.new(config),
     waiting: Waiting.new(),
     grace: config.grace,
     max_gap: config.max_gap,
@@ -157,25 +87,6 @@ export fn Sizer.new(config: Config) -> Sizer fails BadConfig {
     config: proof_only(config),
     advanced_to: proof_only(config.start),
   }
-}
-
-fn schedules_for(config: Config) -> List<Schedule> {
-  proved require config.is_valid()
-  claim are_for(result, config, []) and are_reported_to(result, config.start, [])
-  claim every schedule in result { schedule.now == config.start }
-
-  origin = config.first_midnight()
-  speeds = config.bits_per_second.map(speed => Speed(speed))
-  config.intervals.map(interval => {
-    terms = Terms {
-      interval,
-      max_bursts: config.max_bursts,
-      limit: config.limit,
-      step: config.step,
-    }
-
-    Schedule.new(terms, speeds, origin, config.start)
-  })
 }
 
 spec fn Sizer.accepts(self, writes: [Write]) -> Bool {
@@ -360,7 +271,7 @@ export fn Sizer.flush(take self) -> Final {
   proof writes_are_all_there(old self)
   prove waiting.writes() == []
   prove is_permutation(settled.writes, (old self).writes())
-  final = Final { ..ledger.finish(), days }
+  final = ledger.finish(days)
   proof same_end_for_both(
     final,
     old @config,
@@ -399,113 +310,4 @@ fn Sizer.time_fault(self, time: Int, latest: Int) -> Reason? {
   if Time.of(time) is none { return :bad_time }
   if time < max(@ledger.now, latest - @grace) { return :out_of_order }
   if time - latest > @max_gap { :gap_too_long } else { none }
-}
-
-// Moves on to `time`, counting each write that's waiting until then at its own time.
-fn Ledger.catch_up(edit self, edit waiting: Waiting, time: Time, edit days: List<Day>) {
-  proved require time >= @now and are_between(waiting.writes(), @now, max_time - 1)
-  proved require @writes_with(waiting).sum(write => write.length) <= Int.max_value()
-  claim @now == time and @has_added(old self, days, old days)
-  claim is_permutation(@writes_with(waiting), (old self).writes_with(old waiting))
-  claim every write in waiting.writes() { time < write.time and (old waiting).writes().has(write) }
-
-  loop {
-    // Each write is either counted or still waiting.
-    invariant is_permutation(@writes_with(waiting), (old self).writes_with(old waiting))
-    invariant @writes_with(waiting).sum(write => write.length) <= Int.max_value()
-
-    decreases waiting.writes().size
-
-    spec held = waiting.writes()
-    write = waiting.pop_by(time) else break
-    prove are_between(waiting.writes() + [write], @now, max_time - 1)
-    prove waiting.writes().sum(each => each.length) >= 0
-    spec before = self
-    @move_to(write.time, edit days)
-    @record(write)
-    prove is_permutation(@writes_with(waiting), before.writes + held)
-  }
-
-  @move_to(time, edit days)
-}
-
-fn Ledger.record(edit self, write: Write) {
-  proved require write.time == @now and write.length > 0 and write.has_valid_range()
-  proved require @writes.sum(each => each.length) + write.length <= Int.max_value()
-  claim @writes == old @writes + [write]
-
-  extent = Extent { start: write.offset, end: write.offset + write.length }
-  for edit schedule in @schedules { schedule.add(@now, write.disk, extent) }
-  @written_today += write.length
-  @writes = proof_only(@writes + [write])
-}
-
-// The days that have ended since `before` were added to a list that had the `earlier` ones.
-spec fn Ledger.has_added(self, before: Ledger, days: [Day], earlier: [Day]) -> Bool {
-  if days.size < earlier.size { return false }
-  added = days[earlier.size..]
-  days == earlier + added and @days == before.days + added and @config == before.config
-}
-
-fn Ledger.move_to(edit self, time: Time, edit days: List<Day>) {
-  proved require time >= @now
-  claim @now == time and @has_added(old self, days, old days) and @writes == old @writes
-
-  while @midnight <= time {
-    decreases time - @midnight
-
-    days.push(@end_day())
-  }
-
-  @now = time
-}
-
-fn Ledger.end_day(edit self) -> Day {
-  proved require @midnight < max_time
-  claim result.is_right(@config, @writes)
-  claim result.start == old @day_start and result.end == old @midnight == @day_start == @now
-  claim @days == old @days + [result]
-
-  comparisons = compare(edit @schedules, @midnight)
-  report = Day { start: @day_start, end: @midnight, written_bytes: @written_today, comparisons }
-  @now = @midnight
-  @day_start = @midnight
-  @midnight += day
-  @written_today = 0
-  @days = proof_only(@days + [report])
-  report
-}
-
-fn Ledger.finish(take self) -> Final {
-  claim result.end == old @now and result.ends_right(old @config, old @writes, old @day_start)
-
-  proof no_bytes_since(@writes, @day_start)
-  prove if @written_today == 0 { writes_before(@writes, @day_start) == @writes }
-  end = @now
-  var schedules = take @schedules
-  comparisons = compare(edit schedules, end)
-  last_day = Day { start: @day_start, end, written_bytes: @written_today, comparisons }
-  is_empty = last_day.start == end and last_day.written_bytes == 0
-  backlogs = schedules.map(schedule => schedule.drain(end - @start))
-  recommendation = recommend(backlogs)
-  Final {
-    end,
-    days: [],
-    last_day: if is_empty { none } else { last_day },
-    backlogs,
-    recommendation,
-  }
-}
-
-// Reports on each interval, from its last report to `end`.
-fn compare(edit schedules: List<Schedule>, end: Int) -> List<Comparison> {
-  proved require every schedule in schedules { schedule.now <= end }
-  claim result.size == schedules.size == (old schedules).size
-  claim every at, comparison in result {
-    schedules[at].has_reported((old schedules)[at], end, comparison)
-  }
-
-  var comparisons = List<Comparison>()
-  for edit schedule in schedules { comparisons.push(schedule.report(end)) }
-  comparisons
 }

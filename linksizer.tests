@@ -1,4 +1,4 @@
-import ./units { hour, max_time, second }
+import ./units { day, hour, max_time, second }
 
 const minute = 60 * second
 
