@@ -299,8 +299,6 @@ pub fn Link.drain(self, queue: Queue) -> Leftover {
 
   var link = copy self
   report = link.run(queue, Int.max_value())
-  prove if link.next < queue.history.size { arrival_of(queue.history, @speed) > Int.max_value() }
-
   Leftover {
     bits_per_second: @speed,
     unsent_bytes: @unsent,

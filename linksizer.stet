@@ -166,7 +166,6 @@ export fn Sizer.flush(take self) -> Final {
   spec settled = ledger
   proof writes_are_all_there(old self)
   prove waiting.writes() == []
-  prove is_permutation(settled.writes, (old self).writes())
   final = ledger.finish(days)
   proof same_end_for_both(
     final,

@@ -65,9 +65,6 @@ proof fn later_writes_are_unsent(
     earlier = writes[..writes.size - 1]
     later_writes_are_unsent(earlier, interval, origin, speed, until, midnight)
     last_write_begins_or_grows_a_batch(writes, interval, origin)
-    prove writes_before(writes, midnight) == writes_before(earlier, midnight)
-    prove sent_by(batches_of(earlier, interval, origin), speed, until)
-      == sent_by(batches_of(writes, interval, origin), speed, until)
   } else {
     prove writes_before(writes, midnight) == writes
   }
@@ -127,7 +124,6 @@ proof fn flush_has_unsent(study: Sizer, final: Final, row: Int, column: Int) {
   claim final.backlogs[row].links[column].unsent_bytes
     == unsent_after(all_days(study, final), row, column)
 
-  all_days_cover(study, final)
   if final.last_day is some(last) {
     prove writes_before(study.writes(), study.config.midnight_after(last.start)) == study.writes()
     day_carries(last, study, row, column)

@@ -49,14 +49,6 @@ spec fn unwritten(writes: [Write], disk: Int, from: Int, until: Int) -> Int {
   range_list(from, until).count(byte => not is_written(writes, disk, byte))
 }
 
-spec fn new_bytes(earlier: [Write], write: Write) -> Int {
-  unwritten(earlier, write.disk, write.offset, write.offset + write.length)
-}
-
-proof fn write_adds_its_new_bytes(earlier: [Write], write: Write) {
-  claim distinct_bytes(earlier + [write]) == distinct_bytes(earlier) + new_bytes(earlier, write)
-}
-
 proof fn same_next_write(a: [Write], b: [Write], write: Write) {
   require is_permutation(a, b), distinct_bytes(a) == distinct_bytes(b)
   claim distinct_bytes(a + [write]) == distinct_bytes(b + [write])
@@ -79,7 +71,6 @@ proof fn may_come_last(before: [Write], moved: Write, after: [Write]) {
     between = after[..after.size - 1]
     may_come_last(before, moved, between)
     same_next_write(before + [moved] + between, before + between + [moved], last)
-    prove before + after + [moved] == before + between + [last] + [moved]
     last_two_may_swap(before + between, moved, last)
   }
 }
@@ -87,12 +78,6 @@ proof fn may_come_last(before: [Write], moved: Write, after: [Write]) {
 // Whichever comes second loses just the new bytes that the two share.
 proof fn last_two_may_swap(earlier: [Write], a: Write, b: Write) {
   claim distinct_bytes(earlier + [a] + [b]) == distinct_bytes(earlier + [b] + [a])
-
-  // Each write adds the bytes that are new when it comes.
-  write_adds_its_new_bytes(earlier, a)
-  write_adds_its_new_bytes(earlier, b)
-  write_adds_its_new_bytes(earlier + [a], b)
-  write_adds_its_new_bytes(earlier + [b], a)
 
   overlap_is_lost(earlier, a, b.disk, b.offset, b.offset + b.length)
   overlap_is_lost(earlier, b, a.disk, a.offset, a.offset + a.length)
