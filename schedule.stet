@@ -174,11 +174,12 @@ pub fn Schedule.add(edit self, time: Time, disk: Int, extent: Extent) {
   }
 
   // A day can have millions of batches, so those that have arrived don't wait for its report.
-  @move_to(time)
+  if @open is not none { @move_to(time) }
   cut = time + @terms.interval - (time - @origin).floor_mod(@terms.interval)
   var changes = Changes.new(time, cut)
   changes.add(time, disk, extent)
   @open = changes
+  @now = proof_only(time)
 }
 
 // Queues the open interval's batch as far as it has got, closes that interval if it has ended by
