@@ -14,9 +14,8 @@ None.
 8. The days' times over the limit, and the drain's, add up to the whole study's.
 9. A write is refused as out of order just when it's before the study's start, before a time that the agent has advanced to, or more than the grace before the latest time given. That's the latest for any disk, and it counts advances, writes of no bytes and the earlier writes of the same push.
 10. An advance is never refused as out of order, and never moves time back or lets in a write that would have been refused as out of order.
-11. A write or a day is held back for no longer than the grace, so a study with no grace spends no time or memory on late writes.
-12. No valid setting or write crashes an agent, wherever the agent keeps it.
-13. The command warns exactly when the link that it recommends is too slow to send the study's changed bytes within the study's length.
+11. No valid setting or write crashes an agent, wherever the agent keeps it.
+12. The command warns exactly when the link that it recommends is too slow to send the study's changed bytes within the study's length.
 
 ## Other rules
 These are the ones that neither SPEC.md nor README.md gives.
